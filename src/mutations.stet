@@ -1,0 +1,62 @@
+// The translator's table of what each mutation does to each letter.
+import unicode
+import ./letters
+import ./problems { Problem }
+import ./tables
+
+// Every table has this mutation, which changes nothing.
+pub const unmutated = "none"
+
+type Change = keep | drop | swap(Text) | prefix(Text)
+
+// The key is the name of a mutation, and then a letter.
+pub type Mutations { changes: Map<(Text, Text), Change> }
+
+pub fn Mutations.parse(text: Str) -> Mutations {
+  var changes = Map<(Text, Text), Change>(), seen = Set<Text>()
+  for row in tables.read("mutations.csv", text, ["letters"]) {
+    for letter in tables.key(row.required("letters")).words() {
+      if letters.initial(letter) != letter { fail row.fault("\"{letter}\" isn't one plain letter") }
+      if not seen.add(letter) { fail row.fault("\"{letter}\" is listed twice") }
+      for mutation, cell in row.cells {
+        if mutation is "letters" | "notes" or cell.is_empty() { continue }
+        changes[(mutation, letter)] = parse_change(tables.key(cell))
+          else fail row.fault("expected letters, = or -, but found \"{cell}\"")
+      }
+    }
+  }
+
+  Mutations { changes }
+}
+
+fn parse_change(cell: Str) -> Change? {
+  if cell == "=" { return :keep }
+  if cell == "-" { return :drop }
+  added = cell.trim_suffix("=")
+  if not added.char_list().all(c => unicode.is_letter(c)) { return none }
+  if added == cell { :swap(added) } else { :prefix(added) }
+}
+
+pub fn Mutations.apply(self, mutation: Str, word: Str) -> Text {
+  if mutation == unmutated { return word }
+  letter = letters.initial(word)
+  change = @changes.get((mutation, letter)) else fail Problem.query(word, :letter(mutation, letter))
+  if change is :keep { return word }
+
+  (first, rest) = letters.split_first(word)
+  if letters.is_all_capitals(word) or rest.is_empty() { fail Problem.query(word, :abbreviation) }
+  start = new_start(change, unicode.lower(first))
+  if not letters.has_capital(word) { return start + rest }
+
+  // The capital stays at the front, even if its letter goes: Gwynedd becomes Wynedd.
+  if start.is_empty() { letters.capitalize(rest) } else { letters.capitalize(start) + rest }
+}
+
+fn new_start(change: Change, letter: Str) -> Text {
+  match change {
+    :keep => letter
+    :drop => ""
+    :swap(other) => other
+    :prefix(added) => added + letter
+  }
+}

@@ -1,0 +1,16 @@
+// The reasons for holding a notice back.
+
+pub type Problem =
+  | query(word: Text, need: Need)  // The translator has to supply something.
+
+pub type Need =
+  | letter(mutation: Text, letter: Text)
+  | abbreviation
+
+// Says what the translator should do about a word.
+pub fn Need.advice(self) -> Text {
+  match self {
+    :letter(mutation, letter) => "give the {mutation} mutation of \"{letter}\" in mutations.csv"
+    :abbreviation => "looks like an abbreviation: list it in protected.csv or exceptions.csv"
+  }
+}

@@ -1,0 +1,61 @@
+// Reads the translator's CSV tables.
+import csv
+import unicode
+
+// A mistake in one of the translator's files, which stops the run. A fact that's merely missing
+// isn't one, since it only holds back the notices that need it.
+pub data Fault { file: Text, line: Int, message: Text }
+
+pub type Row { file: Text, line: Int, pub readonly cells: Map<Text, Text> }
+
+// The column has to be one that `read` was asked for.
+pub fn Row.cell(self, column: Str) -> Str {
+  @cells.get(column) else panic("the table was checked for this column")
+}
+
+// A blank cell is a fact that wasn't supplied.
+pub fn Row.optional(self, column: Str) -> Text? {
+  if @cell(column).is_empty() { none } else { @cell(column) }
+}
+
+pub fn Row.required(self, column: Str) -> Text {
+  @optional(column) else fail @fault("the column \"{column}\" is blank")
+}
+
+pub fn Row.fault(self, message: Str) -> Fault { Fault { file: @file, line: @line, message } }
+
+// Trims the text, and leaves one space between its words.
+pub fn tidy(text: Str) -> Text { unicode.words(text).join(" ") }
+
+// Returns the form in which words are looked up, so that case, spacing and the way that an accent
+// or an apostrophe was typed don't matter.
+pub fn key(text: Str) -> Text { unicode.name_key(tidy(text)).replace("’", "'") }
+
+// Returns the rows that aren't blank. The table may have other columns too, such as one for notes.
+pub fn read(file: Str, text: Str, columns: [Str]) -> List<Row> {
+  read_rows(file, text, columns) catch csv.ParseError(e) {
+    fail Fault { file, line: e.line, message: "{e.kind.message()}" }
+  }
+}
+
+fn read_rows(file: Str, text: Str, columns: [Str]) -> List<Row> {
+  var reader = csv.named_reader(text, ','), rows = List<Row>()
+  reader.rename_columns(name => key(name))
+  for column in columns {
+    if not reader.names.has(column) {
+      fail Fault { file, line: 1, message: "there's no column named \"{column}\"" }
+    }
+  }
+
+  while reader.next() {
+    var row = Row { file, line: reader.line, cells: Map() }
+    for at, name in reader.names {
+      row.cells[name] = tidy(reader.row[at])
+      if row.cell(name).has_controls() { fail row.fault("a cell has a control character in it") }
+    }
+
+    if row.cells.any((_, cell) => not cell.is_empty()) { rows.push(row) }
+  }
+
+  rows
+}
