@@ -3,9 +3,7 @@
 pub type Problem =
   | query(word: Text, need: Need)  // The translator has to supply something.
 
-pub type Need =
-  | letter(mutation: Text, letter: Text)
-  | abbreviation
+pub type Need = letter(mutation: Text, letter: Text) | abbreviation
 
 // Says what the translator should do about a word.
 pub fn Need.advice(self) -> Text {

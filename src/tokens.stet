@@ -1,0 +1,70 @@
+// Text as a list of words and the gaps between them. Grammar changes a notice only by respelling a
+// token, so this is the one place that has to leave protected names alone.
+import unicode
+import ./tables
+
+pub type Token {
+  pub readonly given: Text,  // as it was supplied
+  pub readonly text: Text,   // as it will be printed
+  pub readonly is_word: Bool,
+  pub readonly is_protected: Bool,
+  pub label: Text = "",  // what a template says of the word, as "in" in yn[in]
+}
+  claim if @is_protected { @text == @given }
+
+pub fn Token.protect(edit self) {
+  claim @is_protected and @given == old @given
+
+  @text = @given
+  @is_protected = true
+}
+
+pub fn Token.respell(edit self, text: Str) {
+  claim @is_protected == old @is_protected and @given == old @given
+  claim @text == if @is_protected { @given } else { text }
+
+  if not @is_protected { @text = text }
+}
+
+pub fn Token.key(self) -> Text { tables.key(@text) }
+
+// An apostrophe inside a word starts a new one, so i'r is "i" and then "'r". A figure such as 08:30
+// or 1,200 is one word, and any word with a digit in it is protected from the start.
+pub fn split(text: Str) -> List<Token> {
+  chars = text.char_list()
+  var tokens = List<Token>(), run = "", is_word = false
+  for at, c in chars {
+    in_word = is_in_word(chars, at)
+    if not run.is_empty() and (in_word != is_word or (in_word and is_apostrophe(c))) {
+      tokens.push(new_token(replace(edit run, ""), is_word))
+    }
+
+    run.push_char(c)
+    is_word = in_word
+  }
+
+  if not run.is_empty() { tokens.push(new_token(run, is_word)) }
+  tokens
+}
+
+pub fn join(tokens: [Token]) -> Text { tokens.map(token => token.text).join("") }
+
+fn new_token(text: Str, is_word: Bool) -> Token {
+  Token { given: text, text, is_word, is_protected: text.bytes.any(byte => byte.is_digit()) }
+}
+
+fn is_in_word(chars: [Char], at: Size) -> Bool {
+  c = chars[at]
+  if is_word_char(c) { return true }
+  before = chars.get(at - 1) else return false
+  after = chars.get(at + 1) else return false
+  if is_apostrophe(c) { return is_word_char(before) and unicode.is_letter(after) }
+  c is '.' | ',' | ':' | '/' and before.is_digit() and after.is_digit()
+}
+
+// The range is the accents that are typed after their letter.
+fn is_word_char(c: Char) -> Bool {
+  unicode.is_letter(c) or c.is_digit() or c is '\u{300}'..='\u{36f}'
+}
+
+fn is_apostrophe(c: Char) -> Bool { c is '\'' | '’' }
