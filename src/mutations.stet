@@ -60,3 +60,22 @@ fn new_start(change: Change, letter: Str) -> Text {
     :prefix(added) => added + letter
   }
 }
+
+pub type Gender = masculine | feminine
+
+// What a word does to the next one: a mutation, which may be only for singular nouns of one gender.
+pub data Effect { mutation: Text, only_if: Gender? = none }
+
+// Reads a cell such as "soft" or "limited if feminine".
+pub fn read_effect(row: tables.Row) -> Effect? {
+  cell = tables.key(try row.optional("mutation"))
+  (mutation, some(condition)) = cell.cut_text(" if ") else return Effect { mutation: cell }
+  gender = Gender.from_name(condition)
+    else fail row.fault("expected masculine or feminine, but found \"{condition}\"")
+  Effect { mutation, only_if: gender }
+}
+
+// `gender` is none for any word but a singular noun.
+pub fn Effect.mutation_for(self, gender: Gender?) -> Text {
+  if @only_if is none or @only_if == gender { @mutation } else { unmutated }
+}

@@ -1,14 +1,17 @@
 // The reasons for holding a notice back.
 
-pub type Problem =
-  | query(word: Text, need: Need)  // The translator has to supply something.
+pub type Problem = query(word: Text, need: Need)  // The translator has to supply something.
 
-pub type Need = letter(mutation: Text, letter: Text) | abbreviation
+pub type Need = letter(mutation: Text, letter: Text) | abbreviation | sense(listed: List<Text>)
 
 // Says what the translator should do about a word.
 pub fn Need.advice(self) -> Text {
   match self {
     :letter(mutation, letter) => "give the {mutation} mutation of \"{letter}\" in mutations.csv"
     :abbreviation => "looks like an abbreviation: list it in protected.csv or exceptions.csv"
+    :sense(listed) => {
+      labels = listed.map(sense => "[{sense}]").join(" or ")
+      "say which sense is meant in templates.txt, by adding {labels}"
+    }
   }
 }
