@@ -2,13 +2,22 @@
 
 pub type Problem = query(word: Text, need: Need)  // The translator has to supply something.
 
-pub type Need = letter(mutation: Text, letter: Text) | abbreviation | sense(listed: List<Text>)
+pub type Need =
+  | letter(mutation: Text, letter: Text)
+  | abbreviation
+  | trigger
+  | sense(listed: List<Text>)
+  | pair(before: Text)
+  | second_article
 
 // Says what the translator should do about a word.
 pub fn Need.advice(self) -> Text {
   match self {
     :letter(mutation, letter) => "give the {mutation} mutation of \"{letter}\" in mutations.csv"
     :abbreviation => "looks like an abbreviation: list it in protected.csv or exceptions.csv"
+    :trigger => "say in triggers.csv which mutation it causes"
+    :pair(before) => "say in exceptions.csv how it's written with \"{before}\" before it"
+    :second_article => "begins a name that templates.txt has already put the article before"
     :sense(listed) => {
       labels = listed.map(sense => "[{sense}]").join(" or ")
       "say which sense is meant in templates.txt, by adding {labels}"

@@ -1,0 +1,6 @@
+words,written,notes
+gêm,gêm,never mutates
+braf,braf,never mutates
+nos da,nos da,
+a Wrecsam,a Wrecsam,this w is a consonant
+y wythnos,yr wythnos,this w is a vowel

@@ -1,0 +1,7 @@
+name
+Dŵr Cymru
+Galeri
+Morrisons
+Pontio
+Tesco
+Tŷ Pawb

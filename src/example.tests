@@ -1,0 +1,19 @@
+// The example's tables, for the tests of other modules.
+import ./grammar { Grammar }
+
+pub const files = embed "../example/grammar/"
+
+pub fn file(name: Str) -> Text {
+  (_, bytes) = files.first_where(((listed, _)) => listed == name) else panic("the example has it")
+  bytes.utf8_lossy()
+}
+
+pub fn tables() -> Grammar { Grammar.load(name => file(name)) }
+
+// The example's tables, with part of one file replaced.
+pub fn edited(edited_file: Str, part: Str, replacement: Str) -> Grammar {
+  if not file(edited_file).contains(part) { panic("the file has no such part") }
+  Grammar.load(name => {
+    if name == edited_file { file(name).replace_first(part, replacement) } else { file(name) }
+  })
+}

@@ -1,0 +1,41 @@
+// The translator's exceptions, which come before the rules.
+import ./tables
+import ./tokens
+
+pub data Pair { first: Text, second: Text }
+
+pub type Exceptions { pairs: Map<(Text, Text), Pair>, invariable: Set<Text> }
+
+pub fn Exceptions.parse(text: Str) -> Exceptions {
+  var exceptions = Exceptions { pairs: Map(), invariable: Set() }
+  for row in tables.read("exceptions.csv", text, ["words", "written"]) {
+    words = words_of(tables.key(row.required("words")))
+    written = words_of(row.required("written"))
+    if words is [word] and written is [same] and tables.key(same) == word {
+      exceptions.invariable.add(word)
+    } else if words is [first, second] and written is [new_first, new_second] {
+      if exceptions.pairs.has((first, second)) { fail row.fault("this pair is listed twice") }
+      exceptions.pairs[(first, second)] = Pair { first: new_first, second: new_second }
+    } else {
+      fail row.fault("expected two words in each column, or the same single word in both")
+    }
+  }
+
+  exceptions
+}
+
+fn words_of(text: Str) -> List<Text> {
+  tokens.split(text).filter(token => token.is_word).map(token => token.text)
+}
+
+// Returns how two words are written when they meet. Both are given unmutated.
+pub fn Exceptions.pair(self, first: Str, second: Str) -> Pair? {
+  @pairs.get((tables.key(first), tables.key(second)))
+}
+
+pub fn Exceptions.never_mutates(self, word: Str) -> Bool { @invariable.has(tables.key(word)) }
+
+test "a table that can't be understood is a fault" {
+  row = each("gêm,êm", "y dau,y ddau", "y dwy,ddwy", "a b c,a b c", "y dwy,")
+  expect Exceptions.parse("words,written\ny dau,y ddau\n{row}") fails tables.Fault { line: 3, .. }
+}

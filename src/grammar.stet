@@ -1,0 +1,28 @@
+// All of the translator's tables.
+import ./exceptions { Exceptions }
+import ./mutations { Mutations }
+import ./names { Names }
+import ./tables
+import ./triggers { Triggers }
+
+pub data Grammar {
+  mutations: Mutations,
+  triggers: Triggers,
+  exceptions: Exceptions,
+  protected: Names,
+}
+
+// `read` returns the text of the file with that name.
+pub fn Grammar.load<E>(read: fn(Str) -> Text fails E) -> Grammar {
+  var protected = Names.new()
+  for row in tables.read("protected.csv", read("protected.csv"), ["name"]) {
+    protected.add(row.required("name"))
+  }
+
+  Grammar {
+    mutations: Mutations.parse(read("mutations.csv")),
+    triggers: Triggers.parse(read("triggers.csv")),
+    exceptions: Exceptions.parse(read("exceptions.csv")),
+    protected,
+  }
+}

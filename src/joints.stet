@@ -1,0 +1,132 @@
+// What happens where two Welsh words meet. The second may mutate, and the first may change its form
+// to suit it, as when yn and Caerdydd become yng Nghaerdydd.
+import unicode
+import ./grammar { Grammar }
+import ./letters
+import ./mutations { Effect, Gender, unmutated }
+import ./problems { Problem }
+import ./tables
+import ./tokens { Token }
+import ./triggers { Trigger }
+
+// The word at this place in a line has to be fitted to the one before it.
+pub data Joint { at: Int, cause: Cause, role: Role }
+
+pub type Cause =
+  | trigger(chosen: Text?)  // The word before decides, unless the template chose a mutation.
+  | known(mutation: Text)   // Another rule has decided, such as that of a number and its noun.
+
+// A name may begin with a feminine noun, but no table says so.
+pub type Role = singular_noun(Gender) | name | other
+
+// Fit a line's joints from right to left, so that a word has taken its own form before it mutates,
+// as in "am ddeng munud".
+pub fn fit(edit line: List<Token>, joint: Joint, grammar: Grammar) {
+  at = joint.at
+  if not line[at].is_word { return }
+  if at < 2 or line[at - 1].text != " " or not line[at - 2].is_word {
+    mutation = match joint.cause {
+      :trigger(chosen) => chosen else unmutated
+      :known(decided) => decided
+    }
+
+    return mutate(edit line[at], mutation, grammar)
+  }
+
+  match joint.cause {
+    :trigger(chosen) => fit_to_trigger(edit line, at, joint.role, chosen, grammar)
+    :known(mutation) => if not apply_exception(edit line, at, grammar) {
+      mutate(edit line[at], mutation, grammar)
+    }
+  }
+}
+
+fn fit_to_trigger(edit line: List<Token>, at: Int, role: Role, chosen: Text?, grammar: Grammar) {
+  trigger = find_trigger(line[at - 2], chosen, grammar)
+  rewrite(edit line[at - 2], trigger.word)
+  if is_article(line[at]) and contract_article(edit line, at) { return }
+  if apply_exception(edit line, at, grammar) { return }
+
+  mutation = if chosen is some(name) { name } else { caused_by(trigger, line[at], role, grammar) }
+  mutate(edit line[at], mutation, grammar)
+  if trigger.forms.is_empty() or line[at - 2].key() == "'r" { return }
+
+  unsettled = Problem.query(line[at].given, :pair(trigger.word))
+  next = line[at].text
+  if letters.is_all_capitals(next) or next[0].is_digit() { fail unsettled }
+  rewrite(edit line[at - 2], trigger.form_before(next) else fail unsettled)
+}
+
+// A word needn't be listed if the template has chosen the mutation.
+fn find_trigger(token: Token, chosen: Text?, grammar: Grammar) -> Trigger {
+  word = table_name(token)
+  if grammar.triggers.find(word, token.label) is some(trigger) { return trigger }
+  mutation = chosen else fail Problem.query(word, :trigger)
+  Trigger { word, sense: "", effect: Effect { mutation }, forms: Map() }
+}
+
+// Returns the mutation that a trigger causes in this word.
+fn caused_by(trigger: Trigger, token: Token, role: Role, grammar: Grammar) -> Text {
+  effect = trigger.effect else fail Problem.query(trigger.word, :trigger)
+  match role {
+    :singular_noun(gender) => effect.mutation_for(gender)
+    :other => effect.mutation_for(none)
+    :name => {
+      if effect.only_if is not none and mutated(token, effect.mutation, grammar) != token.text {
+        fail Problem.query(token.given, :pair(trigger.word))
+      }
+
+      effect.mutation_for(none)
+    }
+  }
+}
+
+pub fn mutated(token: Token, mutation: Str, grammar: Grammar) -> Text {
+  if token.is_protected or grammar.exceptions.never_mutates(token.text) { return token.text }
+  grammar.mutations.apply(mutation, token.text)
+}
+
+fn mutate(edit token: Token, mutation: Str, grammar: Grammar) {
+  token.respell(mutated(token, mutation, grammar))
+}
+
+// Returns false if there's no exception for these two words, or it would alter a protected name.
+fn apply_exception(edit line: List<Token>, at: Int, grammar: Grammar) -> Bool {
+  pair = grammar.exceptions.pair(table_name(line[at - 2]), line[at].text) else return false
+  if line[at].is_protected and tables.key(pair.second) != line[at].key() { return false }
+  rewrite(edit line[at - 2], pair.first)
+  rewrite(edit line[at], pair.second)
+  true
+}
+
+// The tables know the article as y, however it's written.
+fn table_name(token: Token) -> Text {
+  if token.key() == "'r" { "y" } else { token.key() }
+}
+
+fn is_article(token: Token) -> Bool { not token.is_protected and token.key() is "y" | "yr" }
+
+// A name's article loses its capital after another word, and joins on to one that ends in a vowel:
+// yn y Bala, but i'r Bala. Returns true if it was joined on.
+fn contract_article(edit line: List<Token>, at: Int) -> Bool {
+  before = line[at - 2]
+  if table_name(before) == "y" { fail Problem.query(line[at].given, :second_article) }
+  if before.is_protected or not letters.ends_in_vowel(before.text) {
+    line[at].respell(line[at].key())
+    return false
+  }
+
+  line[at - 1].respell("")
+  line[at].respell("'r")
+  true
+}
+
+// Puts another form in a word's place, and keeps its capitals. The article 'r has no other form.
+fn rewrite(edit token: Token, form: Str) {
+  if token.key() == tables.key(form) or token.key() == "'r" { return }
+  if token.given.char_count() > 1 and letters.is_all_capitals(token.given) {
+    token.respell(unicode.upper(form))
+  } else {
+    token.respell(if letters.has_capital(token.given) { letters.capitalize(form) } else { form })
+  }
+}

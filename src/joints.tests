@@ -1,0 +1,70 @@
+import ./example
+
+// Fits a phrase to the words before it. The last of those may have a label, as in "yn[in] ".
+fn fitted(before: Str, phrase: Str, role: Role = :name, chosen: Text? = none) -> Text {
+  grammar = example.tables()
+  (words, label) = before.cut('[')
+  var line = tokens.split(if label is none { words } else { "{words} " })
+  if label is some(text) { line[line.size - 2].label = text.trim_suffix("] ") }
+  joint = Joint { at: line.size, cause: :trigger(chosen), role }
+  line.append(tokens.split(phrase))
+  grammar.protected.protect_in(edit line)
+  fit(edit line, joint, grammar)
+  tokens.join(line)
+}
+
+test fitted {
+  "i ", "Bangor"           => "i Fangor"
+  "o ", "Llan Ffestiniog"  => "o Lan Ffestiniog"
+  "i ", "Chwilog"          => "i Chwilog"
+  "ger ", "Bangor"         => "ger Bangor"
+  "yn[in] ", "Bangor"      => "ym Mangor"
+  "Yn[in] ", "Caernarfon"  => "Yng Nghaernarfon"
+  "YN[in] ", "Machynlleth" => "YM Machynlleth"
+  "yng ", "Dolgellau"      => "yn Nolgellau"
+  "a ", "Tywyn"            => "a Thywyn"
+  "a ", "Abersoch"         => "ac Abersoch"
+  "a ", "Wrecsam"          => "a Wrecsam"
+  "i: ", "Bangor"          => "i: Bangor"
+  "", "Bangor"             => "Bangor"
+}
+
+test "a name's article suits the word before" {
+  expect fitted("i ", "Y Bala") == "i'r Bala"
+  expect fitted("ac ", "Yr Wyddgrug") == "a'r Wyddgrug"
+  expect fitted("ym ", "Y Felinheli") == "yn y Felinheli"
+  expect fitted("Lle: ", "Y Bala") == "Lle: Y Bala"
+  expect fitted(each("y ", "yr ", "i'r "), "Y Bala") fails :query(_, :second_article)
+}
+
+test "the article suits a noun's gender and its first letter" {
+  feminine = Role.singular_noun(:feminine)
+  expect fitted("y ", "pont", feminine) == "y bont"
+  expect fitted("i’r ", "pont", feminine) == "i’r bont"
+  expect fitted("y ", "gardd", feminine) == "yr ardd"
+  expect fitted("y ", "llinell", feminine) == "y llinell"
+  expect fitted("y ", "gêm", feminine) == "y gêm"
+  expect fitted("Y ", "wythnos", feminine) == "Yr wythnos"
+  expect fitted("i'r ", "wythnos", feminine) == "i'r wythnos"
+  expect fitted("yr ", "bin", :singular_noun(:masculine)) == "y bin"
+}
+
+test "a protected name stays as it is, and the word before suits it" {
+  expect fitted("i ", "Tesco Bangor") == "i Tesco Bangor"
+  expect fitted("yn[in] ", "Galeri") == "yn Galeri"
+  expect fitted("yn[in] ", "Morrisons") == "ym Morrisons"
+  expect fitted("", "Dŵr Cymru", chosen: "soft") == "Dŵr Cymru"
+  expect fitted("Tesco ", "Y Bala", chosen: "none") == "Tesco y Bala"
+}
+
+test "a template may choose the mutation" {
+  expect fitted("ar gau ", "dydd Llun", chosen: "soft") == "ar gau ddydd Llun"
+  expect fitted("a ", "Abersoch", chosen: "none") == "ac Abersoch"
+}
+
+test "what the tables don't settle is asked about" {
+  expect fitted("trwy ", "Bangor") fails :query("trwy", :trigger)
+  expect fitted("yn ", "Bangor") fails :query("yn", :sense(_))
+  expect fitted("a ", each("Waunfawr", "M4", "999")) fails :query(_, :pair("a"))
+  expect fitted("y ", "Pont Menai") fails :query("Pont", :pair("y"))
+}
