@@ -1,0 +1,98 @@
+// Reads templates.txt.
+import ./tables { Fault }
+import ./wording { Paragraph }
+
+// What a field holds.
+pub type Kind = place | phrase | name | date | time
+
+pub data Template { fields: Map<Text, Kind>, paragraphs: List<Paragraph> }
+
+data Line { number: Int, text: Text }
+
+// Returns the templates by name.
+pub fn parse(text: Str) -> Map<Text, Template> {
+  var templates = Map<Text, Template>()
+  lines = read_lines(text)
+  var start = 0
+  while start < lines.size {
+    heading = lines[start]
+    name = template_name(heading) else fail heading.fault("expected a name, such as [road-closure]")
+    if templates.has(name) { fail heading.fault("there are two templates named {name}") }
+    rest = lines[start + 1..]
+    body = rest[..rest.find_where(line => template_name(line) is not none) else rest.size]
+    templates[name] = parse_template(heading, body)
+    start += 1 + body.size
+  }
+
+  templates
+}
+
+fn Line.fault(self, message: Str) -> Fault {
+  Fault { file: "templates.txt", line: @number, message }
+}
+
+// Drops comments and blank lines, and joins an indented line to the one before.
+fn read_lines(text: Str) -> List<Line> {
+  var lines = List<Line>()
+  for index, written in text.trim_prefix("\u{feff}").lines() {
+    line = Line { number: index + 1, text: tables.tidy(written) }
+    if line.text.is_empty() or written.starts_with("#") { continue }
+    if line.text.has_controls() { fail line.fault("the line has a control character in it") }
+    if written[0].is_space() and not lines.is_empty() {
+      lines[lines.size - 1].text.add(" {line.text}")
+    } else {
+      lines.push(line)
+    }
+  }
+
+  lines
+}
+
+fn template_name(line: Line) -> Text? {
+  tables.key(try (try line.text.strip_prefix("[")).strip_suffix("]"))
+}
+
+fn parse_template(heading: Line, body: [Line]) -> Template {
+  var template = Template { fields: Map(), paragraphs: [] }, at = 0
+  while at < body.size {
+    line = body[at]
+    if line.text.strip_prefix("cy:") is some(welsh) {
+      english = body.get(at + 1)?.text.strip_prefix("en:")
+        else fail line.fault("this Welsh has no en: line after it")
+      template.add_paragraph(line, welsh.trim(), english.trim())
+      at += 2
+    } else {
+      template.add_field(line)
+      at += 1
+    }
+  }
+
+  if template.paragraphs.is_empty() { fail heading.fault("this template has no paragraphs") }
+  for field, _ in template.fields {
+    if not template.paragraphs.any(paragraph => wording.has_field(paragraph.welsh, field)) {
+      fail heading.fault("this template never uses its field {field}")
+    }
+  }
+
+  template
+}
+
+fn Template.add_field(edit self, line: Line) {
+  if line.text.starts_with("en:") { fail line.fault("this English has no cy: line before it") }
+  (name, some(kind)) =
+    line.text.cut('=') else fail line.fault("expected cy:, or a field such as \"town = place\"")
+  field = tables.key(name)
+  if @fields.has(field) { fail line.fault("there are two fields named {field}") }
+  @fields[field] = Kind.from_name(tables.key(kind))
+    else fail line.fault("a field holds a place, phrase, name, date or time")
+}
+
+fn Template.add_paragraph(edit self, line: Line, welsh: Str, english: Str) {
+  if welsh.is_empty() or english.is_empty() { fail line.fault("one language is blank") }
+  paragraph = Paragraph.parse(welsh, english) catch e { fail line.fault(e.message) }
+  for slot in wording.slots(paragraph.welsh) {
+    if not @fields.has(slot.field) { fail line.fault("there's no field named {slot.field} above") }
+  }
+
+  @paragraphs.push(paragraph)
+}

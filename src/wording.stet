@@ -1,0 +1,124 @@
+// One paragraph of a template, in both languages.
+import ./letters
+import ./tables
+import ./tokens { Token }
+
+// `{town}` is a slot. `{Town}` asks for a capital, and `{town:soft}` for that mutation.
+pub data Slot { field: Text, has_capital: Bool, mutation: Text? }
+
+pub type Part = fixed(List<Token>) | slot(Slot)
+
+pub data Mistake { message: Text }
+
+pub type Paragraph { pub readonly welsh: List<Part>, pub readonly english: List<Part> }
+  // Neither language has a field that the other lacks.
+  claim every part in @welsh {
+    if part is :slot(slot) { has_field(@english, slot.field) }
+  }
+  claim every part in @english {
+    if part is :slot(slot) { has_field(@welsh, slot.field) }
+  }
+
+pub fn has_field(parts: [Part], field: Str) -> Bool {
+  claim result == any part in parts { part is :slot(slot) and slot.field == field }
+
+  parts.any(part => part is :slot(slot) and slot.field == field)
+}
+
+pub fn Paragraph.parse(welsh_text: Str, english_text: Str) -> Paragraph {
+  welsh = parse_parts(welsh_text)
+  english = parse_parts(english_text)
+  require_fields(welsh, english, "English")
+  require_fields(english, welsh, "Welsh")
+  require_same_figures(welsh, english)
+  if slots(english).any(slot => slot.mutation is not none) {
+    fail Mistake { message: "only Welsh has mutations" }
+  }
+
+  for at in 2..welsh.size {
+    if welsh[at] is :slot(slot) and slot.mutation is none and follows_slot(welsh, at) {
+      fail Mistake {
+        message: "\{{slot.field}} follows another field, so it needs a mutation or :none",
+      }
+    }
+  }
+
+  Paragraph { welsh, english }
+}
+
+pub fn slots(parts: [Part]) -> List<Slot> {
+  parts.filter_map(part => if part is :slot(slot) { slot } else { none })
+}
+
+// Returns true if there's only a space between this part and an earlier slot.
+pub fn follows_slot(parts: [Part], at: Int) -> Bool {
+  parts.get(at - 2) is some(:slot(_)) and parts[at - 1] is :fixed([gap]) and gap.text == " "
+}
+
+fn require_fields(parts: [Part], other: [Part], other_language: Str) {
+  claim succeeds == every part in parts {
+    if part is :slot(slot) { has_field(other, slot.field) }
+  }
+
+  for part in parts {
+    if part is :slot(slot) and not has_field(other, slot.field) {
+      fail Mistake { message: "the {other_language} leaves out \{{slot.field}}" }
+    }
+  }
+}
+
+fn require_same_figures(welsh: [Part], english: [Part]) {
+  if figures(welsh) == figures(english) { return }
+  (ours, theirs) = (figures(welsh).join(" "), figures(english).join(" "))
+  fail Mistake { message: "the figures differ: \"{ours}\" in Welsh, and \"{theirs}\" in English" }
+}
+
+// Leaves out the letters after a figure, which differ in 1af and 1st, but not those in A487.
+fn figures(parts: [Part]) -> List<Text> {
+  var found = List<Text>()
+  for part in parts {
+    :fixed(line) = part else continue
+    for token in line {
+      last_digit = token.text.bytes.find_last_where(byte => byte.is_digit()) else continue
+      found.push(token.text[..last_digit + 1])
+    }
+  }
+
+  found.sorted()
+}
+
+fn parse_parts(text: Str) -> List<Part> {
+  var parts = List<Part>(), rest = text
+  loop {
+    (fixed, opened) = rest.cut('{')
+    if not fixed.is_empty() { parts.push(:fixed(parse_fixed(fixed))) }
+    inside = opened else return parts
+    (slot, some(after)) = inside.cut('}') else fail Mistake { message: "a \{ isn't closed" }
+    (field, mutation) = slot.cut(':')
+    parts.push(:slot(Slot {
+      field: tables.key(field),
+      has_capital: letters.has_capital(field),
+      mutation: mutation.map(name => tables.key(name)),
+    }))
+
+    rest = after
+  }
+}
+
+// A label in square brackets belongs to the word that it follows.
+fn parse_fixed(text: Str) -> List<Token> {
+  var line = List<Token>(), rest = text
+  loop {
+    (words, opened) = rest.cut('[')
+    if words.has('}') or words.has(']') { fail Mistake { message: "a } or ] was never opened" } }
+    line.append(tokens.split(words))
+    inside = opened else return line
+    (label, some(after)) = inside.cut(']') else fail Mistake { message: "a [ isn't closed" }
+    if words.is_empty() or not line[line.size - 1].is_word {
+      fail Mistake { message: "[{label}] has to come straight after a word" }
+    }
+
+    line[line.size - 1].label = tables.key(label)
+    rest = after
+  }
+}

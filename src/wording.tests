@@ -1,0 +1,29 @@
+test "a paragraph is read as slots and labeled words" {
+  paragraph = Paragraph.parse(`{Date:Soft} yn[in] {town}`, `In {town} on {date}`)
+  expect paragraph.welsh is [:slot(date), :fixed([_, word, _]), :slot(_)]
+    and date == Slot { field: "date", has_capital: true, mutation: "soft" }
+    and (word.text, word.label) == ("yn", "in")
+}
+
+fn mistake(welsh: Str, english: Str) -> Text {
+  _ = Paragraph.parse(welsh, english) catch e { return e.message }
+  ""
+}
+
+test mistake {
+  `o {a} i {b}`, `from {a}`  => `the English leaves out {b}`
+  `o {a}`, `from {a} to {b}` => `the Welsh leaves out {b}`
+  `{a} {b}`, `{a} {b}`       => `{b} follows another field, so it needs a mutation or :none`
+  `{a} {b:none}`, `{b} {a}`  => ""
+  `{a}`, `{a:soft}`          => "only Welsh has mutations"
+  `{a`, `{a}`                => `a { isn't closed`
+  `a}`, `a`                  => "a } or ] was never opened"
+  "yn[in", "in"              => "a [ isn't closed"
+  "yn [in]", "in"            => "[in] has to come straight after a word"
+}
+
+test "the figures in the fixed wording have to match" {
+  expect mistake("y 1af, am 7yb, ar yr A5", "the A5 at 7am on the 1st") == ""
+  expect mistake("1.5", "5.1") == `the figures differ: "1.5" in Welsh, and "5.1" in English`
+  expect mistake("A5, 2", each("B5, 2", "A5", "A5, 2, 2", "A5, 20")) != ""
+}
