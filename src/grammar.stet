@@ -1,5 +1,6 @@
 // All of the translator's tables.
 import ./exceptions { Exceptions }
+import ./glossary { Glossary }
 import ./mutations { Mutations }
 import ./names { Names }
 import ./tables
@@ -10,6 +11,8 @@ pub data Grammar {
   triggers: Triggers,
   exceptions: Exceptions,
   protected: Names,
+  places: Glossary,
+  phrases: Glossary,
 }
 
 // `read` returns the text of the file with that name.
@@ -24,5 +27,7 @@ pub fn Grammar.load<E>(read: fn(Str) -> Text fails E) -> Grammar {
     triggers: Triggers.parse(read("triggers.csv")),
     exceptions: Exceptions.parse(read("exceptions.csv")),
     protected,
+    places: Glossary.parse("places.csv", read("places.csv")),
+    phrases: Glossary.parse("phrases.csv", read("phrases.csv")),
   }
 }

@@ -1,5 +1,6 @@
 // Finds names of one or more words in running text.
 import ./letters
+import ./tables
 import ./tokens { Token }
 
 // A name was found at tokens[start..end].
@@ -54,4 +55,11 @@ pub fn Names.protect_in(self, edit line: List<Token>) {
   for mention in @mentions(line) {
     for at in mention.start..mention.end { line[at].protect() }
   }
+}
+
+// Returns the listed spelling, if the whole text is one of these names.
+pub fn Names.spelling_of(self, text: Str) -> Text? {
+  mention = try @mentions(tokens.split(text))
+    .first_where(found => { tables.key(found.name) == tables.key(text) })
+  mention.name
 }

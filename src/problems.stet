@@ -1,6 +1,8 @@
 // The reasons for holding a notice back.
 
-pub type Problem = query(word: Text, need: Need)  // The translator has to supply something.
+pub type Problem =
+  | query(word: Text, need: Need)  // The translator has to supply something.
+  | bad_data(message: Text)        // The council has to correct its data.
 
 pub type Need =
   | letter(mutation: Text, letter: Text)
@@ -9,6 +11,9 @@ pub type Need =
   | sense(listed: List<Text>)
   | pair(before: Text)
   | second_article
+  | translation(file: Text)
+  | choice(listed: List<Text>)
+  | protected_name(name: Text)
 
 // Says what the translator should do about a word.
 pub fn Need.advice(self) -> Text {
@@ -18,6 +23,9 @@ pub fn Need.advice(self) -> Text {
     :trigger => "say in triggers.csv which mutation it causes"
     :pair(before) => "say in exceptions.csv how it's written with \"{before}\" before it"
     :second_article => "begins a name that templates.txt has already put the article before"
+    :translation(file) => "give its Welsh in {file}"
+    :choice(listed) => "could be {listed.join(" or ")}: put the one that's meant in the data"
+    :protected_name(name) => "has to keep the protected name {name}, which its English has"
     :sense(listed) => {
       labels = listed.map(sense => "[{sense}]").join(" or ")
       "say which sense is meant in templates.txt, by adding {labels}"

@@ -1,0 +1,36 @@
+// A table of English names or phrases and their Welsh.
+import ./problems { Problem }
+import ./tables
+
+pub data Entry { english: Text, welsh: Text }
+
+pub type Glossary {
+  file: Text,
+  by_english: Map<Text, List<Entry>>,
+  by_welsh: Map<Text, List<Entry>>,
+}
+
+pub fn Glossary.parse(file: Str, text: Str) -> Glossary {
+  var glossary = Glossary { file, by_english: Map(), by_welsh: Map() }
+  for row in tables.read(file, text, ["english", "welsh"]) {
+    english = row.required("english")
+    entry = Entry { english, welsh: row.optional("welsh") else continue }
+    glossary.by_english.get_or_insert(english_key(english), []).push_unique(entry)
+    glossary.by_welsh.get_or_insert(tables.key(entry.welsh), []).push_unique(entry)
+  }
+
+  glossary
+}
+
+fn english_key(english: Str) -> Text { tables.key(english).trim_prefix("the ") }
+
+// Two places may share an English name, as the two Newports do. The data then has to give the
+// Welsh.
+pub fn Glossary.find(self, name: Str) -> Entry {
+  entries = @by_english.get(english_key(name))
+    else @by_welsh.get(tables.key(name))
+    else fail Problem.query(name, :translation(@file))
+  if entries is [only] { return only }
+  choices = entries.map(entry => "{entry.welsh} ({entry.english})")
+  fail Problem.query(name, :choice(choices))
+}

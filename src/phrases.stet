@@ -1,0 +1,133 @@
+// Turns a cell of the council's data into a phrase. Each value is read once, and both languages are
+// worded from that reading by the same function, so that they can't drift apart.
+import time
+import ./glossary { Entry }
+import ./grammar { Grammar }
+import ./joints { Joint, Role }
+import ./problems { Problem }
+import ./templates { Kind }
+import ./tokens { Token }
+
+// The Welsh isn't mutated yet. `role` is that of its first word, and `joints` are those inside it.
+pub data Phrase {
+  welsh: List<Token> = [],
+  english: List<Token> = [],
+  role: Role = :other,
+  joints: List<Joint> = [],
+}
+
+const weekdays: List<Text> = [
+  "Monday", "Tuesday", "Wednesday", "Thursday", "Friday", "Saturday", "Sunday",
+]
+
+// A cell may list several values, with semicolons between them. Returns none if it adds a problem.
+pub fn of_cell(kind: Kind, cell: Str, grammar: Grammar, edit problems: List<Problem>) -> Phrase? {
+  if kind is :name { return verbatim(cell) }
+  values = cell.split(';').map(value => value.trim())
+  var parts = List<Phrase>()
+  for value in values {
+    parts.push(of_value(kind, value, grammar) catch problem {
+      problems.push(problem)
+      continue
+    })
+  }
+
+  if parts.size < values.size { return none }
+  list(parts, grammar) catch problem {
+    problems.push(problem)
+    none
+  }
+}
+
+fn of_value(kind: Kind, value: Str, grammar: Grammar) -> Phrase {
+  if value.is_empty() { fail Problem.bad_data("a list has an empty entry") }
+  match kind {
+    :place => place(value, grammar)
+    :phrase => translated(grammar.phrases.find(value), grammar)
+    :name => verbatim(value)
+    :date => date(value, grammar)
+    :time => time_of_day(value)
+  }
+}
+
+// Adds one phrase to the end of another, and returns where its Welsh starts.
+pub fn Phrase.append(edit self, other: Phrase) -> Int {
+  start = @welsh.size
+  @welsh.extend(other.welsh)
+  @english.extend(other.english)
+  for joint in other.joints { @joints.push(Joint { ..joint, at: start + joint.at }) }
+  start
+}
+
+fn plain(welsh: Str, english: Str, role: Role = :other) -> Phrase {
+  Phrase { welsh: tokens.split(welsh), english: tokens.split(english), role }
+}
+
+// As in "Bangor, y Bala a Chricieth". A word before the list mutates only its first entry.
+fn list(parts: [Phrase], grammar: Grammar) -> Phrase {
+  var whole = Phrase { role: parts[0].role }
+  for index, part in parts {
+    is_last = index > 0 and index == parts.size - 1
+    if is_last {
+      var conjunction = plain(" {grammar.phrases.find("and").welsh} ", " and ")
+      for edit token in conjunction.welsh { token.label = "and" }
+      _ = whole.append(conjunction)
+    } else if index > 0 {
+      _ = whole.append(plain(", ", ", "))
+    }
+
+    at = whole.append(part)
+    if index > 0 {
+      whole.joints.push(Joint { at, cause: :trigger(none), role: part.role })
+    }
+  }
+
+  whole
+}
+
+fn verbatim(name: Str) -> Phrase {
+  var phrase = plain(name, name, :name)
+  for edit token in phrase.welsh { token.protect() }
+  for edit token in phrase.english { token.protect() }
+  phrase
+}
+
+// A protected name is the same in both languages, so it needn't be in places.csv.
+fn place(name: Str, grammar: Grammar) -> Phrase {
+  if grammar.protected.spelling_of(name) is some(protected) { return verbatim(protected) }
+  translated(grammar.places.find(name), grammar)
+}
+
+fn translated(entry: Entry, grammar: Grammar) -> Phrase {
+  phrase = plain(entry.welsh, entry.english, :name)
+  kept = grammar.protected.mentions(phrase.welsh)
+  for mention in grammar.protected.mentions(phrase.english) {
+    if not kept.any(other => other.name == mention.name) {
+      fail Problem.query(entry.welsh, :protected_name(mention.name))
+    }
+  }
+
+  phrase
+}
+
+// Only the ISO form is read, since 03/04/2027 may be in March or April.
+fn date(value: Str, grammar: Grammar) -> Phrase {
+  day = time.Date.parse(value)
+    else fail Problem.bad_data("\"{value}\" isn't a date such as 2027-03-01")
+  weekday = weekdays[day.weekday() - 1]
+  month = time.month_names[day.month - 1]
+  (welsh_weekday, welsh_month) = (grammar.phrases.find(weekday), grammar.phrases.find(month))
+  plain(
+    "{welsh_weekday.welsh} {day.day} {welsh_month.welsh} {day.year}",
+    "{weekday} {day.day} {month} {day.year}",
+  )
+}
+
+fn time_of_day(value: Str) -> Phrase {
+  written = value.pad_start(5, '0')
+  if written.size != 5 or value.size < 4 or time.TimeOfDay.parse(written) is none {
+    fail Problem.bad_data("\"{value}\" isn't a time such as 08:30")
+  }
+
+  plain(written, written)
+}

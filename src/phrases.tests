@@ -1,0 +1,50 @@
+import ./example
+
+// Returns both languages, with the Welsh not yet mutated.
+fn worded(kind: Kind, cell: Str) -> Text {
+  var problems = List<Problem>()
+  phrase = of_cell(kind, cell, example.tables(), edit problems) else panic("{problems}")
+  "{tokens.join(phrase.welsh)} / {tokens.join(phrase.english)}"
+}
+
+fn problems_of(kind: Kind, cell: Str, grammar: Grammar = example.tables()) -> List<Problem> {
+  var problems = List<Problem>()
+  expect of_cell(kind, cell, grammar, edit problems) is none
+  problems
+}
+
+test worded {
+  :place, "CARDIFF"            => "Caerdydd / Cardiff"
+  :place, "Trefdraeth"         => "Trefdraeth / Newport"
+  :place, "A487"               => "yr A487 / the A487"
+  :place, "PONTIO"             => "Pontio / Pontio"
+  :place, "Mold; Bangor;Tywyn" => "Yr Wyddgrug, Bangor a Tywyn / Mold, Bangor and Tywyn"
+  :phrase, "monday"            => "dydd Llun / Monday"
+  :name, "Jones; Jones"        => "Jones; Jones / Jones; Jones"
+  :date, "2028-02-29"          => "dydd Mawrth 29 Chwefror 2028 / Tuesday 29 February 2028"
+  :time, "7:05"                => "07:05 / 07:05"
+}
+
+test "each place that's unknown or ambiguous is asked about" {
+  expect problems_of(:place, "Nefyn; Bangor; Newport; Pontio Road") == [
+    :query("Nefyn", :translation("places.csv")),
+    :query("Newport", :choice(["Casnewydd (Newport)", "Trefdraeth (Newport)"])),
+    :query("Pontio Road", :translation("places.csv")),
+  ]
+}
+
+test "a blank translation is one that wasn't supplied" {
+  expect problems_of(:date, "2027-03-01", example.edited("phrases.csv", "March,Mawrth", "March,"))
+    == [:query("March", :translation("phrases.csv"))]
+}
+
+test "a translation can't alter a protected name" {
+  grammar = example.edited("places.csv", "parcio Tesco", "parcio Tesgo")
+  expect problems_of(:place, "Tesco car park", grammar)
+    == [:query("maes parcio Tesgo", :protected_name("Tesco"))]
+}
+
+test "a value that can't be read is a mistake in the data" {
+  expect problems_of(:date, each("03/04/2027", "2027-02-29", "2027-03-01;")) is [:bad_data(_)]
+  expect problems_of(:time, each("25:00", "8", ":30", "08:30:15", "7pm")) is [:bad_data(_)]
+}
