@@ -25,6 +25,8 @@ pub fn fit(edit line: List<Token>, joint: Joint, grammar: Grammar) {
   at = joint.at
   if not line[at].is_word { return }
   if at < 2 or line[at - 1].text != " " or not line[at - 2].is_word {
+    is_after_comma = at > 0 and line[at - 1].text == ", "
+    if is_after_comma and is_article(line[at]) { line[at].respell(line[at].key()) }
     mutation = match joint.cause {
       :trigger(chosen) => chosen else unmutated
       :known(decided) => decided

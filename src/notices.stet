@@ -1,0 +1,110 @@
+// Fills in one template from one row of data.
+import ./grammar { Grammar }
+import ./joints { Cause, Joint }
+import ./letters
+import ./phrases { Phrase }
+import ./problems { Problem }
+import ./templates { Template }
+import ./tokens { Token }
+import ./wording { Part }
+
+pub data Bilingual { welsh: Text, english: Text }
+
+// A notice is written in both languages, or in neither.
+pub type Outcome = written(paragraphs: List<Bilingual>) | held(problems: List<Problem>)
+
+// `cells` has the row's cells by column.
+pub fn fill(template: Template, cells: Map<Text, Text>, grammar: Grammar) -> Outcome {
+  var problems = List<Problem>()
+  values = read_fields(template, cells, grammar, edit problems)
+  var paragraphs = List<Bilingual>()
+  for paragraph in template.paragraphs {
+    paragraphs.push(Bilingual {
+      welsh: tokens.join(welsh_line(paragraph.welsh, values, grammar, edit problems)),
+      english: tokens.join(english_line(paragraph.english, values, grammar)),
+    })
+  }
+
+  if problems.is_empty() { :written(paragraphs) } else { :held(problems) }
+}
+
+// Leaves out each field that has a problem. The rest of the notice is still worked through, so that
+// the translator hears of as much as possible at once.
+fn read_fields(
+  template: Template,
+  cells: Map<Text, Text>,
+  grammar: Grammar,
+  edit problems: List<Problem>,
+) -> Map<Text, Phrase> {
+  var values = Map<Text, Phrase>()
+  for field, kind in template.fields {
+    cell = cells.get(field) else ""
+    if cell.is_empty() {
+      problems.push(:bad_data("no {field} is given"))
+    } else if cell.has_controls() {
+      problems.push(:bad_data("the {field} has a control character in it"))
+    } else if phrases.of_cell(kind, cell, grammar, edit problems) is some(phrase) {
+      values[field] = phrase
+    }
+  }
+
+  values
+}
+
+fn welsh_line(
+  parts: [Part],
+  values: Map<Text, Phrase>,
+  grammar: Grammar,
+  edit problems: List<Problem>,
+) -> List<Token> {
+  var line = List<Token>(), to_fit = List<Joint>(), capitals = List<Int>()
+  for index, part in parts {
+    match part {
+      :fixed(words) => line.extend(words)
+      :slot(slot) => {
+        phrase = values.get(slot.field) else continue
+        at = line.size
+        line.extend(phrase.welsh)
+        to_fit.push(Joint { at, cause: cause_of(parts, index, slot), role: phrase.role })
+        for joint in phrase.joints { to_fit.push(Joint { ..joint, at: at + joint.at }) }
+        if index == 0 or slot.has_capital { capitals.push(at) }
+      }
+    }
+  }
+
+  grammar.protected.protect_in(edit line)
+  for joint in reverse to_fit.sorted_by(joint => joint.at) {
+    joints.fit(edit line, joint, grammar) catch problem { problems.push(problem) }
+  }
+
+  capitalize(edit line, capitals)
+  line
+}
+
+// The last word of another field is never taken for a trigger, even if it's spelled like one.
+fn cause_of(parts: [Part], index: Int, slot: wording.Slot) -> Cause {
+  if slot.mutation is some(chosen) and wording.follows_slot(parts, index) { return :known(chosen) }
+  :trigger(slot.mutation)
+}
+
+fn english_line(parts: [Part], values: Map<Text, Phrase>, grammar: Grammar) -> List<Token> {
+  var line = List<Token>(), capitals = List<Int>()
+  for index, part in parts {
+    match part {
+      :fixed(words) => line.extend(words)
+      :slot(slot) => {
+        phrase = values.get(slot.field) else continue
+        if index == 0 or slot.has_capital { capitals.push(line.size) }
+        line.extend(phrase.english)
+      }
+    }
+  }
+
+  grammar.protected.protect_in(edit line)
+  capitalize(edit line, capitals)
+  line
+}
+
+fn capitalize(edit line: List<Token>, places: [Int]) {
+  for at in places { line[at].respell(letters.capitalize(line[at].text)) }
+}
