@@ -1,0 +1,67 @@
+// Makes a notice from each row of the council's data.
+import csv
+import ./grammar { Grammar }
+import ./notices { Outcome }
+import ./tables { Fault }
+import ./templates { Template }
+
+// The column that names each row's template.
+const template_column = "notice"
+
+// `line` is where the row starts in the data.
+pub data Notice { line: Int, outcome: Outcome }
+
+pub data Row { line: Int, cells: List<Text> }
+pub data Sheet { columns: List<Text>, rows: List<Row> }
+
+// Keeps a row that has the wrong number of cells, so that it holds back only its own notice.
+pub fn Sheet.parse(file: Str, text: Str) -> Sheet {
+  var reader = csv.reader(text, ','), rows = List<Row>()
+  while (reader.next() catch e {
+    fail Fault { file, line: e.line, message: "{e.kind.message()}" }
+  }) {
+    row = Row { line: reader.line, cells: reader.row.map(cell => tables.tidy(cell)) }
+    if row.cells.any(cell => not cell.is_empty()) { rows.push(row) }
+  }
+
+  if rows.is_empty() { fail Fault { file, line: 1, message: "the file is empty" } }
+  header = rows.remove(0)
+  columns = header.cells.map(name => tables.key(name))
+  var seen = Set<Text>()
+  for name in columns {
+    if not name.is_empty() and not seen.add(name) {
+      fail Fault { file, line: header.line, message: "two columns are named \"{name}\"" }
+    }
+  }
+
+  if not seen.has(template_column) {
+    fail Fault { file, line: header.line, message: "there's no column named \"{template_column}\"" }
+  }
+
+  Sheet { columns, rows }
+}
+
+pub fn merge(sheet: Sheet, by_name: Map<Text, Template>, grammar: Grammar) -> List<Notice> {
+  // Each row has its own notice, whether that's written or held, and they stay in order.
+  claim result.size == sheet.rows.size
+  claim every at in 0..result.size { result[at].line == sheet.rows[at].line }
+
+  sheet.rows.map(row => Notice {
+    line: row.line,
+    outcome: merge_row(sheet.columns, row, by_name, grammar),
+  })
+}
+
+fn merge_row(columns: [Text], row: Row, by_name: Map<Text, Template>, grammar: Grammar) -> Outcome {
+  if row.cells.size != columns.size {
+    cell_count = row.cells.size.with_noun("cell", "cells")
+    return :held([:bad_data("the row has {cell_count}, and the heading has {columns.size}")])
+  }
+
+  var cells = Map<Text, Text>()
+  for at, column in columns { cells[column] = row.cells[at] }
+  name = cells.get(template_column) else panic("the sheet was checked for this column")
+  template = by_name.get(tables.key(name))
+    else return :held([:bad_data("there's no template named \"{name}\"")])
+  notices.fill(template, cells, grammar)
+}

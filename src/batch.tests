@@ -1,0 +1,20 @@
+import ./example
+
+test "a bad row holds back only its own notice" {
+  by_name = templates.parse("[trip]\ntown = place\ncy: i \{town}\nen: to \{town}")
+  sheet = Sheet.parse("d.csv", "Town,Notice\nBangor\n,\nBangor,tour\n Bangor ,TRIP\n")
+  expect merge(sheet, by_name, example.tables()) == [
+    Notice { line: 2, outcome: :held([:bad_data("the row has 1 cell, and the heading has 2")]) },
+    Notice { line: 4, outcome: :held([:bad_data("there's no template named \"tour\"")]) },
+    Notice {
+      line: 5,
+      outcome: :written([notices.Bilingual { welsh: "i Fangor", english: "to Bangor" }]),
+    },
+  ]
+}
+
+test "data that can't be read as a table is a fault" {
+  expect Sheet.parse("d.csv", each("", "town\n", "notice,a,A\n", "notice\n\"a\n")) fails Fault {
+    ..,
+  }
+}
