@@ -1,0 +1,35 @@
+// The list of what was held back, and why.
+import ./batch { Notice }
+import ./letters
+import ./problems { Need }
+
+// Lists each word once, in the order of the Welsh alphabet, with the lines that are waiting for it.
+pub fn report(notices: [Notice]) -> Text {
+  var held = List<Int>(), queries = Map<(Text, Need), List<Int>>(), mistakes = ""
+  for notice in notices {
+    :held(problems) = notice.outcome else continue
+    held.push(notice.line)
+    for problem in Set.of(problems) {
+      match problem {
+        :query(word, need) => queries.get_or_insert((word, need), []).push(notice.line)
+        :bad_data(message) => mistakes.add("  line {notice.line}: {message}\n")
+      }
+    }
+  }
+
+  var text = "{(notices.size - held.size).with_noun("notice", "notices")} written"
+  if held.is_empty() { return "{text}.\n" }
+  text.add(", and {held.size} held back ({line_list(held)}).\n")
+  if not queries.is_empty() { text.add("\nWords for the translator:\n") }
+  for entry in queries.entry_list().sorted_by(entry => letters.sort_key(entry.key.0)) {
+    (word, need) = entry.key
+    text.add("  {word}: {need.advice()} ({line_list(entry.value)})\n")
+  }
+
+  if not mistakes.is_empty() { text.add("\nMistakes in the data:\n{mistakes}") }
+  text
+}
+
+fn line_list(lines: [Int]) -> Text {
+  "{if lines.size == 1 { "line" } else { "lines" }} {lines.map(line => "{line}").join(", ")}"
+}
