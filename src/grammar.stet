@@ -3,6 +3,7 @@ import ./exceptions { Exceptions }
 import ./glossary { Glossary }
 import ./mutations { Mutations }
 import ./names { Names }
+import ./numbers { Numbers }
 import ./tables
 import ./triggers { Triggers }
 
@@ -13,6 +14,7 @@ pub data Grammar {
   protected: Names,
   places: Glossary,
   phrases: Glossary,
+  numbers: Numbers,
 }
 
 // `read` returns the text of the file with that name.
@@ -29,5 +31,6 @@ pub fn Grammar.load<E>(read: fn(Str) -> Text fails E) -> Grammar {
     protected,
     places: Glossary.parse("places.csv", read("places.csv")),
     phrases: Glossary.parse("phrases.csv", read("phrases.csv")),
+    numbers: Numbers.parse(read("numbers.csv")),
   }
 }

@@ -52,11 +52,18 @@ fn fit_to_trigger(edit line: List<Token>, at: Int, role: Role, chosen: Text?, gr
   mutation = if chosen is some(name) { name } else { caused_by(trigger, line[at], role, grammar) }
   mutate(edit line[at], mutation, grammar)
   if trigger.forms.is_empty() or line[at - 2].key() == "'r" { return }
+  rewrite(edit line[at - 2], form_before(trigger, line[at], mutation, grammar))
+}
 
-  unsettled = Problem.query(line[at].given, :pair(trigger.word))
-  next = line[at].text
-  if letters.is_all_capitals(next) or next[0].is_digit() { fail unsettled }
-  rewrite(edit line[at - 2], trigger.form_before(next) else fail unsettled)
+// A figure counts as the word that's said for it, so "a" is "ac" before 11, which is un ar ddeg.
+fn form_before(trigger: Trigger, next: Token, mutation: Str, grammar: Grammar) -> Text {
+  unsettled = Problem.query(next.given, :pair(trigger.word))
+  if letters.is_all_capitals(next.text) { fail unsettled }
+  if not next.text[0].is_digit() { return trigger.form_before(next.text) else fail unsettled }
+
+  aloud = grammar.numbers.first_word_aloud(next.text)
+    else fail Problem.query(next.given, :reading(trigger.word))
+  trigger.form_before(grammar.mutations.apply(mutation, aloud)) else fail unsettled
 }
 
 // A word needn't be listed if the template has chosen the mutation.
@@ -94,8 +101,14 @@ fn mutate(edit token: Token, mutation: Str, grammar: Grammar) {
 
 // Returns false if there's no exception for these two words, or it would alter a protected name.
 fn apply_exception(edit line: List<Token>, at: Int, grammar: Grammar) -> Bool {
-  pair = grammar.exceptions.pair(table_name(line[at - 2]), line[at].text) else return false
-  if line[at].is_protected and tables.key(pair.second) != line[at].key() { return false }
+  first = table_name(line[at - 2])
+  var second = line[at].key()
+  if grammar.exceptions.pair(first, second) is none {
+    second = grammar.numbers.first_word_aloud(second) else return false
+  }
+
+  pair = grammar.exceptions.pair(first, second) else return false
+  if line[at].is_protected and tables.key(pair.second) != tables.key(second) { return false }
   rewrite(edit line[at - 2], pair.first)
   rewrite(edit line[at], pair.second)
   true

@@ -57,6 +57,14 @@ test "a protected name stays as it is, and the word before suits it" {
   expect fitted("Tesco ", "Y Bala", chosen: "none") == "Tesco y Bala"
 }
 
+test "the word before a figure suits how it's read aloud" {
+  expect fitted("a ", "08:30") == "ac 08:30"
+  expect fitted("a ", "11") == "ac 11"
+  expect fitted("a ", "18:00") == "a 18:00"
+  expect fitted("yn[in] ", "15") == "ym 15"
+  expect fitted("i ", "999") == "i 999"
+}
+
 test "a template may choose the mutation" {
   expect fitted("ar gau ", "dydd Llun", chosen: "soft") == "ar gau ddydd Llun"
   expect fitted("a ", "Abersoch", chosen: "none") == "ac Abersoch"
@@ -65,6 +73,7 @@ test "a template may choose the mutation" {
 test "what the tables don't settle is asked about" {
   expect fitted("trwy ", "Bangor") fails :query("trwy", :trigger)
   expect fitted("yn ", "Bangor") fails :query("yn", :sense(_))
-  expect fitted("a ", each("Waunfawr", "M4", "999")) fails :query(_, :pair("a"))
+  expect fitted("a ", each("Waunfawr", "M4")) fails :query(_, :pair("a"))
+  expect fitted("a ", "999") fails :query("999", :reading("a"))
   expect fitted("y ", "Pont Menai") fails :query("Pont", :pair("y"))
 }

@@ -10,6 +10,7 @@ pub type Need =
   | trigger
   | sense(listed: List<Text>)
   | pair(before: Text)
+  | reading(before: Text)
   | second_article
   | translation(file: Text)
   | choice(listed: List<Text>)
@@ -22,6 +23,7 @@ pub fn Need.advice(self) -> Text {
     :abbreviation => "looks like an abbreviation: list it in protected.csv or exceptions.csv"
     :trigger => "say in triggers.csv which mutation it causes"
     :pair(before) => "say in exceptions.csv how it's written with \"{before}\" before it"
+    :reading(before) => "say in numbers.csv how it's read aloud, for the \"{before}\" before it"
     :second_article => "begins a name that templates.txt has already put the article before"
     :translation(file) => "give its Welsh in {file}"
     :choice(listed) => "could be {listed.join(" or ")}: put the one that's meant in the data"

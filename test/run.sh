@@ -11,4 +11,4 @@ compare() {
   [ "$code" = "$2" ] || { echo "$1: expected exit code $2, but got $code"; exit 1; }
 }
 
-compare closures 1
+compare closures 0

@@ -1,5 +1,24 @@
-0 notices written, and 2 held back (lines 2, 3).
+===================================================================================================
+Cau ffordd ym Mangor                             | Road closure in Bangor
+                                                 |
+Bydd Ffordd Caergybi ar gau ddydd Llun 1 Mawrth  | Holyhead Road will be closed on Monday 1 March
+2027 rhwng 07:00 a 18:00 oherwydd gwaith         | 2027 between 07:00 and 18:00 because of water
+atgyweirio prif bibell ddŵr gan Dŵr Cymru.       | main repairs by Dŵr Cymru.
+                                                 |
+Dilynwch y gwyriad drwy Fethesda, Llanberis a    | Follow the diversion through Bethesda, Llanberis
+Chaernarfon. Ffoniwch 01632 960123 am ragor o    | and Caernarfon. Call 01632 960123 for more
+wybodaeth.                                       | information.
+===================================================================================================
 
-Words for the translator:
-  18:00: say in exceptions.csv how it's written with "a" before it (line 2)
-  11:00: say in exceptions.csv how it's written with "a" before it (line 3)
+===================================================================================================
+Cau ffordd ym Mhorthmadog                        | Road closure in Porthmadog
+                                                 |
+Bydd yr A487 ar gau ddydd Mawrth 9 Mawrth 2027   | The A487 will be closed on Tuesday 9 March 2027
+rhwng 06:30 ac 11:00 oherwydd gwaith ailwynebu   | between 06:30 and 11:00 because of resurfacing
+gan Griffiths.                                   | by Griffiths.
+                                                 |
+Dilynwch y gwyriad drwy Chwilog a'r Bala.        | Follow the diversion through Chwilog and Bala.
+Ffoniwch 01632 960123 am ragor o wybodaeth.      | Call 01632 960123 for more information.
+===================================================================================================
+
+2 notices written.
