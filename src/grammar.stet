@@ -3,6 +3,7 @@ import ./exceptions { Exceptions }
 import ./glossary { Glossary }
 import ./mutations { Mutations }
 import ./names { Names }
+import ./nouns { Nouns }
 import ./numbers { Numbers }
 import ./tables
 import ./triggers { Triggers }
@@ -15,6 +16,7 @@ pub data Grammar {
   places: Glossary,
   phrases: Glossary,
   numbers: Numbers,
+  nouns: Nouns,
 }
 
 // `read` returns the text of the file with that name.
@@ -32,5 +34,6 @@ pub fn Grammar.load<E>(read: fn(Str) -> Text fails E) -> Grammar {
     places: Glossary.parse("places.csv", read("places.csv")),
     phrases: Glossary.parse("phrases.csv", read("phrases.csv")),
     numbers: Numbers.parse(read("numbers.csv")),
+    nouns: Nouns.parse(read("nouns.csv"), read("adjectives.csv")),
   }
 }

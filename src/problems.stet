@@ -12,6 +12,8 @@ pub type Need =
   | pair(before: Text)
   | reading(before: Text)
   | second_article
+  | gender
+  | form(name: Text, file: Text)
   | translation(file: Text)
   | choice(listed: List<Text>)
   | protected_name(name: Text)
@@ -25,6 +27,8 @@ pub fn Need.advice(self) -> Text {
     :pair(before) => "say in exceptions.csv how it's written with \"{before}\" before it"
     :reading(before) => "say in numbers.csv how it's read aloud, for the \"{before}\" before it"
     :second_article => "begins a name that templates.txt has already put the article before"
+    :gender => "give its gender in nouns.csv"
+    :form(name, file) => "give its {name} in {file}"
     :translation(file) => "give its Welsh in {file}"
     :choice(listed) => "could be {listed.join(" or ")}: put the one that's meant in the data"
     :protected_name(name) => "has to keep the protected name {name}, which its English has"

@@ -1,0 +1,130 @@
+// The translator's nouns and adjectives.
+import ./mutations { Gender }
+import ./problems { Problem }
+import ./tables
+
+pub data Noun {
+  english: Text,
+  english_plural: Text?,
+  welsh: Text,
+  welsh_plural: Text?,
+  gender: Gender?,
+}
+
+// `rank` is its place in the table, which gives the order of adjectives in Welsh.
+pub data Adjective { english: Text, masculine: Text, feminine: Text?, plural: Text?, rank: Int }
+
+// A noun as the data describes it, such as "large green bins".
+pub data Thing { noun: Noun, is_plural: Bool, adjectives: List<Adjective> }
+
+pub type Nouns {
+  singulars: Map<Text, Noun> = Map(),
+  plurals: Map<Text, Noun> = Map(),
+  adjectives: Map<Text, Adjective> = Map(),
+}
+
+pub fn Nouns.parse(nouns_text: Str, adjectives_text: Str) -> Nouns {
+  var nouns = Nouns {}
+  columns: [Str] = ["english", "english plural", "welsh", "welsh plural", "gender"]
+  for row in tables.read("nouns.csv", nouns_text, columns) { nouns.add_noun(row) }
+  for row in tables.read("adjectives.csv", adjectives_text, [
+    "english", "masculine", "feminine", "plural",
+  ]) {
+    nouns.add_adjective(row)
+  }
+
+  nouns
+}
+
+fn Nouns.add_noun(edit self, row: tables.Row) {
+  var gender: Gender? = none
+  if row.optional("gender") is some(cell) {
+    gender = Gender.from_name(tables.key(cell))
+      else fail row.fault("expected masculine or feminine, but found \"{cell}\"")
+  }
+
+  noun = Noun {
+    english: row.required("english"),
+    english_plural: row.optional("english plural"),
+    welsh: row.optional("welsh") else return,
+    welsh_plural: row.optional("welsh plural"),
+    gender,
+  }
+
+  add_once(edit @singulars, noun.english, noun, row)
+  if noun.english_plural is some(plural) { add_once(edit @plurals, plural, noun, row) }
+}
+
+fn Nouns.add_adjective(edit self, row: tables.Row) {
+  adjective = Adjective {
+    english: row.required("english"),
+    masculine: row.optional("masculine") else return,
+    feminine: row.optional("feminine"),
+    plural: row.optional("plural"),
+    rank: @adjectives.size,
+  }
+
+  if adjective.english.has(' ') { fail row.fault("an English adjective has to be one word") }
+  add_once(edit @adjectives, adjective.english, adjective, row)
+}
+
+fn add_once<T>(edit entries: Map<Text, T>, english: Str, take entry: T, row: tables.Row) {
+  if entries.has(tables.key(english)) { fail row.fault("\"{english}\" is listed twice") }
+  entries[tables.key(english)] = entry
+}
+
+// Reads English adjectives and then a noun, which may be of several words.
+pub fn Nouns.thing(self, description: Str) -> Thing {
+  var adjectives = List<Adjective>(), rest = description
+  loop {
+    key = tables.key(rest)
+    if @singulars.get(key) is some(noun) { return Thing { noun, is_plural: false, adjectives } }
+    if @plurals.get(key) is some(noun) { return Thing { noun, is_plural: true, adjectives } }
+
+    (first, some(more)) = rest.cut(' ') else fail Problem.query(rest, :translation("nouns.csv"))
+    adjectives.push(
+      @adjectives.get(tables.key(first))
+        else fail Problem.query(rest, :translation("nouns.csv or adjectives.csv"))
+    )
+    rest = more
+  }
+}
+
+// Picks the form of a word that goes with this noun. If both are the same, its gender isn't needed.
+pub fn Noun.choose(self, masculine: Text?, feminine: Text?) -> Text? {
+  // A form is never picked on a guess, and a gender that makes no difference is never asked for.
+  claim fails == (@gender is none and masculine != feminine)
+  claim if succeeds and @gender != :feminine { result == masculine }
+  claim if succeeds and @gender != :masculine { result == feminine }
+
+  if @gender is none and masculine != feminine { fail Problem.query(@welsh, :gender) }
+  if @gender == :feminine { feminine } else { masculine }
+}
+
+pub fn Thing.english(self) -> Text {
+  noun = if not @is_plural {
+    @noun.english
+  } else {
+    @noun.english_plural
+      else fail Problem.query(@noun.english, :form("English plural", "nouns.csv"))
+  }
+
+  (@adjectives.map(adjective => adjective.english) + [noun]).join(" ")
+}
+
+pub fn Thing.welsh_noun(self) -> Text {
+  if not @is_plural { return @noun.welsh }
+  @noun.welsh_plural else fail Problem.query(@noun.welsh, :form("plural", "nouns.csv"))
+}
+
+// Returns the adjective's form for this thing, before any mutation.
+pub fn Thing.agreeing(self, adjective: Adjective) -> Text {
+  form = if @is_plural {
+    adjective.plural
+  } else {
+    @noun.choose(adjective.masculine, adjective.feminine)
+  }
+
+  missing = if @is_plural { "plural" } else { "feminine" }
+  form else fail Problem.query(adjective.masculine, :form(missing, "adjectives.csv"))
+}
