@@ -14,10 +14,14 @@ pub data Joint { at: Int, cause: Cause, role: Role }
 
 pub type Cause =
   | trigger(chosen: Text?)  // The word before decides, unless the template chose a mutation.
-  | known(mutation: Text)   // Another rule has decided, such as that of a number and its noun.
+  | known(Effect)           // Another rule has decided, such as that of a noun and its adjective.
 
-// A name may begin with a feminine noun, but no table says so.
-pub type Role = singular_noun(Gender) | name | other
+// What's known of the gender that a mutation may depend on. An adjective has its noun's role.
+pub type Role =
+  | singular_noun(Gender)
+  | ungendered_noun(Text)  // The translator hasn't given this singular noun's gender.
+  | name                   // A name may begin with a feminine noun, but no table says so.
+  | other
 
 // Fit a line's joints from right to left, so that a word has taken its own form before it mutates,
 // as in "am ddeng munud".
@@ -25,31 +29,41 @@ pub fn fit(edit line: List<Token>, joint: Joint, grammar: Grammar) {
   at = joint.at
   if not line[at].is_word { return }
   if at < 2 or line[at - 1].text != " " or not line[at - 2].is_word {
-    is_after_comma = at > 0 and line[at - 1].text == ", "
-    if is_after_comma and is_article(line[at]) { line[at].respell(line[at].key()) }
-    mutation = match joint.cause {
-      :trigger(chosen) => chosen else unmutated
-      :known(decided) => decided
-    }
-
-    return mutate(edit line[at], mutation, grammar)
+    return fit_alone(edit line, joint, grammar)
   }
 
   match joint.cause {
-    :trigger(chosen) => fit_to_trigger(edit line, at, joint.role, chosen, grammar)
-    :known(mutation) => if not apply_exception(edit line, at, grammar) {
-      mutate(edit line[at], mutation, grammar)
+    :trigger(chosen) => fit_to_trigger(edit line, joint, chosen, grammar)
+    :known(effect) => if not apply_exception(edit line, at, grammar) {
+      mutate(edit line[at], mutation_at(line, joint, effect, grammar), grammar)
     }
   }
 }
 
-fn fit_to_trigger(edit line: List<Token>, at: Int, role: Role, chosen: Text?, grammar: Grammar) {
+// At the start of a line or after punctuation, only the template's own choice mutates a word.
+fn fit_alone(edit line: List<Token>, joint: Joint, grammar: Grammar) {
+  at = joint.at
+  is_after_comma = at > 0 and line[at - 1].text == ", "
+  if is_after_comma and is_article(line[at]) { line[at].respell(line[at].key()) }
+  mutation = match joint.cause {
+    :trigger(chosen) => chosen else unmutated
+    :known(effect) => mutation_at(line, joint, effect, grammar)
+  }
+
+  mutate(edit line[at], mutation, grammar)
+}
+
+fn fit_to_trigger(edit line: List<Token>, joint: Joint, chosen: Text?, grammar: Grammar) {
+  at = joint.at
   trigger = find_trigger(line[at - 2], chosen, grammar)
   rewrite(edit line[at - 2], trigger.word)
   if is_article(line[at]) and contract_article(edit line, at) { return }
   if apply_exception(edit line, at, grammar) { return }
 
-  mutation = if chosen is some(name) { name } else { caused_by(trigger, line[at], role, grammar) }
+  effect = chosen.map(name => Effect { mutation: name })
+    else trigger.effect
+    else fail Problem.query(trigger.word, :trigger)
+  mutation = mutation_at(line, joint, effect, grammar)
   mutate(edit line[at], mutation, grammar)
   if trigger.forms.is_empty() or line[at - 2].key() == "'r" { return }
   rewrite(edit line[at - 2], form_before(trigger, line[at], mutation, grammar))
@@ -70,23 +84,22 @@ fn form_before(trigger: Trigger, next: Token, mutation: Str, grammar: Grammar) -
 fn find_trigger(token: Token, chosen: Text?, grammar: Grammar) -> Trigger {
   word = table_name(token)
   if grammar.triggers.find(word, token.label) is some(trigger) { return trigger }
-  mutation = chosen else fail Problem.query(word, :trigger)
-  Trigger { word, sense: "", effect: Effect { mutation }, forms: Map() }
+  if chosen is none { fail Problem.query(word, :trigger) }
+  Trigger { word, sense: "", effect: none, forms: Map() }
 }
 
-// Returns the mutation that a trigger causes in this word.
-fn caused_by(trigger: Trigger, token: Token, role: Role, grammar: Grammar) -> Text {
-  effect = trigger.effect else fail Problem.query(trigger.word, :trigger)
-  match role {
+// Returns the mutation that an effect causes here. A gender is asked for only if it would show.
+fn mutation_at(line: [Token], joint: Joint, effect: Effect, grammar: Grammar) -> Text {
+  token = line[joint.at]
+  is_unknown = joint.role is :ungendered_noun(_) | :name
+  would_show = is_unknown
+    and effect.only_if is not none
+    and mutated(token, effect.mutation, grammar) != token.text
+  match joint.role {
     :singular_noun(gender) => effect.mutation_for(gender)
-    :other => effect.mutation_for(none)
-    :name => {
-      if effect.only_if is not none and mutated(token, effect.mutation, grammar) != token.text {
-        fail Problem.query(token.given, :pair(trigger.word))
-      }
-
-      effect.mutation_for(none)
-    }
+    :ungendered_noun(noun) if would_show => fail Problem.query(noun, :gender)
+    :name if would_show => fail Problem.query(token.given, :pair(table_name(line[joint.at - 2])))
+    :ungendered_noun(_) | :name | :other => effect.mutation_for(none)
   }
 }
 
@@ -144,4 +157,9 @@ fn rewrite(edit token: Token, form: Str) {
   } else {
     token.respell(if letters.has_capital(token.given) { letters.capitalize(form) } else { form })
   }
+}
+
+// An adjective takes the soft mutation after a feminine singular noun.
+pub fn adjective_joint(at: Int, noun: Role) -> Joint {
+  Joint { at, cause: :known(Effect { mutation: "soft", only_if: :feminine }), role: noun }
 }

@@ -2,6 +2,7 @@
 import ./grammar { Grammar }
 import ./joints { Cause, Joint }
 import ./letters
+import ./mutations { Effect }
 import ./phrases { Phrase }
 import ./problems { Problem }
 import ./templates { Template }
@@ -83,7 +84,10 @@ fn welsh_line(
 
 // The last word of another field is never taken for a trigger, even if it's spelled like one.
 fn cause_of(parts: [Part], index: Int, slot: wording.Slot) -> Cause {
-  if slot.mutation is some(chosen) and wording.follows_slot(parts, index) { return :known(chosen) }
+  if slot.mutation is some(chosen) and wording.follows_slot(parts, index) {
+    return :known(Effect { mutation: chosen })
+  }
+
   :trigger(slot.mutation)
 }
 

@@ -40,3 +40,19 @@ test "a notice is held with all of its problems" {
     == :held([:query("Waunfawr", :pair("a")), :query("trwy", :trigger)])
   expect outcome("name", `{x}`, each("", "a\u{1b}b")) is :held([:bad_data(_)])
 }
+
+test "a noun's gender is applied across its phrase" {
+  expect filled("item", `y {x}`, "green cart") == "y gert werdd / Green cart"
+  expect filled("item", `y {x}`, "green bin") == "y bin gwyrdd / Green bin"
+  expect filled("item", `y {x}`, "white carts") == "y certi gwynion / White carts"
+  expect filled("item", `i {x}`, "extra grey large bag; box")
+    == "i sach fawr lwyd ychwanegol a blwch / Extra grey large bag and box"
+  expect filled("item", `eu {x}`, "items") == "eu heitemau / Items"
+}
+
+test "a missing gender holds a notice only where it would show" {
+  expect outcome("item", `y {x}`, "caddy") == :held([:query("cadi", :gender)])
+  expect outcome("item", `eich {x}`, "brown caddy") == :held([:query("cadi", :gender)])
+  expect filled("item", `i {x}`, "extra caddy") == "i gadi ychwanegol / Extra caddy"
+  expect filled("item", `y {x}`, "brown caddies") == "y cadis brown / Brown caddies"
+}

@@ -4,6 +4,7 @@ import time
 import ./glossary { Entry }
 import ./grammar { Grammar }
 import ./joints { Joint, Role }
+import ./nouns { Thing }
 import ./problems { Problem }
 import ./templates { Kind }
 import ./tokens { Token }
@@ -47,11 +48,12 @@ fn of_value(kind: Kind, value: Str, grammar: Grammar) -> Phrase {
     :name => verbatim(value)
     :date => date(value, grammar)
     :time => time_of_day(value)
+    :item => item(grammar.nouns.thing(value))
   }
 }
 
 // Adds one phrase to the end of another, and returns where its Welsh starts.
-pub fn Phrase.append(edit self, other: Phrase) -> Int {
+fn Phrase.append(edit self, other: Phrase) -> Int {
   start = @welsh.size
   @welsh.extend(other.welsh)
   @english.extend(other.english)
@@ -130,4 +132,25 @@ fn time_of_day(value: Str) -> Phrase {
   }
 
   plain(written, written)
+}
+
+// In Welsh the adjectives follow the noun, and agree with it.
+fn item(thing: Thing) -> Phrase {
+  var phrase = plain(thing.welsh_noun(), thing.english(), role_of(thing))
+  for adjective in thing.adjectives.sorted_by(adjective => adjective.rank) {
+    phrase.welsh.append(tokens.split(" "))
+    phrase.joints.push(joints.adjective_joint(phrase.welsh.size, phrase.role))
+    phrase.welsh.append(tokens.split(thing.agreeing(adjective)))
+  }
+
+  phrase
+}
+
+pub fn role_of(thing: Thing) -> Role {
+  if thing.is_plural { return :other }
+  if thing.noun.gender is some(gender) {
+    :singular_noun(gender)
+  } else {
+    :ungendered_noun(thing.noun.welsh)
+  }
 }

@@ -3,7 +3,7 @@ import ./tables { Fault }
 import ./wording { Paragraph }
 
 // What a field holds.
-pub type Kind = place | phrase | name | date | time
+pub type Kind = place | phrase | name | date | time | item
 
 pub data Template { fields: Map<Text, Kind>, paragraphs: List<Paragraph> }
 
@@ -84,7 +84,7 @@ fn Template.add_field(edit self, line: Line) {
   field = tables.key(name)
   if @fields.has(field) { fail line.fault("there are two fields named {field}") }
   @fields[field] = Kind.from_name(tables.key(kind))
-    else fail line.fault("a field holds a place, phrase, name, date or time")
+    else fail line.fault("a field holds a place, phrase, name, date, time or item")
 }
 
 fn Template.add_paragraph(edit self, line: Line, welsh: Str, english: Str) {
