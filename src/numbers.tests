@@ -16,3 +16,20 @@ test "a table that can't be understood is a fault" {
     table.replace_first("\n2,", each("\n1,", "\ntwo,", "\n-2,"))
   ) fails tables.Fault { line: 4, .. }
 }
+
+test "a row can't state a figure of its own, or leave out the data's" {
+  form = each("12", "many", "#0", "# #", "#-ish")
+  expect example.edited("numbers.csv", "11+,,#", "11+,,{form}") fails tables.Fault { line: 13, .. }
+}
+
+test "the nearest row covers a number" {
+  numbers = example.edited("numbers.csv", "decimal", "100+").numbers
+  expect numbers.counting(Amount { whole: each(u64(11), 99) }).noun == :plural
+  expect numbers.counting(Amount { whole: 100 }).noun == :singular
+  expect numbers.counting(Amount { whole: 11, fraction: "5" }) fails :query("11.5", _)
+}
+
+test "only a plain number is an amount" {
+  expect Amount.parse(each("", "-1", "+1", "1,5", "1.", ".5", "1.2.3", "two")) is none
+  expect Amount.parse("02.50")?.figure() == "2.50"
+}

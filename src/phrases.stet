@@ -5,6 +5,7 @@ import ./glossary { Entry }
 import ./grammar { Grammar }
 import ./joints { Joint, Role }
 import ./nouns { Thing }
+import ./numbers { Amount }
 import ./problems { Problem }
 import ./templates { Kind }
 import ./tokens { Token }
@@ -48,7 +49,16 @@ fn of_value(kind: Kind, value: Str, grammar: Grammar) -> Phrase {
     :name => verbatim(value)
     :date => date(value, grammar)
     :time => time_of_day(value)
-    :item => item(grammar.nouns.thing(value))
+    :item => {
+      thing = grammar.nouns.thing(value)
+      item(thing, thing.english())
+    }
+    :quantity => {
+      (number, some(description)) = value.cut(' ')
+        else fail Problem.bad_data("\"{value}\" isn't a quantity such as 2 blue bags")
+      quantity(number, description, grammar)
+    }
+    :number_of(description) => quantity(value, description, grammar)
   }
 }
 
@@ -135,14 +145,37 @@ fn time_of_day(value: Str) -> Phrase {
 }
 
 // In Welsh the adjectives follow the noun, and agree with it.
-fn item(thing: Thing) -> Phrase {
-  var phrase = plain(thing.welsh_noun(), thing.english(), role_of(thing))
+fn item(thing: Thing, english: Str) -> Phrase {
+  var phrase = plain(thing.welsh_noun(), english, role_of(thing))
   for adjective in thing.adjectives.sorted_by(adjective => adjective.rank) {
     phrase.welsh.append(tokens.split(" "))
     phrase.joints.push(joints.adjective_joint(phrase.welsh.size, phrase.role))
     phrase.welsh.append(tokens.split(thing.agreeing(adjective)))
   }
 
+  phrase
+}
+
+// The number takes the noun's gender and may mutate it. Welsh often has the singular where English
+// has the plural, as in "dwy sach" for "two bags".
+fn quantity(number: Str, description: Str, grammar: Grammar) -> Phrase {
+  amount =
+    Amount.parse(number) else fail Problem.bad_data("\"{number}\" isn't a number such as 2 or 1.5")
+  thing = grammar.nouns.thing(description)
+  counting = grammar.numbers.counting(amount)
+  figure = amount.figure()
+  (some(welsh), some(english), some(effect), some(form)) = (
+    thing.noun.choose(counting.masculine, counting.feminine),
+    counting.english,
+    counting.effect,
+    counting.noun,
+  ) else fail Problem.query(figure, :form("words", "numbers.csv"))
+
+  in_english = Thing { ..thing, is_plural: figure != "1" }
+  counted = item(Thing { ..thing, is_plural: form is :plural }, in_english.english())
+  var phrase = plain("{welsh} ".replace("#", figure), "{english} ".replace("#", figure))
+  at = phrase.append(counted)
+  phrase.joints.push(Joint { at, cause: :known(effect), role: counted.role })
   phrase
 }
 

@@ -3,7 +3,7 @@ import ./tables { Fault }
 import ./wording { Paragraph }
 
 // What a field holds.
-pub type Kind = place | phrase | name | date | time | item
+pub type Kind = place | phrase | name | date | time | item | quantity | number_of(item: Text)
 
 pub data Template { fields: Map<Text, Kind>, paragraphs: List<Paragraph> }
 
@@ -83,8 +83,22 @@ fn Template.add_field(edit self, line: Line) {
     line.text.cut('=') else fail line.fault("expected cy:, or a field such as \"town = place\"")
   field = tables.key(name)
   if @fields.has(field) { fail line.fault("there are two fields named {field}") }
-  @fields[field] = Kind.from_name(tables.key(kind))
-    else fail line.fault("a field holds a place, phrase, name, date, time or item")
+  @fields[field] = parse_kind(tables.key(kind)) else fail line.fault(
+    "a field holds a place, phrase, name, date, time, item, quantity or number of an item"
+  )
+}
+
+fn parse_kind(text: Str) -> Kind? {
+  match text {
+    "place" => :place
+    "phrase" => :phrase
+    "name" => :name
+    "date" => :date
+    "time" => :time
+    "item" => :item
+    "quantity" => :quantity
+    else => :number_of(try text.strip_prefix("number of "))
+  }
 }
 
 fn Template.add_paragraph(edit self, line: Line, welsh: Str, english: Str) {
