@@ -150,7 +150,7 @@ fn contract_article(edit line: List<Token>, at: Int) -> Bool {
 }
 
 // Puts another form in a word's place, and keeps its capitals. The article 'r has no other form.
-fn rewrite(edit token: Token, form: Str) {
+pub fn rewrite(edit token: Token, form: Str) {
   if token.key() == tables.key(form) or token.key() == "'r" { return }
   if token.given.char_count() > 1 and letters.is_all_capitals(token.given) {
     token.respell(unicode.upper(form))

@@ -1,8 +1,10 @@
 // Fills in one template from one row of data.
+import ./agreement
 import ./grammar { Grammar }
 import ./joints { Cause, Joint }
 import ./letters
 import ./mutations { Effect }
+import ./nouns { Thing }
 import ./phrases { Phrase }
 import ./problems { Problem }
 import ./templates { Template }
@@ -59,6 +61,7 @@ fn welsh_line(
   edit problems: List<Problem>,
 ) -> List<Token> {
   var line = List<Token>(), to_fit = List<Joint>(), capitals = List<Int>()
+  var things = List<(Thing, Int)>()  // each with the place where its phrase ends
   for index, part in parts {
     match part {
       :fixed(words) => line.extend(words)
@@ -69,11 +72,18 @@ fn welsh_line(
         to_fit.push(Joint { at, cause: cause_of(parts, index, slot), role: phrase.role })
         for joint in phrase.joints { to_fit.push(Joint { ..joint, at: at + joint.at }) }
         if index == 0 or slot.has_capital { capitals.push(at) }
+        if phrase.last_thing is some(thing) { things.push((thing, line.size)) }
       }
     }
   }
 
   grammar.protected.protect_in(edit line)
+  for (thing, end) in things {
+    agreement.describe(edit line, end, thing, grammar, edit to_fit) catch problem {
+      problems.push(problem)
+    }
+  }
+
   for joint in reverse to_fit.sorted_by(joint => joint.at) {
     joints.fit(edit line, joint, grammar) catch problem { problems.push(problem) }
   }

@@ -91,3 +91,18 @@ test "a quantity waits for its gender and its number words" {
   grammar = example.edited("numbers.csv", part, ",".repeat(part.count(",")))
   expect outcome("quantity", `{x}`, "2 bags", grammar) is :held([:query("2", :form(_, _))])
 }
+
+test "the template's own adjectives agree with an inserted noun" {
+  expect filled("item", `y {x} gwyn llawn`, "bag") == "y sach wen lawn / Bag"
+  expect filled("item", `y {x} gwen llawn.`, "boxes") == "y blychau gwynion llawn. / Boxes"
+  expect filled("quantity", `{x} mawr bob dydd`, "2 bags") == "Dwy sach fawr bob dydd / Two bags"
+  expect filled("item", `{x}, gwyn`, "bag") == "Sach, gwyn / Bag"
+  expect filled("item", `{x} Tesco`, "bag") == "Sach Tesco / Bag"
+}
+
+test "a word that may be an adjective is asked about, if it would change" {
+  expect outcome("item", `{x} coch`, "bag") == :held([:query("coch", :part_of_speech)])
+  expect filled("item", `{x} coch`, "bin") == "Bin coch / Bin"
+  expect filled("item", `{x} newydd`, "bag") == "Sach newydd / Bag"
+  expect filled("item", `{x} tra[plain] bo`, "bag") == "Sach tra bo / Bag"
+}

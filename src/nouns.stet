@@ -21,6 +21,7 @@ pub type Nouns {
   singulars: Map<Text, Noun> = Map(),
   plurals: Map<Text, Noun> = Map(),
   adjectives: Map<Text, Adjective> = Map(),
+  welsh_adjectives: Map<Text, Adjective> = Map(),
 }
 
 pub fn Nouns.parse(nouns_text: Str, adjectives_text: Str) -> Nouns {
@@ -66,6 +67,11 @@ fn Nouns.add_adjective(edit self, row: tables.Row) {
 
   if adjective.english.has(' ') { fail row.fault("an English adjective has to be one word") }
   add_once(edit @adjectives, adjective.english, adjective, row)
+  for form in [some(adjective.masculine), adjective.feminine, adjective.plural] {
+    if form is some(word) {
+      _ = @welsh_adjectives.get_or_insert(tables.key(word), adjective)
+    }
+  }
 }
 
 fn add_once<T>(edit entries: Map<Text, T>, english: Str, take entry: T, row: tables.Row) {
@@ -88,6 +94,11 @@ pub fn Nouns.thing(self, description: Str) -> Thing {
     )
     rest = more
   }
+}
+
+// Finds an adjective by any of its Welsh forms.
+pub fn Nouns.welsh_adjective(self, word: Str) -> Adjective? {
+  @welsh_adjectives.get(tables.key(word))
 }
 
 // Picks the form of a word that goes with this noun. If both are the same, its gender isn't needed.

@@ -16,6 +16,7 @@ pub data Phrase {
   english: List<Token> = [],
   role: Role = :other,
   joints: List<Joint> = [],
+  last_thing: Thing? = none,  // what an adjective after the phrase would describe
 }
 
 const weekdays: List<Text> = [
@@ -67,6 +68,7 @@ fn Phrase.append(edit self, other: Phrase) -> Int {
   start = @welsh.size
   @welsh.extend(other.welsh)
   @english.extend(other.english)
+  @last_thing = other.last_thing
   for joint in other.joints { @joints.push(Joint { ..joint, at: start + joint.at }) }
   start
 }
@@ -147,6 +149,7 @@ fn time_of_day(value: Str) -> Phrase {
 // In Welsh the adjectives follow the noun, and agree with it.
 fn item(thing: Thing, english: Str) -> Phrase {
   var phrase = plain(thing.welsh_noun(), english, role_of(thing))
+  phrase.last_thing = thing
   for adjective in thing.adjectives.sorted_by(adjective => adjective.rank) {
     phrase.welsh.append(tokens.split(" "))
     phrase.joints.push(joints.adjective_joint(phrase.welsh.size, phrase.role))

@@ -13,6 +13,7 @@ pub type Need =
   | reading(before: Text)
   | second_article
   | gender
+  | part_of_speech
   | form(name: Text, file: Text)
   | translation(file: Text)
   | choice(listed: List<Text>)
@@ -27,6 +28,8 @@ pub fn Need.advice(self) -> Text {
     :pair(before) => "say in exceptions.csv how it's written with \"{before}\" before it"
     :reading(before) => "say in numbers.csv how it's read aloud, for the \"{before}\" before it"
     :second_article => "begins a name that templates.txt has already put the article before"
+    :part_of_speech =>
+      "add it to adjectives.csv, or if it isn't one, mark it [plain] in templates.txt"
     :gender => "give its gender in nouns.csv"
     :form(name, file) => "give its {name} in {file}"
     :translation(file) => "give its Welsh in {file}"

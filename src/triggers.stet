@@ -50,6 +50,8 @@ fn read_forms(row: tables.Row) -> Map<Text, Text?> {
   forms
 }
 
+pub fn Triggers.has(self, word: Str) -> Bool { @by_spelling.has(word) }
+
 // Returns none for a word that isn't listed. `sense` is empty if the template doesn't give one.
 pub fn Triggers.find(self, word: Str, sense: Str) -> Trigger? {
   listed = try @by_spelling.get(word)
