@@ -2,8 +2,10 @@
 import csv
 import ./grammar { Grammar }
 import ./notices { Outcome }
+import ./problems { Problem }
 import ./tables { Fault }
 import ./templates { Template }
+import ./terms { Terms }
 
 // The column that names each row's template.
 const template_column = "notice"
@@ -13,6 +15,9 @@ pub data Notice { line: Int, outcome: Outcome }
 
 pub data Row { line: Int, cells: List<Text> }
 pub data Sheet { columns: List<Text>, rows: List<Row> }
+
+// `unmatched` has the problems in its fixed wording, which hold back every notice made from it.
+data CheckedTemplate { template: Template, unmatched: List<Problem> }
 
 // Keeps a row that has the wrong number of cells, so that it holds back only its own notice.
 pub fn Sheet.parse(file: Str, text: Str) -> Sheet {
@@ -46,13 +51,26 @@ pub fn merge(sheet: Sheet, by_name: Map<Text, Template>, grammar: Grammar) -> Li
   claim result.size == sheet.rows.size
   claim every at in 0..result.size { result[at].line == sheet.rows[at].line }
 
+  known_terms = Terms.of(grammar)
+  var checked = Map<Text, CheckedTemplate>()
+  for name, template in by_name {
+    unmatched =
+      template.paragraphs.flat_map(paragraph => known_terms.unmatched(paragraph, grammar.protected))
+    checked[name] = CheckedTemplate { template, unmatched }
+  }
+
   sheet.rows.map(row => Notice {
     line: row.line,
-    outcome: merge_row(sheet.columns, row, by_name, grammar),
+    outcome: merge_row(sheet.columns, row, checked, grammar),
   })
 }
 
-fn merge_row(columns: [Text], row: Row, by_name: Map<Text, Template>, grammar: Grammar) -> Outcome {
+fn merge_row(
+  columns: [Text],
+  row: Row,
+  by_name: Map<Text, CheckedTemplate>,
+  grammar: Grammar,
+) -> Outcome {
   if row.cells.size != columns.size {
     cell_count = row.cells.size.with_noun("cell", "cells")
     return :held([:bad_data("the row has {cell_count}, and the heading has {columns.size}")])
@@ -61,7 +79,9 @@ fn merge_row(columns: [Text], row: Row, by_name: Map<Text, Template>, grammar: G
   var cells = Map<Text, Text>()
   for at, column in columns { cells[column] = row.cells[at] }
   name = cells.get(template_column) else panic("the sheet was checked for this column")
-  template = by_name.get(tables.key(name))
+  checked = by_name.get(tables.key(name))
     else return :held([:bad_data("there's no template named \"{name}\"")])
-  notices.fill(template, cells, grammar)
+  outcome = notices.fill(checked.template, cells, grammar)
+  if checked.unmatched.is_empty() { return outcome }
+  :held(if outcome is :held(others) { checked.unmatched + others } else { checked.unmatched })
 }

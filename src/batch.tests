@@ -18,3 +18,10 @@ test "data that can't be read as a table is a fault" {
     ..,
   }
 }
+
+test "a template whose languages disagree holds back its own notices" {
+  by_name = templates.parse("[a]\ncy: dydd Iau\nen: today\n[b]\ncy: dydd Iau\nen: Thursday")
+  merged = merge(Sheet.parse("d.csv", "notice\na\nb\n"), by_name, example.tables())
+  expect merged[0].outcome == :held([:query("dydd Iau", :counterpart)])
+  expect merged[1].outcome is :written(_)
+}

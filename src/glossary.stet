@@ -34,3 +34,5 @@ pub fn Glossary.find(self, name: Str) -> Entry {
   choices = entries.map(entry => "{entry.welsh} ({entry.english})")
   fail Problem.query(name, :choice(choices))
 }
+
+pub fn Glossary.entries(self) -> List<Entry> { @by_english.values().flat_map(entries => entries) }

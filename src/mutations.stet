@@ -10,7 +10,7 @@ pub const unmutated = "none"
 type Change = keep | drop | swap(Text) | prefix(Text)
 
 // The key is the name of a mutation, and then a letter.
-pub type Mutations { changes: Map<(Text, Text), Change> }
+pub type Mutations { changes: Map<(Text, Text), Change>, names: Set<Text> }
 
 pub fn Mutations.parse(text: Str) -> Mutations {
   var changes = Map<(Text, Text), Change>(), seen = Set<Text>()
@@ -26,7 +26,7 @@ pub fn Mutations.parse(text: Str) -> Mutations {
     }
   }
 
-  Mutations { changes }
+  Mutations { changes, names: Set.of(changes.keys().map(key => key.0)) }
 }
 
 fn parse_change(cell: Str) -> Change? {
@@ -50,6 +50,16 @@ pub fn Mutations.apply(self, mutation: Str, word: Str) -> Text {
 
   // The capital stays at the front, even if its letter goes: Gwynedd becomes Wynedd.
   if start.is_empty() { letters.capitalize(rest) } else { letters.capitalize(start) + rest }
+}
+
+// Returns the word, and each mutated form of it that the table can give.
+pub fn Mutations.known_forms(self, word: Str) -> List<Text> {
+  var forms: List<Text> = [word]
+  for mutation in @names {
+    forms.push_unique(@apply(mutation, word) catch _ { continue })
+  }
+
+  forms
 }
 
 fn new_start(change: Change, letter: Str) -> Text {

@@ -63,3 +63,9 @@ pub fn Names.spelling_of(self, text: Str) -> Text? {
     .first_where(found => { tables.key(found.name) == tables.key(text) })
   mention.name
 }
+
+// Returns the names in the English that the Welsh doesn't have.
+pub fn Names.missing_from(self, welsh: [Token], english: [Token]) -> List<Mention> {
+  kept = @mentions(welsh)
+  @mentions(english).filter(mention => not kept.any(other => other.name == mention.name))
+}

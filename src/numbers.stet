@@ -1,4 +1,5 @@
 // The translator's number words.
+import ./glossary { Entry }
 import ./mutations { Effect }
 import ./problems { Problem }
 import ./tables
@@ -110,4 +111,19 @@ pub fn Numbers.counting(self, amount: Amount) -> Counting {
 pub fn Numbers.first_word_aloud(self, figure: Str) -> Text? {
   number = try figure.cut_in(ends_whole_part).0.replace(",", "").to_u64()
   (try @aloud.get(number)).cut(' ').0
+}
+
+// Pairs each English number word with each of its Welsh forms. One is left out, since "un" and
+// "one" often aren't quantities, as in "yr un", which is "the same".
+pub fn Numbers.words(self) -> List<Entry> {
+  var entries = List<Entry>()
+  for scope, counting in @countings {
+    (:exactly(number), some(english)) = (scope, counting.english) else continue
+    if number == 1 or english.has('#') { continue }
+    for form in [counting.masculine, counting.feminine, @aloud.get(number)] {
+      if form is some(welsh) { entries.push_unique(Entry { english, welsh }) }
+    }
+  }
+
+  entries
 }

@@ -19,7 +19,7 @@ pub data Phrase {
   last_thing: Thing? = none,  // what an adjective after the phrase would describe
 }
 
-const weekdays: List<Text> = [
+pub const weekdays: List<Text> = [
   "Monday", "Tuesday", "Wednesday", "Thursday", "Friday", "Saturday", "Sunday",
 ]
 
@@ -114,11 +114,8 @@ fn place(name: Str, grammar: Grammar) -> Phrase {
 
 fn translated(entry: Entry, grammar: Grammar) -> Phrase {
   phrase = plain(entry.welsh, entry.english, :name)
-  kept = grammar.protected.mentions(phrase.welsh)
-  for mention in grammar.protected.mentions(phrase.english) {
-    if not kept.any(other => other.name == mention.name) {
-      fail Problem.query(entry.welsh, :protected_name(mention.name))
-    }
+  if grammar.protected.missing_from(phrase.welsh, phrase.english) is [lost, ..] {
+    fail Problem.query(entry.welsh, :protected_name(lost.name))
   }
 
   phrase

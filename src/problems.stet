@@ -12,6 +12,7 @@ pub type Need =
   | pair(before: Text)
   | reading(before: Text)
   | second_article
+  | counterpart
   | gender
   | part_of_speech
   | form(name: Text, file: Text)
@@ -30,6 +31,7 @@ pub fn Need.advice(self) -> Text {
     :second_article => "begins a name that templates.txt has already put the article before"
     :part_of_speech =>
       "add it to adjectives.csv, or if it isn't one, mark it [plain] in templates.txt"
+    :counterpart => "is in only one language in templates.txt: correct that, or mark it [plain]"
     :gender => "give its gender in nouns.csv"
     :form(name, file) => "give its {name} in {file}"
     :translation(file) => "give its Welsh in {file}"

@@ -1,0 +1,93 @@
+// Checks that the fixed wording of a template names the same places, days, months and numbers in
+// both languages. It can only know those that are in the translator's tables.
+import time
+import ./glossary { Entry }
+import ./grammar { Grammar }
+import ./names { Mention, Names }
+import ./phrases
+import ./problems { Problem }
+import ./tokens { Token }
+import ./wording { Paragraph, Part }
+
+// The terms of one language. `meanings` gives the English for each spelling, which may be several.
+type Index { spellings: Names = Names.new(), meanings: Map<Text, List<Text>> = Map() }
+
+pub type Terms { welsh: Index = Index {}, english: Index = Index {} }
+
+pub fn Terms.of(grammar: Grammar) -> Terms {
+  var terms = Terms {}
+  for entry in grammar.places.entries() + grammar.numbers.words() { terms.add(entry, grammar) }
+  for entry in grammar.phrases.entries() {
+    if phrases.weekdays.has(entry.english) or time.month_names.has(entry.english) {
+      terms.add(entry, grammar)
+    }
+  }
+
+  terms
+}
+
+// The article is left off, since it changes with the word before.
+fn Terms.add(edit self, entry: Entry, grammar: Grammar) {
+  @english.add(without_article(entry.english, ["the"]), entry.english)
+  welsh = without_article(entry.welsh, ["y", "yr"])
+  for form in grammar.mutations.known_forms(welsh) { @welsh.add(form, entry.english) }
+}
+
+fn without_article(name: Str, articles: [Str]) -> Str {
+  if name.cut(' ') is (first, some(rest)) and articles.has(first.lower_ascii()) {
+    rest
+  } else {
+    name
+  }
+}
+
+fn Index.add(edit self, spelling: Str, meaning: Str) {
+  @spellings.add(spelling)
+  @meanings.get_or_insert(spelling, []).push_unique(meaning)
+}
+
+fn Index.meanings_of(self, mention: Mention) -> [Text] {
+  @meanings.get(mention.name) else panic("each spelling has a meaning")
+}
+
+pub fn Terms.unmatched(self, paragraph: Paragraph, protected: Names) -> List<Problem> {
+  (welsh, english) = (fixed_words(paragraph.welsh), fixed_words(paragraph.english))
+  var found =
+    one_sided(welsh, @welsh, english, @english) + one_sided(english, @english, welsh, @welsh)
+  for mention in protected.missing_from(welsh, english) {
+    if not is_plain(english, mention) { found.push(:query(mention.name, :counterpart)) }
+  }
+
+  found
+}
+
+fn fixed_words(parts: [Part]) -> List<Token> {
+  parts.flat_map(part => if part is :fixed(words) { words } else { [] })
+}
+
+// Returns a problem for each term in the line that the other language doesn't have.
+fn one_sided(line: [Token], index: Index, other: [Token], other_index: Index) -> List<Problem> {
+  stated =
+    other_index.spellings.mentions(other).flat_map(mention => other_index.meanings_of(mention))
+  mentions = index.spellings.mentions(line)
+  var found = List<Problem>()
+  for mention in mentions {
+    if is_plain(line, mention) or mentions.any(longer => is_inside(mention, longer)) { continue }
+    if not index.meanings_of(mention).any(meaning => stated.has(meaning)) {
+      found.push(:query(mention.name, :counterpart))
+    }
+  }
+
+  found
+}
+
+// Mawrth is March, but not where it's part of dydd Mawrth, which is Tuesday.
+fn is_inside(inner: Mention, outer: Mention) -> Bool {
+  outer.start <= inner.start
+    and inner.end <= outer.end
+    and outer.end - outer.start > inner.end - inner.start
+}
+
+fn is_plain(line: [Token], mention: Mention) -> Bool {
+  line[mention.start..mention.end].any(token => token.label == "plain")
+}

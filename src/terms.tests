@@ -1,0 +1,22 @@
+import ./example
+
+fn unmatched_words(welsh: Str, english: Str) -> List<Text> {
+  grammar = example.tables()
+  found = Terms.of(grammar).unmatched(Paragraph.parse(welsh, english), grammar.protected)
+  found.filter_map(problem => if problem is :query(word, :counterpart) { word } else { none })
+}
+
+test unmatched_words {
+  "yng Nghaerdydd a'r Wyddgrug", "in Cardiff and Mold" => []
+  "yn Nhrefdraeth", "in Newport"                       => []
+  "ym Mangor", "in Cardiff"                            => ["Mangor", "Cardiff"]
+  "ym Mangor", "here"                                  => ["Mangor"]
+  "ddydd Mawrth", "on Tuesday"                         => []
+  "ddydd Mawrth", "in March"                           => ["ddydd Mawrth"]
+  "am ddwy awr", "for two hours"                       => []
+  "am dair awr", "for two hours"                       => ["dair", "two"]
+  "yr un bin", "the same bin"                          => []
+  "i Desco", "to Tesco"                                => ["Tesco"]
+  "Ga i helpu?", "May I help?"                         => ["May"]
+  "Ga i helpu?", "May[plain] I help?"                  => []
+}
