@@ -12,3 +12,4 @@ compare() {
 }
 
 compare closures 0
+compare collections 1

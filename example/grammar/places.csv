@@ -10,6 +10,7 @@ Castle Street,Stryd y Castell
 Chwilog,Chwilog
 Criccieth,Cricieth
 Dolgellau,Dolgellau
+Felinheli,Y Felinheli
 Ffestiniog,Ffestiniog
 Gwynedd,Gwynedd
 Holyhead Road,Ffordd Caergybi

@@ -19,3 +19,21 @@ en: {road} will be closed on {date} between {from} and {until} because of {reaso
 
 cy: Dilynwch y gwyriad drwy {diversion}. Ffoniwch 01632 960123 am ragor o wybodaeth.
 en: Follow the diversion through {diversion}. Call 01632 960123 for more information.
+
+[collection]
+town = place
+container = item
+old day = phrase
+new day = phrase
+start = date
+allowance = quantity
+weeks = number of weeks
+
+cy: Newid i gasgliadau yn[in] {town}
+en: Change to collections in {town}
+
+cy: O {start} ymlaen, byddwn yn casglu'r {container} ar {new day} yn hytrach nag ar {old day}.
+en: From {start}, we will collect the {container} on {new day} instead of {old day}.
+
+cy: Am {weeks}, cewch roi hyd at {allowance} yn fwy nag arfer allan.
+en: For {weeks}, you may put out up to {allowance} more than usual.
