@@ -1,0 +1,157 @@
+// Checks whole notices on generated data, against Welsh that's written out by hand below. Nothing
+// here uses the program's grammar.
+import time
+import ./batch { Sheet }
+import ./example
+import ./grammar
+import ./notices { Bilingual, Outcome }
+import ./templates
+
+table Town  | english: Str | after_to: Str  | after_in: Str    | after_and: Str {
+  bangor    | "Bangor"     | "i Fangor"     | "ym Mangor"      | "a Bangor"
+  cardiff   | "Cardiff"    | "i Gaerdydd"   | "yng Nghaerdydd" | "a Chaerdydd"
+  chwilog   | "Chwilog"    | "i Chwilog"    | "yn Chwilog"     | "a Chwilog"
+  dolgellau | "Dolgellau"  | "i Ddolgellau" | "yn Nolgellau"   | "a Dolgellau"
+  gwynedd   | "Gwynedd"    | "i Wynedd"     | "yng Ngwynedd"   | "a Gwynedd"
+  llanberis | "Llanberis"  | "i Lanberis"   | "yn Llanberis"   | "a Llanberis"
+  rhuthun   | "Rhuthun"    | "i Ruthun"     | "yn Rhuthun"     | "a Rhuthun"
+  pwllheli  | "Pwllheli"   | "i Bwllheli"   | "ym Mhwllheli"   | "a Phwllheli"
+  tywyn     | "Tywyn"      | "i Dywyn"      | "yn Nhywyn"      | "a Thywyn"
+  barmouth  | "Barmouth"   | "i Abermaw"    | "yn Abermaw"     | "ac Abermaw"
+  mold      | "Mold"       | "i'r Wyddgrug" | "yn yr Wyddgrug" | "a'r Wyddgrug"
+  tesco     | "Tesco"      | "i Tesco"      | "yn Tesco"       | "a Tesco"
+  pontio    | "Pontio"     | "i Pontio"     | "yn Pontio"      | "a Pontio"
+}
+
+// One to ten of each, after "at".
+const white_carts = [
+  "un gert wen", "ddwy gert wen", "dair cert wen", "bedair cert wen", "bum cert wen",
+  "chwe chert wen", "saith cert wen", "wyth cert wen", "naw cert wen", "ddeg cert wen",
+]
+
+const english_numbers = [
+  "one", "two", "three", "four", "five", "six", "seven", "eight", "nine", "ten",
+]
+
+// These begin with 1 January 2001, which was a Monday.
+const days = [
+  ("Llun", "Monday"),
+  ("Mawrth", "Tuesday"),
+  ("Mercher", "Wednesday"),
+  ("Iau", "Thursday"),
+  ("Gwener", "Friday"),
+  ("Sadwrn", "Saturday"),
+  ("Sul", "Sunday"),
+]
+
+const months = [
+  ("Ionawr", "January"),
+  ("Chwefror", "February"),
+  ("Mawrth", "March"),
+  ("Ebrill", "April"),
+  ("Mai", "May"),
+  ("Mehefin", "June"),
+  ("Gorffennaf", "July"),
+  ("Awst", "August"),
+  ("Medi", "September"),
+  ("Hydref", "October"),
+  ("Tachwedd", "November"),
+  ("Rhagfyr", "December"),
+]
+
+type DaysOn = Int where 0 <= it <= 2_900_000
+
+data Delivery { from: Town, to: Town, also: Town, days_on: DaysOn, count: u64 }
+
+const template = """
+  [delivery]
+  from = place
+  to = place
+  date = date
+  load = quantity
+  cy: Yn[in] \{from} ar \{date}: hyd at \{load} i \{to}.
+  en: Up to \{load} to \{to}, on \{date} in \{from}.
+  """
+
+fn Delivery.date(self) -> time.Date {
+  time.Date.of(2001, 1, 1)?.plus_days(@days_on) else panic("that's before the year 9999")
+}
+
+fn Delivery.row(self) -> Text {
+  "delivery,{@from.english},{@to.english};{@also.english},{@date()},{@count} white carts\n"
+}
+
+fn Delivery.expected(self) -> Bilingual {
+  date = @date()
+  (day, month) = (days[@days_on % 7], months[date.month - 1])
+  var welsh_load = "{@count} o gerti gwynion", english_load = "{@count} white carts"
+  if 1 <= @count <= 10 {
+    welsh_load = white_carts[Int(@count) - 1]
+    english_load =
+      "{english_numbers[Int(@count) - 1]} white cart{if @count == 1 { "" } else { "s" }}"
+  }
+
+  welsh_date = "ddydd {day.0} {date.day} {month.0} {date.year}"
+  english_date = "{day.1} {date.day} {month.1} {date.year}"
+  Bilingual {
+    welsh: "Y{@from.after_in[1..]} ar {welsh_date}: hyd at {welsh_load} {@to.after_to} {@also.after_and}.",
+    english: "Up to {english_load} to {@to.english} and {@also.english}, on {english_date} in {@from.english}.",
+  }
+}
+
+fn outcomes(deliveries: [Delivery], tables: grammar.Grammar) -> List<Outcome> {
+  rows = deliveries.map(delivery => delivery.row()).join("")
+  sheet = Sheet.parse("d.csv", "notice,from,to,date,load\n{rows}")
+  batch.merge(sheet, templates.parse(template), tables).map(notice => notice.outcome)
+}
+
+fn all_expected(deliveries: [Delivery]) -> List<Outcome> {
+  deliveries.map(delivery => Outcome.written([delivery.expected()]))
+}
+
+// Between them, these have every town in every place, every day and month, and each count to 12.
+fn tour() -> List<Delivery> {
+  List.filled_by(13, at => Delivery {
+    from: Town.all[at],
+    to: Town.all[(at + 1) % 13],
+    also: Town.all[(at + 2) % 13],
+    days_on: 32 * at,
+    count: u64(at),
+  })
+}
+
+test "both languages state the data's dates, places and quantities" (deliveries: List<Delivery>) {
+  expect outcomes(deliveries, example.tables()) == all_expected(deliveries)
+}
+
+expect outcomes(tour(), example.tables()) == all_expected(tour())
+
+test "blanking any one fact holds notices back, and never changes one" {
+  set_time_limit(120s)
+  name = each(
+    "mutations.csv",
+    "places.csv",
+    "phrases.csv",
+    "nouns.csv",
+    "adjectives.csv",
+    "numbers.csv",
+    "triggers.csv",
+  )
+  rows = example.file(name).lines().map(line => line.split(',').list())
+  expected = all_expected(tour())
+  var held_count = 0
+  for row in 1..rows.size {
+    for column in 1..rows[row].size {
+      // A blank there is a fact too: that the word has only one form.
+      if rows[row][column].is_empty() or rows[0][column] == "forms" { continue }
+      var blanked = copy rows
+      blanked[row][column] = ""
+      table = blanked.map(cells => cells.join(",")).join("\n")
+      for at, outcome in outcomes(tour(), example.edited(name, example.file(name), table)) {
+        if outcome is :held(_) { held_count += 1 } else { expect outcome == expected[at] }
+      }
+    }
+  }
+
+  expect held_count > 0
+}
