@@ -6,48 +6,41 @@ import ./tokens { Token }
 // A name was found at tokens[start..end].
 pub data Mention { name: Text, start: Int, end: Int }
 
-type Name { text: Text, keys: List<Text> }
-
-// The names are filed under their first word.
-pub type Names { by_first_word: Map<Text, List<Name>> = Map() }
+// Names are filed under all of their words, since thousands may begin with one such as Ffordd.
+// `most_words` gives the length of the longest name that begins with each word.
+pub type Names { by_words: Map<List<Text>, List<Text>> = Map(), most_words: Map<Text, Int> = Map() }
 
 pub fn Names.new() -> Names { Names {} }
 
 pub fn Names.add(edit self, name: Str) {
   keys = tokens.split(name).filter(token => token.is_word).map(token => token.key())
-  first = keys.first() else return
-  @by_first_word.get_or_insert(first, []).push_unique(Name { text: name, keys })
+  edit most = @most_words.get_or_insert(keys.first() else return, 0)
+  most = max(most, keys.size)
+  @by_words.get_or_insert(keys, []).push_unique(name)
 }
 
 // Punctuation and case don't matter, except that a word in lower case isn't taken for a name that
 // has a capital. So Boots is found in "BOOTS", and not in "boots".
 pub fn Names.mentions(self, line: [Token]) -> List<Mention> {
   var found = List<Mention>()
-  for start, token in line {
-    if not token.is_word { continue }
-    candidates = @by_first_word.get(token.key()) else continue
-    for name in candidates {
-      end = match_words(line, start, name.keys) else continue
-      is_capitalized = line[start..end].any(word => letters.has_capital(word.text))
-      if is_capitalized or not letters.has_capital(name.text) {
-        found.push(Mention { name: name.text, start, end })
+  for start, first in line {
+    if not first.is_word { continue }
+    most = @most_words.get(first.key()) else continue
+    var keys = List<Text>(), is_capitalized = false
+    for at in start..line.size {
+      if keys.size == most { break }
+      if not line[at].is_word { continue }
+      keys.push(line[at].key())
+      is_capitalized = is_capitalized or letters.has_capital(line[at].text)
+      for name in @by_words.get(keys) else [] {
+        if is_capitalized or not letters.has_capital(name) {
+          found.push(Mention { name, start, end: at + 1 })
+        }
       }
     }
   }
 
   found
-}
-
-// Returns where these words end, if the line has them from `start` on.
-fn match_words(line: [Token], start: Int, keys: [Text]) -> Int? {
-  var at = start
-  for key in keys {
-    while not (try line.get(at)).is_word { at += 1 }
-    if line[at].key() != key { return none }
-    at += 1
-  }
-
-  at
 }
 
 // Protects each of these names wherever it stands in the line.
