@@ -8,13 +8,19 @@ pub type Glossary {
   file: Text,
   by_english: Map<Text, List<Entry>>,
   by_welsh: Map<Text, List<Entry>>,
+  untranslated: Set<Text> = Set(),  // so that one isn't taken for another of the same name
 }
 
 pub fn Glossary.parse(file: Str, text: Str) -> Glossary {
   var glossary = Glossary { file, by_english: Map(), by_welsh: Map() }
   for row in tables.read(file, text, ["english", "welsh"]) {
     english = row.required("english")
-    entry = Entry { english, welsh: row.optional("welsh") else continue }
+    welsh = row.optional("welsh") else {
+      glossary.untranslated.add(english_key(english))
+      continue
+    }
+
+    entry = Entry { english, welsh }
     glossary.by_english.get_or_insert(english_key(english), []).push_unique(entry)
     glossary.by_welsh.get_or_insert(tables.key(entry.welsh), []).push_unique(entry)
   }
@@ -27,9 +33,10 @@ fn english_key(english: Str) -> Text { tables.key(english).trim_prefix("the ") }
 // Two places may share an English name, as the two Newports do. The data then has to give the
 // Welsh.
 pub fn Glossary.find(self, name: Str) -> Entry {
-  entries = @by_english.get(english_key(name))
-    else @by_welsh.get(tables.key(name))
-    else fail Problem.query(name, :translation(@file))
+  unknown = Problem.query(name, :translation(@file))
+  if @untranslated.has(english_key(name)) { fail unknown }
+  entries =
+    @by_english.get(english_key(name)) else @by_welsh.get(tables.key(name)) else fail unknown
   if entries is [only] { return only }
   choices = entries.map(entry => "{entry.welsh} ({entry.english})")
   fail Problem.query(name, :choice(choices))

@@ -38,6 +38,11 @@ test "a blank translation is one that wasn't supplied" {
     == [:query("March", :translation("phrases.csv"))]
 }
 
+test "a place with no translation isn't taken for its namesake" {
+  expect problems_of(:place, "Newport", example.edited("places.csv", "Trefdraeth", ""))
+    == [:query("Newport", :translation("places.csv"))]
+}
+
 test "a translation can't alter a protected name" {
   grammar = example.edited("places.csv", "parcio Tesco", "parcio Tesgo")
   expect problems_of(:place, "Tesco car park", grammar)
