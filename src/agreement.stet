@@ -15,6 +15,8 @@ pub fn describe(
   grammar: Grammar,
   edit to_fit: List<Joint>,
 ) {
+  claim tokens.keeps_protected(old line, line)
+
   var at = end + 1
   while at < line.size and line[at - 1].text == " " and may_be_adjective(line[at]) {
     if to_fit.any(joint => joint.at == at) { return }  // Another field begins here.

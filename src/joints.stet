@@ -26,6 +26,8 @@ pub type Role =
 // Fit a line's joints from right to left, so that a word has taken its own form before it mutates,
 // as in "am ddeng munud".
 pub fn fit(edit line: List<Token>, joint: Joint, grammar: Grammar) {
+  claim tokens.keeps_protected(old line, line)
+
   at = joint.at
   if not line[at].is_word { return }
   if at < 2 or line[at - 1].text != " " or not line[at - 2].is_word {

@@ -17,8 +17,23 @@ table is_pair(first: u8, second: u8) -> Bool {
   _                        | _   => false
 }
 
+pub spec fn starts_with_pair(word: Str) -> Bool {
+  word.size >= 2
+    and (word[0].lower_ascii(), word[1].lower_ascii()) is ('c', 'h')
+      | ('d', 'd')
+      | ('f', 'f')
+      | ('n', 'g')
+      | ('l', 'l')
+      | ('p', 'h')
+      | ('r', 'h')
+      | ('t', 'h')
+}
+
 // Returns a word's first letter as it's written, with any accent, and the rest of the word.
 pub fn split_first(word: Str) -> (Str, Str) {
+  claim result.0.bytes + result.1.bytes == word.bytes
+  claim if starts_with_pair(word) { result.0.size == 2 }
+
   size = if word.size >= 2 and is_pair(word[0].lower_ascii(), word[1].lower_ascii()) {
     2
   } else {

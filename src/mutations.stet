@@ -38,6 +38,14 @@ fn parse_change(cell: Str) -> Change? {
 }
 
 pub fn Mutations.apply(self, mutation: Str, word: Str) -> Text {
+  // Nothing is assumed about a letter that the table leaves out.
+  claim if mutation != unmutated and not @changes.has((mutation, letters.initial(word))) { fails }
+
+  // What follows the first letter is kept, unless it takes over that letter's capital.
+  claim if succeeds and @changes.get((mutation, letters.initial(word))) != :drop {
+    result.ends_with(letters.split_first(word).1)
+  }
+
   if mutation == unmutated { return word }
   letter = letters.initial(word)
   change = @changes.get((mutation, letter)) else fail Problem.query(word, :letter(mutation, letter))
@@ -49,7 +57,7 @@ pub fn Mutations.apply(self, mutation: Str, word: Str) -> Text {
   if not letters.has_capital(word) { return start + rest }
 
   // The capital stays at the front, even if its letter goes: Gwynedd becomes Wynedd.
-  if start.is_empty() { letters.capitalize(rest) } else { letters.capitalize(start) + rest }
+  if change is :drop { letters.capitalize(rest) } else { letters.capitalize(start) + rest }
 }
 
 // Returns the word, and each mutated form of it that the table can give.

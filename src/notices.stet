@@ -18,6 +18,16 @@ pub type Outcome = written(paragraphs: List<Bilingual>) | held(problems: List<Pr
 
 // `cells` has the row's cells by column.
 pub fn fill(template: Template, cells: Map<Text, Text>, grammar: Grammar) -> Outcome {
+  // A notice is never written with a paragraph or a field left out, or held without a reason.
+  claim if result is :written(all) { all.size == template.paragraphs.size }
+  claim if result is :written(_) {
+    any read_fields(_, _, _, _) returned read {
+      every field, _ in template.fields { read.has(field) }
+    }
+  }
+
+  claim if result is :held(reasons) { not reasons.is_empty() }
+
   var problems = List<Problem>()
   values = read_fields(template, cells, grammar, edit problems)
   var paragraphs = List<Bilingual>()
@@ -39,6 +49,10 @@ fn read_fields(
   grammar: Grammar,
   edit problems: List<Problem>,
 ) -> Map<Text, Phrase> {
+  claim if problems.is_empty() {
+    every field, _ in template.fields { result.has(field) }
+  }
+
   var values = Map<Text, Phrase>()
   for field, kind in template.fields {
     cell = cells.get(field) else ""
@@ -60,6 +74,8 @@ fn welsh_line(
   grammar: Grammar,
   edit problems: List<Problem>,
 ) -> List<Token> {
+  claim problems.size >= (old problems).size
+
   var line = List<Token>(), to_fit = List<Joint>(), capitals = List<Int>()
   var things = List<(Thing, Int)>()  // each with the place where its phrase ends
   for index, part in parts {
@@ -120,5 +136,7 @@ fn english_line(parts: [Part], values: Map<Text, Phrase>, grammar: Grammar) -> L
 }
 
 fn capitalize(edit line: List<Token>, places: [Int]) {
+  claim tokens.keeps_protected(old line, line)
+
   for at in places { line[at].respell(letters.capitalize(line[at].text)) }
 }

@@ -25,6 +25,9 @@ pub const weekdays: List<Text> = [
 
 // A cell may list several values, with semicolons between them. Returns none if it adds a problem.
 pub fn of_cell(kind: Kind, cell: Str, grammar: Grammar, edit problems: List<Problem>) -> Phrase? {
+  claim problems.size >= (old problems).size
+  claim if result is none { not problems.is_empty() }
+
   if kind is :name { return verbatim(cell) }
   values = cell.split(';').map(value => value.trim())
   var parts = List<Phrase>()
