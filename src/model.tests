@@ -155,3 +155,52 @@ test "blanking any one fact holds notices back, and never changes one" {
 
   expect held_count > 0
 }
+
+table Piece      | text: Str {
+  field          | `{x}`
+  softened       | `{X:soft}`
+  name           | `{name:nasal}`
+  to             | "i"
+  inside         | "yn[in]"
+  also           | "a"
+  article        | "y"
+  joined_article | "i'r"
+  adjective      | "gwyn"
+  comma          | ","
+  figure         | "8"
+}
+
+table Value       | kind: Str  | cell: Str {
+  place           | "place"    | "Bala; Tesco car park; Tŷ Pawb"
+  protected_first | "place"    | "Tŷ Pawb; Mold"
+  item            | "item"     | "large caddy"
+  quantity        | "quantity" | "2 green carts; 8 bins"
+  clock           | "time"     | "8:00"
+  marks           | "name"     | "'…"
+}
+
+test "whatever the wording around it, a protected name comes through whole" (
+  pieces: List<Piece>,
+  value: Value,
+  name: Firm,
+) {
+  wording = (pieces.map(piece => piece.text) + [`; {x}; {name}`]).join(" ")
+  text = "[t]\nx = {value.kind}\nname = name\ncy: {wording}\nen: {wording.replace(":soft", "").replace(":nasal", "")}"
+  by_name = templates.parse(text) catch fault {
+    expect fault.message.contains("follows another field")
+    return
+  }
+
+  cells: Map<Text, Text> = Map.of_pairs([("x", "{value.cell}"), ("name", "{name.text}")])
+  :written([notice]) = notices.fill(by_name.values()[0], cells, example.tables()) else return
+  for line in [notice.welsh, notice.english] {
+    expect line.count(name.text) == 1 + pieces.count(piece => piece is :name)
+    expect line.count("Tŷ Pawb") == value.cell.count("Tŷ Pawb") * wording.lower_ascii().count(`{x`)
+  }
+}
+
+table Firm     | text: Str {
+  mutable      | "Capita"
+  lower_case   | "giffgaff"
+  with_article | "Y Lolfa"
+}
