@@ -26,6 +26,7 @@ pub type Role =
 // Fit a line's joints from right to left, so that a word has taken its own form before it mutates,
 // as in "am ddeng munud".
 pub fn fit(edit line: List<Token>, joint: Joint, grammar: Grammar) {
+  require 0 <= joint.at < line.size
   claim tokens.keeps_protected(old line, line)
 
   at = joint.at

@@ -10,15 +10,21 @@ pub type Row { file: Text, line: Int, pub readonly cells: Map<Text, Text> }
 
 // The column has to be one that `read` was asked for.
 pub fn Row.cell(self, column: Str) -> Str {
+  require @cells.has(column)
+
   @cells.get(column) else panic("the table was checked for this column")
 }
 
 // A blank cell is a fact that wasn't supplied.
 pub fn Row.optional(self, column: Str) -> Text? {
+  require @cells.has(column)
+
   if @cell(column).is_empty() { none } else { @cell(column) }
 }
 
 pub fn Row.required(self, column: Str) -> Text {
+  require @cells.has(column)
+
   @optional(column) else fail @fault("the column \"{column}\" is blank")
 }
 
