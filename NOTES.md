@@ -3,6 +3,11 @@
 ## Open questions
 - The spec gives no file formats. The translator's tables are CSV files, so that a spreadsheet can
   edit them, the templates are plain text, and the council's data is CSV with a row for each notice.
+- Is a protected name exempt from mutation too? "Never altered" is taken to say so, which gives
+  "gan Dŵr Cymru" and not "gan Ddŵr Cymru".
+- Should one faulty template stop every notice? A pair whose fields or figures differ does, as does
+  any file that can't be understood. A missing fact holds back only the notices that need it.
+- Are dates and times wanted in a house style? They're written as "dydd Llun 1 Mawrth 2027" and "08:30".
 
 ## Rules that must always hold
 1. The Welsh and the English state the same dates, places and quantities.
@@ -11,3 +16,26 @@
 4. A notice that needs a fact which the translator didn't supply is held back, in both languages.
    The program never guesses.
 5. No notice goes missing: each row of the data is either written or listed as held back.
+
+## Other rules
+- Welsh is on the left. No word is split between lines, so a very long one widens the columns.
+- The review list is in Welsh alphabetical order, in which every "ng" counts as one letter.
+- Looking a value up ignores case and spacing, and the table's spelling is printed. Runs of spaces
+  and line breaks become one space, even in a name.
+- A place is looked up by its English first. If two share that, the data has to give the Welsh.
+- A protected name that has a capital isn't found in lower-case text: Boots, but not boots.
+- A translation has to keep each protected name that its English has.
+- A word with a digit in it, such as A487, is protected. A word in capitals is taken for an
+  abbreviation, and is asked about if it would mutate or decide the form of the word before.
+- Punctuation, even a quotation mark, ends a word's effect on the next.
+- A word before a list mutates only its first entry.
+- A Welsh field straight after another has to choose its mutation.
+- A field takes a capital at the start of a paragraph. In later sentences the template has to ask.
+- A name's "Y" or "Yr" loses its capital after a word or a comma, and becomes 'r after a vowel.
+- A listed adjective that follows an inserted noun in a template agrees with it. An unlisted word
+  there is asked about if it would mutate as an adjective.
+- The rest of a template's wording is left as written. That includes pronouns, verbs, and English
+  "a" and "an".
+- A gender is asked for only where it would change the notice.
+- In the fixed wording, "one" and "un" aren't compared, since they often aren't quantities.
+- A row whose cells are all blank isn't a notice. A row with a bad or missing value is held back.
