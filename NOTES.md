@@ -7,6 +7,8 @@
   "gan Dŵr Cymru" and not "gan Ddŵr Cymru".
 - Should one faulty template stop every notice? A pair whose fields or figures differ does, as does
   any file that can't be understood. A missing fact holds back only the notices that need it.
+- May a table put a figure into words, as in "3 day event" and "digwyddiad tridiau"? The program
+  can't tell that from a slip, so a notice is held if an entry that it uses has different figures.
 - Are dates and times wanted in a house style? They're written as "dydd Llun 1 Mawrth 2027" and "08:30".
 
 ## Rules that must always hold
@@ -25,6 +27,8 @@
 - A place is looked up by its English first. If two share that, the data has to give the Welsh.
 - A protected name that has a capital isn't found in lower-case text: Boots, but not boots.
 - A translation has to keep each protected name that its English has.
+- Figures are compared in any order, and without an ending such as that of 1st or 1af. A single
+  capital counts, so 12A isn't 12B.
 - A word with a digit in it, such as A487, is protected. A word in capitals is taken for an
   abbreviation, and is asked about if it would mutate or decide the form of the word before.
 - Punctuation, even a quotation mark, ends a word's effect on the next.

@@ -1,4 +1,5 @@
 // A table of English names or phrases and their Welsh.
+import ./figures
 import ./problems { Problem }
 import ./tables
 
@@ -33,11 +34,17 @@ fn english_key(english: Str) -> Text { tables.key(english).trim_prefix("the ") }
 // Two places may share an English name, as the two Newports do. The data then has to give the
 // Welsh.
 pub fn Glossary.find(self, name: Str) -> Entry {
+  claim if succeeds { figures.are_same(result.welsh, result.english) }
+
   unknown = Problem.query(name, :translation(@file))
   if @untranslated.has(english_key(name)) { fail unknown }
   entries =
     @by_english.get(english_key(name)) else @by_welsh.get(tables.key(name)) else fail unknown
-  if entries is [only] { return only }
+  if entries is [only] {
+    figures.require_same(only.welsh, only.english)
+    return only
+  }
+
   choices = entries.map(entry => "{entry.welsh} ({entry.english})")
   fail Problem.query(name, :choice(choices))
 }

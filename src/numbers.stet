@@ -1,4 +1,5 @@
 // The translator's number words.
+import ./figures
 import ./glossary { Entry }
 import ./mutations { Effect }
 import ./problems { Problem }
@@ -82,9 +83,9 @@ fn read_counting(row: tables.Row, scope: Scope) -> Counting {
 // A figure can only come from the data, so a slip here can't put another in one language.
 fn read_form(row: tables.Row, column: Str, scope: Scope) -> Text? {
   form = try row.optional(column)
-  has_digit = form.bytes.any(byte => byte.is_digit())
   needs_figure = scope is not :exactly(_) or form.has('#')
-  if has_digit or (needs_figure and not (form.count("#") == 1 and form.words().has("#"))) {
+  if figures.has_digit(form)
+      or (needs_figure and not (form.count("#") == 1 and form.words().has("#"))) {
     fail row.fault("in \"{form}\", write # by itself for the figure")
   }
 

@@ -19,6 +19,7 @@ pub type Need =
   | translation(file: Text)
   | choice(listed: List<Text>)
   | protected_name(name: Text)
+  | figures(english: Text)
 
 // Says what the translator should do about a word.
 pub fn Need.advice(self) -> Text {
@@ -37,6 +38,7 @@ pub fn Need.advice(self) -> Text {
     :translation(file) => "give its Welsh in {file}"
     :choice(listed) => "could be {listed.join(" or ")}: put the one that's meant in the data"
     :protected_name(name) => "has to keep the protected name {name}, which its English has"
+    :figures(english) => "has to have the same figures as \"{english}\""
     :sense(listed) => {
       labels = listed.map(sense => "[{sense}]").join(" or ")
       "say which sense is meant in templates.txt, by adding {labels}"

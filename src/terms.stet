@@ -7,7 +7,7 @@ import ./names { Mention, Names }
 import ./phrases
 import ./problems { Problem }
 import ./tokens { Token }
-import ./wording { Paragraph, Part }
+import ./wording { Paragraph, fixed_words }
 
 // The terms of one language. `meanings` gives the English for each spelling, which may be several.
 type Index { spellings: Names = Names.new(), meanings: Map<Text, List<Text>> = Map() }
@@ -59,10 +59,6 @@ pub fn Terms.unmatched(self, paragraph: Paragraph, protected: Names) -> List<Pro
   }
 
   found
-}
-
-fn fixed_words(parts: [Part]) -> List<Token> {
-  parts.flat_map(part => if part is :fixed(words) { words } else { [] })
 }
 
 // Returns a problem for each term in the line that the other language doesn't have.

@@ -1,4 +1,5 @@
 // One paragraph of a template, in both languages.
+import ./figures
 import ./letters
 import ./tables
 import ./tokens { Token }
@@ -50,6 +51,10 @@ pub fn slots(parts: [Part]) -> List<Slot> {
   parts.filter_map(part => if part is :slot(slot) { slot } else { none })
 }
 
+pub fn fixed_words(parts: [Part]) -> List<Token> {
+  parts.flat_map(part => if part is :fixed(words) { words } else { [] })
+}
+
 // Returns true if there's only a space between this part and an earlier slot.
 pub fn follows_slot(parts: [Part], at: Int) -> Bool {
   parts.get(at - 2) is some(:slot(_)) and parts[at - 1] is :fixed([gap]) and gap.text == " "
@@ -68,23 +73,11 @@ fn require_fields(parts: [Part], other: [Part], other_language: Str) {
 }
 
 fn require_same_figures(welsh: [Part], english: [Part]) {
-  if figures(welsh) == figures(english) { return }
-  (ours, theirs) = (figures(welsh).join(" "), figures(english).join(" "))
-  fail Mistake { message: "the figures differ: \"{ours}\" in Welsh, and \"{theirs}\" in English" }
-}
-
-// Leaves out the letters after a figure, which differ in 1af and 1st, but not those in A487.
-fn figures(parts: [Part]) -> List<Text> {
-  var found = List<Text>()
-  for part in parts {
-    :fixed(line) = part else continue
-    for token in line {
-      last_digit = token.text.bytes.find_last_where(byte => byte.is_digit()) else continue
-      found.push(token.text[..last_digit + 1])
-    }
+  (ours, theirs) = (figures.in_line(fixed_words(welsh)), figures.in_line(fixed_words(english)))
+  if ours == theirs { return }
+  fail Mistake {
+    message: "the figures differ: \"{ours.join(" ")}\" in Welsh, and \"{theirs.join(" ")}\" in English",
   }
-
-  found.sorted()
 }
 
 fn parse_parts(text: Str) -> List<Part> {

@@ -1,0 +1,22 @@
+test are_same {
+  "Bangor", "Bangor"                        => true
+  "yr A55", "the A55"                       => true
+  "cyffordd 9 yr A55", "A55 junction 9"     => true
+  "y 3ydd llawr", "the 3rd floor"           => true
+  "Uned 12A", "Unit 12A"                    => true
+  "yr A5", "the A55"                        => false
+  "y B55", "the A55"                        => false
+  "Uned 12B", "Unit 12A"                    => false
+  "Uned 12", "Unit 12A"                     => false
+  "digwyddiad 4 diwrnod", "3 day event"     => false
+  "digwyddiad tridiau", "3 day event"       => false
+  "digwyddiad 3 diwrnod", "three day event" => false
+  "1.5 milltir", "15 miles"                 => false
+  "5.1 milltir", "1.5 miles"                => false
+  "2 fin", "2 bins and 2 bags"              => false
+}
+
+test "two numbers are the same figure only if they're equal" (welsh: u16, english: u16) {
+  expect are_same("lôn {welsh}", "lane {english}") == (welsh == english)
+  expect are_same("{welsh} a {english}", "{english} and {welsh}")
+}
