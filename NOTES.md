@@ -28,7 +28,7 @@
 - A protected name that has a capital isn't found in lower-case text: Boots, but not boots.
 - A translation has to keep each protected name that its English has.
 - Figures are compared in any order, and without an ending such as that of 1st or 1af. A single
-  capital counts, so 12A isn't 12B.
+  capital counts, so 12A isn't 12B. An exception or a trigger's form that changes a figure stops the run.
 - A word with a digit in it, such as A487, is protected. A word in capitals is taken for an
   abbreviation, and is asked about if it would mutate or decide the form of the word before.
 - Punctuation, even a quotation mark, ends a word's effect on the next.

@@ -92,6 +92,47 @@ test "a quantity waits for its gender and its number words" {
   expect outcome("quantity", `{x}`, "2 bags", grammar) is :held([:query("2", :form(_, _))])
 }
 
+test "an item can't state other figures than its English" {
+  (row, cell, slip, english) = each(
+    (
+      "240 litre bin,240 litre bins,bin 140 litr,biniau 240 litr",
+      "240 litre bin",
+      "bin 140 litr",
+      "240 litre bin",
+    ),
+    (
+      "240 litre bin,240 litre bins,bin 240 litr,biniau 24 litr",
+      "240 litre bins",
+      "biniau 24 litr",
+      "240 litre bin",
+    ),
+    (
+      "240 litre bin,140 litre bins,bin 240 litr,biniau 240 litr",
+      "140 litre bins",
+      "140 litre bins",
+      "240 litre bin",
+    ),
+  )
+  grammar = example.edited("nouns.csv", "bin,bins,bin,biniau", row)
+  held = Outcome.held([:query(slip, :figures(english))])
+  expect outcome("item", `{x}`, cell, grammar) == held
+  expect outcome(
+    "quantity",
+    `{x}`,
+    if cell.ends_with("s") { "12 {cell}" } else { "1 {cell}" },
+    grammar,
+  ) == held
+}
+
+test "nor can its adjective, in the form that's used" {
+  grammar =
+    example.edited("adjectives.csv", "small,bach,bach,bach", "70-litre,70-litr,7-litr,70-litr")
+  expect outcome("item", `{x}`, "70-litre bag", grammar)
+    == :held([:query("7-litr", :figures("70-litre"))])
+  expect outcome("item", `{x}`, "70-litre bin", grammar)
+    == :written([Bilingual { welsh: "Bin 70-litr", english: "70-litre bin" }])
+}
+
 test "the template's own adjectives agree with an inserted noun" {
   expect filled("item", `y {x} gwyn llawn`, "bag") == "y sach wen lawn / Bag"
   expect filled("item", `y {x} gwen llawn.`, "boxes") == "y blychau gwynion llawn. / Boxes"

@@ -1,4 +1,5 @@
 // The translator's nouns and adjectives.
+import ./figures
 import ./mutations { Gender }
 import ./problems { Problem }
 import ./tables
@@ -120,22 +121,44 @@ pub fn Thing.english(self) -> Text {
       else fail Problem.query(@noun.english, :form("English plural", "nouns.csv"))
   }
 
+  figures.require_same(noun, @noun.english)
   (@adjectives.map(adjective => adjective.english) + [noun]).join(" ")
 }
 
 pub fn Thing.welsh_noun(self) -> Text {
-  if not @is_plural { return @noun.welsh }
-  @noun.welsh_plural else fail Problem.query(@noun.welsh, :form("plural", "nouns.csv"))
+  // It's the form that the translator gave, and never another in its place.
+  claim if succeeds and not @is_plural { result == @noun.welsh }
+  claim if succeeds and @is_plural { @noun.welsh_plural == some(result) }
+  claim if succeeds { figures.are_same(result, @noun.english) }
+
+  noun = if not @is_plural {
+    @noun.welsh
+  } else {
+    @noun.welsh_plural else fail Problem.query(@noun.welsh, :form("plural", "nouns.csv"))
+  }
+
+  figures.require_same(noun, @noun.english)
+  noun
 }
 
 // Returns the adjective's form for this thing, before any mutation.
 pub fn Thing.agreeing(self, adjective: Adjective) -> Text {
-  form = if @is_plural {
+  claim if succeeds and @is_plural { adjective.plural == some(result) }
+  claim if succeeds and not @is_plural {
+    (@noun.gender == :feminine or result == adjective.masculine)
+      and (@noun.gender == :masculine or adjective.feminine == some(result))
+  }
+
+  claim if succeeds { figures.are_same(result, adjective.english) }
+
+  given = if @is_plural {
     adjective.plural
   } else {
     @noun.choose(adjective.masculine, adjective.feminine)
   }
 
   missing = if @is_plural { "plural" } else { "feminine" }
-  form else fail Problem.query(adjective.masculine, :form(missing, "adjectives.csv"))
+  form = given else fail Problem.query(adjective.masculine, :form(missing, "adjectives.csv"))
+  figures.require_same(form, adjective.english)
+  form
 }

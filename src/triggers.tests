@@ -32,6 +32,7 @@ test "a table that can't be understood is a fault" {
     "I,,nasal,",
     "y,,soft if plural,",
     "a,,none,ac",
+    "a,,none,2 before e",
     "a,,none,ac before ae",
     "a,,none,ac before e; ag before e",
   )
