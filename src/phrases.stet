@@ -55,7 +55,7 @@ fn of_value(kind: Kind, value: Str, grammar: Grammar) -> Phrase {
     :time => time_of_day(value)
     :item => {
       thing = grammar.nouns.thing(value)
-      item(thing, thing.english())
+      item(thing, thing.english(), grammar)
     }
     :quantity => {
       (number, some(description)) = value.cut(' ')
@@ -117,11 +117,14 @@ fn place(name: Str, grammar: Grammar) -> Phrase {
 
 fn translated(entry: Entry, grammar: Grammar) -> Phrase {
   phrase = plain(entry.welsh, entry.english, :name)
-  if grammar.protected.missing_from(phrase.welsh, phrase.english) is [lost, ..] {
-    fail Problem.query(entry.welsh, :protected_name(lost.name))
-  }
-
+  require_protected_names(phrase, grammar)
   phrase
+}
+
+fn require_protected_names(phrase: Phrase, grammar: Grammar) {
+  if grammar.protected.missing_from(phrase.welsh, phrase.english) is [lost, ..] {
+    fail Problem.query(tokens.join(phrase.welsh), :protected_name(lost.name))
+  }
 }
 
 // Only the ISO form is read, since 03/04/2027 may be in March or April.
@@ -147,7 +150,7 @@ fn time_of_day(value: Str) -> Phrase {
 }
 
 // In Welsh the adjectives follow the noun, and agree with it.
-fn item(thing: Thing, english: Str) -> Phrase {
+fn item(thing: Thing, english: Str, grammar: Grammar) -> Phrase {
   var phrase = plain(thing.welsh_noun(), english, role_of(thing))
   phrase.last_thing = thing
   for adjective in thing.adjectives.sorted_by(adjective => adjective.rank) {
@@ -156,6 +159,7 @@ fn item(thing: Thing, english: Str) -> Phrase {
     phrase.welsh.append(tokens.split(thing.agreeing(adjective)))
   }
 
+  require_protected_names(phrase, grammar)
   phrase
 }
 
@@ -175,7 +179,7 @@ fn quantity(number: Str, description: Str, grammar: Grammar) -> Phrase {
   ) else fail Problem.query(figure, :form("words", "numbers.csv"))
 
   in_english = Thing { ..thing, is_plural: figure != "1" }
-  counted = item(Thing { ..thing, is_plural: form is :plural }, in_english.english())
+  counted = item(Thing { ..thing, is_plural: form is :plural }, in_english.english(), grammar)
   var phrase = plain("{welsh} ".replace("#", figure), "{english} ".replace("#", figure))
   at = phrase.append(counted)
   phrase.joints.push(Joint { at, cause: :known(effect), role: counted.role })

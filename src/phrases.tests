@@ -49,6 +49,17 @@ test "a translation can't alter a protected name" {
     == [:query("maes parcio Tesgo", :protected_name("Tesco"))]
 }
 
+test "nor can a noun's" {
+  grammar = example.edited(
+    "nouns.csv",
+    "bag,bags,sach,sachau",
+    "Tesco bag,Tesco bags,sach Tesgo,sachau Tesco",
+  )
+  (kind, cell) = each((Kind.item, "Tesco bag"), (Kind.quantity, "2 Tesco bags"))
+  expect problems_of(kind, cell, grammar) == [:query("sach Tesgo", :protected_name("Tesco"))]
+  expect of_value(:item, "Tesco bags", grammar) succeeds
+}
+
 test "a translation can't state other figures than its English" {
   roads = example.edited("places.csv", "the A487,yr A487", "the A55,yr A5")
   expect problems_of(:place, each("A55", "yr A5", "Bangor; A55"), roads)
