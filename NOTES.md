@@ -40,6 +40,7 @@
   there is asked about if it would mutate as an adjective.
 - The rest of a template's wording is left as written. That includes pronouns, verbs, and English
   "a" and "an".
+- A noun that's listed with no Welsh is asked about, even if its words are listed separately.
 - A gender is asked for only where it would change the notice.
 - In the fixed wording, "one" and "un" aren't compared, since they often aren't quantities.
 - A row whose cells are all blank isn't a notice. A row with a bad or missing value is held back.

@@ -23,6 +23,7 @@ pub type Nouns {
   plurals: Map<Text, Noun> = Map(),
   adjectives: Map<Text, Adjective> = Map(),
   welsh_adjectives: Map<Text, Adjective> = Map(),
+  untranslated: Set<Text> = Set(),  // so that "black box" isn't taken for a box that's black
 }
 
 pub fn Nouns.parse(nouns_text: Str, adjectives_text: Str) -> Nouns {
@@ -45,13 +46,14 @@ fn Nouns.add_noun(edit self, row: tables.Row) {
       else fail row.fault("expected masculine or feminine, but found \"{cell}\"")
   }
 
-  noun = Noun {
-    english: row.required("english"),
-    english_plural: row.optional("english plural"),
-    welsh: row.optional("welsh") else return,
-    welsh_plural: row.optional("welsh plural"),
-    gender,
+  (english, english_plural) = (row.required("english"), row.optional("english plural"))
+  welsh = row.optional("welsh") else {
+    @untranslated.add(tables.key(english))
+    if english_plural is some(plural) { @untranslated.add(tables.key(plural)) }
+    return
   }
+
+  noun = Noun { english, english_plural, welsh, welsh_plural: row.optional("welsh plural"), gender }
 
   add_once(edit @singulars, noun.english, noun, row)
   if noun.english_plural is some(plural) { add_once(edit @plurals, plural, noun, row) }
@@ -85,6 +87,7 @@ pub fn Nouns.thing(self, description: Str) -> Thing {
   var adjectives = List<Adjective>(), rest = description
   loop {
     key = tables.key(rest)
+    if @untranslated.has(key) { fail Problem.query(rest, :translation("nouns.csv")) }
     if @singulars.get(key) is some(noun) { return Thing { noun, is_plural: false, adjectives } }
     if @plurals.get(key) is some(noun) { return Thing { noun, is_plural: true, adjectives } }
 

@@ -10,6 +10,13 @@ test "a description is adjectives and then a noun" {
   expect described("purple bag") fails :query("purple bag", :translation(_))
 }
 
+test "a noun that's waiting for its Welsh isn't pieced together from other words" {
+  nouns = example.edited("nouns.csv", "\nbox,", "\nblack box,black boxes,,,\nbox,").nouns
+  noun = each("black box", "Black Boxes")
+  expect nouns.thing(each("", "large ") + noun) fails :query(_, :translation("nouns.csv"))
+  expect nouns.thing("blue box").welsh_noun() == "blwch"
+}
+
 fn first_adjective(description: Str) -> Text {
   thing = described(description)
   thing.agreeing(thing.adjectives[0])
