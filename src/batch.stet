@@ -21,14 +21,13 @@ data CheckedTemplate { template: Template, unmatched: List<Problem> }
 
 // Keeps a row that has the wrong number of cells, so that it holds back only its own notice.
 pub fn Sheet.parse(file: Str, text: Str) -> Sheet {
-  var reader = csv.reader(text, ','), rows = List<Row>()
-  while (reader.next() catch e {
-    fail Fault { file, line: e.line, message: "{e.kind.message()}" }
-  }) {
-    row = Row { line: reader.line, cells: reader.row.map(cell => tables.tidy(cell)) }
-    if row.cells.any(cell => not cell.is_empty()) { rows.push(row) }
+  // The first row that isn't blank is the heading, and each later one is kept, in order.
+  claim if succeeds {
+    result.rows
+      == read_rows(file, text).map(row => row.tidied()).filter(row => has_content(row))[1..]
   }
 
+  var rows = read_rows(file, text).map(row => row.tidied()).filter(row => not row.is_blank())
   if rows.is_empty() { fail Fault { file, line: 1, message: "the file is empty" } }
   header = rows.remove(0)
   columns = header.cells.map(name => tables.key(name))
@@ -44,6 +43,40 @@ pub fn Sheet.parse(file: Str, text: Str) -> Sheet {
   }
 
   Sheet { columns, rows }
+}
+
+fn read_rows(file: Str, text: Str) -> List<Row> {
+  // These are all of the file's rows, as the CSV library defines them.
+  claim if succeeds {
+    csv.has_same_cells(result.map(row => row.cells), csv.table_of(csv.without_bom(text, true), ','))
+  }
+
+  var reader = csv.reader(text, ','), rows = List<Row>()
+  spec table = csv.table_of(csv.without_bom(text, true), ',')
+  while (reader.next() catch e {
+    fail Fault { file, line: e.line, message: "{e.kind.message()}" }
+  }) {
+    invariant reader.separator_byte() == ',' and not reader.is_exact()
+    invariant rows.size <= table.size
+      and table[rows.size..] == csv.table_of(reader.remaining(), ',')
+    invariant csv.has_same_cells(rows.map(row => row.cells), table[..rows.size])
+
+    rows.push(Row { line: reader.line, cells: reader.row })
+  }
+
+  rows
+}
+
+fn Row.tidied(self) -> Row {
+  claim result.line == @line and result.cells == @cells.map(cell => tables.tidy(cell))
+
+  Row { line: @line, cells: @cells.map(cell => tables.tidy(cell)) }
+}
+
+fn Row.is_blank(self) -> Bool { @cells.all(cell => cell.is_empty()) }
+
+spec fn has_content(row: Row) -> Bool {
+  any cell in row.cells { cell != "" }
 }
 
 pub fn merge(sheet: Sheet, by_name: Map<Text, Template>, grammar: Grammar) -> List<Notice> {

@@ -13,6 +13,12 @@ test "a bad row holds back only its own notice" {
   ]
 }
 
+test "a row is kept if any one of its cells is filled in" {
+  row = each("x,,", ",x,", ",,x", " ,\"\",x", ",,,x")
+  sheet = Sheet.parse("d.csv", "\n,,\nnotes,notice,town\n , ,\n{row}")
+  expect sheet.rows is [only] and only.line == 5 and only.cells.join("") == "x"
+}
+
 test "data that can't be read as a table is a fault" {
   expect Sheet.parse("d.csv", each("", "town\n", "notice,a,A\n", "notice\n\"a\n")) fails Fault {
     ..,
