@@ -31,6 +31,14 @@ fn read_and_merge(options: Options) -> List<Notice> {
 }
 
 fn print_written(notices: [Notice], width: layout.Width) {
+  // Each written notice is printed once, in order, and nothing of one that's held.
+  claim if succeeds {
+    io.printed() == notices.flat_map(notice => match notice.outcome {
+      :written(paragraphs) => "{layout.side_by_side(paragraphs, width)}\n".bytes
+      :held(_) => []
+    })
+  }
+
   io.with_stdout(add => {
     for notice in notices {
       if notice.outcome is :written(paragraphs) {

@@ -46,6 +46,54 @@ test "a held notice is printed in neither language" with scenarios {
   })
 }
 
+// Rows under the heading notes,notice,town.
+table Row     | text: Str              | line_count: Int {
+  written     | "x,trip,Bangor"        | 1
+  no_note     | ",trip,Bangor"         | 1
+  long_note   | "\"a\nb\",trip,Bangor" | 2
+  unknown     | ",trip,Nefyn"          | 1
+  no_town     | ",trip,"               | 1
+  no_template | ",,Bangor"             | 1
+  only_a_note | "x,,"                  | 1
+  short       | ",trip"                | 1
+  long        | ",trip,Bangor,Bala"    | 1
+  blank       | ", ,"                  | 1
+  empty       | ""                     | 1
+}
+
+fn expect_all_accounted_for(rows: [Row]) {
+  var line = 2, written_count = 0, held = List<Text>()
+  for row in rows {
+    match row {
+      :written | :no_note | :long_note => written_count += 1
+      :blank | :empty => {}
+      else => held.push("{line}")
+    }
+
+    line += row.line_count
+  }
+
+  with_data("notes,notice,town\n{rows.map(row => row.text).join("\n")}", () => {
+    ran = run_command("g d.csv -w 35")
+    expect ran.stdout == bangor.repeat(written_count)
+    expect ran.exit_code == if held.is_empty() { 0 } else { 1 }
+
+    summary = ran.stderr.lines()[0]
+    expect summary.starts_with("{written_count} notice")
+    expect summary.ends_with(match held {
+      [] => " written."
+      [only] => " 1 held back (line {only})."
+      else => " {held.size} held back (lines {held.join(", ")})."
+    })
+  })
+}
+
+test "each row is printed, or listed as held back" (rows: List<Row>) with scenarios {
+  expect_all_accounted_for(rows)
+}
+
+test "so is one of every kind" with scenarios { expect_all_accounted_for(Row.all) }
+
 test "a file that's missing or can't be understood stops the run" with scenarios {
   with_data("notice,town\ntrip,Bangor\n", () => {
     expect run_command("g x.csv")

@@ -5,10 +5,11 @@ import ./problems { Need }
 
 // Lists each word once, in the order of the Welsh alphabet, with the lines that are waiting for it.
 pub fn report(notices: [Notice]) -> Text {
-  var held = List<Int>(), queries = Map<(Text, Need), List<Int>>(), mistakes = ""
+  claim result.starts_with(summary(notices))
+
+  var queries = Map<(Text, Need), List<Int>>(), mistakes = ""
   for notice in notices {
     :held(problems) = notice.outcome else continue
-    held.push(notice.line)
     for problem in Set.of(problems) {
       match problem {
         :query(word, need) => queries.get_or_insert((word, need), []).push(notice.line)
@@ -17,9 +18,7 @@ pub fn report(notices: [Notice]) -> Text {
     }
   }
 
-  var text = "{(notices.size - held.size).with_noun("notice", "notices")} written"
-  if held.is_empty() { return "{text}.\n" }
-  text.add(", and {held.size} held back ({line_list(held)}).\n")
+  var text = summary(notices)
   if not queries.is_empty() { text.add("\nWords for the translator:\n") }
   for entry in queries.entry_list().sorted_by(entry => letters.sort_key(entry.key.0)) {
     (word, need) = entry.key
@@ -28,6 +27,25 @@ pub fn report(notices: [Notice]) -> Text {
 
   if not mistakes.is_empty() { text.add("\nMistakes in the data:\n{mistakes}") }
   text
+}
+
+fn summary(notices: [Notice]) -> Text {
+  // The line of every notice that isn't written is given.
+  claim if notices.any(notice => notice.outcome is not :written(_)) {
+    result.ends_with("({line_list(held_lines(notices))}).\n")
+  }
+
+  held = held_lines(notices)
+  written = "{(notices.size - held.size).with_noun("notice", "notices")} written"
+  if held.is_empty() { return "{written}.\n" }
+  "{written}, and {held.size} held back ({line_list(held)}).\n"
+}
+
+fn held_lines(notices: [Notice]) -> List<Int> {
+  claim every notice in notices { notice.outcome is :written(_) or result.has(notice.line) }
+  claim result.size == notices.count(notice => notice.outcome is not :written(_))
+
+  notices.filter(notice => notice.outcome is :held(_)).map(notice => notice.line)
 }
 
 fn line_list(lines: [Int]) -> Text {
