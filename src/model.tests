@@ -7,20 +7,20 @@ import ./grammar
 import ./notices { Bilingual, Outcome }
 import ./templates
 
-table Town  | english: Str | after_to: Str  | after_in: Str    | after_and: Str {
-  bangor    | "Bangor"     | "i Fangor"     | "ym Mangor"      | "a Bangor"
-  cardiff   | "Cardiff"    | "i Gaerdydd"   | "yng Nghaerdydd" | "a Chaerdydd"
-  chwilog   | "Chwilog"    | "i Chwilog"    | "yn Chwilog"     | "a Chwilog"
-  dolgellau | "Dolgellau"  | "i Ddolgellau" | "yn Nolgellau"   | "a Dolgellau"
-  gwynedd   | "Gwynedd"    | "i Wynedd"     | "yng Ngwynedd"   | "a Gwynedd"
-  llanberis | "Llanberis"  | "i Lanberis"   | "yn Llanberis"   | "a Llanberis"
-  rhuthun   | "Rhuthun"    | "i Ruthun"     | "yn Rhuthun"     | "a Rhuthun"
-  pwllheli  | "Pwllheli"   | "i Bwllheli"   | "ym Mhwllheli"   | "a Phwllheli"
-  tywyn     | "Tywyn"      | "i Dywyn"      | "yn Nhywyn"      | "a Thywyn"
-  barmouth  | "Barmouth"   | "i Abermaw"    | "yn Abermaw"     | "ac Abermaw"
-  mold      | "Mold"       | "i'r Wyddgrug" | "yn yr Wyddgrug" | "a'r Wyddgrug"
-  tesco     | "Tesco"      | "i Tesco"      | "yn Tesco"       | "a Tesco"
-  pontio    | "Pontio"     | "i Pontio"     | "yn Pontio"      | "a Pontio"
+table Town  | english: Str | after_to: Str  | after_in: Str    | after_and: Str | after_comma: Str {
+  bangor    | "Bangor"     | "i Fangor"     | "ym Mangor"      | "a Bangor"     | "Bangor"
+  cardiff   | "Cardiff"    | "i Gaerdydd"   | "yng Nghaerdydd" | "a Chaerdydd"  | "Caerdydd"
+  chwilog   | "Chwilog"    | "i Chwilog"    | "yn Chwilog"     | "a Chwilog"    | "Chwilog"
+  dolgellau | "Dolgellau"  | "i Ddolgellau" | "yn Nolgellau"   | "a Dolgellau"  | "Dolgellau"
+  gwynedd   | "Gwynedd"    | "i Wynedd"     | "yng Ngwynedd"   | "a Gwynedd"    | "Gwynedd"
+  llanberis | "Llanberis"  | "i Lanberis"   | "yn Llanberis"   | "a Llanberis"  | "Llanberis"
+  rhuthun   | "Rhuthun"    | "i Ruthun"     | "yn Rhuthun"     | "a Rhuthun"    | "Rhuthun"
+  pwllheli  | "Pwllheli"   | "i Bwllheli"   | "ym Mhwllheli"   | "a Phwllheli"  | "Pwllheli"
+  tywyn     | "Tywyn"      | "i Dywyn"      | "yn Nhywyn"      | "a Thywyn"     | "Tywyn"
+  barmouth  | "Barmouth"   | "i Abermaw"    | "yn Abermaw"     | "ac Abermaw"   | "Abermaw"
+  mold      | "Mold"       | "i'r Wyddgrug" | "yn yr Wyddgrug" | "a'r Wyddgrug" | "yr Wyddgrug"
+  tesco     | "Tesco"      | "i Tesco"      | "yn Tesco"       | "a Tesco"      | "Tesco"
+  pontio    | "Pontio"     | "i Pontio"     | "yn Pontio"      | "a Pontio"     | "Pontio"
 }
 
 // One to ten of each, after "at".
@@ -125,6 +125,51 @@ test "both languages state the data's dates, places and quantities" (deliveries:
 }
 
 expect outcomes(tour(), example.tables()) == all_expected(tour())
+
+// Fills in a paragraph that has one field, after the Welsh word for "to".
+fn after_to(kind: Str, cell: Str, tables: grammar.Grammar) -> Outcome {
+  by_name = templates.parse("[t]\nx = {kind}\ncy: i \{x}\nen: to \{x}")
+  notices.fill(by_name.values()[0], Map.of_pairs([("x", "{cell}")]), tables)
+}
+
+fn written(welsh: Str, english: Str) -> Outcome { :written([Bilingual { welsh, english }]) }
+
+test "both languages state each time of the day" {
+  tables = example.tables()
+  for hour in 0..24 {
+    for minute in 0..60 {
+      clock = "{hour.zero_pad(2)}:{minute.zero_pad(2)}"
+      cell = if minute % 2 == 0 { clock } else { "{hour}:{minute.zero_pad(2)}" }
+      expect after_to("time", cell, tables) == written("i {clock}", "to {clock}")
+    }
+  }
+}
+
+test "both languages state a fraction's digits" (whole: u64, zeros: Few, digits: u32) {
+  figure = "{whole}.{"0".repeat(zeros)}{digits}"
+  expect after_to("number of miles", figure, example.tables())
+    == written("i {figure} milltir", "to {figure} miles")
+}
+
+type Few = Int where 0 <= it <= 3
+
+fn expect_list(first: Town, middle: [Town], last: Town) {
+  var welsh = "{first.after_to}", english = "to {first.english}", cell = "{first.english}"
+  for town in middle {
+    welsh.add(", {town.after_comma}")
+    english.add(", {town.english}")
+    cell.add("; {town.english}")
+  }
+
+  expect after_to("place", "{cell}; {last.english}", example.tables())
+    == written("{welsh} {last.after_and}", "{english} and {last.english}")
+}
+
+test "both languages have all of a list" (first: Town, middle: List<Town>, last: Town) {
+  expect_list(first, middle, last)
+}
+
+test "and of one that has every town" { expect_list(:bangor, Town.all, :bangor) }
 
 test "blanking any one fact holds notices back, and never changes one" {
   set_time_limit(120s)

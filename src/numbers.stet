@@ -27,7 +27,17 @@ pub type Numbers { aloud: Map<u64, Text>, countings: Map<Scope, Counting> }
 const ends_whole_part = ascii_set(".:")
 
 pub fn Amount.parse(text: Str) -> Amount? {
+  // The figure is printed as it was given, apart from any zeros at its front.
+  claim if result is some(amount) {
+    text.cut('.').0.to_u64() == amount.whole and amount.fraction == (text.cut('.').1 else "")
+  }
+
+  claim if result is some(amount) and (text[0] != '0' or text.starts_with("0.")) {
+    amount.figure() == text
+  }
+
   (whole, fraction) = text.cut('.')
+  proof one_decimal(whole.bytes)
   if fraction is some(digits) and digits.to_u64() is none { return none }
   Amount { whole: try whole.to_u64(), fraction: fraction else "" }
 }

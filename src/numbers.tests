@@ -33,3 +33,8 @@ test "only a plain number is an amount" {
   expect Amount.parse(each("", "-1", "+1", "1,5", "1.", ".5", "1.2.3", "two")) is none
   expect Amount.parse("02.50")?.figure() == "2.50"
 }
+
+test "a fraction keeps its zeros" {
+  figure = each("1.05", "0.005", "1.50", "1.0", "10.00")
+  expect Amount.parse(figure)?.figure() == figure
+}

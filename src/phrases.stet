@@ -19,6 +19,10 @@ pub data Phrase {
   last_thing: Thing? = none,  // what an adjective after the phrase would describe
 }
 
+pub spec fn Phrase.reads(self, welsh: [u8], english: [u8]) -> Bool {
+  tokens.printed(@welsh) == welsh and tokens.printed(@english) == english
+}
+
 pub const weekdays: List<Text> = [
   "Monday", "Tuesday", "Wednesday", "Thursday", "Friday", "Saturday", "Sunday",
 ]
@@ -68,6 +72,8 @@ fn of_value(kind: Kind, value: Str, grammar: Grammar) -> Phrase {
 
 // Adds one phrase to the end of another, and returns where its Welsh starts.
 fn Phrase.append(edit self, other: Phrase) -> Int {
+  claim @welsh == old @welsh + other.welsh and @english == old @english + other.english
+
   start = @welsh.size
   @welsh.extend(other.welsh)
   @english.extend(other.english)
@@ -77,16 +83,35 @@ fn Phrase.append(edit self, other: Phrase) -> Int {
 }
 
 fn plain(welsh: Str, english: Str, role: Role = :other) -> Phrase {
+  claim result.reads(welsh, english)
+
   Phrase { welsh: tokens.split(welsh), english: tokens.split(english), role }
 }
 
 // As in "Bangor, y Bala a Chricieth". A word before the list mutates only its first entry.
 fn list(parts: [Phrase], grammar: Grammar) -> Phrase {
+  // Both languages have every entry, in order, with the same links between them.
+  claim if succeeds {
+    tokens.printed(result.english) == listed(parts.map(part => part.english), parts.size, "and")
+  }
+
+  claim if succeeds and parts.size == 1 { result.welsh == parts[0].welsh }
+  claim if succeeds and parts.size > 1 {
+    tokens.printed(result.welsh)
+      == listed(parts.map(part => part.welsh), parts.size, grammar.phrases.find("and").welsh)
+  }
+
+  if parts is [only] { return only }
+  welsh_and = grammar.phrases.find("and").welsh
   var whole = Phrase { role: parts[0].role }
   for index, part in parts {
-    is_last = index > 0 and index == parts.size - 1
-    if is_last {
-      var conjunction = plain(" {grammar.phrases.find("and").welsh} ", " and ")
+    invariant whole.reads(
+      listed(parts.map(each => each.welsh), index, welsh_and),
+      listed(parts.map(each => each.english), index, "and"),
+    )
+
+    if index == parts.size - 1 {
+      var conjunction = plain(" {welsh_and} ", " and ")
       for edit token in conjunction.welsh { token.label = "and" }
       _ = whole.append(conjunction)
     } else if index > 0 {
@@ -100,6 +125,20 @@ fn list(parts: [Phrase], grammar: Grammar) -> Phrase {
   }
 
   whole
+}
+
+// The first `count` entries of a list such as "A, B and C".
+spec fn listed(entries: [List<Token>], count: Int, conjunction: [u8]) -> [u8] {
+  if count <= 0 or count > entries.size { return "" }
+  link: [u8] = if count == 1 {
+    ""
+  } else if count < entries.size {
+    ", "
+  } else {
+    " " + conjunction + " "
+  }
+
+  listed(entries, count - 1, conjunction) + link + tokens.printed(entries[count - 1])
 }
 
 fn verbatim(name: Str) -> Phrase {
@@ -129,6 +168,15 @@ fn require_protected_names(phrase: Phrase, grammar: Grammar) {
 
 // Only the ISO form is read, since 03/04/2027 may be in March or April.
 fn date(value: Str, grammar: Grammar) -> Phrase {
+  // Both languages have the data's own day and year, and the table's words for its names.
+  claim if succeeds {
+    time.Date.parse(value) is some(given)
+      and result.reads(
+        "{grammar.phrases.find(weekdays[given.weekday() - 1]).welsh} {given.day} {grammar.phrases.find(time.month_names[given.month - 1]).welsh} {given.year}",
+        "{weekdays[given.weekday() - 1]} {given.day} {time.month_names[given.month - 1]} {given.year}",
+      )
+  }
+
   day = time.Date.parse(value)
     else fail Problem.bad_data("\"{value}\" isn't a date such as 2027-03-01")
   weekday = weekdays[day.weekday() - 1]
@@ -141,6 +189,10 @@ fn date(value: Str, grammar: Grammar) -> Phrase {
 }
 
 fn time_of_day(value: Str) -> Phrase {
+  // Both languages have the data's own time, with a zero before a single hour.
+  claim if succeeds and value.size == 5 { result.reads(value, value) }
+  claim if succeeds and value.size != 5 { result.reads("0{value}", "0{value}") }
+
   written = value.pad_start(5, '0')
   if written.size != 5 or value.size < 4 or time.TimeOfDay.parse(written) is none {
     fail Problem.bad_data("\"{value}\" isn't a time such as 08:30")

@@ -11,6 +11,8 @@ pub type Token {
   pub label: Text = "",  // what a template says of the word, as "in" in yn[in]
 }
   claim if @is_protected { @text == @given }
+  // A figure is never respelled.
+  claim if @given.bytes.any(byte => byte.is_digit()) { @is_protected }
 
 pub fn Token.protect(edit self) {
   claim @is_protected and @given == old @given
@@ -31,23 +33,37 @@ pub fn Token.key(self) -> Text { tables.key(@text) }
 // An apostrophe inside a word starts a new one, so i'r is "i" and then "'r". A figure such as 08:30
 // or 1,200 is one word, and any word with a digit in it is protected from the start.
 pub fn split(text: Str) -> List<Token> {
+  claim printed(result) == text
+  claim every token in result { token.text == token.given }
+
   chars = text.char_list()
-  var tokens = List<Token>(), run = "", is_word = false
+  var tokens = List<Token>(), start = 0, end = 0, is_word = false
   for at, c in chars {
+    invariant 0 <= start <= end and start <= text.size and printed(tokens) == text.bytes[..start]
+
     in_word = is_in_word(chars, at)
-    if not run.is_empty() and (in_word != is_word or (in_word and is_apostrophe(c))) {
-      tokens.push(new_token(replace(edit run, ""), is_word))
+    if start < end and (in_word != is_word or (in_word and is_apostrophe(c))) {
+      tokens.push(new_token(text[start..end], is_word))
+      start = end
     }
 
-    run.push_char(c)
+    end += c.utf8_size()
     is_word = in_word
   }
 
-  if not run.is_empty() { tokens.push(new_token(run, is_word)) }
+  if start < text.size { tokens.push(new_token(text[start..], is_word)) }
   tokens
 }
 
-pub fn join(tokens: [Token]) -> Text { tokens.map(token => token.text).join("") }
+pub fn join(tokens: [Token]) -> Text {
+  claim result == printed(tokens)
+
+  var text = ""
+  for token in tokens { text.add(token.text) }
+  text
+}
+
+pub spec fn printed(line: [Token]) -> [u8] { line.flat_map(token => token.text.bytes) }
 
 fn new_token(text: Str, is_word: Bool) -> Token {
   Token { given: text, text, is_word, is_protected: text.bytes.any(byte => byte.is_digit()) }
