@@ -5,7 +5,6 @@ import ./mutations { Mutations }
 import ./names { Names }
 import ./nouns { Nouns }
 import ./numbers { Numbers }
-import ./tables
 import ./triggers { Triggers }
 
 pub data Grammar {
@@ -21,11 +20,7 @@ pub data Grammar {
 
 // `read` returns the text of the file with that name.
 pub fn Grammar.load<E>(read: fn(Str) -> Text fails E) -> Grammar {
-  var protected = Names.new()
-  for row in tables.read("protected.csv", read("protected.csv"), ["name"]) {
-    protected.add(row.required("name"))
-  }
-
+  protected = Names.parse(read("protected.csv"))
   Grammar {
     mutations: Mutations.parse(read("mutations.csv")),
     triggers: Triggers.parse(read("triggers.csv")),

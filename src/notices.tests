@@ -35,6 +35,33 @@ test "a protected name in the fixed wording is left alone too" {
     == :written([Bilingual { welsh: "Bloc A Abersoch", english: "Abersoch" }])
 }
 
+// Fills in the same wording for both languages.
+fn alike(kind: Str, wording: Str, cell: Str, grammar: Grammar) -> Outcome {
+  parsed = templates.parse("[t]\nx = {kind}\ncy: {wording}\nen: {wording}")
+  fill(parsed.values()[0], Map.of_pairs([("x", "{cell}")]), grammar)
+}
+
+test "a protected name that begins a phrase takes no capital, in either language" {
+  grammar = Grammar.load(
+    name => example.file(name) + match name {
+      "protected.csv" => "giffgaff\n"
+      "places.csv" | "phrases.csv" => "giffgaff Arena,giffgaff Arena\n"
+      "nouns.csv" => "giffgaff Arena,,giffgaff Arena,,feminine\n"
+      else => ""
+    }
+  )
+
+  both = "giffgaff Arena: giffgaff Arena"
+  expect alike(each("place", "phrase", "item"), `{x}: {X}`, "giffgaff Arena", grammar)
+    == :written([Bilingual { welsh: both, english: both }])
+}
+
+test "an exception can't alter a protected name" {
+  grammar = example.edited("exceptions.csv", "nos da,nos da", "i Tesco,i Desco")
+  expect outcome("place", `i {x}`, "Tesco", grammar)
+    == :written([Bilingual { welsh: "i Tesco", english: "Tesco" }])
+}
+
 test "a notice is held with all of its problems" {
   expect outcome("place", `trwy {x} a {x}`, "Waunfawr")
     == :held([:query("Waunfawr", :pair("a")), :query("trwy", :trigger)])

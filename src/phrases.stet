@@ -23,6 +23,13 @@ pub spec fn Phrase.reads(self, welsh: [u8], english: [u8]) -> Bool {
   tokens.printed(@welsh) == welsh and tokens.printed(@english) == english
 }
 
+// Both languages have just this text, and all of it is protected.
+pub spec fn Phrase.is_verbatim(self, name: [u8]) -> Bool {
+  @reads(name, name)
+    and (every token in @welsh { token.is_protected })
+    and (every token in @english { token.is_protected })
+}
+
 pub const weekdays: List<Text> = [
   "Monday", "Tuesday", "Wednesday", "Thursday", "Friday", "Saturday", "Sunday",
 ]
@@ -31,6 +38,7 @@ pub const weekdays: List<Text> = [
 pub fn of_cell(kind: Kind, cell: Str, grammar: Grammar, edit problems: List<Problem>) -> Phrase? {
   claim problems.size >= (old problems).size
   claim if result is none { not problems.is_empty() }
+  claim if kind is :name { result is some(phrase) and phrase.is_verbatim(cell) }
 
   if kind is :name { return verbatim(cell) }
   values = cell.split(';').map(value => value.trim())
@@ -142,10 +150,13 @@ spec fn listed(entries: [List<Token>], count: Int, conjunction: [u8]) -> [u8] {
 }
 
 fn verbatim(name: Str) -> Phrase {
-  var phrase = plain(name, name, :name)
-  for edit token in phrase.welsh { token.protect() }
-  for edit token in phrase.english { token.protect() }
-  phrase
+  claim result.is_verbatim(name)
+
+  var words = tokens.split(name)
+  spec given = words
+  for edit token in words { token.protect() }
+  proof flat_map_same(given, token => token.text.bytes, words, token => token.text.bytes)
+  Phrase { welsh: words, english: words, role: :name }
 }
 
 // A protected name is the same in both languages, so it needn't be in places.csv.

@@ -85,9 +85,11 @@ fn is_word_char(c: Char) -> Bool {
 
 fn is_apostrophe(c: Char) -> Bool { c is '\'' | '’' }
 
-// Every protected token is still in its place, and reads as it did.
+// Every token is still in its place, and each protected one reads as it did.
 pub spec fn keeps_protected(before: [Token], after: [Token]) -> Bool {
   after.size == before.size and every at in 0..before.size {
-    if before[at].is_protected { after[at].is_protected and after[at].text == before[at].text }
+    after[at].given == before[at].given
+      and (not before[at].is_protected
+        or (after[at].is_protected and after[at].text == before[at].text))
   }
 }
