@@ -5,7 +5,22 @@ import ./wording { Paragraph }
 // What a field holds.
 pub type Kind = place | phrase | name | date | time | item | quantity | number_of(item: Text)
 
-pub data Template { fields: Map<Text, Kind>, paragraphs: List<Paragraph> }
+pub type Template { pub readonly fields: Map<Text, Kind>, pub readonly paragraphs: List<Paragraph> }
+  // Each slot has a field to fill it, and each field has a slot. Paragraph says so of the English.
+  claim every paragraph in @paragraphs { is_fillable(paragraph, @fields) }
+  claim every field, _ in @fields {
+    any paragraph in @paragraphs { wording.has_field(paragraph.welsh, field) }
+  }
+
+pub spec fn is_fillable(paragraph: Paragraph, fields: Map<Text, Kind>) -> Bool {
+  every part in paragraph.welsh {
+    if part is :slot(slot) { fields.has(slot.field) }
+  }
+}
+
+// A template that's still being read.
+type Draft { fields: Map<Text, Kind> = Map(), paragraphs: List<Paragraph> = [] }
+  claim every paragraph in @paragraphs { is_fillable(paragraph, @fields) }
 
 data Line { number: Int, text: Text }
 
@@ -53,31 +68,31 @@ fn template_name(line: Line) -> Text? {
 }
 
 fn parse_template(heading: Line, body: [Line]) -> Template {
-  var template = Template { fields: Map(), paragraphs: [] }, at = 0
+  var draft = Draft {}, at = 0
   while at < body.size {
     line = body[at]
     if line.text.strip_prefix("cy:") is some(welsh) {
       english = body.get(at + 1)?.text.strip_prefix("en:")
         else fail line.fault("this Welsh has no en: line after it")
-      template.add_paragraph(line, welsh.trim(), english.trim())
+      draft.add_paragraph(line, welsh.trim(), english.trim())
       at += 2
     } else {
-      template.add_field(line)
+      draft.add_field(line)
       at += 1
     }
   }
 
-  if template.paragraphs.is_empty() { fail heading.fault("this template has no paragraphs") }
-  for field, _ in template.fields {
-    if not template.paragraphs.any(paragraph => wording.has_field(paragraph.welsh, field)) {
+  if draft.paragraphs.is_empty() { fail heading.fault("this template has no paragraphs") }
+  for field, _ in draft.fields {
+    if not draft.paragraphs.any(paragraph => wording.has_field(paragraph.welsh, field)) {
       fail heading.fault("this template never uses its field {field}")
     }
   }
 
-  template
+  Template { fields: draft.fields, paragraphs: draft.paragraphs }
 }
 
-fn Template.add_field(edit self, line: Line) {
+fn Draft.add_field(edit self, line: Line) {
   if line.text.starts_with("en:") { fail line.fault("this English has no cy: line before it") }
   (name, some(kind)) =
     line.text.cut('=') else fail line.fault("expected cy:, or a field such as \"town = place\"")
@@ -101,11 +116,13 @@ fn parse_kind(text: Str) -> Kind? {
   }
 }
 
-fn Template.add_paragraph(edit self, line: Line, welsh: Str, english: Str) {
+fn Draft.add_paragraph(edit self, line: Line, welsh: Str, english: Str) {
   if welsh.is_empty() or english.is_empty() { fail line.fault("one language is blank") }
   paragraph = Paragraph.parse(welsh, english) catch e { fail line.fault(e.message) }
-  for slot in wording.slots(paragraph.welsh) {
-    if not @fields.has(slot.field) { fail line.fault("there's no field named {slot.field} above") }
+  for part in paragraph.welsh {
+    if part is :slot(slot) and not @fields.has(slot.field) {
+      fail line.fault("there's no field named {slot.field} above")
+    }
   }
 
   @paragraphs.push(paragraph)
