@@ -137,14 +137,19 @@ fn Names.mentions_from(self, line: [Token], start: Int) -> List<Mention> {
   found
 }
 
+// Wherever one of these names stood in `before`, it's protected in `after`.
+pub spec fn Names.are_protected(self, before: [Token], after: [Token]) -> Bool {
+  after.size == before.size and every mention: Mention {
+    if @is_in(before, mention) {
+      every at in mention.start..mention.end { after[at].is_protected }
+    }
+  }
+}
+
 // Protects each of these names wherever it stands in the line.
 pub fn Names.protect_in(self, edit line: List<Token>) {
   claim tokens.keeps_protected(old line, line)
-  claim every mention: Mention {
-    if @is_in(old line, mention) {
-      every at in mention.start..mention.end { line[at].is_protected }
-    }
-  }
+  claim @are_protected(old line, line)
 
   found = @mentions(line)
   for index, mention in found {

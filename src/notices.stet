@@ -1,5 +1,6 @@
 // Fills in one template from one row of data.
 import ./agreement
+import ./faithful { is_faithful, merged, states }
 import ./grammar { Grammar }
 import ./joints { Cause, Joint }
 import ./letters
@@ -9,7 +10,7 @@ import ./phrases { Phrase }
 import ./problems { Problem }
 import ./templates { Template }
 import ./tokens { Token }
-import ./wording { Part }
+import ./wording { Paragraph, Part }
 
 pub data Bilingual { welsh: Text, english: Text }
 
@@ -20,25 +21,59 @@ pub type Outcome = written(paragraphs: List<Bilingual>) | held(problems: List<Pr
 pub fn fill(template: Template, cells: Map<Text, Text>, grammar: Grammar) -> Outcome {
   // A notice is never written with a paragraph or a field left out, or held without a reason.
   claim if result is :written(all) { all.size == template.paragraphs.size }
-  claim if result is :written(_) {
-    any read_fields(_, _, _, _) returned read {
-      every field, _ in template.fields { read.has(field) }
-    }
-  }
-
+  claim if result is :written(all) { is_notice_of(all, template, cells, grammar) }
   claim if result is :held(reasons) { not reasons.is_empty() }
 
   var problems = List<Problem>()
   values = read_fields(template, cells, grammar, edit problems)
   var paragraphs = List<Bilingual>()
-  for paragraph in template.paragraphs {
-    paragraphs.push(Bilingual {
-      welsh: tokens.join(welsh_line(paragraph.welsh, values, grammar, edit problems)),
-      english: tokens.join(english_line(paragraph.english, values, grammar)),
-    })
+  for at, paragraph in template.paragraphs {
+    invariant paragraphs.size == at and every done in 0..at {
+      paragraphs[done].is_filled_from(template.paragraphs[done], values, grammar)
+    }
+
+    invariant if problems.is_empty() { are_values_of(values, template, cells, grammar) }
+
+    paragraphs.push(fill_paragraph(paragraph, values, grammar, edit problems))
   }
 
   if problems.is_empty() { :written(paragraphs) } else { :held(problems) }
+}
+
+// Every field was read from its cell, and both languages of each paragraph state those same values.
+pub spec fn is_notice_of(
+  all: [Bilingual],
+  template: Template,
+  cells: Map<Text, Text>,
+  grammar: Grammar,
+) -> Bool {
+  all.size == template.paragraphs.size and any values: Map<Text, Phrase> {
+    are_values_of(values, template, cells, grammar) and every at in 0..all.size {
+      all[at].is_filled_from(template.paragraphs[at], values, grammar)
+    }
+  }
+}
+
+spec fn are_values_of(
+  values: Map<Text, Phrase>,
+  template: Template,
+  cells: Map<Text, Text>,
+  grammar: Grammar,
+) -> Bool {
+  every field, kind in template.fields {
+    (values.get(field), cells.get(field)) is (some(phrase), some(cell))
+      and phrase.is_worded_from(kind, cell, grammar)
+  }
+}
+
+spec fn Bilingual.is_filled_from(
+  self,
+  paragraph: Paragraph,
+  values: Map<Text, Phrase>,
+  grammar: Grammar,
+) -> Bool {
+  states(@welsh, merged(paragraph.welsh, values, :welsh), grammar.protected)
+    and states(@english, merged(paragraph.english, values, :english), grammar.protected)
 }
 
 // Leaves out each field that has a problem. The rest of the notice is still worked through, so that
@@ -49,9 +84,7 @@ fn read_fields(
   grammar: Grammar,
   edit problems: List<Problem>,
 ) -> Map<Text, Phrase> {
-  claim if problems.is_empty() {
-    every field, _ in template.fields { result.has(field) }
-  }
+  claim if problems.is_empty() { are_values_of(result, template, cells, grammar) }
 
   var values = Map<Text, Phrase>()
   for field, kind in template.fields {
@@ -68,17 +101,35 @@ fn read_fields(
   values
 }
 
+// A slot that has no value is passed over, but `read_fields` has then held the notice back.
+fn fill_paragraph(
+  paragraph: Paragraph,
+  values: Map<Text, Phrase>,
+  grammar: Grammar,
+  edit problems: List<Problem>,
+) -> Bilingual {
+  claim result.is_filled_from(paragraph, values, grammar)
+  claim problems.size >= (old problems).size
+
+  welsh = welsh_line(paragraph.welsh, values, grammar, edit problems)
+  english = english_line(paragraph.english, values, grammar)
+  Bilingual { welsh: tokens.join(welsh), english: tokens.join(english) }
+}
+
 fn welsh_line(
   parts: [Part],
   values: Map<Text, Phrase>,
   grammar: Grammar,
   edit problems: List<Problem>,
 ) -> List<Token> {
+  claim is_faithful(result, merged(parts, values, :welsh), grammar.protected)
   claim problems.size >= (old problems).size
 
   var line = List<Token>(), to_fit = List<Joint>(), capitals = List<Int>()
   var things = List<(Thing, Int)>()  // each with the place where its phrase ends
   for index, part in parts {
+    invariant line == merged(parts[..index], values, :welsh)
+
     match part {
       :fixed(words) => line.extend(words)
       :slot(slot) => {
@@ -94,13 +145,18 @@ fn welsh_line(
   }
 
   grammar.protected.protect_in(edit line)
+  spec marked = line
   for (thing, end) in things {
+    invariant tokens.keeps_protected(marked, line)
+
     agreement.describe(edit line, end, thing, grammar, edit to_fit) catch problem {
       problems.push(problem)
     }
   }
 
   for joint in reverse to_fit.sorted_by(joint => joint.at) {
+    invariant tokens.keeps_protected(marked, line)
+
     joints.fit(edit line, joint, grammar) catch problem { problems.push(problem) }
   }
 
@@ -118,8 +174,12 @@ fn cause_of(parts: [Part], index: Int, slot: wording.Slot) -> Cause {
 }
 
 fn english_line(parts: [Part], values: Map<Text, Phrase>, grammar: Grammar) -> List<Token> {
+  claim is_faithful(result, merged(parts, values, :english), grammar.protected)
+
   var line = List<Token>(), capitals = List<Int>()
   for index, part in parts {
+    invariant line == merged(parts[..index], values, :english)
+
     match part {
       :fixed(words) => line.extend(words)
       :slot(slot) => {

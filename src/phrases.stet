@@ -30,6 +30,19 @@ pub spec fn Phrase.is_verbatim(self, name: [u8]) -> Bool {
     and (every token in @english { token.is_protected })
 }
 
+// A name is copied. Any other cell is a list of one or more values, none of which is left out.
+pub spec fn Phrase.is_worded_from(self, kind: Kind, cell: Str, grammar: Grammar) -> Bool {
+  if kind is :name { return @is_verbatim(cell) }
+  any parts: List<Phrase> {
+    parts.size == values_in(cell).size
+      and (every at, part in parts {
+        of_value(kind, values_in(cell)[at], grammar) returns worded and worded == part
+      })
+      and list(parts, grammar) returns whole
+      and whole == self
+  }
+}
+
 pub const weekdays: List<Text> = [
   "Monday", "Tuesday", "Wednesday", "Thursday", "Friday", "Saturday", "Sunday",
 ]
@@ -38,12 +51,20 @@ pub const weekdays: List<Text> = [
 pub fn of_cell(kind: Kind, cell: Str, grammar: Grammar, edit problems: List<Problem>) -> Phrase? {
   claim problems.size >= (old problems).size
   claim if result is none { not problems.is_empty() }
-  claim if kind is :name { result is some(phrase) and phrase.is_verbatim(cell) }
+  claim if result is some(phrase) { phrase.is_worded_from(kind, cell, grammar) }
+  claim if kind is :name { result is not none }
 
   if kind is :name { return verbatim(cell) }
-  values = cell.split(';').map(value => value.trim())
+  values = values_in(cell)
   var parts = List<Phrase>()
-  for value in values {
+  for index, value in values {
+    invariant parts.size <= index and problems.size >= (old problems).size + index - parts.size
+    invariant if parts.size == index {
+      every at, part in parts {
+        of_value(kind, values[at], grammar) returns worded and worded == part
+      }
+    }
+
     parts.push(of_value(kind, value, grammar) catch problem {
       problems.push(problem)
       continue
@@ -56,6 +77,8 @@ pub fn of_cell(kind: Kind, cell: Str, grammar: Grammar, edit problems: List<Prob
     none
   }
 }
+
+fn values_in(cell: Str) -> List<Str> { cell.split(';').map(value => value.trim()) }
 
 fn of_value(kind: Kind, value: Str, grammar: Grammar) -> Phrase {
   if value.is_empty() { fail Problem.bad_data("a list has an empty entry") }
