@@ -84,9 +84,25 @@ pub fn merge(sheet: Sheet, by_name: Map<Text, Template>, grammar: Grammar) -> Li
   claim result.size == sheet.rows.size
   claim every at in 0..result.size { result[at].line == sheet.rows[at].line }
 
+  claim every notice in result {
+    if notice.outcome is :held(reasons) { not reasons.is_empty() }
+  }
+
+  // A notice that's written has its own row's values, in the template that the row names.
+  claim every at in 0..result.size {
+    if result[at].outcome is :written(all) {
+      cells = by_column(sheet.columns, sheet.rows[at])
+      cells.get(template_column) is some(name)
+        and by_name.get(tables.key(name)) is some(template)
+        and notices.is_notice_of(all, template, cells, grammar)
+    }
+  }
+
   known_terms = Terms.of(grammar)
   var checked = Map<Text, CheckedTemplate>()
   for name, template in by_name {
+    invariant every done, entry in checked { identical(by_name.get(done), some(entry.template)) }
+
     unmatched =
       template.paragraphs.flat_map(paragraph => known_terms.unmatched(paragraph, grammar.protected))
     checked[name] = CheckedTemplate { template, unmatched }
@@ -104,17 +120,37 @@ fn merge_row(
   by_name: Map<Text, CheckedTemplate>,
   grammar: Grammar,
 ) -> Outcome {
+  claim if result is :written(all) {
+    row.cells.size == columns.size
+      and by_column(columns, row).get(template_column) is some(name)
+      and by_name.get(tables.key(name)) is some(checked)
+      and checked.unmatched.is_empty()
+      and notices.is_notice_of(all, checked.template, by_column(columns, row), grammar)
+  }
+
+  claim if result is :held(reasons) { not reasons.is_empty() }
+
   if row.cells.size != columns.size {
     cell_count = row.cells.size.with_noun("cell", "cells")
     return :held([:bad_data("the row has {cell_count}, and the heading has {columns.size}")])
   }
 
-  var cells = Map<Text, Text>()
-  for at, column in columns { cells[column] = row.cells[at] }
+  cells = by_column(columns, row)
   name = cells.get(template_column) else panic("the sheet was checked for this column")
   checked = by_name.get(tables.key(name))
     else return :held([:bad_data("there's no template named \"{name}\"")])
   outcome = notices.fill(checked.template, cells, grammar)
   if checked.unmatched.is_empty() { return outcome }
   :held(if outcome is :held(others) { checked.unmatched + others } else { checked.unmatched })
+}
+
+fn by_column(columns: [Text], row: Row) -> Map<Text, Text> {
+  require row.cells.size == columns.size
+  claim every column, cell in result {
+    any at in 0..columns.size { columns[at] == column and row.cells[at] == cell }
+  }
+
+  var cells = Map<Text, Text>()
+  for at, column in columns { cells[column] = row.cells[at] }
+  cells
 }

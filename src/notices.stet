@@ -1,6 +1,8 @@
 // Fills in one template from one row of data.
+part proofs/notices
+
 import ./agreement
-import ./faithful { is_faithful, merged, states }
+import ./faithful { Language, is_faithful, merged, states, words_of }
 import ./grammar { Grammar }
 import ./joints { Cause, Joint }
 import ./letters
