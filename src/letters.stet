@@ -46,7 +46,12 @@ pub fn split_first(word: Str) -> (Str, Str) {
 // Returns the name that the tables use for a word's first letter. That's in lower case, and a vowel
 // loses its accent.
 pub fn initial(word: Str) -> Text {
+  claim if starts_with_pair(word) {
+    result.bytes == [word[0].lower_ascii(), word[1].lower_ascii()]
+  }
+
   letter = unicode.lower(split_first(word).0)
+  if letter.is_ascii() { return letter }
   bare = unicode.nfd(letter)
   if bare.get(0) is some(base) and vowels.has(base) { bare.first_bytes(1) } else { letter }
 }

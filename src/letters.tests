@@ -3,6 +3,16 @@ test "each pair is one letter, in any case" {
   expect split_first("{pair}an") == (pair, "an")
 }
 
+test "no other two letters are taken for one" {
+  pairs: List<Text> = ["ch", "dd", "ff", "ng", "ll", "ph", "rh", "th"]
+  for first in "abcdefghijklmnopqrstuvwxyz".chars {
+    for second in "abcdefghijklmnopqrstuvwxyz".chars {
+      both = "{first}{second}"
+      expect initial("{both}an") == if pairs.has(both) { both } else { "{first}" }
+    }
+  }
+}
+
 test initial {
   "Llanelli"   => "ll"
   "lôn"        => "l"

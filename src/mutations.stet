@@ -46,6 +46,15 @@ pub fn Mutations.apply(self, mutation: Str, word: Str) -> Text {
     result.ends_with(letters.split_first(word).1)
   }
 
+  // A pair follows its own row, whatever its first half does: Chwilog never becomes Ghwilog.
+  claim if succeeds and letters.starts_with_pair(word) and result != word {
+    any key, change in @changes {
+      key.0 == mutation
+        and key.1.bytes == [word[0].lower_ascii(), word[1].lower_ascii()]
+        and change is not :keep
+    }
+  }
+
   if mutation == unmutated { return word }
   letter = letters.initial(word)
   change = @changes.get((mutation, letter)) else fail Problem.query(word, :letter(mutation, letter))

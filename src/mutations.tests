@@ -22,6 +22,14 @@ test "a pair isn't mutated as its first half would be" {
   expect mutate(each("soft", "limited", "nasal", "aspirate"), word) == word
 }
 
+test "a pair that does mutate is replaced whole, and takes one capital" {
+  mutations = Mutations.parse("letters,soft\nc d f l n p r t,x\nch dd ff ng ll ph rh th,dd\n")
+  expect mutations.apply("soft", each("ch", "dd", "ff", "ng", "ll", "ph", "rh", "th") + "an")
+    == "ddan"
+  expect mutations.apply("soft", each("Ch", "Dd", "Ff", "Ng", "LL", "Ph", "Rh", "Th") + "an")
+    == "Ddan"
+}
+
 test "what the table leaves out is asked for, and not assumed" {
   mutations = Mutations.parse("letters,soft,nasal\nc,g,\n")
   expect mutations.apply("soft", "Chwilog") fails :query("Chwilog", :letter("soft", "ch"))
