@@ -168,6 +168,13 @@ test "the template's own adjectives agree with an inserted noun" {
   expect filled("item", `{x} Tesco`, "bag") == "Sach Tesco / Bag"
 }
 
+test "the template's adjective waits for its masculine form" {
+  grammar = example.edited("adjectives.csv", "white,gwyn", "white,")
+  word = each("gwen", "gwynion")
+  expect outcome("item", "\{x} {word}", "bin", grammar)
+    == :held([:query(word, :form("masculine", "adjectives.csv"))])
+}
+
 test "a word that may be an adjective is asked about, if it would change" {
   expect outcome("item", `{x} coch`, "bag") == :held([:query("coch", :part_of_speech)])
   expect filled("item", `{x} coch`, "bin") == "Bin coch / Bin"

@@ -23,7 +23,8 @@ pub type Nouns {
   plurals: Map<Text, Noun> = Map(),
   adjectives: Map<Text, Adjective> = Map(),
   welsh_adjectives: Map<Text, Adjective> = Map(),
-  untranslated: Set<Text> = Set(),  // so that "black box" isn't taken for a box that's black
+  without_masculine: Set<Text> = Set(),  // the other Welsh forms of such adjectives
+  untranslated: Set<Text> = Set(),       // so that "black box" isn't taken for a box that's black
 }
 
 pub fn Nouns.parse(nouns_text: Str, adjectives_text: Str) -> Nouns {
@@ -60,9 +61,18 @@ fn Nouns.add_noun(edit self, row: tables.Row) {
 }
 
 fn Nouns.add_adjective(edit self, row: tables.Row) {
+  english = row.required("english")
+  masculine = row.optional("masculine") else {
+    for form in [row.optional("feminine"), row.optional("plural")] {
+      if form is some(word) { @without_masculine.add(tables.key(word)) }
+    }
+
+    return
+  }
+
   adjective = Adjective {
-    english: row.required("english"),
-    masculine: row.optional("masculine") else return,
+    english,
+    masculine,
     feminine: row.optional("feminine"),
     plural: row.optional("plural"),
     rank: @adjectives.size,
@@ -102,7 +112,12 @@ pub fn Nouns.thing(self, description: Str) -> Thing {
 
 // Finds an adjective by any of its Welsh forms.
 pub fn Nouns.welsh_adjective(self, word: Str) -> Adjective? {
-  @welsh_adjectives.get(tables.key(word))
+  key = tables.key(word)
+  if @without_masculine.has(key) {
+    fail Problem.query(word, :form("masculine", "adjectives.csv"))
+  }
+
+  @welsh_adjectives.get(key)
 }
 
 // Picks the form of a word that goes with this noun. If both are the same, its gender isn't needed.
