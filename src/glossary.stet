@@ -34,6 +34,13 @@ fn english_key(english: Str) -> Text { tables.key(english).trim_prefix("the ") }
 // Two places may share an English name, as the two Newports do. The data then has to give the
 // Welsh.
 pub fn Glossary.find(self, name: Str) -> Entry {
+  // It's the table's one entry for that name. A blank, a gap or a choice is never guessed at.
+  claim if @untranslated.has(english_key(name)) { fails }
+  claim if succeeds {
+    (@by_english.get(english_key(name)) else @by_welsh.get(tables.key(name))) is some([only])
+      and only == result
+  }
+
   claim if succeeds { figures.are_same(result.welsh, result.english) }
 
   unknown = Problem.query(name, :translation(@file))

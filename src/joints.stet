@@ -85,6 +85,8 @@ fn form_before(trigger: Trigger, next: Token, mutation: Str, grammar: Grammar) -
 
 // A word needn't be listed if the template has chosen the mutation.
 fn find_trigger(token: Token, chosen: Text?, grammar: Grammar) -> Trigger {
+  claim if chosen is none and not grammar.triggers.has(table_name(token)) { fails }
+
   word = table_name(token)
   if grammar.triggers.find(word, token.label) is some(trigger) { return trigger }
   if chosen is none { fail Problem.query(word, :trigger) }
@@ -93,6 +95,11 @@ fn find_trigger(token: Token, chosen: Text?, grammar: Grammar) -> Trigger {
 
 // Returns the mutation that an effect causes here. A gender is asked for only if it would show.
 fn mutation_at(line: [Token], joint: Joint, effect: Effect, grammar: Grammar) -> Text {
+  // If the mutation depends on a gender that's unknown, it has to leave the word as it is.
+  claim if succeeds and effect.only_if is not none and joint.role is :ungendered_noun(_) | :name {
+    mutated(line[joint.at], effect.mutation, grammar) == line[joint.at].text
+  }
+
   token = line[joint.at]
   is_unknown = joint.role is :ungendered_noun(_) | :name
   would_show = is_unknown

@@ -1,0 +1,111 @@
+// Takes facts out of the tables one at a time. A notice may then be held, but never changes.
+import ./batch { Sheet }
+import ./example
+import ./grammar { Grammar }
+import ./notices { Outcome }
+import ./templates
+
+// These need both genders, the article, an adjective in the wording, and a figure read aloud. The
+// wording's adjective follows a feminine noun, since after any other an unlisted word isn't
+// queried.
+const wordings = """
+  [item]
+  x = item
+  cy: y \{x}
+  en: the \{x}
+  [white]
+  x = item
+  cy: y \{x} gwyn
+  en: the white \{x}
+  [quantity]
+  x = quantity
+  cy: tua \{x}
+  en: about \{x}
+  [time]
+  x = time
+  cy: a \{x}
+  en: and \{x}
+  [place]
+  x = place
+  cy: yn[in] \{x}
+  en: in \{x}
+  [date]
+  x = date
+  cy: o \{x}
+  en: from \{x}
+  """
+
+const rows = """
+  notice,x
+  item,green cart
+  item,large food bin
+  item,white boxes
+  white,cart
+  quantity,1 mile; 2 green bins; 3 boxes; 3 grey bags
+  quantity,12 white boxes
+  quantity,1.5 miles
+  time,08:30
+  time,11:00
+  place,Cardiff; Mold
+  place,Trefdraeth; Barmouth
+  date,2027-03-09
+  """
+
+fn outcomes(tables: Grammar) -> List<Outcome> {
+  batch.merge(Sheet.parse("d.csv", rows), templates.parse(wordings), tables)
+    .map(notice => notice.outcome)
+}
+
+// A row that's missing from exceptions.csv or protected.csv can't be noticed.
+const tables_of_facts: List<Text> = [
+  "mutations.csv", "places.csv", "phrases.csv", "nouns.csv", "adjectives.csv", "numbers.csv",
+  "triggers.csv",
+]
+
+// Each version is the table with something taken out.
+fn expect_held_or_unchanged(name: Str, versions: [List<List<Text>>]) {
+  expected = outcomes(example.tables())
+  expect expected.all(outcome => outcome is :written(_))
+
+  var held_count = 0
+  for version in versions {
+    table = version.map(cells => cells.join(",")).join("\n")
+    for at, outcome in outcomes(example.edited(name, example.file(name), table)) {
+      if outcome is :held(_) { held_count += 1 } else { expect outcome == expected[at] }
+    }
+  }
+
+  expect held_count > 0
+}
+
+fn cells_of(name: Str) -> List<List<Text>> {
+  example.file(name).lines().map(line => line.split(',').map(cell => "{cell}"))
+}
+
+test "a row that's left out changes no notice" {
+  set_time_limit(120s)
+  name = each(tables_of_facts)
+  table = cells_of(name)
+  expect_held_or_unchanged(
+    name,
+    List.filled_by(table.size - 1, at => table[..at + 1] + table[at + 2..]),
+  )
+}
+
+test "nor does a cell that's left blank" {
+  set_time_limit(120s)
+  name = each(tables_of_facts)
+  table = cells_of(name)
+  var versions = List<List<List<Text>>>()
+  for row in 1..table.size {
+    for column in 1..table[row].size {
+      // A blank there is a fact too: that the word has only one form.
+      if table[row][column].is_empty() or table[0][column] == "forms" { continue }
+      var blanked = copy table
+      blanked[row][column] = ""
+      versions.push(blanked)
+    }
+  }
+
+  expect_held_or_unchanged(name, versions)
+}
