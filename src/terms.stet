@@ -3,9 +3,11 @@
 import time
 import ./glossary { Entry }
 import ./grammar { Grammar }
+import ./letters
 import ./names { Mention, Names }
 import ./phrases
 import ./problems { Problem }
+import ./tables
 import ./tokens { Token }
 import ./wording { Paragraph, fixed_words }
 
@@ -18,9 +20,8 @@ pub fn Terms.of(grammar: Grammar) -> Terms {
   var terms = Terms {}
   for entry in grammar.places.entries() + grammar.numbers.words() { terms.add(entry, grammar) }
   for entry in grammar.phrases.entries() {
-    if phrases.weekdays.has(entry.english) or time.month_names.has(entry.english) {
-      terms.add(entry, grammar)
-    }
+    name = letters.capitalize(tables.key(entry.english))
+    if phrases.weekdays.has(name) or time.month_names.has(name) { terms.add(entry, grammar) }
   }
 
   terms

@@ -1,7 +1,6 @@
 import ./example
 
-fn unmatched_words(welsh: Str, english: Str) -> List<Text> {
-  grammar = example.tables()
+fn unmatched_words(welsh: Str, english: Str, grammar: Grammar = example.tables()) -> List<Text> {
   found = Terms.of(grammar).unmatched(Paragraph.parse(welsh, english), grammar.protected)
   found.filter_map(problem => if problem is :query(word, :counterpart) { word } else { none })
 }
@@ -19,4 +18,10 @@ test unmatched_words {
   "i Desco", "to Tesco"                                => ["Tesco"]
   "Ga i helpu?", "May I help?"                         => ["May"]
   "Ga i helpu?", "May[plain] I help?"                  => []
+}
+
+test "a day is compared however the table writes its English" {
+  grammar = example.edited("phrases.csv", "Monday", each("monday", "MONDAY"))
+  expect unmatched_words("ddydd Llun", "today", grammar) == ["ddydd Llun"]
+  expect unmatched_words("ddydd Llun", "on Monday", grammar) == []
 }
