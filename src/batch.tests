@@ -31,3 +31,10 @@ test "a template whose languages disagree holds back its own notices" {
   expect merged[0].outcome == :held([:query("dydd Iau", :counterpart)])
   expect merged[1].outcome is :written(_)
 }
+
+test "that's so of any paragraph, and the row's own problems are listed too" {
+  by_name = templates.parse("[a]\nx = place\ncy: \{x}\nen: \{x}\ncy: dydd Iau\nen: today")
+  merged = merge(Sheet.parse("d.csv", "notice,x\na,Nefyn\n"), by_name, example.tables())
+  expect merged[0].outcome
+    == :held([:query("dydd Iau", :counterpart), :query("Nefyn", :translation("places.csv"))])
+}

@@ -1,7 +1,7 @@
 // Tries to respell every word, to show which are protected.
 fn survivors(text: Str) -> Text {
   var names = Names.new(), line = tokens.split(text)
-  for name in ["Boots", "Tŷ Pawb", "Marks & Spencer", "eBay"] { names.add(name) }
+  for name in ["Boots", "Tŷ Pawb", "Marks & Spencer", "Marks", "eBay", "&"] { names.add(name) }
   names.protect_in(edit line)
   for edit token in line {
     if token.is_word { token.respell("x") }

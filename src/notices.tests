@@ -56,8 +56,15 @@ test "a protected name that begins a phrase takes no capital, in either language
     == :written([Bilingual { welsh: both, english: both }])
 }
 
+test "a protected name's own Y isn't taken for the article" {
+  expect filled("name", `i {x}`, "Y Lolfa") == "i Y Lolfa / Y Lolfa"
+  grammar = example.edited("protected.csv", "Pontio", "Y Lolfa")
+  expect outcome("place", `i {x}`, "Y Lolfa", grammar)
+    == :written([Bilingual { welsh: "i Y Lolfa", english: "Y Lolfa" }])
+}
+
 test "an exception can't alter a protected name" {
-  grammar = example.edited("exceptions.csv", "nos da,nos da", "i Tesco,i Desco")
+  grammar = example.edited("exceptions.csv", "nos da,nos da", "i Tesco,o Desco")
   expect outcome("place", `i {x}`, "Tesco", grammar)
     == :written([Bilingual { welsh: "i Tesco", english: "Tesco" }])
 }
@@ -75,6 +82,31 @@ test "a noun's gender is applied across its phrase" {
   expect filled("item", `i {x}`, "extra grey large bag; box")
     == "i sach fawr lwyd ychwanegol a blwch / Extra grey large bag and box"
   expect filled("item", `eu {x}`, "items") == "eu heitemau / Items"
+}
+
+test "both languages have each of an item's adjectives" {
+  expect filled("item", `{x}`, "extra full white green black large bin")
+    == "Bin mawr du gwyrdd gwyn llawn ychwanegol / Extra full white green black large bin"
+}
+
+test "no table gives the gender of a place or a phrase, so it's asked about" {
+  expect outcome("place", `y {x}`, "Cardiff") == :held([:query("Caerdydd", :pair("y"))])
+  expect outcome("phrase", `y {x}`, "resurfacing") == :held([:query("gwaith", :pair("y"))])
+}
+
+test "an English plural is never made up" {
+  grammar = example.edited("nouns.csv", "bag,bags", "bag,")
+  expect outcome("quantity", `{x}`, "2 bag", grammar)
+    == :held([:query("bag", :form("English plural", "nouns.csv"))])
+}
+
+test "a word that's listed in one sense isn't taken in another" {
+  expect outcome("place", `a[who] {x}`, "Tywyn") == :held([:query("a", :sense(["and"]))])
+}
+
+test "a figure that's read with a w waits for its exception" {
+  grammar = example.edited("exceptions.csv", "a wyth,ac wyth", "o wyth,o wyth")
+  expect outcome("time", `a {x}`, "8:00", grammar) == :held([:query("08:00", :pair("a"))])
 }
 
 test "a missing gender holds a notice only where it would show" {
@@ -164,6 +196,7 @@ test "the template's own adjectives agree with an inserted noun" {
   expect filled("item", `y {x} gwyn llawn`, "bag") == "y sach wen lawn / Bag"
   expect filled("item", `y {x} gwen llawn.`, "boxes") == "y blychau gwynion llawn. / Boxes"
   expect filled("quantity", `{x} mawr bob dydd`, "2 bags") == "Dwy sach fawr bob dydd / Two bags"
+  expect filled("item", `{x} gwyn`, "bin; bag") == "Bin a sach wen / Bin and bag"
   expect filled("item", `{x}, gwyn`, "bag") == "Sach, gwyn / Bag"
   expect filled("item", `{x} Tesco`, "bag") == "Sach Tesco / Bag"
 }

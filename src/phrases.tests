@@ -33,6 +33,11 @@ test "each place that's unknown or ambiguous is asked about" {
   ]
 }
 
+test "a place is looked up by its English first" {
+  grammar = example.edited("places.csv", "Mold,", "Abermaw,Aber Mawr\nMold,")
+  expect tokens.join(place("Abermaw", grammar).welsh) == "Aber Mawr"
+}
+
 test "a blank translation is one that wasn't supplied" {
   expect problems_of(:date, "2027-03-01", example.edited("phrases.csv", "March,Mawrth", "March,"))
     == [:query("March", :translation("phrases.csv"))]

@@ -18,4 +18,43 @@ test "each word is listed once, in Welsh order" {
     """
 }
 
+test "each problem of a notice is listed, with what to do about it" {
+  needs: List<Need> = [
+    :letter("soft", "ch"),
+    :abbreviation,
+    :sense(["in", "verb"]),
+    :pair("a"),
+    :reading("a"),
+    :second_article,
+    :counterpart,
+    :gender,
+    :part_of_speech,
+    :form("plural", "nouns.csv"),
+    :choice(["A", "B"]),
+    :protected_name("Tesco"),
+    :figures("the A55"),
+  ]
+  expect report([
+    Notice { line: 2, outcome: :held(needs.map(need => problems.Problem.query("x", need))) },
+  ]) == """
+    0 notices written, and 1 held back (line 2).
+
+    Words for the translator:
+      x: give the soft mutation of "ch" in mutations.csv (line 2)
+      x: looks like an abbreviation: list it in protected.csv or exceptions.csv (line 2)
+      x: say which sense is meant in templates.txt, by adding [in] or [verb] (line 2)
+      x: say in exceptions.csv how it's written with "a" before it (line 2)
+      x: say in numbers.csv how it's read aloud, for the "a" before it (line 2)
+      x: begins a name that templates.txt has already put the article before (line 2)
+      x: is in only one language in templates.txt: correct that, or mark it [plain] (line 2)
+      x: give its gender in nouns.csv (line 2)
+      x: add it to adjectives.csv, or if it isn't one, mark it [plain] in templates.txt (line 2)
+      x: give its plural in nouns.csv (line 2)
+      x: could be A or B: put the one that's meant in the data (line 2)
+      x: has to keep the protected name Tesco, which its English has (line 2)
+      x: has to have the same figures as "the A55" (line 2)
+
+    """
+}
+
 expect report([]) == "0 notices written.\n"

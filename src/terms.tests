@@ -16,6 +16,8 @@ test unmatched_words {
   "am dair awr", "for two hours"                       => ["dair", "two"]
   "yr un bin", "the same bin"                          => []
   "i Desco", "to Tesco"                                => ["Tesco"]
+  "i Desco", "to Tesco[plain]"                         => []
+  "i Pontio", "to Tesco"                               => ["Tesco"]
   "Ga i helpu?", "May I help?"                         => ["May"]
   "Ga i helpu?", "May[plain] I help?"                  => []
 }

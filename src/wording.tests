@@ -25,5 +25,6 @@ test mistake {
 test "the figures in the fixed wording have to match" {
   expect mistake("y 1af, am 7yb, ar yr A5", "the A5 at 7am on the 1st") == ""
   expect mistake("1.5", "5.1") == `the figures differ: "1.5" in Welsh, and "5.1" in English`
+  expect mistake(`1 {a} 2`, each(`1 {a} 3`, `3 {a} 2`, `1 {a}`)).starts_with("the figures differ")
   expect mistake("A5, 2", each("B5, 2", "A5", "A5, 2, 2", "A5, 20")) != ""
 }
