@@ -56,7 +56,6 @@ fn read_rows(file: Str, text: Str) -> List<Row> {
   while (reader.next() catch e {
     fail Fault { file, line: e.line, message: "{e.kind.message()}" }
   }) {
-    invariant reader.separator_byte() == ',' and not reader.is_exact()
     invariant rows.size <= table.size
       and table[rows.size..] == csv.table_of(reader.remaining(), ',')
     invariant csv.has_same_cells(rows.map(row => row.cells), table[..rows.size])

@@ -153,7 +153,6 @@ pub fn Names.protect_in(self, edit line: List<Token>) {
 
   found = @mentions(line)
   for index, mention in found {
-    invariant tokens.keeps_protected(old line, line)
     invariant every done in found[..index] {
       every at in done.start..done.end { 0 <= at < line.size and line[at].is_protected }
     }

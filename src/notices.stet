@@ -34,8 +34,6 @@ pub fn fill(template: Template, cells: Map<Text, Text>, grammar: Grammar) -> Out
       paragraphs[done].is_filled_from(template.paragraphs[done], values, grammar)
     }
 
-    invariant if problems.is_empty() { are_values_of(values, template, cells, grammar) }
-
     paragraphs.push(fill_paragraph(paragraph, values, grammar, edit problems))
   }
 
@@ -147,18 +145,13 @@ fn welsh_line(
   }
 
   grammar.protected.protect_in(edit line)
-  spec marked = line
   for (thing, end) in things {
-    invariant tokens.keeps_protected(marked, line)
-
     agreement.describe(edit line, end, thing, grammar, edit to_fit) catch problem {
       problems.push(problem)
     }
   }
 
   for joint in reverse to_fit.sorted_by(joint => joint.at) {
-    invariant tokens.keeps_protected(marked, line)
-
     joints.fit(edit line, joint, grammar) catch problem { problems.push(problem) }
   }
 

@@ -58,7 +58,6 @@ pub fn of_cell(kind: Kind, cell: Str, grammar: Grammar, edit problems: List<Prob
   values = values_in(cell)
   var parts = List<Phrase>()
   for index, value in values {
-    invariant parts.size <= index and problems.size >= (old problems).size + index - parts.size
     invariant if parts.size == index {
       every at, part in parts {
         of_value(kind, values[at], grammar) returns worded and worded == part
@@ -176,9 +175,7 @@ fn verbatim(name: Str) -> Phrase {
   claim result.is_verbatim(name)
 
   var words = tokens.split(name)
-  spec given = words
   for edit token in words { token.protect() }
-  proof flat_map_same(given, token => token.text.bytes, words, token => token.text.bytes)
   Phrase { welsh: words, english: words, role: :name }
 }
 

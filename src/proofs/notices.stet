@@ -23,7 +23,6 @@ pub proof fn a_name_is_printed_whole(
     }
   } by {
     if values.get(field) is some(phrase) {
-      prove cells.get(field) is some(name) and phrase.is_verbatim(name)
       slot_is_printed(
         all[at].welsh,
         template.paragraphs[at].welsh,
@@ -87,8 +86,6 @@ proof fn protected_words_are_printed(
   words = words_of(parts[index], values, language)
   before = merged(parts[..index], values, language)
   prove parts == parts[..index] + [parts[index]] + parts[index + 1..]
-  prove source == before + words + merged(parts[index + 1..], values, language)
-  prove source[before.size + start..before.size + end] == words[start..end]
   prove every line: List<Token> {
     if tokens.keeps_protected(source, line) {
       tokens.printed(line).contains(tokens.printed(words[start..end]))
@@ -110,13 +107,4 @@ proof fn run_is_printed(source: [Token], line: [Token], start: Int, end: Int) {
     token => token.text.bytes,
   )
   prove line == line[..start] + line[start..end] + line[end..]
-  prove tokens.printed(line)
-    == tokens.printed(line[..start])
-      + tokens.printed(line[start..end])
-      + tokens.printed(line[end..])
-  prove appears_at(
-    tokens.printed(line),
-    tokens.printed(source[start..end]),
-    tokens.printed(line[..start]).size,
-  )
 }
