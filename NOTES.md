@@ -9,6 +9,9 @@
   any file that can't be understood. A missing fact holds back only the notices that need it.
 - May a table put a figure into words, as in "3 day event" and "digwyddiad tridiau"? The program
   can't tell that from a slip, so a notice is held if an entry that it uses has different figures.
+- Should every unlisted word after an inserted noun be queried? It is only after a noun that may be
+  feminine and singular, so if adjectives.csv lacks "gwyn", `{x} gwyn` gives "blychau gwyn" and not
+  "blychau gwynion". Asking always would hold most notices whose wording goes on after an item.
 - Are dates and times wanted in a house style? They're written as "dydd Llun 1 Mawrth 2027" and "08:30".
 
 ## Rules that must always hold
@@ -26,9 +29,8 @@
   and line breaks become one space, even in a name.
 - A place is looked up by its English first. If two share that, the data has to give the Welsh.
 - A protected name that has a capital isn't found in lower-case text: Boots, but not boots.
-- A translation has to keep each protected name that its English has.
 - Figures are compared in any order, and without an ending such as that of 1st or 1af. A single
-  capital counts, so 12A isn't 12B. An exception or a trigger's form that changes a figure stops the run.
+  capital counts, so 12A isn't 12B.
 - A word with a digit in it, such as A487, is protected. A word in capitals is taken for an
   abbreviation, and is asked about if it would mutate or decide the form of the word before.
 - Punctuation, even a quotation mark, ends a word's effect on the next.
@@ -38,6 +40,8 @@
 - A name's "Y" or "Yr" loses its capital after a word or a comma, and becomes 'r after a vowel.
 - A listed adjective that follows an inserted noun in a template agrees with it. An unlisted word
   there is asked about if it would mutate as an adjective.
+- An adjective whose masculine form is blank is asked about if a template uses another of its
+  forms after an inserted noun.
 - The rest of a template's wording is left as written. That includes pronouns, verbs, and English
   "a" and "an".
 - A noun that's listed with no Welsh is asked about, even if its words are listed separately.
