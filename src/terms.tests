@@ -27,3 +27,9 @@ test "a day is compared however the table writes its English" {
   expect unmatched_words("ddydd Llun", "today", grammar) == ["ddydd Llun"]
   expect unmatched_words("ddydd Llun", "on Monday", grammar) == []
 }
+
+test "part of a longer name, or a word that's marked plain, is nothing's counterpart" {
+  expect unmatched_words("bob dydd Mawrth", "every Tuesday in March") == ["March"]
+  expect unmatched_words("ym mis Mai", "May[plain] I help?") == ["Mai"]
+  expect unmatched_words("bob dydd[plain], Mawrth i Fai", "every day, March to May") == []
+}
