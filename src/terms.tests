@@ -33,3 +33,32 @@ test "part of a longer name, or a word that's marked plain, is nothing's counter
   expect unmatched_words("ym mis Mai", "May[plain] I help?") == ["Mai"]
   expect unmatched_words("bob dydd[plain], Mawrth i Fai", "every day, March to May") == []
 }
+
+// Some of these have another inside them, and the last two state nothing.
+table Term      | welsh: Str        | english: Str    | is_stated: Bool {
+  tuesday       | "ddydd Mawrth"    | "Tuesday"       | true
+  march         | "Mawrth"          | "March"         | true
+  holyhead_road | "Ffordd Caergybi" | "Holyhead Road" | true
+  holyhead      | "Gaergybi"        | "Holyhead"      | true
+  two           | "dwy"             | "two"           | true
+  not_march     | "Mawrth[plain]"   | "March[plain]"  | false
+  not_two       | "dwy[plain]"      | "two[plain]"    | false
+}
+
+fn stated_by(terms: [Term]) -> Set<Term> { Set.of(terms.filter(term => term.is_stated)) }
+
+test "wording passes just when both languages state the same terms" {
+  grammar = example.edited("places.csv", "Mold,", "Holyhead,Caergybi\nMold,")
+  known = Terms.of(grammar)
+  pairs = Term.all.flat_map(first => Term.all.map(second => copy [first, second][..]))
+  for welsh in pairs {
+    for english in pairs {
+      paragraph = Paragraph.parse(
+        welsh.map(term => term.welsh).join(" a "),
+        english.map(term => term.english).join(" and "),
+      )
+      is_passed = known.unmatched(paragraph, grammar.protected).is_empty()
+      expect (welsh, english, is_passed) == (welsh, english, stated_by(welsh) == stated_by(english))
+    }
+  }
+}
