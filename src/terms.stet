@@ -14,6 +14,9 @@ import ./wording { Paragraph, fixed_words }
 // The terms of one language. `meanings` gives the English for each spelling, which may be several.
 type Index { spellings: Names = Names.new(), meanings: Map<Text, List<Text>> = Map() }
 
+// A term that some wording states, and the English for each thing that it may mean.
+data Stated { spelling: Text, meanings: List<Text> }
+
 pub type Terms { welsh: Index = Index {}, english: Index = Index {} }
 
 pub fn Terms.of(grammar: Grammar) -> Terms {
@@ -47,14 +50,20 @@ fn Index.add(edit self, spelling: Str, meaning: Str) {
   @meanings.get_or_insert(spelling, []).push_unique(meaning)
 }
 
-fn Index.meanings_of(self, mention: Mention) -> [Text] {
-  @meanings.get(mention.name) else panic("each spelling has a meaning")
+fn Index.stated_in(self, line: [Token]) -> List<Stated> {
+  mentions = @spellings.mentions(line).filter(mention => not is_plain(line, mention))
+  mentions
+    .filter(mention => not mentions.any(longer => is_inside(mention, longer)))
+    .map(mention => Stated {
+      spelling: mention.name,
+      meanings: @meanings.get(mention.name) else panic("each spelling has a meaning"),
+    })
 }
 
 pub fn Terms.unmatched(self, paragraph: Paragraph, protected: Names) -> List<Problem> {
   (welsh, english) = (fixed_words(paragraph.welsh), fixed_words(paragraph.english))
-  var found =
-    one_sided(welsh, @welsh, english, @english) + one_sided(english, @english, welsh, @welsh)
+  (ours, theirs) = (@welsh.stated_in(welsh), @english.stated_in(english))
+  var found = one_sided(ours, theirs) + one_sided(theirs, ours)
   for mention in protected.missing_from(welsh, english) {
     if not is_plain(english, mention) { found.push(:query(mention.name, :counterpart)) }
   }
@@ -62,20 +71,12 @@ pub fn Terms.unmatched(self, paragraph: Paragraph, protected: Names) -> List<Pro
   found
 }
 
-// Returns a problem for each term in the line that the other language doesn't have.
-fn one_sided(line: [Token], index: Index, other: [Token], other_index: Index) -> List<Problem> {
-  stated =
-    other_index.spellings.mentions(other).flat_map(mention => other_index.meanings_of(mention))
-  mentions = index.spellings.mentions(line)
-  var found = List<Problem>()
-  for mention in mentions {
-    if is_plain(line, mention) or mentions.any(longer => is_inside(mention, longer)) { continue }
-    if not index.meanings_of(mention).any(meaning => stated.has(meaning)) {
-      found.push(:query(mention.name, :counterpart))
-    }
-  }
-
-  found
+// Returns a problem for each term that the other language doesn't state.
+fn one_sided(terms: [Stated], others: [Stated]) -> List<Problem> {
+  meant = others.flat_map(other => other.meanings)
+  terms
+    .filter(term => not term.meanings.any(meaning => meant.has(meaning)))
+    .map(term => Problem.query(term.spelling, :counterpart))
 }
 
 // Mawrth is March, but not where it's part of dydd Mawrth, which is Tuesday.

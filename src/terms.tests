@@ -11,7 +11,7 @@ test unmatched_words {
   "ym Mangor", "in Cardiff"                            => ["Mangor", "Cardiff"]
   "ym Mangor", "here"                                  => ["Mangor"]
   "ddydd Mawrth", "on Tuesday"                         => []
-  "ddydd Mawrth", "in March"                           => ["ddydd Mawrth"]
+  "ddydd Mawrth", "in March"                           => ["ddydd Mawrth", "March"]
   "am ddwy awr", "for two hours"                       => []
   "am dair awr", "for two hours"                       => ["dair", "two"]
   "yr un bin", "the same bin"                          => []
