@@ -20,3 +20,8 @@ test "two numbers are the same figure only if they're equal" (welsh: u16, englis
   expect are_same("lôn {welsh}", "lane {english}") == (welsh == english)
   expect are_same("{welsh} a {english}", "{english} and {welsh}")
 }
+
+test "a postcode's last letters are compared, but not an ending that's only in capitals" {
+  expect not are_same("Caernarfon LL55 1SH", "Caernarfon LL55 1SE")
+  expect are_same("AR GAU AR Y 1AF AM 7YB", "CLOSED ON THE 1ST AT 7AM")
+}
