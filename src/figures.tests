@@ -25,3 +25,13 @@ test "a postcode's last letters are compared, but not an ending that's only in c
   expect not are_same("Caernarfon LL55 1SH", "Caernarfon LL55 1SE")
   expect are_same("AR GAU AR Y 1AF AM 7YB", "CLOSED ON THE 1ST AT 7AM")
 }
+
+test "a slip in any character of a code is a different figure" {
+  code = each("LL55 1SH", "LL551SH", "SY1 1AF", "SW1A 2AA", "A487", "A470T", "12B", "RC114AB")
+  expect are_same("yn {code}, heddiw", "today, at {code}")
+  for at, byte in code.bytes {
+    if byte == ' ' { continue }
+    slip = "{code[..at]}{if byte.is_digit() { "9" } else { "Z" }}{code[at + 1..]}"
+    expect not are_same("yn {slip}", "at {code}")
+  }
+}
