@@ -30,7 +30,7 @@
 - A place is looked up by its English first. If two share that, the data has to give the Welsh.
 - A protected name that has a capital isn't found in lower-case text: Boots, but not boots.
 - Figures are compared in any order, and without an ending such as that of 1st or 1af. A single
-  capital counts, so 12A isn't 12B.
+  capital counts, so 12A isn't 12B, and so do the capitals that end a code such as LL55 1SH.
 - A word with a digit in it, such as A487, is protected. A word in capitals is taken for an
   abbreviation, and is asked about if it would mutate or decide the form of the word before.
 - Punctuation, even a quotation mark, ends a word's effect on the next.
