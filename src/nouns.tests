@@ -17,6 +17,20 @@ test "a noun that's waiting for its Welsh isn't pieced together from other words
   expect nouns.thing("blue box").welsh_noun() == "blwch"
 }
 
+test "nor is one that's waiting for its English plural" {
+  nouns = example.edited(
+    "nouns.csv",
+    "\nbox,",
+    "\nblack box,,blwch ailgylchu,blychau ailgylchu,masculine\nbox,",
+  ).nouns
+  expect nouns.thing(each("", "large ") + "black boxes") fails :query(
+    "black box",
+    :form("English plural", "nouns.csv"),
+  )
+
+  expect nouns.thing("blue boxes").welsh_noun() == "blychau"
+}
+
 fn first_adjective(description: Str) -> Text {
   thing = described(description)
   thing.agreeing(thing.adjectives[0])
