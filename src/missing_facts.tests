@@ -109,3 +109,36 @@ test "nor does a cell that's left blank" {
 
   expect_held_or_unchanged(name, versions)
 }
+
+// Each of these could also be read as an adjective and a shorter noun.
+const compound_nouns: List<Text> = [
+  "black box,black boxes,blwch ailgylchu,blychau ailgylchu,masculine",
+  "large black box,large black boxes,cist ailgylchu,cistiau ailgylchu,feminine",
+]
+
+fn compound_outcomes(nouns: [Text]) -> List<Outcome> {
+  var data = "notice,x\n"
+  for name in ["black box", "large black box", "full black box", "full large black box"] {
+    data.add("item,{name}\nitem,{name}es\nquantity,2 {name}es\nquantity,12 {name}\n")
+  }
+
+  tables = example.edited("nouns.csv", "\nbox,", "\n{nouns.join("\n")}\nbox,")
+  batch.merge(Sheet.parse("d.csv", data), templates.parse(wordings), tables)
+    .map(notice => notice.outcome)
+}
+
+test "nor do any blanks in a noun whose words are listed too" {
+  expected = compound_outcomes(compound_nouns)
+  expect expected.all(outcome => outcome is :written(_))
+
+  row = each(0..compound_nouns.size)
+  var cells = compound_nouns[row].split(',').map(cell => "{cell}"), nouns = copy compound_nouns
+  for column in 1..cells.size {
+    if each(false, true) { cells[column] = "" }
+  }
+
+  nouns[row] = cells.join(",")
+  for at, outcome in compound_outcomes(nouns) {
+    if outcome is :written(_) { expect outcome == expected[at] }
+  }
+}
