@@ -44,7 +44,8 @@
   forms after an inserted noun.
 - The rest of a template's wording is left as written. That includes pronouns, verbs, and English
   "a" and "an".
-- A noun that's listed with no Welsh is asked about, even if its words are listed separately.
+- A noun that's listed with no Welsh, or is used in an English plural that's left blank, is asked
+  about even if its words are listed separately.
 - A gender is asked for only where it would change the notice.
 - In the fixed wording, "one" and "un" aren't compared, since they often aren't quantities.
 - A row whose cells are all blank isn't a notice. A row with a bad or missing value is held back.

@@ -99,7 +99,10 @@ pub fn Nouns.thing(self, description: Str) -> Thing {
     key = tables.key(rest)
     if @untranslated.has(key) { fail Problem.query(rest, :translation("nouns.csv")) }
     if @singulars.get(key) is some(noun) { return Thing { noun, is_plural: false, adjectives } }
-    if @plurals.get(key) is some(noun) { return Thing { noun, is_plural: true, adjectives } }
+    if @plurals.get(key) is some(noun) {
+      @require_no_longer_noun(noun, adjectives)
+      return Thing { noun, is_plural: true, adjectives }
+    }
 
     (first, some(more)) = rest.cut(' ') else fail Problem.query(rest, :translation("nouns.csv"))
     adjectives.push(
@@ -107,6 +110,20 @@ pub fn Nouns.thing(self, description: Str) -> Thing {
         else fail Problem.query(rest, :translation("nouns.csv or adjectives.csv"))
     )
     rest = more
+  }
+}
+
+// If "black box" is listed with no English plural, "black boxes" aren't taken for boxes that are
+// black.
+fn Nouns.require_no_longer_noun(self, noun: Noun, adjectives: [Adjective]) {
+  var singular = noun.english
+  for adjective in reverse adjectives {
+    singular = "{adjective.english} {singular}"
+    key = tables.key(singular)
+    if @untranslated.has(key) { fail Problem.query(singular, :translation("nouns.csv")) }
+    if @singulars.get(key) is some(longer) and longer.english_plural is none {
+      fail Problem.query(longer.english, :form("English plural", "nouns.csv"))
+    }
   }
 }
 
