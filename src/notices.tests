@@ -69,6 +69,19 @@ test "an exception can't alter a protected name" {
     == :written([Bilingual { welsh: "i Tesco", english: "Tesco" }])
 }
 
+test "an exception may join its two words" {
+  grammar = Grammar.load(
+    name => example.file(name) + match name {
+      "phrases.csv" => "your home,eich cartref\n"
+      "exceptions.csv" => "i eich,i'ch,\n"
+      else => ""
+    }
+  )
+
+  expect outcome("phrase", `i {x}`, "your home", grammar)
+    == :written([Bilingual { welsh: "i'ch cartref", english: "Your home" }])
+}
+
 test "a notice is held with all of its problems" {
   expect outcome("place", `trwy {x} a {x}`, "Waunfawr")
     == :held([:query("Waunfawr", :pair("a")), :query("trwy", :trigger)])
