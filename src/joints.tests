@@ -77,3 +77,24 @@ test "what the tables don't settle is asked about" {
   expect fitted("a ", "999") fails :query("999", :reading("a"))
   expect fitted("y ", "Pont Menai") fails :query("Pont", :pair("y"))
 }
+
+// Returns what becomes of "cyn maer" with this row in exceptions.csv, or none if that's refused.
+fn with_exception(words: Str, written: Str) -> Text? {
+  grammar = example.edited("exceptions.csv", "nos da,nos da", "{words},{written}") catch _ {
+    return none
+  }
+
+  var line = tokens.split("cyn maer")
+  fit(edit line, Joint { at: 2, cause: :trigger(none), role: :other }, grammar)
+  tokens.join(line)
+}
+
+test "an exception is printed just as it's written, or its table is refused" {
+  (opening, closing) = each(("", ""), ("'", ""), ("", "."), ("(", ")"))
+  written = opening + each("cyn", "cy") + each(" ", "-", "'", "’", " '", " - ") + "faer" + closing
+  expect with_exception("cyn maer", written) == if opening + closing == "" { written } else { none }
+}
+
+test "marks in an exception's own words aren't passed over" {
+  expect with_exception(each("cyn-maer", "'cyn maer", "cyn 'maer", "cyn maer."), "cyn faer") is none
+}
