@@ -34,6 +34,8 @@
 - A word with a digit in it, such as A487, is protected. A word in capitals is taken for an
   abbreviation, and is asked about if it would mutate or decide the form of the word before.
 - Punctuation, even a quotation mark, ends a word's effect on the next.
+- An exception's own words can't have a hyphen or other mark, so one for Pen-bre is given for Pen.
+  It never joins a protected name to its neighbour.
 - A word before a list mutates only its first entry.
 - A Welsh field straight after another has to choose its mutation.
 - A field takes a capital at the start of a paragraph. In later sentences the template has to ask.

@@ -3,26 +3,31 @@ import ./figures
 import ./tables
 import ./tokens
 
-pub data Pair { first: Text, second: Text }
+// `gap` is what stands between the words: usually a space, but nothing in i'ch.
+pub data Pair { first: Text, gap: Text, second: Text }
 
 pub type Exceptions { pairs: Map<(Text, Text), Pair>, invariable: Set<Text> }
 
 pub fn Exceptions.parse(text: Str) -> Exceptions {
   var exceptions = Exceptions { pairs: Map(), invariable: Set() }
   for row in tables.read("exceptions.csv", text, ["words", "written"]) {
-    words = words_of(tables.key(row.required("words")))
-    written = words_of(row.required("written"))
-    if words is [word] and written is [same] and tables.key(same) == word {
-      exceptions.invariable.add(word)
-    } else if words is [first, second] and written is [new_first, new_second] {
-      if exceptions.pairs.has((first, second)) { fail row.fault("this pair is listed twice") }
-      if not (keeps_figure(first, new_first) and keeps_figure(second, new_second)) {
+    (words, written) = (tables.key(row.required("words")), row.required("written"))
+    if is_one_word(words) and tables.key(written) == words {
+      exceptions.invariable.add(words)
+    } else if Pair.parse(words) is some(given)
+        and given.gap == " "
+        and Pair.parse(written) is some(pair) {
+      key = (given.first, given.second)
+      if exceptions.pairs.has(key) { fail row.fault("this pair is listed twice") }
+      if not (keeps_figure(given.first, pair.first) and keeps_figure(given.second, pair.second)) {
         fail row.fault("an exception can't add, drop or change a figure")
       }
 
-      exceptions.pairs[(first, second)] = Pair { first: new_first, second: new_second }
+      exceptions.pairs[key] = pair
     } else {
-      fail row.fault("expected two words in each column, or the same single word in both")
+      fail row.fault(
+        "expected two plain words and how they're written together, or one plain word in both columns"
+      )
     }
   }
 
@@ -31,8 +36,22 @@ pub fn Exceptions.parse(text: Str) -> Exceptions {
 
 fn keeps_figure(key: Str, written: Str) -> Bool { figures.are_same(tables.key(written), key) }
 
-fn words_of(text: Str) -> List<Text> {
-  tokens.split(text).filter(token => token.is_word).map(token => token.text)
+fn is_one_word(text: Str) -> Bool { tokens.split(text) is [only] and only.is_word }
+
+fn Pair.parse(text: Str) -> Pair? {
+  match tokens.split(text) {
+    [first, second] if first.is_word and second.is_word => Pair {
+      first: first.text,
+      gap: "",
+      second: second.text,
+    }
+    [first, gap, second] if first.is_word and not gap.is_word => Pair {
+      first: first.text,
+      gap: gap.text,
+      second: second.text,
+    }
+    else => none
+  }
 }
 
 // Returns how two words are written when they meet. Both are given unmutated.

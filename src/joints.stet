@@ -132,7 +132,9 @@ fn apply_exception(edit line: List<Token>, at: Int, grammar: Grammar) -> Bool {
 
   pair = grammar.exceptions.pair(first, second) else return false
   if line[at].is_protected and tables.key(pair.second) != tables.key(second) { return false }
+  if pair.gap != " " and (line[at - 2].is_protected or line[at].is_protected) { return false }
   rewrite(edit line[at - 2], pair.first)
+  line[at - 1].respell(pair.gap)
   rewrite(edit line[at], pair.second)
   true
 }

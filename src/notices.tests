@@ -64,7 +64,8 @@ test "a protected name's own Y isn't taken for the article" {
 }
 
 test "an exception can't alter a protected name" {
-  grammar = example.edited("exceptions.csv", "nos da,nos da", "i Tesco,o Desco")
+  grammar =
+    example.edited("exceptions.csv", "nos da,nos da", each("i Tesco,o Desco", "i Tesco,i-Tesco"))
   expect outcome("place", `i {x}`, "Tesco", grammar)
     == :written([Bilingual { welsh: "i Tesco", english: "Tesco" }])
 }
