@@ -83,6 +83,13 @@ test "an exception may join its two words" {
     == :written([Bilingual { welsh: "i'ch cartref", english: "Your home" }])
 }
 
+test "an invisible character doesn't stop a mutation" {
+  written = Outcome.written([Bilingual { welsh: "ym Mangor", english: "Bangor" }])
+  pasted = example.edited("places.csv", "Bangor,Bangor", "Bangor,\u{200b}Bangor")
+  expect outcome("place", `yn[in] {x}`, "Bangor", pasted) == written
+  expect outcome("place", "yn[in] \u{200e}\{x}", "Bangor") == written
+}
+
 test "a notice is held with all of its problems" {
   expect outcome("place", `trwy {x} a {x}`, "Waunfawr")
     == :held([:query("Waunfawr", :pair("a")), :query("trwy", :trigger)])
