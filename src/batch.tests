@@ -1,4 +1,6 @@
 import ./example
+import ./glossary
+import ./names
 
 test "a bad row holds back only its own notice" {
   by_name = templates.parse("[trip]\ntown = place\ncy: i \{town}\nen: to \{town}")
@@ -37,4 +39,36 @@ test "that's so of any paragraph, and the row's own problems are listed too" {
   merged = merge(Sheet.parse("d.csv", "notice,x\na,Nefyn\n"), by_name, example.tables())
   expect merged[0].outcome
     == :held([:query("dydd Iau", :counterpart), :query("Nefyn", :translation("places.csv"))])
+}
+
+const pasted_files: List<Text> = [
+  "# note\n[t]\nx = place\nby = name\ncy: yn[in] \{x}\n  a \{by}\nen: \{x}, \{by}",
+  "notice,x,by\nt,Tywyn; Tŷ Pawb,Eryri",
+  "english,welsh\nTywyn,Tywyn",
+  "name\nTŷ Pawb",
+]
+
+test "an invisible character changes nothing, wherever it's pasted" {
+  set_time_limit(120s)
+  mark = each("\u{200b}", "\u{200d}", "\u{200e}", "\u{202e}", "\u{ad}", "\u{feff}")
+  file = each(0..pasted_files.size)
+  (usual, original) = (example.tables(), pasted_files[file])
+  for at in 0..=original.char_count() {
+    var files = copy pasted_files
+    files[file].insert(original.first_chars(at).size, mark)
+    grammar = Grammar {
+      ..usual,
+      places: glossary.Glossary.parse("places.csv", files[2]),
+      protected: names.Names.parse(files[3]),
+    }
+
+    [notice] = merge(Sheet.parse("d.csv", files[1]), templates.parse(files[0]), grammar)
+      else panic("there's one row")
+    expect notice.outcome == :written([
+      notices.Bilingual {
+        welsh: "yn Nhywyn a Tŷ Pawb ac Eryri",
+        english: "Tywyn and Tŷ Pawb, Eryri",
+      },
+    ])
+  }
 }
