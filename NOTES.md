@@ -26,7 +26,8 @@
 - Welsh is on the left. No word is split between lines, so a very long one widens the columns.
 - The review list is in Welsh alphabetical order, in which every "ng" counts as one letter.
 - Looking a value up ignores case and spacing, and the table's spelling is printed. Runs of spaces
-  and line breaks become one space, even in a name.
+  and line breaks become one space, even in a name. Invisible characters, such as a zero-width
+  space, are dropped from every file, unless they shape an emoji or a letter of another script.
 - A place is looked up by its English first. If two share that, the data has to give the Welsh.
 - A protected name that has a capital isn't found in lower-case text: Boots, but not boots.
 - Figures are compared in any order, and without an ending such as that of 1st or 1af. A single

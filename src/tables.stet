@@ -30,8 +30,31 @@ pub fn Row.required(self, column: Str) -> Text {
 
 pub fn Row.fault(self, message: Str) -> Fault { Fault { file: @file, line: @line, message } }
 
-// Trims the text, and leaves one space between its words.
-pub fn tidy(text: Str) -> Text { unicode.words(text).join(" ") }
+// Trims the text, drops what can't be seen, and leaves one space between its words.
+pub fn tidy(text: Str) -> Text { unicode.words(visible(text)).join(" ") }
+
+// Drops the invisible characters that come with pasted text, such as a zero-width space. Those that
+// shape an emoji or a letter of another script are kept.
+pub fn visible(text: Str) -> Text {
+  if text.is_ascii() { return text }
+  var kept = ""
+  for grapheme in unicode.graphemes(text) {
+    chars = grapheme.char_list()
+    is_shaped = chars.any(c => may_be_shaped(c))
+    for c in chars {
+      if is_shaped or not unicode.is_default_ignorable(c) { kept.push_char(c) }
+    }
+  }
+
+  kept
+}
+
+fn may_be_shaped(c: Char) -> Bool {
+  Int(c) > 127
+    and not c.is_space()
+    and not unicode.is_default_ignorable(c)
+    and unicode.script(c) is not :latin | :inherited
+}
 
 // Returns the form in which words are looked up, so that case, spacing and the way that an accent
 // or an apostrophe was typed don't matter.

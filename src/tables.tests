@@ -12,3 +12,8 @@ test "a broken table is a fault" {
 
 expect key(" I’r  Dw\u{302}r") == "i'r dŵr"
 expect key("tan") != key("tân")
+
+test "a name keeps the invisible characters that shape it" {
+  name = each("Caffi \u{2764}\u{fe0f}", "\u{645}\u{6cc}\u{200c}\u{631}", "Tw\u{302}r")
+  expect tidy("\u{200e}{name}\u{200b}") == name
+}

@@ -49,7 +49,7 @@ fn Line.fault(self, message: Str) -> Fault {
 // Drops comments and blank lines, and joins an indented line to the one before.
 fn read_lines(text: Str) -> List<Line> {
   var lines = List<Line>()
-  for index, written in text.trim_prefix("\u{feff}").lines() {
+  for index, written in tables.visible(text).lines() {
     line = Line { number: index + 1, text: tables.tidy(written) }
     if line.text.is_empty() or written.starts_with("#") { continue }
     if line.text.has_controls() { fail line.fault("the line has a control character in it") }

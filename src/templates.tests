@@ -10,6 +10,8 @@ test "an indented line continues the one before" {
   expect parse("[a]\r\ncy: un\r\n# note\r\n  dau\r\nen: x") == parse("[A]\ncy: un dau\nen: x")
 }
 
+expect parse("\u{feff}# note\n[a]\ncy: un\nen: x") == parse("[a]\ncy: un\nen: x")
+
 fn fault(text: Str) -> Text {
   _ = parse(text) catch e { return "{e.line}: {e.message}" }
   ""
