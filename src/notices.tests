@@ -41,6 +41,24 @@ fn alike(kind: Str, wording: Str, cell: Str, grammar: Grammar) -> Outcome {
   fill(parsed.values()[0], Map.of_pairs([("x", "{cell}")]), grammar)
 }
 
+// Returns the Welsh of a paragraph that has the fields x and town.
+fn with_town(
+  kind: Str,
+  welsh: Str,
+  cell: Str,
+  town: Str,
+  grammar: Grammar = example.tables(),
+) -> Text {
+  parsed = templates.parse("[t]\nx = {kind}\ntown = place\ncy: {welsh}\nen: \{x} \{town}")
+  cells: Map<Text, Text> = Map.of_pairs([("x", "{cell}"), ("town", "{town}")])
+  :written([only]) = fill(parsed.values()[0], cells, grammar) else return "held"
+  only.welsh
+}
+
+test "a name's article loses its capital after another field" {
+  expect with_town("place", `{x} {town:none}`, "Castle Street", "Bala") == "Stryd y Castell y Bala"
+}
+
 test "a protected name that begins a phrase takes no capital, in either language" {
   grammar = Grammar.load(
     name => example.file(name) + match name {
