@@ -59,6 +59,20 @@ test "a name's article loses its capital after another field" {
   expect with_town("place", `{x} {town:none}`, "Castle Street", "Bala") == "Stryd y Castell y Bala"
 }
 
+test "an article suits the word before, wherever that came from" {
+  grammar = example.edited("places.csv", "Mold,", "Swyddfa,Swyddfa\nUned A,Uned A\nMold,")
+  (before, with_bala, with_mold) = each(
+    ("Bangor", "Bangor y Bala", "Bangor yr Wyddgrug"),
+    ("Swyddfa", "Swyddfa'r Bala", "Swyddfa'r Wyddgrug"),
+    ("Tesco", "Tesco y Bala", "Tesco yr Wyddgrug"),
+  )
+  (town, expected) = each(("Bala", with_bala), ("Mold", with_mold))
+  slot = "\{town:{each("none", "soft")}}"
+  expect with_town("place", "\{x} {slot}", before, town, grammar) == expected
+  expect with_town("name", "{before} {slot} (\{x})", "a", town, grammar) == "{expected} (a)"
+  expect with_town("place", "\{x} {slot}", "Uned A", "Bala", grammar) == "Uned A y Bala"
+}
+
 test "a protected name that begins a phrase takes no capital, in either language" {
   grammar = Grammar.load(
     name => example.file(name) + match name {
