@@ -41,6 +41,7 @@
 - A Welsh field straight after another has to choose its mutation.
 - A field takes a capital at the start of a paragraph. In later sentences the template has to ask.
 - A name's "Y" or "Yr" loses its capital after a word or a comma, and becomes 'r after a vowel.
+  It isn't joined to a protected name, or to another field's last word if that's in capitals.
 - A listed adjective that follows an inserted noun in a template agrees with it. An unlisted word
   there is asked about if it would mutate as an adjective.
 - An adjective whose masculine form is blank is asked about if a template uses another of its

@@ -37,10 +37,20 @@ pub fn fit(edit line: List<Token>, joint: Joint, grammar: Grammar) {
 
   match joint.cause {
     :trigger(chosen) => fit_to_trigger(edit line, joint, chosen, grammar)
-    :known(effect) => if not apply_exception(edit line, at, grammar) {
-      mutate(edit line[at], mutation_at(line, joint, effect, grammar), grammar)
-    }
+    :known(effect) => fit_by_effect(edit line, joint, effect, grammar)
   }
+}
+
+fn fit_by_effect(edit line: List<Token>, joint: Joint, effect: Effect, grammar: Grammar) {
+  at = joint.at
+  if joint.role is :name and is_article(line[at]) {
+    // The A of "Uned A" isn't a word that the article could join.
+    may_join = not letters.is_all_capitals(line[at - 2].text)
+    if fit_article(edit line, at, may_join) { return }
+  }
+
+  if apply_exception(edit line, at, grammar) { return }
+  mutate(edit line[at], mutation_at(line, joint, effect, grammar), grammar)
 }
 
 // At the start of a line or after punctuation, only the template's own choice mutates a word.
@@ -60,7 +70,11 @@ fn fit_to_trigger(edit line: List<Token>, joint: Joint, chosen: Text?, grammar: 
   at = joint.at
   trigger = find_trigger(line[at - 2], chosen, grammar)
   rewrite(edit line[at - 2], trigger.word)
-  if is_article(line[at]) and contract_article(edit line, at) { return }
+  if is_article(line[at]) {
+    if table_name(line[at - 2]) == "y" { fail Problem.query(line[at].given, :second_article) }
+    if fit_article(edit line, at, may_join: true) { return }
+  }
+
   if apply_exception(edit line, at, grammar) { return }
 
   effect = chosen.map(name => Effect { mutation: name })
@@ -148,10 +162,9 @@ fn is_article(token: Token) -> Bool { not token.is_protected and token.key() is 
 
 // A name's article loses its capital after another word, and joins on to one that ends in a vowel:
 // yn y Bala, but i'r Bala. Returns true if it was joined on.
-fn contract_article(edit line: List<Token>, at: Int) -> Bool {
+fn fit_article(edit line: List<Token>, at: Int, may_join: Bool) -> Bool {
   before = line[at - 2]
-  if table_name(before) == "y" { fail Problem.query(line[at].given, :second_article) }
-  if before.is_protected or not letters.ends_in_vowel(before.text) {
+  if not may_join or before.is_protected or not letters.ends_in_vowel(before.text) {
     line[at].respell(line[at].key())
     return false
   }
