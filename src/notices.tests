@@ -35,6 +35,11 @@ test "a protected name in the fixed wording is left alone too" {
     == :written([Bilingual { welsh: "Bloc A Abersoch", english: "Abersoch" }])
 }
 
+test "the last word of a protected name isn't taken for a trigger" {
+  grammar = example.edited("protected.csv", "Pontio", "Bloc A")
+  expect outcome("place", `Bloc A {x}`, "Caernarfon", grammar) is :held(_)
+}
+
 // Fills in the same wording for both languages.
 fn alike(kind: Str, wording: Str, cell: Str, grammar: Grammar) -> Outcome {
   parsed = templates.parse("[t]\nx = {kind}\ncy: {wording}\nen: {wording}")
