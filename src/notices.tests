@@ -40,6 +40,22 @@ test "the last word of a protected name isn't taken for a trigger" {
   expect outcome("place", `Bloc A {x}`, "Caernarfon", grammar) is :held(_)
 }
 
+test "a protected name acts alike on the next field, whichever word it ends in" {
+  last = each(example.file("triggers.csv").lines()[1..].map(line => "{line.cut(',').0}") + ["Pawb"])
+  name = "Caffi {letters.capitalize(last)}"
+  grammar = example.edited("protected.csv", "Pontio", name)
+  expect outcome("place", "{name} \{x}", "Caernarfon", grammar) is :held([_])
+  for (slot, cell, welsh) in [
+    (`{x:none}`, "Caernarfon", "Caernarfon"),
+    (`{x:soft}`, "Caernarfon", "Gaernarfon"),
+    (`{x:none}`, "Waunfawr", "Waunfawr"),
+    (`{x:none}`, "Bala", "y Bala"),
+  ] {
+    expect outcome("place", "{name} {slot}", cell, grammar)
+      == :written([Bilingual { welsh: "{name} {welsh}", english: cell }])
+  }
+}
+
 // Fills in the same wording for both languages.
 fn alike(kind: Str, wording: Str, cell: Str, grammar: Grammar) -> Outcome {
   parsed = templates.parse("[t]\nx = {kind}\ncy: {wording}\nen: {wording}")
