@@ -38,7 +38,8 @@
 - An exception's own words can't have a hyphen or other mark, so one for Pen-bre is given for Pen.
   It never joins a protected name to its neighbour.
 - A word before a list mutates only its first entry.
-- A Welsh field straight after another has to choose its mutation.
+- A Welsh field straight after another, or after a protected name of several words, has to choose
+  its mutation.
 - A field takes a capital at the start of a paragraph. In later sentences the template has to ask.
 - A name's "Y" or "Yr" loses its capital after a word or a comma, and becomes 'r after a vowel.
   It isn't joined to a protected name, or to another field's last word if that's in capitals.

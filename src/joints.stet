@@ -36,9 +36,23 @@ pub fn fit(edit line: List<Token>, joint: Joint, grammar: Grammar) {
   }
 
   match joint.cause {
+    :trigger(chosen) if follows_name(line, at) => {
+      mutation = chosen else fail Problem.query(line[at - 2].given, :after_name)
+      fit_by_effect(edit line, joint, Effect { mutation }, grammar)
+    }
     :trigger(chosen) => fit_to_trigger(edit line, joint, chosen, grammar)
     :known(effect) => fit_by_effect(edit line, joint, effect, grammar)
   }
+}
+
+// Returns true if the word before ends a protected name of several words, as the A of Bloc A does.
+// That's no trigger, unless it has been given a sense.
+fn follows_name(line: [Token], at: Int) -> Bool {
+  line[..at] is [.., inside, last, gap]
+    and inside.is_protected
+    and last.is_protected
+    and last.label.is_empty()
+    and not gap.is_protected
 }
 
 fn fit_by_effect(edit line: List<Token>, joint: Joint, effect: Effect, grammar: Grammar) {

@@ -37,7 +37,13 @@ test "a protected name in the fixed wording is left alone too" {
 
 test "the last word of a protected name isn't taken for a trigger" {
   grammar = example.edited("protected.csv", "Pontio", "Bloc A")
-  expect outcome("place", `Bloc A {x}`, "Caernarfon", grammar) is :held(_)
+  expect outcome("place", `Bloc A {x}`, "Caernarfon", grammar) == :held([:query("A", :after_name)])
+}
+
+test "but a list's own \"a\" is one, even where it spells such a name" {
+  grammar = example.edited("protected.csv", "Pontio", "Bangor A")
+  expect outcome("place", `{x}`, "Bangor; Cardiff", grammar)
+    == :written([Bilingual { welsh: "Bangor a Chaerdydd", english: "Bangor and Cardiff" }])
 }
 
 test "a protected name acts alike on the next field, whichever word it ends in" {

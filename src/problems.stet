@@ -8,6 +8,7 @@ pub type Need =
   | letter(mutation: Text, letter: Text)
   | abbreviation
   | trigger
+  | after_name
   | sense(listed: List<Text>)
   | pair(before: Text)
   | reading(before: Text)
@@ -27,6 +28,8 @@ pub fn Need.advice(self) -> Text {
     :letter(mutation, letter) => "give the {mutation} mutation of \"{letter}\" in mutations.csv"
     :abbreviation => "looks like an abbreviation: list it in protected.csv or exceptions.csv"
     :trigger => "say in triggers.csv which mutation it causes"
+    :after_name =>
+      "ends a protected name: in templates.txt, give the field after it a mutation or :none"
     :pair(before) => "say in exceptions.csv how it's written with \"{before}\" before it"
     :reading(before) => "say in numbers.csv how it's read aloud, for the \"{before}\" before it"
     :second_article => "begins a name that templates.txt has already put the article before"
