@@ -294,3 +294,8 @@ test "a word that may be an adjective is asked about, if it would change" {
   expect filled("item", `{x} newydd`, "bag") == "Sach newydd / Bag"
   expect filled("item", `{x} tra[plain] bo`, "bag") == "Sach tra bo / Bag"
 }
+
+test "so is one that stands between the noun and a listed adjective" {
+  expect outcome("item", `y {x} newydd gwyrdd`, "cart")
+    == :held([:query("newydd", :part_of_speech)])
+}
