@@ -142,3 +142,17 @@ test "nor do any blanks in a noun whose words are listed too" {
     if outcome is :written(_) { expect outcome == expected[at] }
   }
 }
+
+test "nor does leaving out the adjectives that stand before a listed one" {
+  before = each("newydd", "ychwanegol newydd", "newydd sbon", "sbon ychwanegol newydd")
+  last = each("gwyn", "gwen", "ychwanegol llawn")
+  by_name = templates.parse("[t]\nx = quantity\ncy: \{x} {before} {last}\nen: \{x}")
+  sheet = Sheet.parse("d.csv", "notice,x\nt,2 carts\nt,2 bins\nt,12 boxes\nt,5 caddies")
+  added = "new,newydd,newydd,newydd\nbrand-new,sbon,sbon,sbon\nsmall,"
+  expected = batch.merge(sheet, by_name, example.edited("adjectives.csv", "small,", added))
+  expect expected[..3].all(notice => notice.outcome is :written(_))
+
+  for at, notice in batch.merge(sheet, by_name, example.tables()) {
+    if notice.outcome is :written(_) { expect notice == expected[at] }
+  }
+}
