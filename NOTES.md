@@ -44,7 +44,8 @@
 - A name's "Y" or "Yr" loses its capital after a word or a comma, and becomes 'r after a vowel.
   It isn't joined to a protected name, or to another field's last word if that's in capitals.
 - A listed adjective that follows an inserted noun in a template agrees with it. An unlisted word
-  there is asked about if it would mutate as an adjective.
+  there is asked about if it would mutate as an adjective, or if a listed adjective that comes after
+  it would then change. A trigger, a labelled word or punctuation ends the adjectives.
 - An adjective whose masculine form is blank is asked about if a template uses another of its
   forms after an inserted noun.
 - The rest of a template's wording is left as written. That includes pronouns, verbs, and English

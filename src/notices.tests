@@ -298,4 +298,7 @@ test "a word that may be an adjective is asked about, if it would change" {
 test "so is one that stands between the noun and a listed adjective" {
   expect outcome("item", `y {x} newydd gwyrdd`, "cart")
     == :held([:query("newydd", :part_of_speech)])
+  expect filled("item", `y {x} newydd gwyrdd`, "bin") == "y bin newydd gwyrdd / Bin"
+  expect filled("item", `y {x} ger drws gwyn`, "cart") == "y gert ger drws gwyn / Cart"
+  expect filled("item", `y {x} fel[plain] bin gwyn`, "cart") == "y gert fel bin gwyn / Cart"
 }
