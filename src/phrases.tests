@@ -38,6 +38,11 @@ test "a place is looked up by its English first" {
   expect tokens.join(place("Abermaw", grammar).welsh) == "Aber Mawr"
 }
 
+test "a march isn't taken for March" {
+  grammar = example.edited("phrases.csv", "and,a", "and,a\nthe march,yr orymdaith")
+  expect tokens.join(date("2027-03-01", grammar).welsh) == "dydd Llun 1 Mawrth 2027"
+}
+
 test "a blank translation is one that wasn't supplied" {
   expect problems_of(:date, "2027-03-01", example.edited("phrases.csv", "March,Mawrth", "March,"))
     == [:query("March", :translation("phrases.csv"))]
