@@ -41,6 +41,23 @@ test "that's so of any paragraph, and the row's own problems are listed too" {
     == :held([:query("dydd Iau", :counterpart), :query("Nefyn", :translation("places.csv"))])
 }
 
+test "a phrase that's spelled like a day or a month never stands in for it" {
+  (row, namesake) = each(("March,Mawrth", "march"), ("Monday,dydd Llun", "monday"))
+  article = each("", "the ")
+  other = "{article}{namesake},{each("gorymdaith", "")}"
+  by_name = templates.parse("[t]\nx = date\ncy: \{x} (Mawrth, dydd Llun)\nen: \{x} (March, Monday)")
+  sheet = Sheet.parse("d.csv", "notice,x\nt,2027-03-01\n")
+  expected = merge(sheet, by_name, example.tables())
+  expect expected[0].outcome is :written(_)
+  expect merge(sheet, by_name, example.edited("phrases.csv", row, "{other}\n{row}")) == expected
+
+  // With no article and no other row, it would be the day or month itself, in lower case.
+  blanked = "{row.cut(',').0},"
+  without = "{other}\n{if article.is_empty() { blanked } else { each(blanked, ",") }}"
+  dated = templates.parse("[t]\nx = date\ncy: \{x}\nen: \{x}")
+  expect merge(sheet, dated, example.edited("phrases.csv", row, without))[0].outcome is :held(_)
+}
+
 const pasted_files: List<Text> = [
   "# note\n[t]\nx = place\nby = name\ncy: yn[in] \{x}\n  a \{by}\nen: \{x}, \{by}",
   "notice,x,by\nt,Tywyn; Tŷ Pawb,Eryri",
