@@ -29,6 +29,8 @@
   and line breaks become one space, even in a name. Invisible characters, such as a zero-width
   space, are dropped from every file, unless they shape an emoji or a letter of another script.
 - A place is looked up by its English first. If two share that, the data has to give the Welsh.
+- A day or a month is the entry that's spelled just like it, so March isn't "the march". If there's
+  none, its case doesn't matter.
 - A protected name that has a capital isn't found in lower-case text: Boots, but not boots.
 - Figures are compared in any order, and without an ending such as that of 1st or 1af. A single
   capital counts, so 12A isn't 12B, and so do the capitals that end a code such as LL55 1SH.

@@ -47,6 +47,31 @@ pub fn Glossary.find(self, name: Str) -> Entry {
   if @untranslated.has(english_key(name)) { fail unknown }
   entries =
     @by_english.get(english_key(name)) else @by_welsh.get(tables.key(name)) else fail unknown
+  only_entry(name, entries)
+}
+
+// Finds a word of the program's own, such as March, which isn't "the march".
+pub fn Glossary.find_spelled(self, english: Str) -> Entry {
+  claim if succeeds {
+    @spelled(english) == [result] and tables.key(result.english) == tables.key(english)
+  }
+
+  claim if succeeds { figures.are_same(result.welsh, result.english) }
+
+  entries = @spelled(english)
+  if entries.is_empty() { fail Problem.query(english, :translation(@file)) }
+  only_entry(english, entries)
+}
+
+// Returns the entries that have just this English. If there are none, its case doesn't matter.
+pub fn Glossary.spelled(self, english: Str) -> List<Entry> {
+  entries = @by_english.get(english_key(english)) else return []
+  exact = entries.filter(entry => entry.english == english)
+  if not exact.is_empty() or @untranslated.has(english_key(english)) { return exact }
+  entries.filter(entry => tables.key(entry.english) == tables.key(english))
+}
+
+fn only_entry(name: Str, entries: [Entry]) -> Entry {
   if entries is [only] {
     figures.require_same(only.welsh, only.english)
     return only

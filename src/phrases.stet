@@ -203,7 +203,7 @@ fn date(value: Str, grammar: Grammar) -> Phrase {
   claim if succeeds {
     time.Date.parse(value) is some(given)
       and result.reads(
-        "{grammar.phrases.find(weekdays[given.weekday() - 1]).welsh} {given.day} {grammar.phrases.find(time.month_names[given.month - 1]).welsh} {given.year}",
+        "{grammar.phrases.find_spelled(weekdays[given.weekday() - 1]).welsh} {given.day} {grammar.phrases.find_spelled(time.month_names[given.month - 1]).welsh} {given.year}",
         "{weekdays[given.weekday() - 1]} {given.day} {time.month_names[given.month - 1]} {given.year}",
       )
   }
@@ -212,7 +212,8 @@ fn date(value: Str, grammar: Grammar) -> Phrase {
     else fail Problem.bad_data("\"{value}\" isn't a date such as 2027-03-01")
   weekday = weekdays[day.weekday() - 1]
   month = time.month_names[day.month - 1]
-  (welsh_weekday, welsh_month) = (grammar.phrases.find(weekday), grammar.phrases.find(month))
+  (welsh_weekday, welsh_month) =
+    (grammar.phrases.find_spelled(weekday), grammar.phrases.find_spelled(month))
   plain(
     "{welsh_weekday.welsh} {day.day} {welsh_month.welsh} {day.year}",
     "{weekday} {day.day} {month} {day.year}",

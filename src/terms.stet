@@ -3,11 +3,9 @@
 import time
 import ./glossary { Entry }
 import ./grammar { Grammar }
-import ./letters
 import ./names { Mention, Names }
 import ./phrases
 import ./problems { Problem }
-import ./tables
 import ./tokens { Token }
 import ./wording { Paragraph, fixed_words }
 
@@ -22,9 +20,8 @@ pub type Terms { welsh: Index = Index {}, english: Index = Index {} }
 pub fn Terms.of(grammar: Grammar) -> Terms {
   var terms = Terms {}
   for entry in grammar.places.entries() + grammar.numbers.words() { terms.add(entry, grammar) }
-  for entry in grammar.phrases.entries() {
-    name = letters.capitalize(tables.key(entry.english))
-    if phrases.weekdays.has(name) or time.month_names.has(name) { terms.add(entry, grammar) }
+  for name in phrases.weekdays + time.month_names.map(month => "{month}") {
+    for entry in grammar.phrases.spelled(name) { terms.add(entry, grammar) }
   }
 
   terms
