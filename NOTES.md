@@ -12,6 +12,24 @@
 - Should every unlisted word after an inserted noun be queried? It is only after a noun that may be
   feminine and singular, so if adjectives.csv lacks "gwyn", `{x} gwyn` gives "blychau gwyn" and not
   "blychau gwynion". Asking always would hold most notices whose wording goes on after an item.
+- How far should a template's adjectives be followed? Agreement stops at "neu" or a comma, so
+  `y {x} gwyrdd neu gwyn` gives "y gert werdd neu gwyn". An adjective that's written mutated, or is
+  also a trigger, is left as it is: "y bin werdd", "y gert casglu". These could be held instead.
+- Should a template's two languages have to name a thing equally often? Only figures are counted,
+  so "dwy sach, dau fin a thri blwch" passes beside "two bags, three bins and three boxes", and so
+  does "Tesco … i Desco" beside "Tesco … to Tesco". Counting would hold "Bangor … there".
+- Should a figure's unit be compared? It isn't, so 7yh passes for 7am, 10km for 10m, £50 for 50p and
+  12a for 12b. That would take a table of units, since 50c is rightly 50p.
+- Should the Welsh be allowed a protected name that the English lacks? It is, so that "Dŵr Cymru"
+  can stand beside "Welsh Water", but then "Tesco a Morrisons" passes beside "Tesco".
+- What if one place's Welsh name is another's English? The English wins, so where both are listed,
+  "Trefdraeth" is the one in Anglesey, and Newport in Pembrokeshire can't be chosen. It could be held.
+- Is a noun such as "sheep" one or many? As an item it's taken for one, which gives "y ddafad".
+  Holding it would be safer, but the data would then need a way to say which.
+- Is a lone capital before a field a word? Unless it ends a protected name it's taken for one, so
+  `Llwybr A {town}` gives "Llwybr Ac Abersoch". Asking would hold headings such as `TAITH I {town}`.
+- Should an indented line that begins with #, cy: or en: be refused? It continues the line before,
+  so it's printed in the notice.
 - Are dates and times wanted in a house style? They're written as "dydd Llun 1 Mawrth 2027" and "08:30".
 
 ## Rules that must always hold
@@ -31,7 +49,8 @@
 - A place is looked up by its English first. If two share that, the data has to give the Welsh.
 - A day or a month is the entry that's spelled just like it, so March isn't "the march". If there's
   none, its case doesn't matter.
-- A protected name that has a capital isn't found in lower-case text: Boots, but not boots.
+- A protected name that has a capital isn't found in lower-case text: Boots, but not boots. It's
+  found whatever punctuation stands between its words, even a list's comma.
 - Figures are compared in any order, and without an ending such as that of 1st or 1af. A single
   capital counts, so 12A isn't 12B, and so do the capitals that end a code such as LL55 1SH.
 - A word with a digit in it, such as A487, is protected. A word in capitals is taken for an
@@ -56,4 +75,6 @@
   about even if its words are listed separately.
 - A gender is asked for only where it would change the notice.
 - In the fixed wording, "one" and "un" aren't compared, since they often aren't quantities.
+- Nor is a place whose Welsh is blank, or a number's form that only an exception gives. So "deng
+  munud" beside "ten minutes" is held until "ten" is marked `[plain]`.
 - A row whose cells are all blank isn't a notice. A row with a bad or missing value is held back.
