@@ -1,17 +1,6 @@
 # Notes
 
 ## Open questions
-- The spec gives no file formats. The translator's tables are CSV files, so that a spreadsheet can
-  edit them, the templates are plain text, and the council's data is CSV with a row for each notice.
-- Is a protected name exempt from mutation too? "Never altered" is taken to say so, which gives
-  "gan Dŵr Cymru" and not "gan Ddŵr Cymru".
-- Should one faulty template stop every notice? A pair whose fields or figures differ does, as does
-  any file that can't be understood. A missing fact holds back only the notices that need it.
-- May a table put a figure into words, as in "3 day event" and "digwyddiad tridiau"? The program
-  can't tell that from a slip, so a notice is held if an entry that it uses has different figures.
-- Should every unlisted word after an inserted noun be queried? It is only after a noun that may be
-  feminine and singular, so if adjectives.csv lacks "gwyn", `{x} gwyn` gives "blychau gwyn" and not
-  "blychau gwynion". Asking always would hold most notices whose wording goes on after an item.
 - How far should a template's adjectives be followed? Agreement stops at "neu" or a comma, so
   `y {x} gwyrdd neu gwyn` gives "y gert werdd neu gwyn". An adjective that's written mutated, or is
   also a trigger, is left as it is: "y bin werdd", "y gert casglu". These could be held instead.
@@ -20,17 +9,12 @@
   does "Tesco … i Desco" beside "Tesco … to Tesco". Counting would hold "Bangor … there".
 - Should a figure's unit be compared? It isn't, so 7yh passes for 7am, 10km for 10m, £50 for 50p and
   12a for 12b. That would take a table of units, since 50c is rightly 50p.
-- Should the Welsh be allowed a protected name that the English lacks? It is, so that "Dŵr Cymru"
-  can stand beside "Welsh Water", but then "Tesco a Morrisons" passes beside "Tesco".
 - What if one place's Welsh name is another's English? The English wins, so where both are listed,
   "Trefdraeth" is the one in Anglesey, and Newport in Pembrokeshire can't be chosen. It could be held.
-- Is a noun such as "sheep" one or many? As an item it's taken for one, which gives "y ddafad".
-  Holding it would be safer, but the data would then need a way to say which.
 - Is a lone capital before a field a word? Unless it ends a protected name it's taken for one, so
   `Llwybr A {town}` gives "Llwybr Ac Abersoch". Asking would hold headings such as `TAITH I {town}`.
 - Should an indented line that begins with #, cy: or en: be refused? It continues the line before,
   so it's printed in the notice.
-- Are dates and times wanted in a house style? They're written as "dydd Llun 1 Mawrth 2027" and "08:30".
 
 ## Rules that must always hold
 1. The Welsh and the English state the same dates, places and quantities.
@@ -41,6 +25,9 @@
 5. No notice goes missing: each row of the data is either written or listed as held back.
 
 ## Other rules
+- Dates and times are written as "dydd Llun 1 Mawrth 2027" and "08:30".
+- One faulty template stops every notice if its languages' fields or figures differ, and so does any
+  file that can't be understood. A missing fact holds back only the notices that need it.
 - Welsh is on the left. No word is split between lines, so a very long one widens the columns.
 - The review list is in Welsh alphabetical order, in which every "ng" counts as one letter.
 - Looking a value up ignores case and spacing, and the table's spelling is printed. Runs of spaces
@@ -49,10 +36,13 @@
 - A place is looked up by its English first. If two share that, the data has to give the Welsh.
 - A day or a month is the entry that's spelled just like it, so March isn't "the march". If there's
   none, its case doesn't matter.
+- A protected name doesn't mutate, which gives "gan Dŵr Cymru" and not "gan Ddŵr Cymru".
+- The Welsh may have a protected name that the English lacks, as "Dŵr Cymru" beside "Welsh Water".
 - A protected name that has a capital isn't found in lower-case text: Boots, but not boots. It's
   found whatever punctuation stands between its words, even a list's comma.
 - Figures are compared in any order, and without an ending such as that of 1st or 1af. A single
   capital counts, so 12A isn't 12B, and so do the capitals that end a code such as LL55 1SH.
+- A table can't put a figure into words: "digwyddiad tridiau" for "3 day event" holds its notices.
 - A word with a digit in it, such as A487, is protected. A word in capitals is taken for an
   abbreviation, and is asked about if it would mutate or decide the form of the word before.
 - Punctuation, even a quotation mark, ends a word's effect on the next.
@@ -67,12 +57,16 @@
 - A listed adjective that follows an inserted noun in a template agrees with it. An unlisted word
   there is asked about if it would mutate as an adjective, or if a listed adjective that comes after
   it would then change. A trigger, a labelled word or punctuation ends the adjectives.
+- So an unlisted word by itself is asked about only after a noun that may be feminine and singular.
+  If adjectives.csv lacks "gwyn", `{x} gwyn` gives "blychau gwyn". A trigger that isn't in
+  adjectives.csv is left as it is, as in "y gert casglu".
 - An adjective whose masculine form is blank is asked about if a template uses another of its
   forms after an inserted noun.
 - The rest of a template's wording is left as written. That includes pronouns, verbs, and English
   "a" and "an".
 - A noun that's listed with no Welsh, or is used in an English plural that's left blank, is asked
   about even if its words are listed separately.
+- An item that's the same in the singular and the plural, such as "sheep", is taken for one.
 - A gender is asked for only where it would change the notice.
 - In the fixed wording, "one" and "un" aren't compared, since they often aren't quantities.
 - Nor is a place whose Welsh is blank, or a number's form that only an exception gives. So "deng
