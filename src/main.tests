@@ -115,3 +115,68 @@ test "a reader that goes away ends the tool with 141" with scenarios {
     expect process.wait_for_exit(1m) == 141
   })
 }
+
+// Runs the command with these templates, and with these places added to the example's.
+fn run_with(templates: Str, rows: Str, check: fn(CommandResult), places: Str = "") {
+  with_data("notice,x\n{rows}", () => {
+    write_file("g/templates.txt", templates)
+    write_file("g/places.csv", example.file("places.csv") + places)
+    check(run_command("g d.csv"))
+  })
+}
+
+// A template whose one field is x.
+fn template(name: Str, kind: Str, welsh: Str, english: Str) -> Text {
+  "[{name}]\nx = {kind}\ncy: {welsh}\nen: {english}\n"
+}
+
+// The lines that have words in them, without their padding.
+fn printed(ran: CommandResult) -> List<Text> {
+  ran.stdout.lines()
+    .filter(line => line.has('|'))
+    .map(line => line.words().list().join(" "))
+    .filter(line => line != "|")
+}
+
+test "a figure with another unit stops the run" with scenarios {
+  (welsh, english) = each(("7yh", "7am"), ("£50", "50p"), ("10km", "10m"), ("3b", "3a"))
+  run_with(template("t", "place", "\{x}: {welsh}.", "\{x}: {english}."), "t,Bangor", ran => {
+    expect (ran.exit_code, ran.stdout) == (2, "")
+    expect ran.stderr
+      == "notices: templates.txt, line 3: the figures differ: \"{welsh}\" in Welsh, and \"{english}\" in English\n"
+  })
+}
+
+test "in a table, it holds back the notices that use it" with scenarios {
+  templates = """
+    [hours]
+    x = place
+    cy: Ar gau yn[in] \{x} o 7yb tan 6yh.
+    en: Closed in \{x} from 7am until 6PM.
+    cy: Parcio: 50c, neu £2 tan 9 y nos.
+    en: Parking: 50p, or £2 until 9pm[plain].
+    cy: Ewch i'r 3ydd llawr.
+    en: Go to the 3rd floor.
+    [near]
+    x = place
+    cy: Ar gau ger \{x}.
+    en: Closed near \{x}.
+    """
+  places = """
+    Junction 3a,Cyffordd 3b
+    Junction 4a,Cyffordd 4a
+    the 10m track,y trac 10km
+    the 50p car park,y maes parcio £50
+    """
+  rows =
+    "hours,Bangor\nnear,Junction 3a\nnear,Junction 4a\nnear,the 10m track\nnear,the 50p car park"
+  run_with(templates, rows, places: places, check: ran => {
+    expect printed(ran) == [
+      "Ar gau ym Mangor o 7yb tan 6yh. | Closed in Bangor from 7am until 6PM.",
+      "Parcio: 50c, neu £2 tan 9 y nos. | Parking: 50p, or £2 until 9pm.",
+      "Ewch i'r 3ydd llawr. | Go to the 3rd floor.",
+      "Ar gau ger Cyffordd 4a. | Closed near Junction 4a.",
+    ]
+    expect ran.exit_code == 1 and ran.stderr.contains("3 held back (lines 3, 5, 6)")
+  })
+}
