@@ -1,14 +1,14 @@
 # Notes
 
 ## Open questions
+- Should 12A match 12a? A unit's case doesn't matter, but codes are compared as they always were, so
+  it doesn't. Nor does 50P match 50c, or £5M match £5m.
 - How far should a template's adjectives be followed? Agreement stops at "neu" or a comma, so
   `y {x} gwyrdd neu gwyn` gives "y gert werdd neu gwyn". An adjective that's written mutated, or is
   also a trigger, is left as it is: "y bin werdd", "y gert casglu". These could be held instead.
 - Should a template's two languages have to name a thing equally often? Only figures are counted,
   so "dwy sach, dau fin a thri blwch" passes beside "two bags, three bins and three boxes", and so
   does "Tesco … i Desco" beside "Tesco … to Tesco". Counting would hold "Bangor … there".
-- Should a figure's unit be compared? It isn't, so 7yh passes for 7am, 10km for 10m, £50 for 50p and
-  12a for 12b. That would take a table of units, since 50c is rightly 50p.
 - What if one place's Welsh name is another's English? The English wins, so where both are listed,
   "Trefdraeth" is the one in Anglesey, and Newport in Pembrokeshire can't be chosen. It could be held.
 - Is a lone capital before a field a word? Unless it ends a protected name it's taken for one, so
@@ -40,8 +40,12 @@
 - The Welsh may have a protected name that the English lacks, as "Dŵr Cymru" beside "Welsh Water".
 - A protected name that has a capital isn't found in lower-case text: Boots, but not boots. It's
   found whatever punctuation stands between its words, even a list's comma.
-- Figures are compared in any order, and without an ending such as that of 1st or 1af. A single
-  capital counts, so 12A isn't 12B, and so do the capitals that end a code such as LL55 1SH.
+- Figures are compared in any order. Letters or % joined to a figure's end, and £, € or $ joined to
+  its start, are part of it, whatever their case. The only different ones that match are yb and am;
+  yh, yp and pm; and c and p. A figure that's marked `[plain]` is compared without them.
+- The ordinal endings st, nd, rd, th, af, il, ydd, edd, ed, fed, eg and ain aren't compared.
+- A single capital after a figure, or the capitals that end a code such as SY1 1AF, have to be just
+  the same in both languages, even if they're marked `[plain]`.
 - A table can't put a figure into words: "digwyddiad tridiau" for "3 day event" holds its notices.
 - A word with a digit in it, such as A487, is protected. A word in capitals is taken for an
   abbreviation, and is asked about if it would mutate or decide the form of the word before.

@@ -74,7 +74,7 @@ fn require_fields(parts: [Part], other: [Part], other_language: Str) {
 
 fn require_same_figures(welsh: [Part], english: [Part]) {
   (ours, theirs) = (figures.in_line(fixed_words(welsh)), figures.in_line(fixed_words(english)))
-  if ours == theirs { return }
+  if figures.in_english(ours) == figures.in_english(theirs) { return }
   fail Mistake {
     message: "the figures differ: \"{ours.join(" ")}\" in Welsh, and \"{theirs.join(" ")}\" in English",
   }
@@ -98,7 +98,7 @@ fn parse_parts(text: Str) -> List<Part> {
   }
 }
 
-// A label in square brackets belongs to the word that it follows.
+// A label in square brackets belongs to the word that it follows, or to the figure of 9%.
 fn parse_fixed(text: Str) -> List<Token> {
   var line = List<Token>(), rest = text
   loop {
@@ -107,11 +107,14 @@ fn parse_fixed(text: Str) -> List<Token> {
     line.append(tokens.split(words))
     inside = opened else return line
     (label, some(after)) = inside.cut(']') else fail Mistake { message: "a [ isn't closed" }
-    if words.is_empty() or not line[line.size - 1].is_word {
+    is_percentage =
+      line is [.., figure, sign] and figures.has_digit(figure.text) and sign.text == "%"
+    at = line.size - if is_percentage { 2 } else { 1 }
+    if words.is_empty() or not line[at].is_word {
       fail Mistake { message: "[{label}] has to come straight after a word" }
     }
 
-    line[line.size - 1].label = tables.key(label)
+    line[at].label = tables.key(label)
     rest = after
   }
 }
