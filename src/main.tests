@@ -180,3 +180,10 @@ test "in a table, it holds back the notices that use it" with scenarios {
     expect ran.exit_code == 1 and ran.stderr.contains("3 held back (lines 3, 5, 6)")
   })
 }
+
+test "so does a unit that the template joins to a value" with scenarios {
+  run_with(template("t", "name", `Parcio: £{x}.`, `Parking: {x}p.`), "t,50\nt,5", ran => {
+    expect (ran.exit_code, ran.stdout) == (1, "")
+    expect ran.stderr.contains("£50: has to have the same figures as \"50p\" (line 2)")
+  })
+}
