@@ -302,3 +302,24 @@ test "so is one that stands between the noun and a listed adjective" {
   expect filled("item", `y {x} ger drws gwyn`, "cart") == "y gert ger drws gwyn / Cart"
   expect filled("item", `y {x} fel[plain] bin gwyn`, "cart") == "y gert fel bin gwyn / Cart"
 }
+
+test "a figure from the data is held just when it couldn't have been typed into the template" {
+  (kind, cell) = each(("name", "50"), ("time", "07:00"), ("name", "Jones"))
+  ways: [Str] = [
+    "#", "(#)", "#yb", "#am", "#pm", "#pm[plain]", "#af", "#'s", "#%", "£#", "€#", "A#",
+  ]
+  cells: Map<Text, Text> = Map.of_pairs([("x", "{cell}")])
+  grammar = example.tables()
+  for welsh in ways {
+    for english in ways {
+      var could_be_typed = true
+      _ = Paragraph.parse(welsh.replace("#", cell), english.replace("#", cell)) catch _ {
+        could_be_typed = false
+      }
+
+      by_name = templates.parse("[t]\nx = {kind}\ncy: {welsh}\nen: {english}".replace("#", `{x}`))
+      is_written = fill(by_name.values()[0], cells, grammar) is :written(_)
+      expect (welsh, english, is_written) == (welsh, english, could_be_typed)
+    }
+  }
+}
