@@ -43,6 +43,7 @@
 - Figures are compared in any order. Letters or % joined to a figure's end, and £, € or $ joined to
   its start, are part of it, whatever their case. The only different ones that match are yb and am;
   yh, yp and pm; and c and p. A figure that's marked `[plain]` is compared without them.
+- That goes for a figure from the data too: `£{fee}` beside `{fee}p` holds a notice whose fee is 50.
 - The ordinal endings st, nd, rd, th, af, il, ydd, edd, ed, fed, eg and ain aren't compared.
 - A single capital after a figure, or the capitals that end a code such as SY1 1AF, have to be just
   the same in both languages, even if they're marked `[plain]`.

@@ -111,6 +111,13 @@ fn fill_paragraph(
   claim result.is_filled_from(paragraph, values, grammar)
   claim problems.size >= (old problems).size
 
+  for field in paragraph.uneven_fields {
+    phrase = values.get(field) else continue
+    paragraph.require_same_units(field, tokens.join(phrase.english)) catch problem {
+      problems.push(problem)
+    }
+  }
+
   welsh = welsh_line(paragraph.welsh, values, grammar, edit problems)
   english = english_line(paragraph.english, values, grammar)
   Bilingual { welsh: tokens.join(welsh), english: tokens.join(english) }

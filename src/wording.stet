@@ -1,6 +1,7 @@
 // One paragraph of a template, in both languages.
 import ./figures
 import ./letters
+import ./problems { Problem }
 import ./tables
 import ./tokens { Token }
 
@@ -11,7 +12,11 @@ pub type Part = fixed(List<Token>) | slot(Slot)
 
 pub data Mistake { message: Text }
 
-pub type Paragraph { pub readonly welsh: List<Part>, pub readonly english: List<Part> }
+pub type Paragraph {
+  pub readonly welsh: List<Part>,
+  pub readonly english: List<Part>,
+  pub readonly uneven_fields: List<Text>,  // those whose units differ, if they hold a figure
+}
   // Neither language has a field that the other lacks.
   claim every part in @welsh {
     if part is :slot(slot) { has_field(@english, slot.field) }
@@ -44,7 +49,42 @@ pub fn Paragraph.parse(welsh_text: Str, english_text: Str) -> Paragraph {
     }
   }
 
-  Paragraph { welsh, english }
+  uneven_fields = slots(welsh)
+    .map(slot => slot.field)
+    .filter(field => not are_alike(figures_in(welsh, field, "1"), figures_in(english, field, "1")))
+  Paragraph { welsh, english, uneven_fields }
+}
+
+// Holds the notice back if this value would be a different figure in each language, as 50 would in
+// £{fee} and {fee}p.
+pub fn Paragraph.require_same_units(self, field: Str, value: Str) {
+  (ours, theirs) = (figures_in(@welsh, field, value), figures_in(@english, field, value))
+  if not are_alike(ours, theirs) {
+    fail Problem.query(ours.join(" "), :figures(theirs.join(" ")))
+  }
+}
+
+// Returns the figures that a value makes in a field's slots, with the wording that touches it.
+fn figures_in(parts: [Part], field: Str, value: Str) -> List<Text> {
+  var found = List<Text>()
+  for at, part in parts {
+    if part is :slot(slot) and slot.field == field {
+      var text: Text = value
+      if parts.get(at - 1) is some(:fixed([.., before])) { text.insert(0, before.text) }
+      if parts.get(at + 1) is some(:fixed([after, ..])) and after.label != "plain" {
+        text.add(after.text)
+      }
+
+      found.append(figures.in_line(tokens.split(text)))
+    }
+  }
+
+  found
+}
+
+// One language may have more slots for a field than the other.
+fn are_alike(ours: [Text], theirs: [Text]) -> Bool {
+  Set.of(figures.in_english(ours)) == Set.of(figures.in_english(theirs))
 }
 
 pub fn slots(parts: [Part]) -> List<Slot> {
