@@ -187,3 +187,32 @@ test "so does a unit that the template joins to a value" with scenarios {
     expect ran.stderr.contains("£50: has to have the same figures as \"50p\" (line 2)")
   })
 }
+
+test "wording that names something more often in one language is held" with scenarios {
+  bags = `Dwy sach, dau fin a thri blwch yn[in] {x}.`
+  templates = [
+    template("slip", "place", bags, `Two bags, three bins and three boxes in {x}.`),
+    template("right", "place", bags, `Two bags, two bins and three boxes in {x}.`),
+    template(
+      "days",
+      "place",
+      `{x}: ar gau ddydd Llun a dydd Mawrth. Agor ddydd Llun.`,
+      `{x}: closed Monday and Tuesday. Opens Tuesday.`,
+    ),
+    template("shop", "place", `Tesco yn[in] {x}: ewch i Desco.`, `Tesco in {x}: go to Tesco.`),
+    template(
+      "there",
+      "place",
+      `{x}: ewch i Fangor, a pharciwch yno.`,
+      `{x}: go to Bangor, and park in Bangor.`,
+    ),
+  ]
+  rows = "slip,Bangor\nright,Bangor\ndays,Bangor\nshop,Bangor\nthere,Abersoch"
+  run_with(templates.join(""), rows, ran => {
+    expect printed(ran) == [
+      "Dwy sach, dau fin a thri blwch ym Mangor. | Two bags, two bins and three boxes in Bangor.",
+      "Abersoch: ewch i Fangor, a pharciwch yno. | Abersoch: go to Bangor, and park in Bangor.",
+    ]
+    expect ran.exit_code == 1 and ran.stderr.contains("3 held back (lines 2, 4, 5)")
+  })
+}
