@@ -34,31 +34,82 @@ test "part of a longer name, or a word that's marked plain, is nothing's counter
   expect unmatched_words("bob dydd[plain], Mawrth i Fai", "every day, March to May") == []
 }
 
-// Some of these have another inside them, and the last two state nothing.
-table Term      | welsh: Str        | english: Str    | is_stated: Bool {
-  tuesday       | "ddydd Mawrth"    | "Tuesday"       | true
-  march         | "Mawrth"          | "March"         | true
-  holyhead_road | "Ffordd Caergybi" | "Holyhead Road" | true
-  holyhead      | "Gaergybi"        | "Holyhead"      | true
-  two           | "dwy"             | "two"           | true
-  not_march     | "Mawrth[plain]"   | "March[plain]"  | false
-  not_two       | "dwy[plain]"      | "two[plain]"    | false
+// How often wording has to name something in each language.
+type Rule = equally | in_both | no_less_in_welsh | any_number
+
+// Some of these have another inside them, and the last three state nothing.
+table Term      | welsh: Str        | english: Str    | rule: Rule {
+  tuesday       | "ddydd Mawrth"    | "Tuesday"       | :equally
+  march         | "Mawrth"          | "March"         | :equally
+  holyhead_road | "Ffordd Caergybi" | "Holyhead Road" | :in_both
+  holyhead      | "Gaergybi"        | "Holyhead"      | :in_both
+  two           | "dwy"             | "two"           | :equally
+  tesco         | "Tesco"           | "Tesco"         | :no_less_in_welsh
+  not_march     | "Mawrth[plain]"   | "March[plain]"  | :any_number
+  not_two       | "dwy[plain]"      | "two[plain]"    | :any_number
+  not_tesco     | "Tesco[plain]"    | "Tesco[plain]"  | :any_number
 }
 
-fn stated_by(terms: [Term]) -> Set<Term> { Set.of(terms.filter(term => term.is_stated)) }
+fn state_the_same(welsh: [Term], english: [Term]) -> Bool {
+  Term.all.all(term => {
+    (ours, theirs) = (welsh.count(each => each == term), english.count(each => each == term))
+    match term.rule {
+      :equally => ours == theirs
+      :in_both => (ours > 0) == (theirs > 0)
+      :no_less_in_welsh => ours >= theirs
+      :any_number => true
+    }
+  })
+}
+
+fn expect_judged_rightly(welsh: [Term], english: [Term], known: Terms, grammar: Grammar) {
+  paragraph = Paragraph.parse(
+    welsh.map(term => term.welsh).join(" a "),
+    english.map(term => term.english).join(" and "),
+  )
+  is_passed = known.unmatched(paragraph, grammar.protected).is_empty()
+  expect (welsh, english, is_passed) == (welsh, english, state_the_same(welsh, english))
+}
+
+fn with_holyhead() -> Grammar {
+  example.edited("places.csv", "Mold,", "Holyhead,Caergybi\nMold,")
+}
 
 test "wording passes just when both languages state the same terms" {
-  grammar = example.edited("places.csv", "Mold,", "Holyhead,Caergybi\nMold,")
+  set_time_limit(120s)
+  grammar = with_holyhead()
   known = Terms.of(grammar)
   pairs = Term.all.flat_map(first => Term.all.map(second => copy [first, second][..]))
   for welsh in pairs {
-    for english in pairs {
-      paragraph = Paragraph.parse(
-        welsh.map(term => term.welsh).join(" a "),
-        english.map(term => term.english).join(" and "),
-      )
-      is_passed = known.unmatched(paragraph, grammar.protected).is_empty()
-      expect (welsh, english, is_passed) == (welsh, english, stated_by(welsh) == stated_by(english))
-    }
+    for english in pairs { expect_judged_rightly(welsh, english, known, grammar) }
   }
+}
+
+test "so does longer wording, with a slip or two" (both: List<Term>, welsh: Term?, english: Term?) {
+  grammar = with_holyhead()
+  (ours, theirs) = ([welsh].filter_map(term => term), [english].filter_map(term => term))
+  expect_judged_rightly(both + ours, theirs + both.reversed(), Terms.of(grammar), grammar)
+}
+
+fn passes(welsh: Str, english: Str, grammar: Grammar) -> Bool {
+  Terms.of(grammar).unmatched(Paragraph.parse(welsh, english), grammar.protected).is_empty()
+}
+
+test "a word that may be a day or a month counts once, as either" {
+  grammar = example.edited("phrases.csv", "dydd Mawrth", "Mawrth")
+  expect passes("dydd Mawrth ym mis Mawrth", "Tuesday in March", grammar)
+  expect not passes("dydd Mawrth", "Tuesday in March", grammar)
+  expect not passes("Mawrth, Mawrth, Mawrth", "Tuesday in March", grammar)
+}
+
+test "a word that's listed twice counts once" {
+  grammar = example.edited("numbers.csv", "2,dau", "2,Dau")
+  expect passes("Dau fin", "Two bins", grammar)
+}
+
+test "a place that's spelled like a month isn't counted" {
+  grammar = example.edited("places.csv", "Mold,", "March,March\nMold,")
+  expect passes("i March, ac yno", "to March, and in March", grammar)
+  expect passes("i March ym mis Mawrth", "to March in March", grammar)
+  expect not passes("ym mis Mawrth", "in March, and in March", grammar)
 }
