@@ -6,9 +6,6 @@
 - How far should a template's adjectives be followed? Agreement stops at "neu" or a comma, so
   `y {x} gwyrdd neu gwyn` gives "y gert werdd neu gwyn". An adjective that's written mutated, or is
   also a trigger, is left as it is: "y bin werdd", "y gert casglu". These could be held instead.
-- Should a template's two languages have to name a thing equally often? Only figures are counted,
-  so "dwy sach, dau fin a thri blwch" passes beside "two bags, three bins and three boxes", and so
-  does "Tesco … i Desco" beside "Tesco … to Tesco". Counting would hold "Bangor … there".
 - What if one place's Welsh name is another's English? The English wins, so where both are listed,
   "Trefdraeth" is the one in Anglesey, and Newport in Pembrokeshire can't be chosen. It could be held.
 - Is a lone capital before a field a word? Unless it ends a protected name it's taken for one, so
@@ -73,6 +70,9 @@
   about even if its words are listed separately.
 - An item that's the same in the singular and the plural, such as "sheep", is taken for one.
 - A gender is asked for only where it would change the notice.
+- A paragraph's fixed wording has to name each day, month and number word equally often in both
+  languages, and its Welsh has to have each protected name at least as often as its English. A place
+  only has to be in both. Words that are marked `[plain]` don't count.
 - In the fixed wording, "one" and "un" aren't compared, since they often aren't quantities.
 - Nor is a place whose Welsh is blank, or a number's form that only an exception gives. So "deng
   munud" beside "ten minutes" is held until "ten" is marked `[plain]`.

@@ -14,6 +14,7 @@ pub type Need =
   | reading(before: Text)
   | second_article
   | counterpart
+  | count
   | gender
   | part_of_speech
   | form(name: Text, file: Text)
@@ -36,6 +37,7 @@ pub fn Need.advice(self) -> Text {
     :part_of_speech =>
       "add it to adjectives.csv, or if it isn't one, mark it [plain] in templates.txt"
     :counterpart => "is in only one language in templates.txt: correct that, or mark it [plain]"
+    :count => "is in one language more often in templates.txt: correct that, or mark it [plain]"
     :gender => "give its gender in nouns.csv"
     :form(name, file) => "give its {name} in {file}"
     :translation(file) => "give its Welsh in {file}"

@@ -27,6 +27,7 @@ test "each problem of a notice is listed, with what to do about it" {
     :reading("a"),
     :second_article,
     :counterpart,
+    :count,
     :gender,
     :part_of_speech,
     :form("plural", "nouns.csv"),
@@ -47,6 +48,7 @@ test "each problem of a notice is listed, with what to do about it" {
       x: say in numbers.csv how it's read aloud, for the "a" before it (line 2)
       x: begins a name that templates.txt has already put the article before (line 2)
       x: is in only one language in templates.txt: correct that, or mark it [plain] (line 2)
+      x: is in one language more often in templates.txt: correct that, or mark it [plain] (line 2)
       x: give its gender in nouns.csv (line 2)
       x: add it to adjectives.csv, or if it isn't one, mark it [plain] in templates.txt (line 2)
       x: give its plural in nouns.csv (line 2)

@@ -9,17 +9,21 @@ import ./problems { Problem }
 import ./tokens { Token }
 import ./wording { Paragraph, fixed_words }
 
-// The terms of one language. `meanings` gives the English for each spelling, which may be several.
-type Index { spellings: Names = Names.new(), meanings: Map<Text, List<Text>> = Map() }
+// A place only has to be in both languages, but anything else has to be named equally often.
+data Meaning { english: Text, is_place: Bool }
 
-// A term that some wording states, and the English for each thing that it may mean.
-data Stated { spelling: Text, meanings: List<Text> }
+// The terms of one language. A spelling may have several meanings.
+type Index { spellings: Names = Names.new(), meanings: Map<Text, List<Meaning>> = Map() }
+
+// A term that some wording states, where it starts, and each thing that it may mean.
+data Stated { spelling: Text, start: Int, meanings: List<Meaning> }
 
 pub type Terms { welsh: Index = Index {}, english: Index = Index {} }
 
 pub fn Terms.of(grammar: Grammar) -> Terms {
   var terms = Terms {}
-  for entry in grammar.places.entries() + grammar.numbers.words() { terms.add(entry, grammar) }
+  for entry in grammar.places.entries() { terms.add(entry, grammar, is_place: true) }
+  for entry in grammar.numbers.words() { terms.add(entry, grammar) }
   for name in phrases.weekdays + time.month_names.map(month => "{month}") {
     for entry in grammar.phrases.spelled(name) { terms.add(entry, grammar) }
   }
@@ -28,10 +32,11 @@ pub fn Terms.of(grammar: Grammar) -> Terms {
 }
 
 // The article is left off, since it changes with the word before.
-fn Terms.add(edit self, entry: Entry, grammar: Grammar) {
-  @english.add(without_article(entry.english, ["the"]), entry.english)
+fn Terms.add(edit self, entry: Entry, grammar: Grammar, is_place: Bool = false) {
+  meaning = Meaning { english: entry.english, is_place }
+  @english.add(without_article(entry.english, ["the"]), meaning)
   welsh = without_article(entry.welsh, ["y", "yr"])
-  for form in grammar.mutations.known_forms(welsh) { @welsh.add(form, entry.english) }
+  for form in grammar.mutations.known_forms(welsh) { @welsh.add(form, meaning) }
 }
 
 fn without_article(name: Str, articles: [Str]) -> Str {
@@ -42,17 +47,18 @@ fn without_article(name: Str, articles: [Str]) -> Str {
   }
 }
 
-fn Index.add(edit self, spelling: Str, meaning: Str) {
+fn Index.add(edit self, spelling: Str, meaning: Meaning) {
   @spellings.add(spelling)
   @meanings.get_or_insert(spelling, []).push_unique(meaning)
 }
 
 fn Index.stated_in(self, line: [Token]) -> List<Stated> {
-  mentions = @spellings.mentions(line).filter(mention => not is_plain(line, mention))
+  mentions = unmarked(@spellings, line)
   mentions
     .filter(mention => not mentions.any(longer => is_inside(mention, longer)))
     .map(mention => Stated {
       spelling: mention.name,
+      start: mention.start,
       meanings: @meanings.get(mention.name) else panic("each spelling has a meaning"),
     })
 }
@@ -60,12 +66,11 @@ fn Index.stated_in(self, line: [Token]) -> List<Stated> {
 pub fn Terms.unmatched(self, paragraph: Paragraph, protected: Names) -> List<Problem> {
   (welsh, english) = (fixed_words(paragraph.welsh), fixed_words(paragraph.english))
   (ours, theirs) = (@welsh.stated_in(welsh), @english.stated_in(english))
-  var found = one_sided(ours, theirs) + one_sided(theirs, ours)
-  for mention in protected.missing_from(welsh, english) {
-    if not is_plain(english, mention) { found.push(:query(mention.name, :counterpart)) }
-  }
-
-  found
+  one_sided(ours, theirs)
+    + one_sided(theirs, ours)
+    + too_often(ours, theirs)
+    + too_often(theirs, ours)
+    + lost_names(unmarked(protected, welsh), unmarked(protected, english))
 }
 
 // Returns a problem for each term that the other language doesn't state.
@@ -76,6 +81,42 @@ fn one_sided(terms: [Stated], others: [Stated]) -> List<Problem> {
     .map(term => Problem.query(term.spelling, :counterpart))
 }
 
+// Returns a problem for each day, month or number that the other language states less often. If one
+// word may have several meanings, they're counted together too, so that it can't stand for them
+// all.
+fn too_often(terms: [Stated], others: [Stated]) -> List<Problem> {
+  meant = others.flat_map(other => other.meanings)
+  counted = terms
+    .map(term => Stated { ..term, meanings: term.meanings.filter(meaning => meant.has(meaning)) })
+    .filter(term => not term.meanings.is_empty() and not term.meanings.any(each => each.is_place))
+  var found = List<Problem>()
+  for group in Set.of((counted + others).map(term => term.meanings)) {
+    ours = counted.filter(term => term.meanings.all(meaning => group.has(meaning)))
+    theirs = others.filter(other => other.meanings.any(meaning => group.has(meaning)))
+    if times_stated(ours) > times_stated(theirs) {
+      for term in ours { found.push_unique(:query(term.spelling, :count)) }
+    }
+  }
+
+  found
+}
+
+// Two spellings that differ only in case are both found in the same words.
+fn times_stated(terms: [Stated]) -> Int { Set.of(terms.map(term => term.start)).size }
+
+// Returns a problem for each protected name that the Welsh has less often than the English.
+fn lost_names(welsh: [Mention], english: [Mention]) -> List<Problem> {
+  var found = List<Problem>()
+  for name, mentions in english.group_by(mention => mention.name) {
+    kept = welsh.count(mention => mention.name == name)
+    if kept < mentions.size {
+      found.push(:query(name, if kept == 0 { :counterpart } else { :count }))
+    }
+  }
+
+  found
+}
+
 // Mawrth is March, but not where it's part of dydd Mawrth, which is Tuesday.
 fn is_inside(inner: Mention, outer: Mention) -> Bool {
   outer.start <= inner.start
@@ -83,6 +124,8 @@ fn is_inside(inner: Mention, outer: Mention) -> Bool {
     and outer.end - outer.start > inner.end - inner.start
 }
 
-fn is_plain(line: [Token], mention: Mention) -> Bool {
-  line[mention.start..mention.end].any(token => token.label == "plain")
+// Finds these names in the line, except where a word is marked [plain].
+fn unmarked(names: Names, line: [Token]) -> List<Mention> {
+  names.mentions(line)
+    .filter(found => line[found.start..found.end].all(token => token.label != "plain"))
 }

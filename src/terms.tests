@@ -113,3 +113,10 @@ test "a place that's spelled like a month isn't counted" {
   expect passes("i March ym mis Mawrth", "to March in March", grammar)
   expect not passes("ym mis Mawrth", "in March, and in March", grammar)
 }
+
+test "the words that are named too often are listed" {
+  grammar = example.tables()
+  paragraph = Paragraph.parse("dwy, dau a thri: Tesco", "two, three and three: Tesco, Tesco")
+  expect Terms.of(grammar).unmatched(paragraph, grammar.protected)
+    == ["dwy", "dau", "three", "Tesco"].map(word => Problem.query(word, :count))
+}
