@@ -216,3 +216,36 @@ test "wording that names something more often in one language is held" with scen
     expect ran.exit_code == 1 and ran.stderr.contains("3 held back (lines 2, 4, 5)")
   })
 }
+
+test "an adjective that can't be made to agree is held" with scenarios {
+  templates = [
+    template(
+      "or",
+      "item",
+      `Rhowch y {x} gwyrdd neu gwyn allan.`,
+      `Put the green or white {x} out.`,
+    ),
+    template("mutated", "item", `Rhowch y {x} werdd allan.`, `Put the green {x} out.`),
+    template("comma", "item", `Rhowch y {x} bach, du allan.`, `Put the small, black {x} out.`),
+    template(
+      "marked",
+      "item",
+      `Rhowch y {x} bach neu fawr[plain] allan.`,
+      `Put the small or large {x} out.`,
+    ),
+    template(
+      "other",
+      "item",
+      `Rhowch y {x} gwyrdd a bagiau du allan.`,
+      `Put the green {x} and black bags out.`,
+    ),
+  ]
+  run_with(templates.join(""), "or,cart\nmutated,bin\ncomma,cart\nmarked,cart\nother,cart", ran => {
+    expect printed(ran) == [
+      "Rhowch y gert fach neu fawr allan. | Put the small or large cart out.",
+      "Rhowch y gert werdd a bagiau du allan. | Put the green cart and black bags out.",
+    ]
+    expect ran.exit_code == 1
+    expect ["du", "gwyn", "werdd"].all(word => ran.stderr.contains("\n  {word}: "))
+  })
+}
