@@ -323,3 +323,67 @@ test "a figure from the data is held just when it couldn't have been typed into 
     }
   }
 }
+
+// Some of the listed adjectives' forms, and what each mutation makes of them.
+const unmutated_adjectives = ["du", "gwyn", "gwen", "gwynion", "MAWR", "ychwanegol", "di-blastig"]
+
+const mutated_adjectives = [
+  "ddu", "nu", "wyn", "wen", "ngwen", "wynion", "FAWR", "lawn", "hychwanegol", "ddi-blastig",
+]
+
+fn with_plastic_free() -> Grammar {
+  example.edited(
+    "adjectives.csv",
+    "small,",
+    "plastic-free,di-blastig,di-blastig,di-blastig\nsmall,",
+  )
+}
+
+// The word is named, whatever the noun. Once it's marked, it's printed as it's written.
+fn expect_held_until_marked(before: Str, adjective: Str, grammar: Grammar) {
+  for (kind, cell) in [
+    ("item", "bin"),
+    ("item", "cart"),
+    ("item", "boxes"),
+    ("quantity", "2 bags"),
+  ] {
+    expect outcome(kind, "\{x}{before}{adjective} allan", cell, grammar) is :held([:query(word, _)])
+      and word == adjective
+    expect outcome(kind, "\{x}{before}{adjective}[plain] allan", cell, grammar) is :written([only])
+      and only.welsh.ends_with("{before.last_bytes(1)}{adjective} allan")
+  }
+}
+
+test "a listed adjective is never printed mutated, unless the noun or the translator says so" {
+  grammar = with_plastic_free()
+  before = each(" ", " bach ", " bach gwyrdd ", " newydd ")
+  for adjective in mutated_adjectives { expect_held_until_marked(before, adjective, grammar) }
+}
+
+test "nor is one that's joined to the others, whether or not it's mutated" {
+  set_time_limit(120s)
+  grammar = with_plastic_free()
+  others = each(" gwyrdd", " bach gwyrdd", " newydd", " gwyrdd, coch", " gwyrdd, glas[plain]")
+  link = each(", ", ",", " a ", " ac ", " neu ", " NEU ", ", neu ", " a/neu ")
+  for adjective in unmutated_adjectives {
+    expect_held_until_marked(others + link, adjective, grammar)
+  }
+
+  for adjective in mutated_adjectives {
+    expect_held_until_marked(others + link, adjective, grammar)
+  }
+}
+
+test "an adjective that isn't the inserted noun's is left as it's written" {
+  rest =
+    each(" a sach wen", " a sachau du neu wyn", " yn llawn", ". Du", " a'r du", ", Tesco", " neu")
+  expect filled("item", "\{x} gwyrdd{rest}", "cart") == "Cert werdd{rest} / Cart"
+}
+
+test "nor is another field, or a trigger, taken for one" {
+  grammar = example.edited("places.csv", "Mold,", "Glas,Glas\nMold,")
+  expect with_town("item", `{x} gwyrdd a {town}`, "cart", "Glas", grammar) == "Cert werdd a Glas"
+
+  with_can = example.edited("adjectives.csv", "small,", "bleached,can,can,can\nsmall,")
+  expect outcome("item", each(`{x} gan`, `{x} du, gan`), "bin", with_can) is :written(_)
+}
