@@ -3,9 +3,6 @@
 ## Open questions
 - Should 12A match 12a? A unit's case doesn't matter, but codes are compared as they always were, so
   it doesn't. Nor does 50P match 50c, or £5M match £5m.
-- How far should a template's adjectives be followed? Agreement stops at "neu" or a comma, so
-  `y {x} gwyrdd neu gwyn` gives "y gert werdd neu gwyn". An adjective that's written mutated, or is
-  also a trigger, is left as it is: "y bin werdd", "y gert casglu". These could be held instead.
 - What if one place's Welsh name is another's English? The English wins, so where both are listed,
   "Trefdraeth" is the one in Anglesey, and Newport in Pembrokeshire can't be chosen. It could be held.
 - Is a lone capital before a field a word? Unless it ends a protected name it's taken for one, so
@@ -62,6 +59,10 @@
 - So an unlisted word by itself is asked about only after a noun that may be feminine and singular.
   If adjectives.csv lacks "gwyn", `{x} gwyn` gives "blychau gwyn". A trigger that isn't in
   adjectives.csv is left as it is, as in "y gert casglu".
+- A notice is held if one of those adjectives is a listed one that's written mutated, or if a listed
+  one, mutated or not, is joined to them by a comma, "a", "ac" or "neu". That's so even if an unlisted
+  word comes first, as in `{x} coch neu gwyn`. One that's marked `[plain]` is printed as written, but
+  any others that are joined on need the mark too. A trigger isn't taken for a mutated adjective.
 - An adjective whose masculine form is blank is asked about if a template uses another of its
   forms after an inserted noun.
 - The rest of a template's wording is left as written. That includes pronouns, verbs, and English

@@ -16,12 +16,14 @@ pub data Grammar {
   phrases: Glossary,
   numbers: Numbers,
   nouns: Nouns,
+  adjectives: Names = Names.new(),  // each Welsh form in adjectives.csv
+  mutated_adjectives: Names = Names.new(),
 }
 
 // `read` returns the text of the file with that name.
 pub fn Grammar.load<E>(read: fn(Str) -> Text fails E) -> Grammar {
   protected = Names.parse(read("protected.csv"))
-  Grammar {
+  var grammar = Grammar {
     mutations: Mutations.parse(read("mutations.csv")),
     triggers: Triggers.parse(read("triggers.csv")),
     exceptions: Exceptions.parse(read("exceptions.csv")),
@@ -31,4 +33,13 @@ pub fn Grammar.load<E>(read: fn(Str) -> Text fails E) -> Grammar {
     numbers: Numbers.parse(read("numbers.csv")),
     nouns: Nouns.parse(read("nouns.csv"), read("adjectives.csv")),
   }
+
+  for form in grammar.nouns.adjective_forms() {
+    grammar.adjectives.add(form)
+    for mutated in grammar.mutations.known_forms(form) {
+      if mutated != form { grammar.mutated_adjectives.add(mutated) }
+    }
+  }
+
+  grammar
 }

@@ -6,6 +6,10 @@ import ./tokens { Token }
 // A name was found at tokens[start..end].
 pub data Mention { name: Text, start: Int, end: Int }
 
+pub fn Mention.is_plain(self, line: [Token]) -> Bool {
+  line[@start..@end].any(token => token.label == "plain")
+}
+
 // Names are filed under all of their words, since thousands may begin with one such as Ffordd.
 // `most_words` gives the length of the longest name that begins with each word.
 pub type Names { by_words: Map<List<Text>, List<Text>> = Map(), most_words: Map<Text, Int> = Map() }
@@ -85,7 +89,7 @@ pub fn Names.mentions(self, line: [Token]) -> List<Mention> {
   found
 }
 
-fn Names.mentions_from(self, line: [Token], start: Int) -> List<Mention> {
+pub fn Names.mentions_from(self, line: [Token], start: Int) -> List<Mention> {
   require 0 <= start < line.size
   claim every mention: Mention {
     if @is_in(line, mention) and mention.start == start { result.has(mention) }

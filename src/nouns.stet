@@ -137,6 +137,10 @@ pub fn Nouns.welsh_adjective(self, word: Str) -> Adjective? {
   @welsh_adjectives.get(key)
 }
 
+pub fn Nouns.adjective_forms(self) -> List<Text> {
+  @welsh_adjectives.keys() + @without_masculine.keys()
+}
+
 // Picks the form of a word that goes with this noun. If both are the same, its gender isn't needed.
 pub fn Noun.choose(self, masculine: Text?, feminine: Text?) -> Text? {
   // A form is never picked on a guess, and a gender that makes no difference is never asked for.

@@ -17,6 +17,8 @@ pub type Need =
   | count
   | gender
   | part_of_speech
+  | mutated_adjective
+  | joined_adjective
   | form(name: Text, file: Text)
   | translation(file: Text)
   | choice(listed: List<Text>)
@@ -36,6 +38,9 @@ pub fn Need.advice(self) -> Text {
     :second_article => "begins a name that templates.txt has already put the article before"
     :part_of_speech =>
       "add it to adjectives.csv, or if it isn't one, mark it [plain] in templates.txt"
+    :mutated_adjective =>
+      "is a mutated adjective in templates.txt: write it unmutated, or mark it [plain]"
+    :joined_adjective => "is joined to another adjective in templates.txt, so it can't agree: reword that, or mark it [plain]"
     :counterpart => "is in only one language in templates.txt: correct that, or mark it [plain]"
     :count => "is in one language more often in templates.txt: correct that, or mark it [plain]"
     :gender => "give its gender in nouns.csv"

@@ -30,6 +30,8 @@ test "each problem of a notice is listed, with what to do about it" {
     :count,
     :gender,
     :part_of_speech,
+    :mutated_adjective,
+    :joined_adjective,
     :form("plural", "nouns.csv"),
     :choice(["A", "B"]),
     :protected_name("Tesco"),
@@ -51,6 +53,8 @@ test "each problem of a notice is listed, with what to do about it" {
       x: is in one language more often in templates.txt: correct that, or mark it [plain] (line 2)
       x: give its gender in nouns.csv (line 2)
       x: add it to adjectives.csv, or if it isn't one, mark it [plain] in templates.txt (line 2)
+      x: is a mutated adjective in templates.txt: write it unmutated, or mark it [plain] (line 2)
+      x: is joined to another adjective in templates.txt, so it can't agree: reword that, or mark it [plain] (line 2)
       x: give its plural in nouns.csv (line 2)
       x: could be A or B: put the one that's meant in the data (line 2)
       x: has to keep the protected name Tesco, which its English has (line 2)
