@@ -249,3 +249,26 @@ test "an adjective that can't be made to agree is held" with scenarios {
     expect ["du", "gwyn", "werdd"].all(word => ran.stderr.contains("\n  {word}: "))
   })
 }
+
+test "a name that's one place's English and another's Welsh is held" with scenarios {
+  closed = template("t", "place", `Ar gau yn[in] {x}.`, `Closed in {x}.`)
+  rows = """
+    t,Trefdraeth
+    t,Trefdraeth (Newport)
+    t,Trefdraeth (Trefdraeth)
+    t,Casnewydd (Newport)
+    t,Casnewydd
+    t,Bangor
+    """
+  run_with(closed, rows, places: "Trefdraeth,Trefdraeth", check: ran => {
+    expect printed(ran) == [
+      "Ar gau yn Nhrefdraeth. | Closed in Newport.",
+      "Ar gau yn Nhrefdraeth. | Closed in Trefdraeth.",
+      "Ar gau yng Nghasnewydd. | Closed in Newport.",
+      "Ar gau yng Nghasnewydd. | Closed in Newport.",
+      "Ar gau ym Mangor. | Closed in Bangor.",
+    ]
+    expect ran.exit_code == 1
+    expect ran.stderr.contains("could be Trefdraeth (Trefdraeth) or Trefdraeth (Newport)")
+  })
+}
