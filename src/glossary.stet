@@ -41,6 +41,15 @@ pub fn Glossary.find(self, name: Str) -> Entry {
       and only == result
   }
 
+  // No other entry has that name, in either language.
+  claim if succeeds and @by_english.get(english_key(name)) is some(entries) {
+    every entry in entries { entry == result }
+  }
+
+  claim if succeeds and @by_welsh.get(tables.key(name)) is some(entries) {
+    every entry in entries { entry == result }
+  }
+
   claim if succeeds { figures.are_same(result.welsh, result.english) }
 
   unknown = Problem.query(name, :translation(@file))

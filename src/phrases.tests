@@ -87,3 +87,58 @@ test "a value that can't be read is a mistake in the data" {
   expect problems_of(:date, each("03/04/2027", "2027-02-29", "2027-03-01;")) is [:bad_data(_)]
   expect problems_of(:time, each("25:00", "8", ":30", "08:30:15", "7pm")) is [:bad_data(_)]
 }
+
+// With so few names, entries often share one. The last is spelled like a choice.
+table Name | text: Str {
+  aber     | "Aber"
+  capitals | "ABER"
+  bryn     | "Bryn"
+  cwm      | "Cwm"
+  choice   | "Aber (Bryn)"
+}
+
+data Listed { english: Name, welsh: Name }
+
+fn Listed.as_choice(self) -> Text { "{@welsh.text} ({@english.text})" }
+
+// The entries that a reader could take this value for.
+fn meanings(rows: [Listed], value: Str) -> Set<Listed> {
+  is_exact = rows.any(row => row.as_choice() == value)
+  Set.of(rows.filter(row => {
+    [row.english.text, row.welsh.text].any(name => name.equals_no_case_ascii(value))
+      or row.as_choice() == value
+      or (not is_exact and row.as_choice().equals_no_case_ascii(value))
+  }))
+}
+
+test "a value gives the one entry that it could mean, or lists them all" (
+  rows: List<Listed>,
+  is_place: Bool,
+) {
+  (kind, file) = if is_place { (Kind.place, "places.csv") } else { (Kind.phrase, "phrases.csv") }
+  table = rows.map(row => "{row.english.text},{row.welsh.text}\n").join("")
+  grammar = example.edited(file, "english,welsh\n", "english,welsh\n{table}")
+  choices = rows.flat_map(row => copy [row.as_choice(), row.as_choice().lower_ascii()][..])
+  for value in Name.all.map(name => "{name.text}") + choices {
+    match meanings(rows, value).keys() {
+      [] => expect of_value(kind, value, grammar) fails :query(_, :translation(_))
+      [only] => {
+        phrase = of_value(kind, value, grammar)
+        expect (tokens.join(phrase.welsh), tokens.join(phrase.english))
+          == ("{only.welsh.text}", "{only.english.text}")
+      }
+      several => expect problems_of(kind, value, grammar) is [:query(_, :choice(listed))]
+        and listed.sorted() == several.map(row => row.as_choice()).sorted()
+    }
+  }
+}
+
+test "protecting a name doesn't choose between the places that have it" {
+  (row, other) = each(("Galeri,Galeri", "Gallery,Galeri"), ("Galeri,", "Gallery,Galeri"))
+  both = example.edited("places.csv", "Mold,", "{row}\n{other}\nMold,")
+  expect problems_of(:place, "Galeri", both) is [:query("Galeri", _)]
+  expect tokens.join(place("Galeri (Gallery)", both).english) == "Gallery"
+
+  one = example.edited("places.csv", "Mold,", "{each(row, other)}\nMold,")
+  expect tokens.join(place("Galeri", one).english) == "Galeri"
+}
