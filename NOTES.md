@@ -3,8 +3,6 @@
 ## Open questions
 - Should 12A match 12a? A unit's case doesn't matter, but codes are compared as they always were, so
   it doesn't. Nor does 50P match 50c, or £5M match £5m.
-- What if one place's Welsh name is another's English? The English wins, so where both are listed,
-  "Trefdraeth" is the one in Anglesey, and Newport in Pembrokeshire can't be chosen. It could be held.
 - Is a lone capital before a field a word? Unless it ends a protected name it's taken for one, so
   `Llwybr A {town}` gives "Llwybr Ac Abersoch". Asking would hold headings such as `TAITH I {town}`.
 - Should an indented line that begins with #, cy: or en: be refused? It continues the line before,
@@ -27,7 +25,10 @@
 - Looking a value up ignores case and spacing, and the table's spelling is printed. Runs of spaces
   and line breaks become one space, even in a name. Invisible characters, such as a zero-width
   space, are dropped from every file, unless they shape an emoji or a letter of another script.
-- A place is looked up by its English first. If two share that, the data has to give the Welsh.
+- A place or phrase that could be several entries, by the English or the Welsh of each, is held, and
+  the choices are listed. The data may give any entry as the advice shows it: "Trefdraeth (Newport)".
+- A place that's a protected name is the same in both languages, unless several rows of places.csv
+  have that name.
 - A day or a month is the entry that's spelled just like it, so March isn't "the march". If there's
   none, its case doesn't matter.
 - A protected name doesn't mutate, which gives "gan Dŵr Cymru" and not "gan Ddŵr Cymru".

@@ -5,15 +5,19 @@ import ./tables
 
 pub data Entry { english: Text, welsh: Text }
 
+// How the advice shows an entry that shares its name, and how the data may then give it.
+fn Entry.as_choice(self) -> Text { "{@welsh} ({@english})" }
+
 pub type Glossary {
   file: Text,
   by_english: Map<Text, List<Entry>>,
   by_welsh: Map<Text, List<Entry>>,
+  by_choice: Map<Text, List<Entry>>,
   untranslated: Set<Text> = Set(),  // so that one isn't taken for another of the same name
 }
 
 pub fn Glossary.parse(file: Str, text: Str) -> Glossary {
-  var glossary = Glossary { file, by_english: Map(), by_welsh: Map() }
+  var glossary = Glossary { file, by_english: Map(), by_welsh: Map(), by_choice: Map() }
   for row in tables.read(file, text, ["english", "welsh"]) {
     english = row.required("english")
     welsh = row.optional("welsh") else {
@@ -24,6 +28,7 @@ pub fn Glossary.parse(file: Str, text: Str) -> Glossary {
     entry = Entry { english, welsh }
     glossary.by_english.get_or_insert(english_key(english), []).push_unique(entry)
     glossary.by_welsh.get_or_insert(tables.key(entry.welsh), []).push_unique(entry)
+    glossary.by_choice.get_or_insert(tables.key(entry.as_choice()), []).push_unique(entry)
   }
 
   glossary
@@ -31,33 +36,59 @@ pub fn Glossary.parse(file: Str, text: Str) -> Glossary {
 
 fn english_key(english: Str) -> Text { tables.key(english).trim_prefix("the ") }
 
-// Two places may share an English name, as the two Newports do. The data then has to give the
-// Welsh.
+// Two entries may share a name, as the two Newports do, or one's English may be the other's Welsh.
+// The data then has to say which is meant.
 pub fn Glossary.find(self, name: Str) -> Entry {
   // It's the table's one entry for that name. A blank, a gap or a choice is never guessed at.
   claim if @untranslated.has(english_key(name)) { fails }
   claim if succeeds {
-    (@by_english.get(english_key(name)) else @by_welsh.get(tables.key(name))) is some([only])
-      and only == result
+    filed(@by_english, english_key(name)).has(result)
+      or filed(@by_welsh, tables.key(name)).has(result)
+      or filed(@by_choice, tables.key(name)).has(result)
   }
 
-  // No other entry has that name, in either language.
-  claim if succeeds and @by_english.get(english_key(name)) is some(entries) {
-    every entry in entries { entry == result }
+  // No other entry has that name, in either language, or is shown just so as a choice.
+  claim if succeeds {
+    every entry in filed(@by_english, english_key(name)) { entry == result }
   }
 
-  claim if succeeds and @by_welsh.get(tables.key(name)) is some(entries) {
-    every entry in entries { entry == result }
+  claim if succeeds {
+    every entry in filed(@by_welsh, tables.key(name)) { entry == result }
+  }
+
+  claim if succeeds {
+    every entry in filed(@by_choice, tables.key(name)) {
+      if entry.as_choice() == name { entry == result }
+    }
   }
 
   claim if succeeds { figures.are_same(result.welsh, result.english) }
 
-  unknown = Problem.query(name, :translation(@file))
-  if @untranslated.has(english_key(name)) { fail unknown }
-  entries =
-    @by_english.get(english_key(name)) else @by_welsh.get(tables.key(name)) else fail unknown
+  entries = @named(name)
+  if entries.is_empty() or @untranslated.has(english_key(name)) {
+    fail Problem.query(name, :translation(@file))
+  }
+
   only_entry(name, entries)
 }
+
+// Returns true if several rows have this name, even if one has no Welsh yet.
+pub fn Glossary.is_shared(self, name: Str) -> Bool {
+  @named(name).size > if @untranslated.has(english_key(name)) { 0 } else { 1 }
+}
+
+// Two choices may differ only in case, so one that's given exactly comes before the others.
+fn Glossary.named(self, name: Str) -> List<Entry> {
+  key = tables.key(name)
+  var chosen: List<Entry> = filed(@by_choice, key)
+  if chosen.any(entry => entry.as_choice() == name) {
+    chosen.retain(entry => entry.as_choice() == name)
+  }
+
+  Set.of(filed(@by_english, english_key(name)) + filed(@by_welsh, key) + chosen).keys()
+}
+
+fn filed(index: Map<Text, List<Entry>>, key: Str) -> [Entry] { index.get(key) else [] }
 
 // Finds a word of the program's own, such as March, which isn't "the march".
 pub fn Glossary.find_spelled(self, english: Str) -> Entry {
@@ -86,8 +117,7 @@ fn only_entry(name: Str, entries: [Entry]) -> Entry {
     return only
   }
 
-  choices = entries.map(entry => "{entry.welsh} ({entry.english})")
-  fail Problem.query(name, :choice(choices))
+  fail Problem.query(name, :choice(entries.map(entry => entry.as_choice())))
 }
 
 pub fn Glossary.entries(self) -> List<Entry> { @by_english.values().flat_map(entries => entries) }

@@ -181,7 +181,10 @@ fn verbatim(name: Str) -> Phrase {
 
 // A protected name is the same in both languages, so it needn't be in places.csv.
 fn place(name: Str, grammar: Grammar) -> Phrase {
-  if grammar.protected.spelling_of(name) is some(protected) { return verbatim(protected) }
+  if grammar.protected.spelling_of(name) is some(protected) and not grammar.places.is_shared(name) {
+    return verbatim(protected)
+  }
+
   translated(grammar.places.find(name), grammar)
 }
 

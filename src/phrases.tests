@@ -33,9 +33,11 @@ test "each place that's unknown or ambiguous is asked about" {
   ]
 }
 
-test "a place is looked up by its English first" {
+test "a place isn't looked up by its English first" {
   grammar = example.edited("places.csv", "Mold,", "Abermaw,Aber Mawr\nMold,")
-  expect tokens.join(place("Abermaw", grammar).welsh) == "Aber Mawr"
+  expect problems_of(:place, "Abermaw", grammar)
+    == [:query("Abermaw", :choice(["Aber Mawr (Abermaw)", "Abermaw (Barmouth)"]))]
+  expect tokens.join(place("Aber Mawr (Abermaw)", grammar).welsh) == "Aber Mawr"
 }
 
 test "a march isn't taken for March" {
