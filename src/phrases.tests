@@ -144,3 +144,9 @@ test "protecting a name doesn't choose between the places that have it" {
   one = example.edited("places.csv", "Mold,", "{each(row, other)}\nMold,")
   expect tokens.join(place("Galeri", one).english) == "Galeri"
 }
+
+test "an item that's one noun's singular and another's plural is held" {
+  nouns = "glass,glasses,gwydr,gwydrau,masculine\nglasses,,sbectol,,feminine\nbag,"
+  expect problems_of(:item, "glasses", example.edited("nouns.csv", "bag,", nouns))
+    is [:query("glasses", _)]
+}
