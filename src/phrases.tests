@@ -150,3 +150,31 @@ test "an item that's one noun's singular and another's plural is held" {
   expect problems_of(:item, "glasses", example.edited("nouns.csv", "bag,", nouns))
     is [:query("glasses", _)]
 }
+
+test "an item gives the one noun that it could mean, or is held" {
+  (first, second) = (each(0..3), each(0..3))
+  (first_plural, second_plural) = (each(0..3), each(0..3))
+  if first == second or first_plural == second_plural { return }  // That stops the run.
+  names = ["pot", "pots", "jar"]
+  rows = """
+    {names[first]},{names[first_plural]},cyntaf,cyntaf,masculine
+    {names[second]},{names[second_plural]},ail,ail,masculine
+    bag,
+    """
+  grammar = example.edited("nouns.csv", "bag,", rows)
+  for at, name in names {
+    (is_first, is_second) = (at == first or at == first_plural, at == second or at == second_plural)
+    for (kind, value) in [
+      (Kind.item, "{name}"),
+      (Kind.item, "black {name}"),
+      (Kind.quantity, "2 {name}"),
+    ] {
+      if is_first == is_second {
+        expect of_value(kind, value, grammar) fails :query(_, _)
+      } else {
+        expect tokens.join(of_value(kind, value, grammar).welsh)
+          .contains(if is_first { "cyntaf" } else { "ail" })
+      }
+    }
+  }
+}
