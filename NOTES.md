@@ -15,6 +15,7 @@
 4. A notice that needs a fact which the translator didn't supply is held back, in both languages.
    The program never guesses.
 5. No notice goes missing: each row of the data is either written or listed as held back.
+6. A value that could mean two of the translator's entries is never guessed at.
 
 ## Other rules
 - Dates and times are written as "dydd Llun 1 Mawrth 2027" and "08:30".
@@ -70,7 +71,8 @@
   "a" and "an".
 - A noun that's listed with no Welsh, or is used in an English plural that's left blank, is asked
   about even if its words are listed separately.
-- An item that's the same in the singular and the plural, such as "sheep", is taken for one.
+- An item that's the same in the singular and the plural, such as "sheep", is taken for one. One
+  that's a listed noun and also another's plural, as "glasses" may be, is held.
 - A gender is asked for only where it would change the notice.
 - A paragraph's fixed wording has to name each day, month and number word equally often in both
   languages, and its Welsh has to have each protected name at least as often as its English. A place

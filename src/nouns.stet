@@ -98,7 +98,14 @@ pub fn Nouns.thing(self, description: Str) -> Thing {
   loop {
     key = tables.key(rest)
     if @untranslated.has(key) { fail Problem.query(rest, :translation("nouns.csv")) }
-    if @singulars.get(key) is some(noun) { return Thing { noun, is_plural: false, adjectives } }
+    if @singulars.get(key) is some(noun) {
+      if @plurals.get(key) is some(other) and other != noun {
+        fail Problem.query(rest, :plural_of(other.english))
+      }
+
+      return Thing { noun, is_plural: false, adjectives }
+    }
+
     if @plurals.get(key) is some(noun) {
       @require_no_longer_noun(noun, adjectives)
       return Thing { noun, is_plural: true, adjectives }

@@ -22,6 +22,7 @@ pub type Need =
   | form(name: Text, file: Text)
   | translation(file: Text)
   | choice(listed: List<Text>)
+  | plural_of(noun: Text)
   | protected_name(name: Text)
   | figures(english: Text)
 
@@ -47,6 +48,7 @@ pub fn Need.advice(self) -> Text {
     :form(name, file) => "give its {name} in {file}"
     :translation(file) => "give its Welsh in {file}"
     :choice(listed) => "could be {listed.join(" or ")}: put the one that's meant in the data"
+    :plural_of(noun) => "is a noun, and also the plural of {noun}: reword one of them in nouns.csv"
     :protected_name(name) => "has to keep the protected name {name}, which its English has"
     :figures(english) => "has to have the same figures as \"{english}\""
     :sense(listed) => {

@@ -34,6 +34,7 @@ test "each problem of a notice is listed, with what to do about it" {
     :joined_adjective,
     :form("plural", "nouns.csv"),
     :choice(["A", "B"]),
+    :plural_of("glass"),
     :protected_name("Tesco"),
     :figures("the A55"),
   ]
@@ -57,6 +58,7 @@ test "each problem of a notice is listed, with what to do about it" {
       x: is joined to another adjective in templates.txt, so it can't agree: reword that, or mark it [plain] (line 2)
       x: give its plural in nouns.csv (line 2)
       x: could be A or B: put the one that's meant in the data (line 2)
+      x: is a noun, and also the plural of glass: reword one of them in nouns.csv (line 2)
       x: has to keep the protected name Tesco, which its English has (line 2)
       x: has to have the same figures as "the A55" (line 2)
 
