@@ -272,3 +272,11 @@ test "a name that's one place's English and another's Welsh is held" with scenar
     expect ran.stderr.contains("could be Trefdraeth (Trefdraeth) or Trefdraeth (Newport)")
   })
 }
+
+test "an indented comment stops the run" with scenarios {
+  templates = template("t", "place", "Ar gau yn[in] \{x}.\n  # check with legal", `Closed in {x}.`)
+  run_with(templates, "t,Bangor", ran => {
+    expect (ran.exit_code, ran.stdout) == (2, "")
+    expect ran.stderr.starts_with("notices: templates.txt, line 4: ")
+  })
+}
