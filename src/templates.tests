@@ -31,3 +31,29 @@ test fault {
 }
 
 expect fault("[a]\nx = colour").starts_with("2: a field holds a place")
+
+test "indenting a comment or a paragraph stops the run at that line, wherever it is" {
+  var lines: List<Text> = [
+    "# a",
+    "[a]",
+    "#b",
+    "x = date",
+    "cy: \{x}",
+    "# c",
+    "en: \{x}",
+    "",
+    "cy:un",
+    "en:one",
+    "#",
+  ]
+  expect fault(lines.join("\n")) == ""
+  at = each(0, 2, 4, 5, 6, 8, 9, 10)
+  lines[at].insert(0, each(" ", "    ", "\t", "\u{a0}", "\u{200b} "))
+  expect fault(lines.join("\n"))
+    == "{at + 1}: a line that begins with #, cy: or en: can't be indented"
+}
+
+test "a continued line may have those marks further on" {
+  rest = each("rhif #1", "open: 9", "cyn: 9", "a cy: b")
+  expect parse("[a]\ncy: un\n  {rest}\nen: {rest}") == parse("[a]\ncy: un {rest}\nen: {rest}")
+}
