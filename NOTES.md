@@ -5,8 +5,6 @@
   it doesn't. Nor does 50P match 50c, or £5M match £5m.
 - Is a lone capital before a field a word? Unless it ends a protected name it's taken for one, so
   `Llwybr A {town}` gives "Llwybr Ac Abersoch". Asking would hold headings such as `TAITH I {town}`.
-- Should an indented line that begins with #, cy: or en: be refused? It continues the line before,
-  so it's printed in the notice.
 
 ## Rules that must always hold
 1. The Welsh and the English state the same dates, places and quantities.

@@ -53,6 +53,12 @@ fn read_lines(text: Str) -> List<Line> {
     line = Line { number: index + 1, text: tables.tidy(written) }
     if line.text.is_empty() or written.starts_with("#") { continue }
     if line.text.has_controls() { fail line.fault("the line has a control character in it") }
+    if ["#", "cy:", "en:"].any(
+      mark => line.text.starts_with(mark) and not written.starts_with(mark)
+    ) {
+      fail line.fault("a line that begins with #, cy: or en: can't be indented")
+    }
+
     if written[0].is_space() and not lines.is_empty() {
       lines[lines.size - 1].text.add(" {line.text}")
     } else {
