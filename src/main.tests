@@ -280,3 +280,18 @@ test "an indented comment stops the run" with scenarios {
     expect ran.stderr.starts_with("notices: templates.txt, line 4: ")
   })
 }
+
+test "the A of Llwybr A isn't taken for \"and\"" with scenarios {
+  templates = [
+    template("path", "place", `Llwybr A {x} ar gau.`, `{x} path A closed.`),
+    template("chosen", "place", `Llwybr A {x:none} ar gau.`, `{x} path A closed.`),
+    template("trip", "place", `TAITH I {x}`, `TRIP TO {x}`),
+  ]
+  run_with(templates.join(""), "path,Caernarfon\nchosen,Abersoch\ntrip,Caernarfon", ran => {
+    expect printed(ran) == [
+      "Llwybr A Abersoch ar gau. | Abersoch path A closed.",
+      "TAITH I Gaernarfon | TRIP TO Caernarfon",
+    ]
+    expect ran.exit_code == 1 and ran.stderr.contains("1 held back (line 2)")
+  })
+}
