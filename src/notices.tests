@@ -387,3 +387,52 @@ test "nor is another field, or a trigger, taken for one" {
   with_can = example.edited("adjectives.csv", "small,", "bleached,can,can,can\nsmall,")
   expect outcome("item", each(`{x} gan`, `{x} du, gan`), "bin", with_can) is :written(_)
 }
+
+test "a label is left as it's written, and does nothing to the field after it" {
+  grammar = example.tables()
+  label = each("A", "Â", "A\u{302}", "B", "Ch", "E", "I", "O", "Y", "A[plain]")
+  path = "Llwybr {label.trim_suffix("[plain]")}"
+  for (kind, cell, unmutated, soft) in [
+    ("place", "Abersoch", "Abersoch", "Abersoch"),
+    ("place", "Caernarfon", "Caernarfon", "Gaernarfon"),
+    ("place", "Waunfawr", "Waunfawr", "Waunfawr"),
+    ("place", "Bala", "y Bala", "y Bala"),
+    ("item", "cart", "cert", "gert"),
+    ("quantity", "2 bins", "dau fin", "ddau fin"),
+    ("quantity", "8 bins", "wyth bin", "wyth bin"),
+    ("time", "8:00", "08:00", "08:00"),
+  ] {
+    expect outcome(kind, "Llwybr {label} \{x}", cell, grammar) is :held([:query(word, _)])
+      and path == "Llwybr {word}"
+    for (mutation, welsh) in [("none", unmutated), ("soft", soft)] {
+      expect outcome(kind, "Llwybr {label} \{x:{mutation}}", cell, grammar) is :written([only])
+        and only.welsh == "{path} {welsh}"
+    }
+  }
+}
+
+test "that's so if the label, or the word before it, is another field's" {
+  grammar = example.edited("places.csv", "Mold,", "Uned A,Uned A\nMold,")
+  expect with_town("quantity", `{town} {x:none}`, "8 bins", "Uned A", grammar) == "Uned A wyth bin"
+  expect with_town("place", `{town} A {x:none}`, "Abersoch", "Bangor") == "Bangor A Abersoch"
+  expect with_town("place", `{town} A {x}`, "Abersoch", "Bangor") == "held"
+}
+
+test "a label doesn't end a noun's adjectives, and isn't one" {
+  label = each("A", "B")
+  expect filled("item", "y \{x} {label}", "cart") == "y gert {label} / Cart"
+  expect outcome("item", "y \{x} {label} gwyn", "cart") == :held([:query(label, :part_of_speech)])
+}
+
+test "any other lone letter is still a word" {
+  (before, welsh) = each(
+    ("I", "I Gaernarfon"),
+    ("TAITH I", "TAITH I Gaernarfon"),
+    ("Taith i", "Taith i Gaernarfon"),
+    ("Ar gau. I", "Ar gau. I Gaernarfon"),
+    ("Taith I[to]", "Taith I Gaernarfon"),
+    ("Bangor A[and]", "Bangor A Chaernarfon"),
+    ("Llwybr A,", "Llwybr A, Caernarfon"),
+  )
+  expect filled("place", "{before} \{x}", "Caernarfon") == "{welsh} / Caernarfon"
+}
