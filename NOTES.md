@@ -3,8 +3,6 @@
 ## Open questions
 - Should 12A match 12a? A unit's case doesn't matter, but codes are compared as they always were, so
   it doesn't. Nor does 50P match 50c, or £5M match £5m.
-- Is a lone capital before a field a word? Unless it ends a protected name it's taken for one, so
-  `Llwybr A {town}` gives "Llwybr Ac Abersoch". Asking would hold headings such as `TAITH I {town}`.
 
 ## Rules that must always hold
 1. The Welsh and the English state the same dates, places and quantities.
@@ -50,12 +48,16 @@
 - A word before a list mutates only its first entry.
 - A Welsh field straight after another, or after a protected name of several words, has to choose
   its mutation.
+- A lone capital with no [sense], straight after a word that has small letters, is a label, as in
+  "Llwybr A". A pair such as Ch is one too, and `[plain]` isn't a sense. It's left as written, and a
+  field after it has to choose its mutation, or the notice is held. `TAITH I {town}` mutates. After
+  an inserted noun, a label is asked about only if a listed adjective after it would change.
 - A field takes a capital at the start of a paragraph. In later sentences the template has to ask.
 - A name's "Y" or "Yr" loses its capital after a word or a comma, and becomes 'r after a vowel.
   It isn't joined to a protected name, or to another field's last word if that's in capitals.
 - A listed adjective that follows an inserted noun in a template agrees with it. An unlisted word
   there is asked about if it would mutate as an adjective, or if a listed adjective that comes after
-  it would then change. A trigger, a labelled word or punctuation ends the adjectives.
+  it would then change. A trigger, a word with a [mark] or punctuation ends the adjectives.
 - So an unlisted word by itself is asked about only after a noun that may be feminine and singular.
   If adjectives.csv lacks "gwyn", `{x} gwyn` gives "blychau gwyn". A trigger that isn't in
   adjectives.csv is left as it is, as in "y gert casglu".

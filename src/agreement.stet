@@ -33,6 +33,8 @@ pub fn describe(
         joints.rewrite(edit line[at], thing.agreeing(adjective))
         to_fit.push(joints.adjective_joint(at, phrases.role_of(thing)))
       }
+    } else if joints.is_label(line, at) {
+      if unlisted is none { unlisted = word }
     } else if grammar.triggers.has(line[at].key()) {
       return
     } else if mutated_adjective(line, at, grammar) is some(mention) {

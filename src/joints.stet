@@ -40,6 +40,10 @@ pub fn fit(edit line: List<Token>, joint: Joint, grammar: Grammar) {
       mutation = chosen else fail Problem.query(line[at - 2].given, :after_name)
       fit_by_effect(edit line, joint, Effect { mutation }, grammar)
     }
+    :trigger(chosen) if is_label(line, at - 2) => {
+      mutation = chosen else fail Problem.query(line[at - 2].given, :after_label)
+      fit_by_effect(edit line, joint, Effect { mutation }, grammar)
+    }
     :trigger(chosen) => fit_to_trigger(edit line, joint, chosen, grammar)
     :known(effect) => fit_by_effect(edit line, joint, effect, grammar)
   }
@@ -55,6 +59,16 @@ fn follows_name(line: [Token], at: Int) -> Bool {
     and not gap.is_protected
 }
 
+// Returns true for a lone capital such as the A of Llwybr A, unless it has been given a sense. The
+// I of TAITH I is a word, since the one before it has no small letters.
+pub fn is_label(line: [Token], at: Int) -> Bool {
+  line[..at + 1] is [.., before, gap, letter]
+    and letters.is_lone_capital(letter.given)
+    and letter.label is "" | "plain"
+    and gap.given == " "
+    and letters.has_small_letter(before.given)
+}
+
 fn fit_by_effect(edit line: List<Token>, joint: Joint, effect: Effect, grammar: Grammar) {
   at = joint.at
   if joint.role is :name and is_article(line[at]) {
@@ -63,7 +77,7 @@ fn fit_by_effect(edit line: List<Token>, joint: Joint, effect: Effect, grammar: 
     if fit_article(edit line, at, may_join) { return }
   }
 
-  if apply_exception(edit line, at, grammar) { return }
+  if not is_label(line, at - 2) and apply_exception(edit line, at, grammar) { return }
   mutate(edit line[at], mutation_at(line, joint, effect, grammar), grammar)
 }
 

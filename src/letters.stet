@@ -73,9 +73,11 @@ pub fn capitalize(word: Str) -> Text {
 
 // An initial or an abbreviation, such as DVLA, may be read out letter by letter, so its spelling
 // doesn't show how it begins.
-pub fn is_all_capitals(word: Str) -> Bool {
-  has_capital(word) and not word.char_list().any(c => unicode.is_lower(c))
-}
+pub fn is_all_capitals(word: Str) -> Bool { has_capital(word) and not has_small_letter(word) }
+
+pub fn has_small_letter(word: Str) -> Bool { word.char_list().any(c => unicode.is_lower(c)) }
+
+pub fn is_lone_capital(word: Str) -> Bool { has_capital(word) and split_first(word).1.is_empty() }
 
 // Returns a key that sorts text as a Welsh dictionary does, with Lydstep before Llanberis.
 pub fn sort_key(text: Str) -> List<Int> {

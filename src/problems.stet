@@ -9,6 +9,7 @@ pub type Need =
   | abbreviation
   | trigger
   | after_name
+  | after_label
   | sense(listed: List<Text>)
   | pair(before: Text)
   | reading(before: Text)
@@ -34,6 +35,8 @@ pub fn Need.advice(self) -> Text {
     :trigger => "say in triggers.csv which mutation it causes"
     :after_name =>
       "ends a protected name: in templates.txt, give the field after it a mutation or :none"
+    :after_label =>
+      "looks like a label: in templates.txt, give the field after it a mutation or :none"
     :pair(before) => "say in exceptions.csv how it's written with \"{before}\" before it"
     :reading(before) => "say in numbers.csv how it's read aloud, for the \"{before}\" before it"
     :second_article => "begins a name that templates.txt has already put the article before"

@@ -22,6 +22,7 @@ test "each problem of a notice is listed, with what to do about it" {
   needs: List<Need> = [
     :letter("soft", "ch"),
     :abbreviation,
+    :after_label,
     :sense(["in", "verb"]),
     :pair("a"),
     :reading("a"),
@@ -46,6 +47,7 @@ test "each problem of a notice is listed, with what to do about it" {
     Words for the translator:
       x: give the soft mutation of "ch" in mutations.csv (line 2)
       x: looks like an abbreviation: list it in protected.csv or exceptions.csv (line 2)
+      x: looks like a label: in templates.txt, give the field after it a mutation or :none (line 2)
       x: say which sense is meant in templates.txt, by adding [in] or [verb] (line 2)
       x: say in exceptions.csv how it's written with "a" before it (line 2)
       x: say in numbers.csv how it's read aloud, for the "a" before it (line 2)
