@@ -35,3 +35,15 @@ test "a slip in any character of a code is a different figure" {
     expect not are_same("yn {slip}", "at {code}")
   }
 }
+
+type Part = Int where 1 <= it <= 12
+
+test "figures that are joined by a mark are compared in order" (first: Part, second: Part) {
+  for mark in ["/", ".", ":", ","] {
+    for rest in ["", "{mark}2027"] {
+      date = "{first}{mark}{second}{rest}"
+      expect are_same("tan {date}.", "until {date}, at least")
+      expect are_same(date, "{second}{mark}{first}{rest}") == (first == second)
+    }
+  }
+}

@@ -295,3 +295,11 @@ test "the A of Llwybr A isn't taken for \"and\"" with scenarios {
     expect ran.exit_code == 1 and ran.stderr.contains("1 held back (line 2)")
   })
 }
+
+test "a date whose day and month are swapped stops the run" with scenarios {
+  templates =
+    template("t", "place", `Ar gau yn[in] {x} tan 1/3/2027.`, `Closed in {x} until 3/1/2027.`)
+  run_with(templates, "t,Bangor", ran => {
+    expect (ran.exit_code, ran.stdout) == (2, "") and ran.stderr.contains("the figures differ")
+  })
+}
