@@ -303,3 +303,13 @@ test "a date whose day and month are swapped stops the run" with scenarios {
     expect (ran.exit_code, ran.stdout) == (2, "") and ran.stderr.contains("the figures differ")
   })
 }
+
+test "a list's first noun is mutated by its own gender" with scenarios {
+  templates = template("list", "item", `Rhowch y {x} allan.`, `Put the {x} out.`)
+  run_with(templates, "list,cart; bin\nlist,bin; cart", ran => {
+    expect printed(ran) == [
+      "Rhowch y gert a bin allan. | Put the cart and bin out.",
+      "Rhowch y bin a chert allan. | Put the bin and cart out.",
+    ]
+  })
+}

@@ -171,6 +171,22 @@ test "both languages have all of a list" (first: Town, middle: List<Town>, last:
 
 test "and of one that has every town" { expect_list(:bangor, Town.all, :bangor) }
 
+table Load | english: Str  | after_the: Str    | after_and: Str     | after_comma: Str {
+  cart     | "white cart"  | "y gert wen"      | "a chert wen"      | "cert wen"
+  bag      | "large bag"   | "y sach fawr"     | "a sach fawr"      | "sach fawr"
+  bin      | "white bin"   | "y bin gwyn"      | "a bin gwyn"       | "bin gwyn"
+  carts    | "white carts" | "y certi gwynion" | "a cherti gwynion" | "certi gwynion"
+}
+
+test "each noun of a list follows its own gender" (first: Load, middle: List<Load>, last: Load) {
+  by_name = templates.parse("[t]\nx = item\ncy: y \{x}\nen: the \{x}")
+  names = [first.english] + middle.map(load => load.english)
+  welsh = [first.after_the] + middle.map(load => load.after_comma)
+  cell = "{names.join("; ")}; {last.english}"
+  expect notices.fill(by_name.values()[0], Map.of_pairs([("x", cell)]), example.tables())
+    == written("{welsh.join(", ")} {last.after_and}", "the {names.join(", ")} and {last.english}")
+}
+
 test "blanking any one fact holds notices back, and never changes one" {
   set_time_limit(120s)
   name = each(

@@ -131,6 +131,9 @@ fn list(parts: [Phrase], grammar: Grammar) -> Phrase {
       == listed(parts.map(part => part.welsh), parts.size, grammar.phrases.find("and").welsh)
   }
 
+  // The word before the list mutates its first entry by that entry's own gender.
+  claim if succeeds { result.role == parts[0].role }
+
   if parts is [only] { return only }
   welsh_and = grammar.phrases.find("and").welsh
   var whole = Phrase { role: parts[0].role }
