@@ -3,6 +3,10 @@
 ## Open questions
 - Should 12A match 12a? A unit's case doesn't matter, but codes are compared as they always were, so
   it doesn't. Nor does 50P match 50c, or £5M match £5m.
+- Should 1-3-2027 be one figure, as 1/3/2027 is? It's three, so it passes beside 3-1-2027. Joining
+  them would refuse "7-9" beside "7 to 9", and phone numbers that are written in two ways.
+- Is a protected name an entry of its own? It isn't taken for one, so if "Dŵr Cymru" is protected and
+  is also one place's Welsh, data that says "Dŵr Cymru" has it in both languages. It could be held.
 
 ## Rules that must always hold
 1. The Welsh and the English state the same dates, places and quantities.
