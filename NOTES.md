@@ -1,26 +1,36 @@
 # Notes
 
 ## Open questions
-- Should 12A match 12a? A unit's case doesn't matter, but codes are compared as they always were, so
-  it doesn't. Nor does 50P match 50c, or £5M match £5m.
-- Should 1-3-2027 be one figure, as 1/3/2027 is? It's three, so it passes beside 3-1-2027. Joining
-  them would refuse "7-9" beside "7 to 9", and phone numbers that are written in two ways.
-- Is a protected name an entry of its own? It isn't taken for one, so if "Dŵr Cymru" is protected and
-  is also one place's Welsh, data that says "Dŵr Cymru" has it in both languages. It could be held.
+- Should a dash join figures as a hyphen does? It doesn't, since it usually marks a range. So
+  1–3–2027 is three figures, and passes beside 3–1–2027.
+- Should a passage that begins with a comma lose the space before it? The space is dropped only where
+  a passage ends, so `gau {x?, ...}` gives "gau , ...", and has to be written `gau{x?, ...}`.
 
 ## Rules that must always hold
-1. The Welsh and the English state the same dates, places and quantities.
+1. The Welsh and the English state the same dates, places and quantities, whichever wording is chosen.
 2. A letter pair, such as ll or ch, is one letter: Chwilog never becomes Ghwilog.
 3. A protected name is never altered.
 4. A notice that needs a fact which the translator didn't supply is held back, in both languages.
    The program never guesses.
 5. No notice goes missing: each row of the data is either written or listed as held back.
 6. A value that could mean two of the translator's entries is never guessed at.
+7. Every value that a row gives for its template's fields is in both languages of its notice, or the
+   row is held.
+8. A written notice is exactly what its chosen wording would give if it were written out by hand.
 
 ## Other rules
 - Dates and times are written as "dydd Llun 1 Mawrth 2027" and "08:30".
-- One faulty template stops every notice if its languages' fields or figures differ, and so does any
-  file that can't be understood. A missing fact holds back only the notices that need it.
+- One faulty paragraph stops every notice if its languages' fields or figures differ, and so does any
+  file that can't be understood. If the paragraph has a passage or a choice, that holds back only the
+  rows that choose the faulty wording, and a missing fact only the notices that need it.
+- A mistake in either language of a paragraph is reported at its cy: line.
+- A column that's missing from the data holds the row, even if the chosen wording doesn't use it.
+- "Just before a full stop or comma" is judged in the chosen wording, so the mark may come from the
+  next passage or choice. A space that's written after the passage, as in `{x? a} .`, is kept.
+- The end of a choice drops no space, even if its form is empty.
+- A quantity or number is singular only if it's 1, so 0 and 1.0 are plural. So is "2 sheep".
+- A choice's masculine and feminine forms are compared as they're written, spaces and all.
+- A field whose own name has a ? or | in it is printed as usual, but can't have a passage or choice.
 - Welsh is on the left. No word is split between lines, so a very long one widens the columns.
 - The review list is in Welsh alphabetical order, in which every "ng" counts as one letter.
 - Looking a value up ignores case and spacing, and the table's spelling is printed. Runs of spaces
@@ -29,7 +39,7 @@
 - A place or phrase that could be several entries, by the English or the Welsh of each, is held, and
   the choices are listed. The data may give any entry as the advice shows it: "Trefdraeth (Newport)".
 - A place that's a protected name is the same in both languages, unless several rows of places.csv
-  have that name.
+  have that name. That's so even if it's also one place's Welsh.
 - A day or a month is the entry that's spelled just like it, so March isn't "the march". If there's
   none, its case doesn't matter.
 - A protected name doesn't mutate, which gives "gan Dŵr Cymru" and not "gan Ddŵr Cymru".
@@ -40,9 +50,11 @@
   its start, are part of it, whatever their case. The only different ones that match are yb and am;
   yh, yp and pm; and c and p. A figure that's marked `[plain]` is compared without them.
 - That goes for a figure from the data too: `£{fee}` beside `{fee}p` holds a notice whose fee is 50.
+- Three or more figures that are joined by hyphens are one, so 1-3-2027 isn't 3-1-2027 or 1 3 2027.
+  That's so even if some of them come from the data. 7-9 is two figures.
 - The ordinal endings st, nd, rd, th, af, il, ydd, edd, ed, fed, eg and ain aren't compared.
 - A single capital after a figure, or the capitals that end a code such as SY1 1AF, have to be just
-  the same in both languages, even if they're marked `[plain]`.
+  the same in both languages, even if they're marked `[plain]`. So 12A isn't 12a, and 50P isn't 50c.
 - A table can't put a figure into words: "digwyddiad tridiau" for "3 day event" holds its notices.
 - A word with a digit in it, such as A487, is protected. A word in capitals is taken for an
   abbreviation, and is asked about if it would mutate or decide the form of the word before.
@@ -71,8 +83,8 @@
   any others that are joined on need the mark too. A trigger isn't taken for a mutated adjective.
 - An adjective whose masculine form is blank is asked about if a template uses another of its
   forms after an inserted noun.
-- The rest of a template's wording is left as written. That includes pronouns, verbs, and English
-  "a" and "an".
+- The rest of a template's wording is left as written, unless it's a choice. That includes pronouns,
+  verbs, and English "a" and "an".
 - A noun that's listed with no Welsh, or is used in an English plural that's left blank, is asked
   about even if its words are listed separately.
 - An item that's the same in the singular and the plural, such as "sheep", is taken for one. One
@@ -84,4 +96,5 @@
 - In the fixed wording, "one" and "un" aren't compared, since they often aren't quantities.
 - Nor is a place whose Welsh is blank, or a number's form that only an exception gives. So "deng
   munud" beside "ten minutes" is held until "ten" is marked `[plain]`.
-- A row whose cells are all blank isn't a notice. A row with a bad or missing value is held back.
+- A row whose cells are all blank isn't a notice. A row with a bad value is held back, and so is one
+  with a blank that its chosen wording prints or has a choice on.
