@@ -19,25 +19,52 @@ table english_unit(unit: Str) -> Str {
   else         => unit
 }
 
-// Returns each figure with its sign and its unit.
+// Returns each figure with its sign and its unit. Three or more that are joined by hyphens are one.
 pub fn in_line(line: [Token]) -> List<Text> {
-  var found = List<Text>()
-  for at in 0..line.size {
-    if figure_at(line, at) is some(figure) { found.push(figure) }
+  var found = List<Text>(), at = 0
+  while at < line.size {
+    end = hyphenated_end(line, at) else (at + 1)
+    if has_digit(line[at].text) { found.push(figure_in(line, at, end)) }
+    at = end
   }
 
   found.sorted()
 }
 
+// Returns where a figure such as 1-3-2027 ends, if one starts here.
+fn hyphenated_end(line: [Token], start: Int) -> Int? {
+  if not has_digit(line[start].text) { return none }
+  var end = start + 1
+  while line[end..] is [gap, next, ..] and is_hyphen(gap.text) and has_digit(next.text) { end += 2 }
+  if line[start..end].count(token => token.is_word) >= 3 { end } else { none }
+}
+
+// The signs beside it belong to the figures, as in 5%-10% or £5-£10.
+fn is_hyphen(gap: Str) -> Bool {
+  var bare = gap.trim_prefix("%")
+  for sign in currency_signs { bare = bare.trim_suffix(sign) }
+  bare is "-" | "\u{2010}" | "\u{2011}"
+}
+
+// A [plain] after the figure covers all of its parts.
+fn figure_in(line: [Token], start: Int, end: Int) -> Text {
+  var parts = List<Text>()
+  for at in start..end by 2 {
+    parts.push(part_at(line, at, line[at].label == "plain" or line[end - 1].label == "plain"))
+  }
+
+  parts.join("-")
+}
+
 // A unit is put in lower case, unlike the capitals that end 12B or a code such as LL55 1SH.
-fn figure_at(line: [Token], at: Size) -> Text? {
+fn part_at(line: [Token], at: Size, is_plain: Bool) -> Text {
   word = line[at].text
-  (number, ending) = try cut_ending(word)
+  (number, ending) = cut_ending(word)
   follows_code = at >= 2 and line[at - 1].text == " " and is_code(line[at - 2].text)
   ends_code =
     letters.is_all_capitals(ending) and (ending.size == 1 or is_code(word) or follows_code)
   var figure: Text = if ends_code { word } else { number }
-  if line[at].label == "plain" { return figure }
+  if is_plain { return figure }
 
   unit = tables.key(ending)
   if not ends_code and not ordinal_endings.has(unit) { figure.add(unit) }
@@ -49,10 +76,10 @@ fn figure_at(line: [Token], at: Size) -> Text? {
   figure
 }
 
-// Cuts a word after its last digit, if it has one.
-fn cut_ending(word: Str) -> (Str, Str)? {
-  end = (try word.bytes.find_last_where(byte => byte.is_digit())) + 1
-  (word[..end], word[end..])
+// Cuts a figure after its last digit.
+fn cut_ending(word: Str) -> (Str, Str) {
+  last = word.bytes.find_last_where(byte => byte.is_digit()) else panic("a figure has a digit")
+  (word[..last + 1], word[last + 1..])
 }
 
 fn is_code(word: Str) -> Bool { has_digit(word) and letters.has_capital(word) }
@@ -65,12 +92,12 @@ pub fn are_same(welsh: Str, english: Str) -> Bool {
 // Gives figures the form in which they're compared. They're sorted, since the languages may give
 // them in different orders.
 pub fn in_english(found: [Text]) -> List<Text> {
-  found
-    .map(figure => {
-      (number, unit) = cut_ending(figure) else panic("a figure has a digit")
-      number + english_unit(unit)
-    })
-    .sorted()
+  found.map(figure => figure.split('-').map(part => with_english_unit(part)).join("-")).sorted()
+}
+
+fn with_english_unit(part: Str) -> Text {
+  (number, unit) = cut_ending(part)
+  number + english_unit(unit)
 }
 
 // Holds back the notice that would have used this translation.

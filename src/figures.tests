@@ -47,3 +47,27 @@ test "figures that are joined by a mark are compared in order" (first: Part, sec
     }
   }
 }
+
+test "so are three or more that are joined by hyphens, but not two" (first: Part, second: Part) {
+  for mark in ["-", "\u{2010}", "\u{2011}"] {
+    for rest in ["{mark}2027", "{mark}20{mark}27"] {
+      date = "{first}{mark}{second}{rest}"
+      expect are_same("tan {date}.", "until {date.replace(mark, "-")}, at least")
+      expect are_same(date, "{second}{mark}{first}{rest}") == (first == second)
+      expect not are_same(date, date.replace(mark, " "))
+    }
+
+    expect are_same("{first}{mark}{second}, 2027", "2027: {second} to {first}")
+  }
+}
+
+test "each part of a hyphenated figure keeps its sign and its unit" {
+  expect are_same("1af-3-2027 a 7yb-9yb-1yh", "7am-9am-1pm and 1st-3-2027")
+  expect not are_same("7yb-9yb-1yh", each("7am-9pm-1pm", "9am-7am-1pm"))
+  expect not are_same("£1-£2-£3", each("£2-£1-£3", "£1-2-£3"))
+  expect not are_same("1%-2%-3%", "2%-1%-3%")
+}
+
+test "a word or a space ends a hyphenated figure" {
+  expect are_same(each("1-3-Mai-2027", "1-3 -2027", "1-3, 2027-"), "2027 3 1")
+}

@@ -297,8 +297,9 @@ test "the A of Llwybr A isn't taken for \"and\"" with scenarios {
 }
 
 test "a date whose day and month are swapped stops the run" with scenarios {
+  (welsh, english) = each(("1/3/2027", "3/1/2027"), ("1-3-2027", "3-1-2027"))
   templates =
-    template("t", "place", `Ar gau yn[in] {x} tan 1/3/2027.`, `Closed in {x} until 3/1/2027.`)
+    template("t", "place", "Ar gau yn[in] \{x} tan {welsh}.", "Closed in \{x} until {english}.")
   run_with(templates, "t,Bangor", ran => {
     expect (ran.exit_code, ran.stdout) == (2, "") and ran.stderr.contains("the figures differ")
   })
