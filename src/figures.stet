@@ -107,4 +107,17 @@ pub fn require_same(welsh: Str, english: Str) {
   if not are_same(welsh, english) { fail Problem.query(welsh, :figures(english)) }
 }
 
+// Holds the notice back if its values and wording make up different hyphenated figures, as they
+// would in 1-3-{year} and 3-1-{year}. One language may print a field more often than the other.
+pub fn require_same_hyphenated(welsh: [Token], english: [Token]) {
+  (ours, theirs) = (hyphenated(welsh), hyphenated(english))
+  if Set.of(in_english(ours)) == Set.of(in_english(theirs)) { return }
+  fail Problem.query(in_line(welsh).join(" "), :figures(in_line(english).join(" ")))
+}
+
+fn hyphenated(line: [Token]) -> List<Text> {
+  if not line.any(token => not token.is_word and is_hyphen(token.text)) { return [] }
+  in_line(line).filter(figure => figure.has('-'))
+}
+
 pub fn has_digit(text: Str) -> Bool { text.bytes.any(byte => byte.is_digit()) }

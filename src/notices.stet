@@ -3,6 +3,7 @@ part proofs/notices
 
 import ./agreement
 import ./faithful { Language, is_faithful, merged, states, words_of }
+import ./figures
 import ./grammar { Grammar }
 import ./joints { Cause, Joint }
 import ./letters
@@ -120,6 +121,7 @@ fn fill_paragraph(
 
   welsh = welsh_line(paragraph.welsh, values, grammar, edit problems)
   english = english_line(paragraph.english, values, grammar)
+  figures.require_same_hyphenated(welsh, english) catch problem { problems.push(problem) }
   Bilingual { welsh: tokens.join(welsh), english: tokens.join(english) }
 }
 

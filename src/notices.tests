@@ -324,6 +324,25 @@ test "a figure from the data is held just when it couldn't have been typed into 
   }
 }
 
+test "so is one that the wording joins to others with hyphens" {
+  ways: [Str] = [
+    `1-3-{x} ({y})`,
+    `{y}: 1-3-{x}`,
+    `3-1-{x} ({y})`,
+    `1-{x}-3 ({y})`,
+    `{x}-{y}-1 3`,
+    `{y}-{x}-1 3`,
+    `{x}-{y} 1-3`,
+    `{y}, {x}, 3, 1`,
+  ]
+  cells: Map<Text, Text> = Map.of_pairs([("x", "27"), ("y", "8")])
+  (welsh, english) = (each(ways), each(ways))
+  by_name = templates.parse("[t]\nx = name\ny = name\ncy: {welsh}\nen: {english}")
+  is_written = fill(by_name.values()[0], cells, example.tables()) is :written(_)
+  typed = [welsh, english].map(way => way.replace(`{x}`, "27").replace(`{y}`, "8"))
+  expect is_written == figures.are_same(typed[0], typed[1])
+}
+
 // Some of the listed adjectives' forms, and what each mutation makes of them.
 const unmutated_adjectives = ["du", "gwyn", "gwen", "gwynion", "MAWR", "ychwanegol", "di-blastig"]
 
