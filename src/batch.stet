@@ -1,5 +1,6 @@
 // Makes a notice from each row of the council's data.
 import csv
+import ./chosen { Chosen }
 import ./grammar { Grammar }
 import ./notices { Outcome }
 import ./problems { Problem }
@@ -93,7 +94,7 @@ pub fn merge(sheet: Sheet, by_name: Map<Text, Template>, grammar: Grammar) -> Li
       cells = by_column(sheet.columns, sheet.rows[at])
       cells.get(template_column) is some(name)
         and by_name.get(tables.key(name)) is some(template)
-        and notices.is_notice_of(all, template, cells, grammar)
+        and notices.is_notice_of(all, Chosen.of(template), cells, grammar)
     }
   }
 
@@ -124,7 +125,7 @@ fn merge_row(
       and by_column(columns, row).get(template_column) is some(name)
       and by_name.get(tables.key(name)) is some(checked)
       and checked.unmatched.is_empty()
-      and notices.is_notice_of(all, checked.template, by_column(columns, row), grammar)
+      and notices.is_notice_of(all, Chosen.of(checked.template), by_column(columns, row), grammar)
   }
 
   claim if result is :held(reasons) { not reasons.is_empty() }
@@ -138,7 +139,7 @@ fn merge_row(
   name = cells.get(template_column) else panic("the sheet was checked for this column")
   checked = by_name.get(tables.key(name))
     else return :held([:bad_data("there's no template named \"{name}\"")])
-  outcome = notices.fill(checked.template, cells, grammar)
+  outcome = notices.fill(Chosen.of(checked.template), cells, grammar)
   if checked.unmatched.is_empty() { return outcome }
   :held(if outcome is :held(others) { checked.unmatched + others } else { checked.unmatched })
 }

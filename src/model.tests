@@ -129,7 +129,7 @@ expect outcomes(tour(), example.tables()) == all_expected(tour())
 // Fills in a paragraph that has one field, after the Welsh word for "to".
 fn after_to(kind: Str, cell: Str, tables: grammar.Grammar) -> Outcome {
   by_name = templates.parse("[t]\nx = {kind}\ncy: i \{x}\nen: to \{x}")
-  notices.fill(by_name.values()[0], Map.of_pairs([("x", "{cell}")]), tables)
+  example.fill(by_name.values()[0], Map.of_pairs([("x", "{cell}")]), tables)
 }
 
 fn written(welsh: Str, english: Str) -> Outcome { :written([Bilingual { welsh, english }]) }
@@ -183,7 +183,7 @@ test "each noun of a list follows its own gender" (first: Load, middle: List<Loa
   names = [first.english] + middle.map(load => load.english)
   welsh = [first.after_the] + middle.map(load => load.after_comma)
   cell = "{names.join("; ")}; {last.english}"
-  expect notices.fill(by_name.values()[0], Map.of_pairs([("x", cell)]), example.tables())
+  expect example.fill(by_name.values()[0], Map.of_pairs([("x", cell)]), example.tables())
     == written("{welsh.join(", ")} {last.after_and}", "the {names.join(", ")} and {last.english}")
 }
 
@@ -253,7 +253,7 @@ test "whatever the wording around it, a protected name comes through whole" (
   }
 
   cells: Map<Text, Text> = Map.of_pairs([("x", "{value.cell}"), ("name", "{name.text}")])
-  :written([notice]) = notices.fill(by_name.values()[0], cells, example.tables()) else return
+  :written([notice]) = example.fill(by_name.values()[0], cells, example.tables()) else return
   for line in [notice.welsh, notice.english] {
     expect line.count(name.text) == 1 + pieces.count(piece => piece is :name)
     expect line.count("Tŷ Pawb") == value.cell.count("Tŷ Pawb") * wording.lower_ascii().count(`{x`)

@@ -1,7 +1,8 @@
-// Fills in one template from one row of data.
+// Fills in the wording that one row of data has chosen.
 part proofs/notices
 
 import ./agreement
+import ./chosen { Chosen }
 import ./faithful { Language, is_faithful, merged, states, words_of }
 import ./figures
 import ./grammar { Grammar }
@@ -11,7 +12,6 @@ import ./mutations { Effect }
 import ./nouns { Thing }
 import ./phrases { Phrase }
 import ./problems { Problem }
-import ./templates { Template }
 import ./tokens { Token }
 import ./wording { Paragraph, Part }
 
@@ -21,18 +21,18 @@ pub data Bilingual { welsh: Text, english: Text }
 pub type Outcome = written(paragraphs: List<Bilingual>) | held(problems: List<Problem>)
 
 // `cells` has the row's cells by column.
-pub fn fill(template: Template, cells: Map<Text, Text>, grammar: Grammar) -> Outcome {
+pub fn fill(chosen: Chosen, cells: Map<Text, Text>, grammar: Grammar) -> Outcome {
   // A notice is never written with a paragraph or a field left out, or held without a reason.
-  claim if result is :written(all) { all.size == template.paragraphs.size }
-  claim if result is :written(all) { is_notice_of(all, template, cells, grammar) }
+  claim if result is :written(all) { all.size == chosen.paragraphs.size }
+  claim if result is :written(all) { is_notice_of(all, chosen, cells, grammar) }
   claim if result is :held(reasons) { not reasons.is_empty() }
 
   var problems = List<Problem>()
-  values = read_fields(template, cells, grammar, edit problems)
+  values = read_fields(chosen, cells, grammar, edit problems)
   var paragraphs = List<Bilingual>()
-  for at, paragraph in template.paragraphs {
+  for at, paragraph in chosen.paragraphs {
     invariant paragraphs.size == at and every done in 0..at {
-      paragraphs[done].is_filled_from(template.paragraphs[done], values, grammar)
+      paragraphs[done].is_filled_from(chosen.paragraphs[done], values, grammar)
     }
 
     paragraphs.push(fill_paragraph(paragraph, values, grammar, edit problems))
@@ -44,24 +44,24 @@ pub fn fill(template: Template, cells: Map<Text, Text>, grammar: Grammar) -> Out
 // Every field was read from its cell, and both languages of each paragraph state those same values.
 pub spec fn is_notice_of(
   all: [Bilingual],
-  template: Template,
+  chosen: Chosen,
   cells: Map<Text, Text>,
   grammar: Grammar,
 ) -> Bool {
-  all.size == template.paragraphs.size and any values: Map<Text, Phrase> {
-    are_values_of(values, template, cells, grammar) and every at in 0..all.size {
-      all[at].is_filled_from(template.paragraphs[at], values, grammar)
+  all.size == chosen.paragraphs.size and any values: Map<Text, Phrase> {
+    are_values_of(values, chosen, cells, grammar) and every at in 0..all.size {
+      all[at].is_filled_from(chosen.paragraphs[at], values, grammar)
     }
   }
 }
 
 spec fn are_values_of(
   values: Map<Text, Phrase>,
-  template: Template,
+  chosen: Chosen,
   cells: Map<Text, Text>,
   grammar: Grammar,
 ) -> Bool {
-  every field, kind in template.fields {
+  every field, kind in chosen.fields {
     (values.get(field), cells.get(field)) is (some(phrase), some(cell))
       and phrase.is_worded_from(kind, cell, grammar)
   }
@@ -80,15 +80,15 @@ spec fn Bilingual.is_filled_from(
 // Leaves out each field that has a problem. The rest of the notice is still worked through, so that
 // the translator hears of as much as possible at once.
 fn read_fields(
-  template: Template,
+  chosen: Chosen,
   cells: Map<Text, Text>,
   grammar: Grammar,
   edit problems: List<Problem>,
 ) -> Map<Text, Phrase> {
-  claim if problems.is_empty() { are_values_of(result, template, cells, grammar) }
+  claim if problems.is_empty() { are_values_of(result, chosen, cells, grammar) }
 
   var values = Map<Text, Phrase>()
-  for field, kind in template.fields {
+  for field, kind in chosen.fields {
     cell = cells.get(field) else ""
     if cell.is_empty() {
       problems.push(:bad_data("no {field} is given"))

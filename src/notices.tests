@@ -1,9 +1,10 @@
 import ./example
+import ./templates
 
 // Fills in a paragraph whose one field is x.
 fn outcome(kind: Str, welsh: Str, cell: Str, grammar: Grammar = example.tables()) -> Outcome {
   parsed = templates.parse("[t]\nx = {kind}\ncy: {welsh}\nen: \{x}")
-  fill(parsed.values()[0], Map.of_pairs([("x", "{cell}")]), grammar)
+  example.fill(parsed.values()[0], Map.of_pairs([("x", "{cell}")]), grammar)
 }
 
 fn filled(kind: Str, welsh: Str, cell: Str) -> Text {
@@ -65,7 +66,7 @@ test "a protected name acts alike on the next field, whichever word it ends in" 
 // Fills in the same wording for both languages.
 fn alike(kind: Str, wording: Str, cell: Str, grammar: Grammar) -> Outcome {
   parsed = templates.parse("[t]\nx = {kind}\ncy: {wording}\nen: {wording}")
-  fill(parsed.values()[0], Map.of_pairs([("x", "{cell}")]), grammar)
+  example.fill(parsed.values()[0], Map.of_pairs([("x", "{cell}")]), grammar)
 }
 
 // Returns the Welsh of a paragraph that has the fields x and town.
@@ -78,7 +79,7 @@ fn with_town(
 ) -> Text {
   parsed = templates.parse("[t]\nx = {kind}\ntown = place\ncy: {welsh}\nen: \{x} \{town}")
   cells: Map<Text, Text> = Map.of_pairs([("x", "{cell}"), ("town", "{town}")])
-  :written([only]) = fill(parsed.values()[0], cells, grammar) else return "held"
+  :written([only]) = example.fill(parsed.values()[0], cells, grammar) else return "held"
   only.welsh
 }
 
@@ -318,7 +319,7 @@ test "a figure from the data is held just when it couldn't have been typed into 
       }
 
       by_name = templates.parse("[t]\nx = {kind}\ncy: {welsh}\nen: {english}".replace("#", `{x}`))
-      is_written = fill(by_name.values()[0], cells, grammar) is :written(_)
+      is_written = example.fill(by_name.values()[0], cells, grammar) is :written(_)
       expect (welsh, english, is_written) == (welsh, english, could_be_typed)
     }
   }
@@ -338,7 +339,7 @@ test "so is one that the wording joins to others with hyphens" {
   cells: Map<Text, Text> = Map.of_pairs([("x", "27"), ("y", "8")])
   (welsh, english) = (each(ways), each(ways))
   by_name = templates.parse("[t]\nx = name\ny = name\ncy: {welsh}\nen: {english}")
-  is_written = fill(by_name.values()[0], cells, example.tables()) is :written(_)
+  is_written = example.fill(by_name.values()[0], cells, example.tables()) is :written(_)
   typed = [welsh, english].map(way => way.replace(`{x}`, "27").replace(`{y}`, "8"))
   expect is_written == figures.are_same(typed[0], typed[1])
 }

@@ -5,7 +5,10 @@ import ./wording { Paragraph }
 // What a field holds.
 pub type Kind = place | phrase | name | date | time | item | quantity | number_of(item: Text)
 
-pub type Template { pub readonly fields: Map<Text, Kind>, pub readonly paragraphs: List<Paragraph> }
+pub type Template {
+  pub readonly fields: Map<Text, Kind>,
+  pub readonly paragraphs: List<Frozen<Paragraph>>,
+}
   // Each slot has a field to fill it, and each field has a slot. Paragraph says so of the English.
   claim every paragraph in @paragraphs { is_fillable(paragraph, @fields) }
   claim every field, _ in @fields {
@@ -19,7 +22,7 @@ pub spec fn is_fillable(paragraph: Paragraph, fields: Map<Text, Kind>) -> Bool {
 }
 
 // A template that's still being read.
-type Draft { fields: Map<Text, Kind> = Map(), paragraphs: List<Paragraph> = [] }
+type Draft { fields: Map<Text, Kind> = Map(), paragraphs: List<Frozen<Paragraph>> = [] }
   claim every paragraph in @paragraphs { is_fillable(paragraph, @fields) }
 
 data Line { number: Int, text: Text }
@@ -131,5 +134,5 @@ fn Draft.add_paragraph(edit self, line: Line, welsh: Str, english: Str) {
     }
   }
 
-  @paragraphs.push(paragraph)
+  @paragraphs.push(Frozen.of(paragraph))
 }

@@ -3,20 +3,20 @@ part of notices
 // What a reader would notice: a name field's cell is in both languages, letter for letter.
 pub proof fn a_name_is_printed_whole(
   all: [Bilingual],
-  template: Template,
+  chosen: Chosen,
   cells: Map<Text, Text>,
   grammar: Grammar,
   field: Text,
 ) {
-  require is_notice_of(all, template, cells, grammar) and template.fields.get(field) == :name
+  require is_notice_of(all, chosen, cells, grammar) and chosen.fields.get(field) == :name
   claim cells.get(field) is some(name)
     and any both in all { both.welsh.contains(name) and both.english.contains(name) }
 
-  at = template.paragraphs.find_where(paragraph => wording.has_field(paragraph.welsh, field))
+  at = chosen.paragraphs.find_where(paragraph => wording.has_field(paragraph.welsh, field))
     else return
   prove every values: Map<Text, Phrase> {
-    if are_values_of(values, template, cells, grammar)
-        and all[at].is_filled_from(template.paragraphs[at], values, grammar) {
+    if are_values_of(values, chosen, cells, grammar)
+        and all[at].is_filled_from(chosen.paragraphs[at], values, grammar) {
       cells.get(field) is some(name)
         and all[at].welsh.contains(name)
         and all[at].english.contains(name)
@@ -25,7 +25,7 @@ pub proof fn a_name_is_printed_whole(
     if values.get(field) is some(phrase) {
       slot_is_printed(
         all[at].welsh,
-        template.paragraphs[at].welsh,
+        chosen.paragraphs[at].welsh,
         values,
         :welsh,
         grammar,
@@ -34,7 +34,7 @@ pub proof fn a_name_is_printed_whole(
       )
       slot_is_printed(
         all[at].english,
-        template.paragraphs[at].english,
+        chosen.paragraphs[at].english,
         values,
         :english,
         grammar,
