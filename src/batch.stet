@@ -17,7 +17,7 @@ pub data Notice { line: Int, outcome: Outcome }
 pub data Row { line: Int, cells: List<Text> }
 pub data Sheet { columns: List<Text>, rows: List<Row> }
 
-// `unmatched` has the problems in its fixed wording, which hold back every notice made from it.
+// `unmatched` has the problems in its plain paragraphs, which hold back every notice made from it.
 data CheckedTemplate { template: Template, unmatched: List<Problem> }
 
 // Keeps a row that has the wrong number of cells, so that it holds back only its own notice.
@@ -94,7 +94,7 @@ pub fn merge(sheet: Sheet, by_name: Map<Text, Template>, grammar: Grammar) -> Li
       cells = by_column(sheet.columns, sheet.rows[at])
       cells.get(template_column) is some(name)
         and by_name.get(tables.key(name)) is some(template)
-        and notices.is_notice_of(all, Chosen.of(template), cells, grammar)
+        and notices.is_notice_of(all, Chosen.of(template, cells), cells, grammar)
     }
   }
 
@@ -103,14 +103,17 @@ pub fn merge(sheet: Sheet, by_name: Map<Text, Template>, grammar: Grammar) -> Li
   for name, template in by_name {
     invariant every done, entry in checked { identical(by_name.get(done), some(entry.template)) }
 
-    unmatched =
-      template.paragraphs.flat_map(paragraph => known_terms.unmatched(paragraph, grammar.protected))
+    unmatched = template.paragraphs.flat_map(source => match source {
+      :plain(paragraph) => known_terms.unmatched(paragraph, grammar.protected)
+      :varying(_) => []
+    })
+
     checked[name] = CheckedTemplate { template, unmatched }
   }
 
   sheet.rows.map(row => Notice {
     line: row.line,
-    outcome: merge_row(sheet.columns, row, checked, grammar),
+    outcome: merge_row(sheet.columns, row, checked, known_terms, grammar),
   })
 }
 
@@ -118,6 +121,7 @@ fn merge_row(
   columns: [Text],
   row: Row,
   by_name: Map<Text, CheckedTemplate>,
+  known_terms: Terms,
   grammar: Grammar,
 ) -> Outcome {
   claim if result is :written(all) {
@@ -125,7 +129,12 @@ fn merge_row(
       and by_column(columns, row).get(template_column) is some(name)
       and by_name.get(tables.key(name)) is some(checked)
       and checked.unmatched.is_empty()
-      and notices.is_notice_of(all, Chosen.of(checked.template), by_column(columns, row), grammar)
+      and notices.is_notice_of(
+        all,
+        Chosen.of(checked.template, by_column(columns, row)),
+        by_column(columns, row),
+        grammar,
+      )
   }
 
   claim if result is :held(reasons) { not reasons.is_empty() }
@@ -139,9 +148,12 @@ fn merge_row(
   name = cells.get(template_column) else panic("the sheet was checked for this column")
   checked = by_name.get(tables.key(name))
     else return :held([:bad_data("there's no template named \"{name}\"")])
-  outcome = notices.fill(Chosen.of(checked.template), cells, grammar)
-  if checked.unmatched.is_empty() { return outcome }
-  :held(if outcome is :held(others) { checked.unmatched + others } else { checked.unmatched })
+  chosen = Chosen.of(checked.template, cells)
+  unmatched = checked.unmatched
+    + chosen.reworded.flat_map(paragraph => known_terms.unmatched(paragraph, grammar.protected))
+  outcome = notices.fill(chosen, cells, grammar)
+  if unmatched.is_empty() { return outcome }
+  :held(if outcome is :held(others) { unmatched + others } else { unmatched })
 }
 
 fn by_column(columns: [Text], row: Row) -> Map<Text, Text> {

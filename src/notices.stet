@@ -27,7 +27,7 @@ pub fn fill(chosen: Chosen, cells: Map<Text, Text>, grammar: Grammar) -> Outcome
   claim if result is :written(all) { is_notice_of(all, chosen, cells, grammar) }
   claim if result is :held(reasons) { not reasons.is_empty() }
 
-  var problems = List<Problem>()
+  var problems = copy chosen.problems
   values = read_fields(chosen, cells, grammar, edit problems)
   var paragraphs = List<Bilingual>()
   for at, paragraph in chosen.paragraphs {
@@ -48,11 +48,13 @@ pub spec fn is_notice_of(
   cells: Map<Text, Text>,
   grammar: Grammar,
 ) -> Bool {
-  all.size == chosen.paragraphs.size and any values: Map<Text, Phrase> {
-    are_values_of(values, chosen, cells, grammar) and every at in 0..all.size {
-      all[at].is_filled_from(chosen.paragraphs[at], values, grammar)
+  chosen.problems.is_empty()
+    and all.size == chosen.paragraphs.size
+    and any values: Map<Text, Phrase> {
+      are_values_of(values, chosen, cells, grammar) and every at in 0..all.size {
+        all[at].is_filled_from(chosen.paragraphs[at], values, grammar)
+      }
     }
-  }
 }
 
 spec fn are_values_of(
@@ -85,6 +87,7 @@ fn read_fields(
   grammar: Grammar,
   edit problems: List<Problem>,
 ) -> Map<Text, Phrase> {
+  claim problems.size >= (old problems).size
   claim if problems.is_empty() { are_values_of(result, chosen, cells, grammar) }
 
   var values = Map<Text, Phrase>()

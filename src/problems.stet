@@ -1,8 +1,9 @@
 // The reasons for holding a notice back.
 
 pub type Problem =
-  | query(word: Text, need: Need)  // The translator has to supply something.
-  | bad_data(message: Text)        // The council has to correct its data.
+  | query(word: Text, need: Need)          // The translator has to supply something.
+  | bad_data(message: Text)                // The council has to correct its data.
+  | bad_wording(line: Int, message: Text)  // That line of templates.txt has to be corrected.
 
 pub type Need =
   | letter(mutation: Text, letter: Text)

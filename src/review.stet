@@ -8,12 +8,14 @@ pub fn report(notices: [Notice]) -> Text {
   claim result.starts_with(summary(notices))
 
   var queries = Map<(Text, Need), List<Int>>(), mistakes = ""
+  var wordings = Map<(Int, Text), List<Int>>()
   for notice in notices {
     :held(problems) = notice.outcome else continue
     for problem in Set.of(problems) {
       match problem {
         :query(word, need) => queries.get_or_insert((word, need), []).push(notice.line)
         :bad_data(message) => mistakes.add("  line {notice.line}: {message}\n")
+        :bad_wording(line, message) => wordings.get_or_insert((line, message), []).push(notice.line)
       }
     }
   }
@@ -23,6 +25,11 @@ pub fn report(notices: [Notice]) -> Text {
   for entry in queries.entry_list().sorted_by(entry => letters.sort_key(entry.key.0)) {
     (word, need) = entry.key
     text.add("  {word}: {need.advice()} ({line_list(entry.value)})\n")
+  }
+
+  if not wordings.is_empty() { text.add("\nMistakes in the chosen wording:\n") }
+  for (line, message), waiting in wordings {
+    text.add("  templates.txt, line {line}: {message} ({line_list(waiting)})\n")
   }
 
   if not mistakes.is_empty() { text.add("\nMistakes in the data:\n{mistakes}") }

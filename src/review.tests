@@ -68,3 +68,14 @@ test "each problem of a notice is listed, with what to do about it" {
 }
 
 expect report([]) == "0 notices written.\n"
+
+test "a mistake in chosen wording is listed once, with its own line and the rows that chose it" {
+  blank = problems.Problem.bad_wording(7, "one language is blank")
+  expect report([2, 4].map(line => Notice { line, outcome: :held([blank]) })) == """
+    0 notices written, and 2 held back (lines 2, 4).
+
+    Mistakes in the chosen wording:
+      templates.txt, line 7: one language is blank (lines 2, 4)
+
+    """
+}

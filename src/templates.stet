@@ -1,19 +1,32 @@
 // Reads templates.txt.
+import ./passages { Piece }
 import ./tables { Fault }
-import ./wording { Paragraph }
+import ./wording { Mistake, Paragraph }
 
 // What a field holds.
 pub type Kind = place | phrase | name | date | time | item | quantity | number_of(item: Text)
 
-pub type Template {
-  pub readonly fields: Map<Text, Kind>,
-  pub readonly paragraphs: List<Frozen<Paragraph>>,
-}
-  // Each slot has a field to fill it, and each field has a slot. Paragraph says so of the English.
-  claim every paragraph in @paragraphs { is_fillable(paragraph, @fields) }
-  claim every field, _ in @fields {
-    any paragraph in @paragraphs { wording.has_field(paragraph.welsh, field) }
+// A paragraph as the translator wrote it. One that varies is only read once a row has chosen its
+// wording.
+pub type Source = plain(Frozen<Paragraph>) | varying(Varying)
+
+pub data Varying { line: Int, welsh: List<Piece>, english: List<Piece> }
+
+pub type Template { pub readonly fields: Map<Text, Kind>, pub readonly paragraphs: List<Source> }
+  // Each slot has a field to fill it, and each field has a slot.
+  claim every source in @paragraphs {
+    if source is :plain(paragraph) { is_fillable(paragraph, @fields) }
   }
+  claim every field, _ in @fields {
+    any source in @paragraphs { source.prints(field) }
+  }
+
+fn Source.prints(self, field: Str) -> Bool {
+  match self {
+    :plain(paragraph) => wording.has_field(paragraph.welsh, field)
+    :varying(both) => passages.prints(both.welsh, field) or passages.prints(both.english, field)
+  }
+}
 
 pub spec fn is_fillable(paragraph: Paragraph, fields: Map<Text, Kind>) -> Bool {
   every part in paragraph.welsh {
@@ -22,8 +35,10 @@ pub spec fn is_fillable(paragraph: Paragraph, fields: Map<Text, Kind>) -> Bool {
 }
 
 // A template that's still being read.
-type Draft { fields: Map<Text, Kind> = Map(), paragraphs: List<Frozen<Paragraph>> = [] }
-  claim every paragraph in @paragraphs { is_fillable(paragraph, @fields) }
+type Draft { fields: Map<Text, Kind> = Map(), paragraphs: List<Source> = [] }
+  claim every source in @paragraphs {
+    if source is :plain(paragraph) { is_fillable(paragraph, @fields) }
+  }
 
 data Line { number: Int, text: Text }
 
@@ -93,7 +108,7 @@ fn parse_template(heading: Line, body: [Line]) -> Template {
 
   if draft.paragraphs.is_empty() { fail heading.fault("this template has no paragraphs") }
   for field, _ in draft.fields {
-    if not draft.paragraphs.any(paragraph => wording.has_field(paragraph.welsh, field)) {
+    if not draft.paragraphs.any(source => source.prints(field)) {
       fail heading.fault("this template never uses its field {field}")
     }
   }
@@ -126,13 +141,31 @@ fn parse_kind(text: Str) -> Kind? {
 }
 
 fn Draft.add_paragraph(edit self, line: Line, welsh: Str, english: Str) {
-  if welsh.is_empty() or english.is_empty() { fail line.fault("one language is blank") }
-  paragraph = Paragraph.parse(welsh, english) catch e { fail line.fault(e.message) }
+  source = read_source(line, welsh, english, @fields) catch e { fail line.fault(e.message) }
+  @paragraphs.push(source)
+}
+
+fn read_source(line: Line, welsh: Str, english: Str, fields: Map<Text, Kind>) -> Source {
+  (ours, theirs) = (passages.parse(welsh, fields), passages.parse(english, fields))
+  if passages.is_plain(ours) and passages.is_plain(theirs) {
+    return :plain(Frozen.of(read_paragraph(welsh, english, fields)))
+  }
+
+  passages.check(ours, theirs, fields)
+  :varying(Varying { line: line.number, welsh: ours, english: theirs })
+}
+
+// Reads a paragraph that has no passages, whether it was written so or a row chose its wording.
+pub fn read_paragraph(welsh: Str, english: Str, fields: Map<Text, Kind>) -> Paragraph {
+  claim if succeeds { is_fillable(result, fields) }
+
+  if welsh.is_empty() or english.is_empty() { fail Mistake { message: "one language is blank" } }
+  paragraph = Paragraph.parse(welsh, english)
   for part in paragraph.welsh {
-    if part is :slot(slot) and not @fields.has(slot.field) {
-      fail line.fault("there's no field named {slot.field} above")
+    if part is :slot(slot) and not fields.has(slot.field) {
+      fail Mistake { message: "there's no field named {slot.field} above" }
     }
   }
 
-  @paragraphs.push(Frozen.of(paragraph))
+  paragraph
 }

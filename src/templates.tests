@@ -57,3 +57,36 @@ test "a continued line may have those marks further on" {
   rest = each("rhif #1", "open: 9", "cyn: 9", "a cy: b")
   expect parse("[a]\ncy: un\n  {rest}\nen: {rest}") == parse("[a]\ncy: un {rest}\nen: {rest}")
 }
+
+// The mistake in a template whose fields are x and y, and whose second paragraph is this one.
+fn second_fault(welsh: Str, english: Str) -> Text {
+  fault("[a]\nx = place\ny = item\ncy: \{x}, \{y}\nen: \{x}, \{y}\ncy: {welsh}\nen: {english}")
+}
+
+test "a faulty passage stops the run, in either language and however deep it is" {
+  (faulty, message) = each(
+    (`{x? a`, `a { isn't closed`),
+    (`{x? {y:soft {x}}`, `a { isn't closed`),
+    (`{x? a}}`, "a } or ] was never opened"),
+    (`{x? {z}}`, "there's no field named z above"),
+    (`{x?|{z? a}}`, "there's no field named z above"),
+    (`{x:soft? a}`, "there's no field named x:soft above"),
+    (`{x? a|b|c}`, "a passage has a second |"),
+    (`{x? a|{x? b}|}`, "a passage has a second |"),
+    (`{x? {y? a}}`, "y has a passage in only one language"),
+  )
+  around = each("#", `{x? a|#}`)
+  (ours, theirs) = (around.replace("#", faulty), around.replace("#", `{x? a}`))
+  expect second_fault(ours, theirs) == "6: {message}"
+  expect second_fault(theirs, ours) == "6: {message}"
+}
+
+test "a mistake that depends on the chosen wording doesn't" {
+  wording = each(`{x? 7yh}`, `{x? {y}}`, `{x?}`, `{x? yn[in}`, `{x? {x:soft} {y}}`)
+  expect second_fault(wording, `{x? a}`) == "" and second_fault(`{x? a}`, wording) == ""
+}
+
+test "a passage doesn't count as printing its field" {
+  expect fault("[a]\nx = date\ncy: \{x? a}\nen: \{x? a}")
+    == "1: this template never uses its field x"
+}

@@ -1,0 +1,78 @@
+// The wording that one row of data chooses from its template.
+import ./passages
+import ./problems { Problem }
+import ./templates { Kind, Source, Template }
+import ./wording { Paragraph }
+
+// The wording is a template of its own, whose `fields` are those that it prints. If there are
+// `problems`, the row is held, and the rest is as much as could be worked out.
+pub type Chosen {
+  pub readonly fields: Map<Text, Kind>,
+  pub readonly paragraphs: List<Frozen<Paragraph>>,
+  pub readonly reworded: List<Frozen<Paragraph>>,  // those that were written out for this row
+  pub readonly problems: List<Problem>,
+}
+  // Each slot has a field to fill it, and each field has a slot. Paragraph says so of the English.
+  claim every paragraph in @paragraphs { templates.is_fillable(paragraph, @fields) }
+  claim if @problems.is_empty() {
+    every field, _ in @fields {
+      any paragraph in @paragraphs { wording.has_field(paragraph.welsh, field) }
+    }
+  }
+
+// What becomes of one of the template's paragraphs. `needed` has the fields in its chosen wording.
+type Worded = kept(Frozen<Paragraph>) | dropped | held(problems: List<Problem>, needed: List<Text>)
+
+// `cells` has the row's cells by column.
+pub fn Chosen.of(template: Template, cells: Map<Text, Text>) -> Chosen {
+  var paragraphs = List<Frozen<Paragraph>>(), reworded = List<Frozen<Paragraph>>()
+  var problems = List<Problem>(), unsettled = List<Text>()
+  for source in template.paragraphs {
+    match word(source, template.fields, cells) {
+      :kept(paragraph) => {
+        if source is :varying(_) { reworded.push(paragraph) }
+        paragraphs.push(paragraph)
+      }
+      :dropped => {}
+      :held(reasons, needed) => {
+        problems.extend(reasons)
+        unsettled.extend(needed)
+      }
+    }
+  }
+
+  if paragraphs.is_empty() and problems.is_empty() {
+    problems.push(:bad_data("the row leaves every paragraph of its template empty"))
+  }
+
+  var fields = Map<Text, Kind>()
+  for field, kind in template.fields {
+    if unsettled.has(field) or paragraphs.any(each => wording.has_field(each.welsh, field)) {
+      fields[field] = kind
+    } else if not cells.has(field) {
+      problems.push(:bad_data("no {field} is given"))
+    } else if not passages.is_blank(field, cells) {
+      problems.push(:bad_data("the {field} is given, but the chosen wording doesn't print it"))
+    }
+  }
+
+  Chosen { fields, paragraphs, reworded, problems }
+}
+
+fn word(source: Source, fields: Map<Text, Kind>, cells: Map<Text, Text>) -> Worded {
+  varying = match source {
+    :plain(paragraph) => return :kept(paragraph)
+    :varying(varying) => varying
+  }
+
+  (ours, theirs) = (passages.choose(varying.welsh, cells), passages.choose(varying.english, cells))
+  (welsh, english) = (passages.write_out(ours), passages.write_out(theirs))
+  if welsh.is_empty() and english.is_empty() { return :dropped }
+  paragraph = templates.read_paragraph(welsh, english, fields) catch mistake {
+    both = ours + theirs
+    needed = fields.keys().filter(field => passages.prints(both, field))
+    return :held([:bad_wording(varying.line, mistake.message)], needed)
+  }
+
+  :kept(Frozen.of(paragraph))
+}

@@ -1,0 +1,64 @@
+import ./batch { Sheet }
+import ./example
+import ./notices { Outcome }
+
+// Merges one row into a template whose fields are `fields`. Its paragraphs start on line 3 if
+// there's one field.
+fn outcome(fields: Str, paragraphs: [(Str, Str)], heading: Str, row: Str) -> Outcome {
+  body = paragraphs.map(((welsh, english)) => "cy: {welsh}\nen: {english}").join("\n")
+  sheet = Sheet.parse("d.csv", "notice,{heading}\nt,{row}")
+  batch.merge(sheet, templates.parse("[t]\n{fields}\n{body}"), example.tables())[0].outcome
+}
+
+const hours: (Text, Text) =
+  (`Ar gau {from? rhwng {from} a {until}}.`, `Closed {from? between {from} and {until}}.`)
+
+fn hours_problems(heading: Str, row: Str) -> List<Problem> {
+  merged = outcome("from = time\nuntil = time", [(hours.0, hours.1)], heading, row)
+  if merged is :held(problems) { Set.of(problems).keys() } else { [] }
+}
+
+test hours_problems {
+  "from,until", "07:00,11:00" => []
+  "from,until", ","           => []
+  "from,until", "07:00,"      => [:bad_data("no until is given")]
+  "from,until", ",11:00"      => [:bad_data("the until is given, but the chosen wording doesn't print it")]
+  "from", ""                  => [:bad_data("no until is given")]
+  "until", "11:00"            => [:bad_data("no from is given")]
+}
+
+test "a paragraph that's left empty is dropped, and a row with none is held" {
+  optional: (Str, Str) = (`{x? i {x}}`, `{x? to {x}}`)
+  expect outcome("x = place", [optional, ("un", "one"), optional], "x", "")
+    == :written([notices.Bilingual { welsh: "un", english: "one" }])
+  expect outcome("x = place", [optional, optional], "x", "")
+    == :held([:bad_data("the row leaves every paragraph of its template empty")])
+}
+
+test "faulty wording holds just the rows that choose it" {
+  (welsh, english, problem) = each(
+    (
+      `{x} 7yh`,
+      `{x} 7am`,
+      Problem.bad_wording(3, `the figures differ: "7yh" in Welsh, and "7am" in English`),
+    ),
+    (`{x}`, "", Problem.bad_wording(3, "one language is blank")),
+    (`{x}`, `there`, Problem.bad_wording(3, `the English leaves out {x}`)),
+    (`{x}`, `{x:soft}`, Problem.bad_wording(3, "only Welsh has mutations")),
+    (`yn[in {x}`, `{x}`, Problem.bad_wording(3, "a [ isn't closed")),
+    (`{x} heddiw`, `{x} on Monday`, Problem.query("Monday", :counterpart)),
+    (`trwy {x}`, `{x}`, Problem.query("trwy", :trigger)),
+  )
+  paragraph: (Str, Str) = ("\{x? {welsh}|un}", "\{x? {english}|one}")
+  expect outcome("x = place", [paragraph], "x", "Bangor") == :held([problem])
+  expect outcome("x = place", [paragraph], "x", "") is :written(_)
+}
+
+test "the row's other problems are listed too" {
+  paragraph: (Str, Str) = (`{x? {x} 1, {y}|{z}}`, `{x? {x} 2, {y}|{z}}`)
+  merged = outcome("x = place\ny = date\nz = name", [paragraph], "x,y,z", "Nefyn,,Capita")
+  expect merged is :held([:bad_wording(5, _), unprinted, untranslated, blank])
+    and unprinted == :bad_data("the z is given, but the chosen wording doesn't print it")
+    and untranslated == :query("Nefyn", :translation("places.csv"))
+    and blank == :bad_data("no y is given")
+}
