@@ -94,7 +94,7 @@ pub fn merge(sheet: Sheet, by_name: Map<Text, Template>, grammar: Grammar) -> Li
       cells = by_column(sheet.columns, sheet.rows[at])
       cells.get(template_column) is some(name)
         and by_name.get(tables.key(name)) is some(template)
-        and notices.is_notice_of(all, Chosen.of(template, cells), cells, grammar)
+        and notices.is_notice_of(all, Chosen.of(template, cells, grammar), cells, grammar)
     }
   }
 
@@ -131,7 +131,7 @@ fn merge_row(
       and checked.unmatched.is_empty()
       and notices.is_notice_of(
         all,
-        Chosen.of(checked.template, by_column(columns, row)),
+        Chosen.of(checked.template, by_column(columns, row), grammar),
         by_column(columns, row),
         grammar,
       )
@@ -148,7 +148,7 @@ fn merge_row(
   name = cells.get(template_column) else panic("the sheet was checked for this column")
   checked = by_name.get(tables.key(name))
     else return :held([:bad_data("there's no template named \"{name}\"")])
-  chosen = Chosen.of(checked.template, cells)
+  chosen = Chosen.of(checked.template, cells, grammar)
   unmatched = checked.unmatched
     + chosen.reworded.flat_map(paragraph => known_terms.unmatched(paragraph, grammar.protected))
   outcome = notices.fill(chosen, cells, grammar)

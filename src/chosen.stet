@@ -1,5 +1,7 @@
 // The wording that one row of data chooses from its template.
-import ./passages
+import ./grammar { Grammar }
+import ./passages { Piece }
+import ./phrases
 import ./problems { Problem }
 import ./templates { Kind, Source, Template }
 import ./wording { Paragraph }
@@ -20,15 +22,15 @@ pub type Chosen {
     }
   }
 
-// What becomes of one of the template's paragraphs. `needed` has the fields in its chosen wording.
+// What becomes of one of the template's paragraphs. `needed` has the fields that it would print.
 type Worded = kept(Frozen<Paragraph>) | dropped | held(problems: List<Problem>, needed: List<Text>)
 
 // `cells` has the row's cells by column.
-pub fn Chosen.of(template: Template, cells: Map<Text, Text>) -> Chosen {
+pub fn Chosen.of(template: Template, cells: Map<Text, Text>, grammar: Grammar) -> Chosen {
   var paragraphs = List<Frozen<Paragraph>>(), reworded = List<Frozen<Paragraph>>()
   var problems = List<Problem>(), unsettled = List<Text>()
   for source in template.paragraphs {
-    match word(source, template.fields, cells) {
+    match word(source, template.fields, cells, grammar) {
       :kept(paragraph) => {
         if source is :varying(_) { reworded.push(paragraph) }
         paragraphs.push(paragraph)
@@ -59,20 +61,55 @@ pub fn Chosen.of(template: Template, cells: Map<Text, Text>) -> Chosen {
   Chosen { fields, paragraphs, reworded, problems }
 }
 
-fn word(source: Source, fields: Map<Text, Kind>, cells: Map<Text, Text>) -> Worded {
+fn word(
+  source: Source,
+  fields: Map<Text, Kind>,
+  cells: Map<Text, Text>,
+  grammar: Grammar,
+) -> Worded {
   varying = match source {
     :plain(paragraph) => return :kept(paragraph)
     :varying(varying) => varying
   }
 
-  (ours, theirs) = (passages.choose(varying.welsh, cells), passages.choose(varying.english, cells))
+  var problems = List<Problem>()
+  ours = choose(varying.welsh, fields, cells, grammar, edit problems)
+  theirs = choose(varying.english, fields, cells, grammar, edit problems)
+  if not problems.is_empty() {
+    return :held(problems, passages.printed_fields(ours + theirs))
+  }
+
   (welsh, english) = (passages.write_out(ours), passages.write_out(theirs))
   if welsh.is_empty() and english.is_empty() { return :dropped }
   paragraph = templates.read_paragraph(welsh, english, fields) catch mistake {
-    both = ours + theirs
-    needed = fields.keys().filter(field => passages.prints(both, field))
-    return :held([:bad_wording(varying.line, mistake.message)], needed)
+    return :held(
+      [:bad_wording(varying.line, mistake.message)],
+      passages.printed_fields(ours + theirs),
+    )
   }
 
   :kept(Frozen.of(paragraph))
+}
+
+// Settles one language's passages, and then the choices that are left. It adds a problem for each
+// choice that it can't settle.
+fn choose(
+  pieces: [Piece],
+  fields: Map<Text, Kind>,
+  cells: Map<Text, Text>,
+  grammar: Grammar,
+  edit problems: List<Problem>,
+) -> List<Piece> {
+  var kept = passages.choose(pieces, cells)
+  for edit piece in kept {
+    :choice(field, forms) = piece else continue
+    kind = fields.get(field) else panic("the template was checked for this field")
+    value = phrases.of_field(field, kind, cells, grammar, edit problems) else continue
+    piece = :text(passages.form_for(forms, value) catch problem {
+      problems.push(problem)
+      continue
+    })
+  }
+
+  kept
 }

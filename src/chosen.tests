@@ -62,3 +62,70 @@ test "the row's other problems are listed too" {
     and untranslated == :query("Nefyn", :translation("places.csv"))
     and blank == :bad_data("no y is given")
 }
+
+// The forms that are chosen for this value, in Welsh and in English.
+fn forms(kind: Str, cell: Str) -> Text {
+  welsh = if kind is "place" | "date" | "time" { `{x}: {x|s|p}` } else { `{x}: {x|m|f|p}` }
+  :written([only]) = outcome("x = {kind}", [(welsh, `{x}: {x|s|p}`)], "x", cell) else return "held"
+  only.welsh.last_bytes(1) + only.english.last_bytes(1)
+}
+
+test forms {
+  "item", "green bin"              => "ms"
+  "item", "cart"                   => "fs"
+  "item", "carts"                  => "pp"
+  "item", "bin; cart"              => "pp"
+  "item", "caddy"                  => "held"
+  "item", "caddies"                => "pp"
+  "item", "bin; caddy"             => "pp"
+  "item", "sofa"                   => "held"
+  "quantity", "1 bag"              => "fs"
+  "quantity", "01 bins"            => "ms"
+  "quantity", "2 bag"              => "pp"
+  "quantity", "0 bags"             => "pp"
+  "quantity", "1.0 miles"          => "pp"
+  "quantity", "1 bag; 1 bin"       => "pp"
+  "number of weeks", "1"           => "fs"
+  "number of weeks", "3"           => "pp"
+  "place", "Bala"                  => "ss"
+  "place", "Tesco"                 => "ss"
+  "place", "Bala; Bangor"          => "pp"
+  "date", "2027-03-01"             => "ss"
+  "date", "2027-03-01; 2027-03-02" => "pp"
+  "time", "07:00"                  => "ss"
+  "time", "07:00; 11:00"           => "pp"
+}
+
+test "a gender is asked for just where a chosen choice's forms differ" {
+  asked = outcome("x = item", [(`{x} {x|m|f|p}`, `{x}`)], "x", "caddy")
+  expect asked == :held([:query("cadi", :gender)])
+  welsh = each(`{x}: {x|s|s|p}`, `{x}: {x|s|p}`, `{x}: {x? s|{x|m|f|p}}`)
+  english = if welsh.has('?') { `{x}{x?}` } else { `{x}` }
+  expect outcome("x = item", [(welsh, english)], "x", "caddy")
+    == :written([notices.Bilingual { welsh: "Cadi: s", english: "Caddy" }])
+}
+
+test "a blank cell holds the row if the chosen wording has a choice on it" {
+  optional: (Str, Str) = (`{x? {x} {x|m|f|p}}`, `{x? {x}}`)
+  expect outcome("x = item", [optional, ("un", "one")], "x", "") is :written(_)
+  expect outcome("x = item", [optional, ("un", `one{x||}`)], "x", "")
+    == :held([:bad_data("no x is given")])
+}
+
+test "a choice doesn't count as printing a value" {
+  paragraph: (Str, Str) = (`{x|un|un} {y? {x}, {y}}`, `one {y? {x}, {y}}`)
+  expect outcome("x = item\ny = name", [paragraph], "x,y", "bin,")
+    == :held([:bad_data("the x is given, but the chosen wording doesn't print it")])
+}
+
+test "a form is checked as fixed wording is" {
+  expect outcome("x = item", [(`{x}`, `{x} {x|today|on Monday}`)], "x", "bins")
+    == :held([:query("Monday", :counterpart)])
+  expect outcome("x = item", [(`{x}: {x|1|2}`, `{x}: {x|1|3}`)], "x", "bins")
+    is :held([:bad_wording(3, _)])
+}
+
+test "an empty form leaves a passage's end just before the full stop, but drops no space itself" {
+  expect outcome("x = item", [(`{x? {x} }{x||!}.`, `{x?{x}} {x||!}.`)], "x", "bin")
+    == :written([notices.Bilingual { welsh: "Bin.", english: "Bin ." }])
+}

@@ -23,5 +23,5 @@ pub fn edited(edited_file: Str, part: Str, replacement: Str) -> Grammar {
 
 // Fills in a template from one row, without comparing the terms in its fixed wording.
 pub fn fill(template: Template, cells: Map<Text, Text>, grammar: Grammar) -> Outcome {
-  notices.fill(Chosen.of(template, cells), cells, grammar)
+  notices.fill(Chosen.of(template, cells, grammar), cells, grammar)
 }

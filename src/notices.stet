@@ -92,12 +92,7 @@ fn read_fields(
 
   var values = Map<Text, Phrase>()
   for field, kind in chosen.fields {
-    cell = cells.get(field) else ""
-    if cell.is_empty() {
-      problems.push(:bad_data("no {field} is given"))
-    } else if cell.has_controls() {
-      problems.push(:bad_data("the {field} has a control character in it"))
-    } else if phrases.of_cell(kind, cell, grammar, edit problems) is some(phrase) {
+    if phrases.of_field(field, kind, cells, grammar, edit problems) is some(phrase) {
       values[field] = phrase
     }
   }

@@ -1,6 +1,8 @@
-// Passages, which let a paragraph's wording follow its row. This only picks and joins text. What it
-// writes out is then read like any other paragraph, so no grammar or check can see its edges.
+// Passages and choices, which let a paragraph's wording follow its row. This only picks and joins
+// text. That's then read like any other paragraph, so no grammar or check can see their edges.
 import scan
+import ./faithful { Language }
+import ./phrases { Phrase }
 import ./tables
 import ./templates { Kind }
 import ./wording { Mistake }
@@ -9,6 +11,7 @@ import ./wording { Mistake }
 pub type Piece =
   | text(Text)
   | slot(field: Text, written: Text)
+  | choice(field: Text, forms: List<Text>)
   | passage(field: Text)
   | otherwise
   | end
@@ -49,28 +52,50 @@ fn parse_opening(edit input: scan.Scanner, fields: Map<Text, Kind>) -> Piece {
   is_marked_name = whole.find_in(marks) is not none and fields.has(whole)
   head = input.eat_until_one_of(if is_marked_name { braces } else { marks })
   if input.eat("?") { return :passage(tables.key(head)) }
+  var forms = List<Text>()
+  while input.eat("|") { forms.push(input.eat_until_one_of(braces_and_bar)) }
+  if not forms.is_empty() and input.eat(`{`) {
+    fail Mistake { message: "a choice can't have braces inside it" }
+  }
+
   if not input.eat("}") { fail Mistake { message: `a { isn't closed` } }
+  if not forms.is_empty() { return :choice(tables.key(head), forms) }
   :slot(tables.key(head.cut(':').0), "\{{head}}")
 }
 
 pub fn is_plain(pieces: [Piece]) -> Bool { pieces.all(piece => piece is :text(_) | :slot(_, _)) }
 
-pub fn prints(pieces: [Piece], field: Str) -> Bool {
-  pieces.any(piece => piece is :slot(printed, _) and printed == field)
+pub fn printed_fields(pieces: [Piece]) -> List<Text> {
+  pieces.filter_map(piece => if piece is :slot(field, _) { field } else { none })
 }
 
 // Fails for the mistakes that stop the run, whichever wording a row would choose.
 pub fn check(welsh: [Piece], english: [Piece], fields: Map<Text, Kind>) {
-  both = welsh + english
-  for piece in both {
-    if piece is :slot(field, _) | :passage(field) and not fields.has(field) {
-      fail Mistake { message: "there's no field named {field} above" }
-    }
-  }
-
-  for piece in both {
+  check_fields(welsh, fields, :welsh)
+  check_fields(english, fields, :english)
+  for piece in welsh + english {
     if piece is :passage(field) and not (welsh.has(piece) and english.has(piece)) {
       fail Mistake { message: "{field} has a passage in only one language" }
+    }
+  }
+}
+
+fn check_fields(pieces: [Piece], fields: Map<Text, Kind>, language: Language) {
+  for piece in pieces {
+    (:slot(field, _) | :choice(field, _) | :passage(field)) = piece else continue
+    kind = fields.get(field) else fail Mistake { message: "there's no field named {field} above" }
+    :choice(_, forms) = piece else continue
+    has_gender = match kind {
+      :item | :quantity | :number_of(_) => language is :welsh
+      :place | :date | :time => false
+      :phrase | :name => fail Mistake {
+        message: "{field} can't have a choice, since its number isn't known",
+      }
+    }
+
+    if forms.size != 2 and not (has_gender and forms.size == 3) {
+      allowed = if has_gender { "two or three" } else { "two" }
+      fail Mistake { message: "the choice on {field} has to have {allowed} forms" }
     }
   }
 }
@@ -90,14 +115,27 @@ pub fn choose(pieces: [Piece], cells: Map<Text, Text>) -> List<Piece> {
         if skipping > 0 { skipping -= 1 }
         if skipping == 0 { kept.push(piece) }
       }
-      :text(_) | :slot(_, _) => if skipping == 0 { kept.push(piece) }
+      :text(_) | :slot(_, _) | :choice(_, _) => if skipping == 0 { kept.push(piece) }
     }
   }
 
   kept
 }
 
-// Joins chosen pieces into the line that the translator would have written by hand.
+// Returns the form of a choice that agrees with its field's value.
+pub fn form_for(forms: [Text], value: Phrase) -> Text {
+  match forms {
+    [.., plural] if value.is_plural => plural
+    [masculine, feminine, _] => {
+      thing = value.last_thing else panic("only a noun has a choice of three forms")
+      thing.noun.choose(masculine, feminine) else panic("both forms were given")
+    }
+    else => forms[0]
+  }
+}
+
+// Joins chosen pieces into the line that the translator would have written by hand. Each choice has
+// to have been replaced by its form.
 pub fn write_out(chosen: [Piece]) -> Text {
   var line = "", follows_passage = false
   for piece in chosen {
@@ -108,10 +146,10 @@ pub fn write_out(chosen: [Piece]) -> Text {
         }
 
         line.add(text)
-        follows_passage = false
+        if not text.is_empty() { follows_passage = false }
       }
       :end => follows_passage = true
-      :passage(_) | :otherwise => panic("the wording has been chosen")
+      :choice(_, _) | :passage(_) | :otherwise => panic("the wording has been chosen")
     }
   }
 

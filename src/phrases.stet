@@ -17,6 +17,7 @@ pub data Phrase {
   role: Role = :other,
   joints: List<Joint> = [],
   last_thing: Thing? = none,  // what an adjective after the phrase would describe
+  is_plural: Bool = false,    // for a choice, which goes by the English noun
 }
 
 pub spec fn Phrase.reads(self, welsh: [u8], english: [u8]) -> Bool {
@@ -46,6 +47,26 @@ pub spec fn Phrase.is_worded_from(self, kind: Kind, cell: Str, grammar: Grammar)
 pub const weekdays: List<Text> = [
   "Monday", "Tuesday", "Wednesday", "Thursday", "Friday", "Saturday", "Sunday",
 ]
+
+// Reads a field from its column of a row. Returns none if it adds a problem.
+pub fn of_field(
+  field: Str,
+  kind: Kind,
+  cells: Map<Text, Text>,
+  grammar: Grammar,
+  edit problems: List<Problem>,
+) -> Phrase? {
+  cell = cells.get(field) else ""
+  if cell.is_empty() {
+    problems.push(:bad_data("no {field} is given"))
+  } else if cell.has_controls() {
+    problems.push(:bad_data("the {field} has a control character in it"))
+  } else {
+    return of_cell(kind, cell, grammar, edit problems)
+  }
+
+  none
+}
 
 // A cell may list several values, with semicolons between them. Returns none if it adds a problem.
 pub fn of_cell(kind: Kind, cell: Str, grammar: Grammar, edit problems: List<Problem>) -> Phrase? {
@@ -136,7 +157,7 @@ fn list(parts: [Phrase], grammar: Grammar) -> Phrase {
 
   if parts is [only] { return only }
   welsh_and = grammar.phrases.find("and").welsh
-  var whole = Phrase { role: parts[0].role }
+  var whole = Phrase { role: parts[0].role, is_plural: true }
   for index, part in parts {
     invariant whole.reads(
       listed(parts.map(each => each.welsh), index, welsh_and),
@@ -243,6 +264,7 @@ fn time_of_day(value: Str) -> Phrase {
 fn item(thing: Thing, english: Str, grammar: Grammar) -> Phrase {
   var phrase = plain(thing.welsh_noun(), english, role_of(thing))
   phrase.last_thing = thing
+  phrase.is_plural = thing.is_plural
   for adjective in thing.adjectives.sorted_by(adjective => adjective.rank) {
     phrase.welsh.append(tokens.split(" "))
     phrase.joints.push(joints.adjective_joint(phrase.welsh.size, phrase.role))
@@ -271,6 +293,7 @@ fn quantity(number: Str, description: Str, grammar: Grammar) -> Phrase {
   in_english = Thing { ..thing, is_plural: figure != "1" }
   counted = item(Thing { ..thing, is_plural: form is :plural }, in_english.english(), grammar)
   var phrase = plain("{welsh} ".replace("#", figure), "{english} ".replace("#", figure))
+  phrase.is_plural = in_english.is_plural
   at = phrase.append(counted)
   phrase.joints.push(Joint { at, cause: :known(effect), role: counted.role })
   phrase

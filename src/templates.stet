@@ -24,7 +24,7 @@ pub type Template { pub readonly fields: Map<Text, Kind>, pub readonly paragraph
 fn Source.prints(self, field: Str) -> Bool {
   match self {
     :plain(paragraph) => wording.has_field(paragraph.welsh, field)
-    :varying(both) => passages.prints(both.welsh, field) or passages.prints(both.english, field)
+    :varying(both) => passages.printed_fields(both.welsh + both.english).has(field)
   }
 }
 
@@ -155,7 +155,7 @@ fn read_source(line: Line, welsh: Str, english: Str, fields: Map<Text, Kind>) ->
   :varying(Varying { line: line.number, welsh: ours, english: theirs })
 }
 
-// Reads a paragraph that has no passages, whether it was written so or a row chose its wording.
+// Reads a paragraph that has no passage or choice, as it was written or as a row worded it.
 pub fn read_paragraph(welsh: Str, english: Str, fields: Map<Text, Kind>) -> Paragraph {
   claim if succeeds { is_fillable(result, fields) }
 

@@ -63,7 +63,7 @@ fn second_fault(welsh: Str, english: Str) -> Text {
   fault("[a]\nx = place\ny = item\ncy: \{x}, \{y}\nen: \{x}, \{y}\ncy: {welsh}\nen: {english}")
 }
 
-test "a faulty passage stops the run, in either language and however deep it is" {
+test "a faulty passage or choice stops the run, in either language and however deep it is" {
   (faulty, message) = each(
     (`{x? a`, `a { isn't closed`),
     (`{x? {y:soft {x}}`, `a { isn't closed`),
@@ -73,6 +73,10 @@ test "a faulty passage stops the run, in either language and however deep it is"
     (`{x:soft? a}`, "there's no field named x:soft above"),
     (`{x? a|b|c}`, "a passage has a second |"),
     (`{x? a|{x? b}|}`, "a passage has a second |"),
+    (`{x? {y|a|b`, `a { isn't closed`),
+    (`{x? {z|a|b}}`, "there's no field named z above"),
+    (`{x? {y|a {y}|b}}`, "a choice can't have braces inside it"),
+    (`{x? {y|a|{x? b}}}`, "a choice can't have braces inside it"),
     (`{x? {y? a}}`, "y has a passage in only one language"),
   )
   around = each("#", `{x? a|#}`)
@@ -86,7 +90,24 @@ test "a mistake that depends on the chosen wording doesn't" {
   expect second_fault(wording, `{x? a}`) == "" and second_fault(`{x? a}`, wording) == ""
 }
 
-test "a passage doesn't count as printing its field" {
-  expect fault("[a]\nx = date\ncy: \{x? a}\nen: \{x? a}")
+test "a passage or a choice doesn't count as printing its field" {
+  wording = each(`{x? a}`, `{x|a|b}`)
+  expect fault("[a]\nx = date\ncy: {wording}\nen: {wording}")
     == "1: this template never uses its field x"
+}
+
+test "a choice has two forms, or three for a noun in Welsh, and its field's number is known" {
+  kind = each("place", "date", "time", "item", "quantity", "number of bins", "phrase", "name")
+  (count, is_welsh) = (each(1..=4), each(true, false))
+  with_choice = "\{x} \{x{"|a".repeat(count)}}"
+  (welsh, english) = if is_welsh { (with_choice, "\{x}") } else { ("\{x}", with_choice) }
+  found = fault("[a]\nx = {kind}\ncy: {welsh}\nen: {english}")
+  if kind is "phrase" | "name" {
+    expect found == "3: x can't have a choice, since its number isn't known"
+  } else if is_welsh and kind is "item" | "quantity" | "number of bins" {
+    expect found
+      == if count is 2 | 3 { "" } else { "3: the choice on x has to have two or three forms" }
+  } else {
+    expect found == if count == 2 { "" } else { "3: the choice on x has to have two forms" }
+  }
 }
