@@ -1,5 +1,6 @@
 #!/usr/bin/env python3
-"""Runs the built program on a national gazetteer and a year's notices, and on one huge cell."""
+"""Runs the built program on a national gazetteer and a year's notices, on one huge cell, and
+on deeply nested passages."""
 import itertools
 import os
 import shutil
@@ -33,3 +34,18 @@ result = run([("Bangor", ";".join(f"Fort {ending}" for ending in endings))])
 assert result.returncode == 0, result.stderr[:500]
 assert result.stdout.count("Fort") == len(endings)
 assert result.stdout.count("Gaer") == 1 and result.stdout.count("Chaer") == 1
+
+# A blank diversion chooses other wording, in the same run as rows that have one.
+result = run([(town, "Bala" if at % 2 else "") for at, (town, _) in enumerate(known)])
+assert result.returncode == 0, result.stderr[:500]
+assert result.stdout.count("Ffoniwch") == 10_000 and result.stdout.count("Dilynwch") == 5_000
+
+depth = 100_000
+with open("grammar/templates.txt", encoding="utf-8") as templates:
+    text = templates.read()
+nested = "{diversion?" * depth + "{diversion}" + "|x}" * depth
+with open("grammar/templates.txt", "w", encoding="utf-8") as templates:
+    templates.write(text.replace("{diversion}", nested))
+result = run([("Bangor", "Bethesda")])
+assert result.returncode == 0, result.stderr[:500]
+assert "Dilynwch y gwyriad drwy Fethesda." in result.stdout

@@ -21,4 +21,14 @@ Dilynwch y gwyriad drwy Chwilog a'r Bala.        | Follow the diversion through 
 Ffoniwch 01632 960123 am ragor o wybodaeth.      | Call 01632 960123 for more information.
 ===================================================================================================
 
-2 notices written.
+===================================================================================================
+Cau ffordd yng Nghaernarfon                      | Road closure in Caernarfon
+                                                 |
+Bydd Stryd y Castell ar gau ddydd Sul 14 Mawrth  | Castle Street will be closed on Sunday 14 March
+2027 drwy'r dydd oherwydd gwaith atgyweirio      | 2027 all day because of bridge repairs.
+pont.                                            |
+                                                 |
+Ffoniwch 01632 960123 am ragor o wybodaeth.      | Call 01632 960123 for more information.
+===================================================================================================
+
+3 notices written.
