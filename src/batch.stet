@@ -88,12 +88,14 @@ pub fn merge(sheet: Sheet, by_name: Map<Text, Template>, grammar: Grammar) -> Li
     if notice.outcome is :held(reasons) { not reasons.is_empty() }
   }
 
-  // A notice that's written has its own row's values, in the template that the row names.
+  // A notice that's written has all of its own row's values, in the wording that the row chooses
+  // from the template that it names.
   claim every at in 0..result.size {
     if result[at].outcome is :written(all) {
       cells = by_column(sheet.columns, sheet.rows[at])
       cells.get(template_column) is some(name)
         and by_name.get(tables.key(name)) is some(template)
+        and Chosen.of(template, cells, grammar).prints_every_value(template, cells)
         and notices.is_notice_of(all, Chosen.of(template, cells, grammar), cells, grammar)
     }
   }
@@ -129,6 +131,8 @@ fn merge_row(
       and by_column(columns, row).get(template_column) is some(name)
       and by_name.get(tables.key(name)) is some(checked)
       and checked.unmatched.is_empty()
+      and Chosen.of(checked.template, by_column(columns, row), grammar)
+        .prints_every_value(checked.template, by_column(columns, row))
       and notices.is_notice_of(
         all,
         Chosen.of(checked.template, by_column(columns, row), grammar),

@@ -25,11 +25,42 @@ pub type Chosen {
 // What becomes of one of the template's paragraphs. `needed` has the fields that it would print.
 type Worded = kept(Frozen<Paragraph>) | dropped | held(problems: List<Problem>, needed: List<Text>)
 
+spec fn Worded.paragraph(self) -> Frozen<Paragraph>? {
+  if self is :kept(paragraph) { paragraph } else { none }
+}
+
+// Each of the template's fields is in both languages of some paragraph, unless its cell is blank.
+pub spec fn Chosen.prints_every_value(self, template: Template, cells: Map<Text, Text>) -> Bool {
+  every field, kind in template.fields {
+    cells.get(field) == ""
+      or (@fields.get(field) == kind and any paragraph in @paragraphs {
+        wording.has_field(paragraph.welsh, field) and wording.has_field(paragraph.english, field)
+      })
+  }
+}
+
 // `cells` has the row's cells by column.
 pub fn Chosen.of(template: Template, cells: Map<Text, Text>, grammar: Grammar) -> Chosen {
+  claim if result.problems.is_empty() {
+    result.prints_every_value(template, cells) and not result.paragraphs.is_empty()
+  }
+
+  // Each paragraph is in its place, unless it was dropped or the row is held.
+  claim result.paragraphs == template.paragraphs.filter_map(
+    source => word(source, template.fields, cells, grammar).paragraph()
+  )
+  claim if result.problems.is_empty() {
+    every source in template.paragraphs {
+      word(source, template.fields, cells, grammar) is not :held(_, _)
+    }
+  }
+
   var paragraphs = List<Frozen<Paragraph>>(), reworded = List<Frozen<Paragraph>>()
   var problems = List<Problem>(), unsettled = List<Text>()
   for source in template.paragraphs {
+    invariant every paragraph in paragraphs { templates.is_fillable(paragraph, template.fields) }
+    invariant if problems.is_empty() { unsettled.is_empty() }
+
     match word(source, template.fields, cells, grammar) {
       :kept(paragraph) => {
         if source is :varying(_) { reworded.push(paragraph) }
@@ -47,9 +78,32 @@ pub fn Chosen.of(template: Template, cells: Map<Text, Text>, grammar: Grammar) -
     problems.push(:bad_data("the row leaves every paragraph of its template empty"))
   }
 
+  fields = needed_fields(template, paragraphs, unsettled, cells, edit problems)
+  Chosen { fields, paragraphs, reworded, problems }
+}
+
+// Returns the fields that these paragraphs print, and those that are `unsettled` because their
+// paragraph was held. It adds a problem for any other field whose cell isn't blank.
+fn needed_fields(
+  template: Template,
+  paragraphs: [Frozen<Paragraph>],
+  unsettled: [Text],
+  cells: Map<Text, Text>,
+  edit problems: List<Problem>,
+) -> Map<Text, Kind> {
+  claim problems.size >= (old problems).size
+  claim every field, _ in result { unsettled.has(field) or is_printed(field, paragraphs) }
+  claim every field, _ in template.fields {
+    if is_printed(field, paragraphs) { result.has(field) }
+  }
+
+  claim if problems.is_empty() {
+    every field, kind in template.fields { cells.get(field) == "" or result.get(field) == kind }
+  }
+
   var fields = Map<Text, Kind>()
   for field, kind in template.fields {
-    if unsettled.has(field) or paragraphs.any(each => wording.has_field(each.welsh, field)) {
+    if unsettled.has(field) or is_printed(field, paragraphs) {
       fields[field] = kind
     } else if not cells.has(field) {
       problems.push(:bad_data("no {field} is given"))
@@ -58,7 +112,13 @@ pub fn Chosen.of(template: Template, cells: Map<Text, Text>, grammar: Grammar) -
     }
   }
 
-  Chosen { fields, paragraphs, reworded, problems }
+  fields
+}
+
+fn is_printed(field: Str, paragraphs: [Frozen<Paragraph>]) -> Bool {
+  claim result == any paragraph in paragraphs { wording.has_field(paragraph.welsh, field) }
+
+  paragraphs.any(paragraph => wording.has_field(paragraph.welsh, field))
 }
 
 fn word(
@@ -67,6 +127,14 @@ fn word(
   cells: Map<Text, Text>,
   grammar: Grammar,
 ) -> Worded {
+  // A paragraph with no passage or choice is kept as it is, whatever the row.
+  claim if source is :plain(paragraph) { result == :kept(paragraph) }
+  claim if source is :varying(_) and result is :kept(paragraph) {
+    templates.is_fillable(paragraph, fields)
+  }
+
+  claim if result is :held(reasons, _) { not reasons.is_empty() }
+
   varying = match source {
     :plain(paragraph) => return :kept(paragraph)
     :varying(varying) => varying

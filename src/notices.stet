@@ -12,6 +12,7 @@ import ./mutations { Effect }
 import ./nouns { Thing }
 import ./phrases { Phrase }
 import ./problems { Problem }
+import ./templates { Template }
 import ./tokens { Token }
 import ./wording { Paragraph, Part }
 

@@ -3,17 +3,21 @@ part of notices
 // What a reader would notice: a name field's cell is in both languages, letter for letter.
 pub proof fn a_name_is_printed_whole(
   all: [Bilingual],
+  template: Template,
   chosen: Chosen,
   cells: Map<Text, Text>,
   grammar: Grammar,
   field: Text,
 ) {
-  require is_notice_of(all, chosen, cells, grammar) and chosen.fields.get(field) == :name
+  require is_notice_of(all, chosen, cells, grammar) and chosen.prints_every_value(template, cells)
+  require template.fields.get(field) == :name and cells.get(field) != ""
   claim cells.get(field) is some(name)
     and any both in all { both.welsh.contains(name) and both.english.contains(name) }
 
   at = chosen.paragraphs.find_where(paragraph => wording.has_field(paragraph.welsh, field))
     else return
+  prove chosen.fields.get(field) == :name
+  prove wording.has_field(chosen.paragraphs[at].english, field)
   prove every values: Map<Text, Phrase> {
     if are_values_of(values, chosen, cells, grammar)
         and all[at].is_filled_from(chosen.paragraphs[at], values, grammar) {
