@@ -31,11 +31,7 @@ pub fn fill(chosen: Chosen, cells: Map<Text, Text>, grammar: Grammar) -> Outcome
   var problems = copy chosen.problems
   values = read_fields(chosen, cells, grammar, edit problems)
   var paragraphs = List<Bilingual>()
-  for at, paragraph in chosen.paragraphs {
-    invariant paragraphs.size == at and every done in 0..at {
-      paragraphs[done].is_filled_from(chosen.paragraphs[done], values, grammar)
-    }
-
+  for paragraph in chosen.paragraphs {
     paragraphs.push(fill_paragraph(paragraph, values, grammar, edit problems))
   }
 

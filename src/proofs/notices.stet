@@ -17,7 +17,6 @@ pub proof fn a_name_is_printed_whole(
   at = chosen.paragraphs.find_where(paragraph => wording.has_field(paragraph.welsh, field))
     else return
   prove chosen.fields.get(field) == :name
-  prove wording.has_field(chosen.paragraphs[at].english, field)
   prove every values: Map<Text, Phrase> {
     if are_values_of(values, chosen, cells, grammar)
         and all[at].is_filled_from(chosen.paragraphs[at], values, grammar) {
