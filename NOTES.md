@@ -1,15 +1,16 @@
 # Notes
 
 ## Open questions
-- Should a dash join figures as a hyphen does? It doesn't, since it usually marks a range. So
-  1–3–2027 is three figures, and passes beside 3–1–2027.
-- Should a passage that begins with a comma lose the space before it? The space is dropped only where
-  a passage ends, so `gau {x?, ...}` gives "gau , ...", and has to be written `gau{x?, ...}`.
+- Should a headline put a protected name in capitals? The ticket asks for all of it in capitals, but
+  rule 3 says that such a name is never altered, so it doesn't: "CAU FFORDD GER Tesco". That covers a
+  `name` field too. For "TESCO", protected.csv or the `name` cell has to spell it that way.
+- Should it put a word with a digit in capitals? That's protected too, and its case can matter, as in
+  12a or 5m. So it's left alone: "AR GAU TAN 7yh", "Y 3ydd LLAWR".
 
 ## Rules that must always hold
 1. The Welsh and the English state the same dates, places and quantities, whichever wording is chosen.
 2. A letter pair, such as ll or ch, is one letter: Chwilog never becomes Ghwilog.
-3. A protected name is never altered.
+3. A protected name is never altered, even in a headline.
 4. A notice that needs a fact which the translator didn't supply is held back, in both languages.
    The program never guesses.
 5. No notice goes missing: each row of the data is either written or listed as held back.
@@ -17,6 +18,9 @@
 7. Every value that a row gives for its template's fields is in both languages of its notice, or the
    row is held.
 8. A written notice is exactly what its chosen wording would give if it were written out by hand.
+9. A headline differs from the same paragraph without its `headline` line only in the case of its
+   letters.
+10. Making a paragraph a headline never changes another paragraph, or which rows are held.
 
 ## Other rules
 - Dates and times are written as "dydd Llun 1 Mawrth 2027" and "08:30".
@@ -24,9 +28,14 @@
   file that can't be understood. If the paragraph has a passage or a choice, that holds back only the
   rows that choose the faulty wording, and a missing fact only the notices that need it.
 - A mistake in either language of a paragraph is reported at its cy: line.
+- The `headline` line is in small letters. One that's between a cy: and its en: is reported at its
+  own line.
+- In a headline, a letter whose capital is wider stays as it is, as ß does, since a longer word could
+  widen the columns. What's joined to a protected name isn't part of it, which gives "Tesco'S".
 - A column that's missing from the data holds the row, even if the chosen wording doesn't use it.
 - "Just before a full stop or comma" is judged in the chosen wording, so the mark may come from the
   next passage or choice. A space that's written after the passage, as in `{x? a} .`, is kept.
+  So is one before a passage that begins with a comma: `gau {x?, ...}` gives "gau , ...".
 - The end of a choice drops no space, even if its form is empty.
 - A quantity or number is singular only if it's 1, so 0 and 1.0 are plural. So is "2 sheep".
 - A choice's masculine and feminine forms are compared as they're written, spaces and all.
@@ -51,7 +60,8 @@
   yh, yp and pm; and c and p. A figure that's marked `[plain]` is compared without them.
 - That goes for a figure from the data too: `£{fee}` beside `{fee}p` holds a notice whose fee is 50.
 - Three or more figures that are joined by hyphens are one, so 1-3-2027 isn't 3-1-2027 or 1 3 2027.
-  That's so even if some of them come from the data. 7-9 is two figures.
+  That's so even if some of them come from the data. 7-9 is two figures. A dash doesn't join them,
+  so 1–3–2027 is three.
 - The ordinal endings st, nd, rd, th, af, il, ydd, edd, ed, fed, eg and ain aren't compared.
 - A single capital after a figure, or the capitals that end a code such as SY1 1AF, have to be just
   the same in both languages, even if they're marked `[plain]`. So 12A isn't 12a, and 50P isn't 50c.
