@@ -149,7 +149,7 @@ fn word(
 
   (welsh, english) = (passages.write_out(ours), passages.write_out(theirs))
   if welsh.is_empty() and english.is_empty() { return :dropped }
-  paragraph = templates.read_paragraph(welsh, english, fields) catch mistake {
+  paragraph = templates.read_paragraph(welsh, english, fields, varying.is_headline) catch mistake {
     return :held(
       [:bad_wording(varying.line, mistake.message)],
       passages.printed_fields(ours + theirs),

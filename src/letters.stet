@@ -71,6 +71,19 @@ pub fn capitalize(word: Str) -> Text {
   unicode.upper(first) + word[first.size..]
 }
 
+// Accents stay. A letter whose capital is wider, as SS is for ß, is left as it is, since a longer
+// word could widen the columns of its whole notice.
+pub fn in_capitals(word: Str) -> Text {
+  var capitals = ""
+  for letter in unicode.graphemes(word) {
+    upper = unicode.upper(letter)
+    is_as_wide = unicode.display_width(upper) == unicode.display_width(letter)
+    capitals.add(if is_as_wide { upper } else { letter })
+  }
+
+  capitals
+}
+
 // An initial or an abbreviation, such as DVLA, may be read out letter by letter, so its spelling
 // doesn't show how it begins.
 pub fn is_all_capitals(word: Str) -> Bool { has_capital(word) and not has_small_letter(word) }

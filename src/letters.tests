@@ -39,6 +39,28 @@ test capitalize {
   ""         => ""
 }
 
+test in_capitals {
+  "Nghaernarfon" => "NGHAERNARFON"
+  "Môn"          => "MÔN"
+  "dŵr tŷ ẁ ẅ ï" => "DŴR TŶ Ẁ Ẅ Ï"
+  "dw\u{302}r"   => "DW\u{302}R"
+  "’r"           => "’R"
+  "Straße"       => "STRAßE"
+  ""             => ""
+}
+
+test "capitals change nothing but the case of any character, and never its width" {
+  for code in 0..0x20000 {
+    c = Char.of(u32(code)) else continue
+    (given, capitals) = ("{c}", in_capitals("{c}"))
+    if capitals == given { continue }
+
+    // Unicode folds I to i, though it's also the capital of the Turkish ı.
+    expect unicode.fold_full(capitals) == unicode.fold_full(if c == 'ı' { "i" } else { given })
+    expect unicode.display_width(capitals) == unicode.display_width(given)
+  }
+}
+
 test is_all_capitals {
   "DVLA" => true
   "A487" => true

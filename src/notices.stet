@@ -117,7 +117,22 @@ fn fill_paragraph(
   welsh = welsh_line(paragraph.welsh, values, grammar, edit problems)
   english = english_line(paragraph.english, values, grammar)
   figures.require_same_hyphenated(welsh, english) catch problem { problems.push(problem) }
+
+  // This comes last, since grammar and the checks go by a word's case.
+  if paragraph.is_headline {
+    return Bilingual {
+      welsh: tokens.join(as_headline(welsh)),
+      english: tokens.join(as_headline(english)),
+    }
+  }
+
   Bilingual { welsh: tokens.join(welsh), english: tokens.join(english) }
+}
+
+// Protected names and figures keep their own case.
+fn as_headline(take line: List<Token>) -> List<Token> {
+  for edit token in line { token.respell(letters.in_capitals(token.text)) }
+  line
 }
 
 fn welsh_line(

@@ -456,3 +456,30 @@ test "any other lone letter is still a word" {
   )
   expect filled("place", "{before} \{x}", "Caernarfon") == "{welsh} / Caernarfon"
 }
+
+// Fills in a headline whose one field is x.
+fn headline(kind: Str, welsh: Str, english: Str, cell: Str) -> Text {
+  parsed = templates.parse("[t]\nx = {kind}\nheadline\ncy: {welsh}\nen: {english}")
+  result = example.fill(parsed.values()[0], Map.of_pairs([("x", "{cell}")]), example.tables())
+  :written([only]) = result else panic("{result}")
+  "{only.welsh} / {only.english}"
+}
+
+test "a headline is mutated, and then put in capitals" {
+  expect headline("place", `Cau ffordd yn[in] {x}`, `Road closure in {x}`, "Bangor; Bala")
+    == "CAU FFORDD YM MANGOR A'R BALA / ROAD CLOSURE IN BANGOR AND BALA"
+}
+
+test "a protected name keeps its own case in a headline, wherever it comes from" {
+  expect headline("place", `Ewch i {x}`, `Go to {x}`, "TESCO; Bangor")
+    == "EWCH I Tesco A BANGOR / GO TO Tesco AND BANGOR"
+  expect headline("place", `Tŷ Pawb, {x}`, `Tŷ Pawb, {x}`, "Bangor")
+    == "Tŷ Pawb, BANGOR / Tŷ Pawb, BANGOR"
+  expect headline("name", `Gwaith gan {x}`, `Works by {x}`, "McAlpine a'i fab")
+    == "GWAITH GAN McAlpine a'i fab / WORKS BY McAlpine a'i fab"
+}
+
+test "so does a word with a digit in it" {
+  expect headline("place", `{x}: rhif 12a, 50c tan 7yh`, `{x}: number 12a, 50p until 7pm`, "A487")
+    == "YR A487: RHIF 12a, 50c TAN 7yh / THE A487: NUMBER 12a, 50p UNTIL 7pm"
+}

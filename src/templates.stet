@@ -10,7 +10,7 @@ pub type Kind = place | phrase | name | date | time | item | quantity | number_o
 // wording.
 pub type Source = plain(Frozen<Paragraph>) | varying(Varying)
 
-pub data Varying { line: Int, welsh: List<Piece>, english: List<Piece> }
+pub data Varying { line: Int, welsh: List<Piece>, english: List<Piece>, is_headline: Bool }
 
 pub type Template { pub readonly fields: Map<Text, Kind>, pub readonly paragraphs: List<Source> }
   // Each slot has a field to fill it, and each field has a slot.
@@ -41,6 +41,8 @@ type Draft { fields: Map<Text, Kind> = Map(), paragraphs: List<Source> = [] }
   }
 
 data Line { number: Int, text: Text }
+
+fn Line.marks_headline(self) -> Bool { @text == "headline" }
 
 // Returns the templates by name.
 pub fn parse(text: Str) -> Map<Text, Template> {
@@ -79,6 +81,8 @@ fn read_lines(text: Str) -> List<Line> {
 
     if written[0].is_space() and not lines.is_empty() {
       lines[lines.size - 1].text.add(" {line.text}")
+    } else if line.marks_headline() and not written.starts_with(line.text) {
+      fail line.fault("a headline line can't be indented")
     } else {
       lines.push(line)
     }
@@ -92,16 +96,18 @@ fn template_name(line: Line) -> Text? {
 }
 
 fn parse_template(heading: Line, body: [Line]) -> Template {
+  require_headline_paragraphs(body)
   var draft = Draft {}, at = 0
   while at < body.size {
     line = body[at]
     if line.text.strip_prefix("cy:") is some(welsh) {
       english = body.get(at + 1)?.text.strip_prefix("en:")
         else fail line.fault("this Welsh has no en: line after it")
-      draft.add_paragraph(line, welsh.trim(), english.trim())
+      is_headline = at > 0 and body[at - 1].marks_headline()
+      draft.add_paragraph(line, welsh.trim(), english.trim(), is_headline)
       at += 2
     } else {
-      draft.add_field(line)
+      if not line.marks_headline() { draft.add_field(line) }
       at += 1
     }
   }
@@ -114,6 +120,15 @@ fn parse_template(heading: Line, body: [Line]) -> Template {
   }
 
   Template { fields: draft.fields, paragraphs: draft.paragraphs }
+}
+
+fn require_headline_paragraphs(body: [Line]) {
+  for at, line in body {
+    has_paragraph = body.get(at + 1) is some(next) and next.text.starts_with("cy:")
+    if line.marks_headline() and not has_paragraph {
+      fail line.fault("this headline has no cy: line after it")
+    }
+  }
 }
 
 fn Draft.add_field(edit self, line: Line) {
@@ -140,27 +155,41 @@ fn parse_kind(text: Str) -> Kind? {
   }
 }
 
-fn Draft.add_paragraph(edit self, line: Line, welsh: Str, english: Str) {
-  source = read_source(line, welsh, english, @fields) catch e { fail line.fault(e.message) }
+fn Draft.add_paragraph(edit self, line: Line, welsh: Str, english: Str, is_headline: Bool) {
+  source = read_source(line, welsh, english, @fields, is_headline) catch e {
+    fail line.fault(e.message)
+  }
+
   @paragraphs.push(source)
 }
 
-fn read_source(line: Line, welsh: Str, english: Str, fields: Map<Text, Kind>) -> Source {
+fn read_source(
+  line: Line,
+  welsh: Str,
+  english: Str,
+  fields: Map<Text, Kind>,
+  is_headline: Bool,
+) -> Source {
   (ours, theirs) = (passages.parse(welsh, fields), passages.parse(english, fields))
   if passages.is_plain(ours) and passages.is_plain(theirs) {
-    return :plain(Frozen.of(read_paragraph(welsh, english, fields)))
+    return :plain(Frozen.of(read_paragraph(welsh, english, fields, is_headline)))
   }
 
   passages.check(ours, theirs, fields)
-  :varying(Varying { line: line.number, welsh: ours, english: theirs })
+  :varying(Varying { line: line.number, welsh: ours, english: theirs, is_headline })
 }
 
 // Reads a paragraph that has no passage or choice, as it was written or as a row worded it.
-pub fn read_paragraph(welsh: Str, english: Str, fields: Map<Text, Kind>) -> Paragraph {
+pub fn read_paragraph(
+  welsh: Str,
+  english: Str,
+  fields: Map<Text, Kind>,
+  is_headline: Bool,
+) -> Paragraph {
   claim if succeeds { is_fillable(result, fields) }
 
   if welsh.is_empty() or english.is_empty() { fail Mistake { message: "one language is blank" } }
-  paragraph = Paragraph.parse(welsh, english)
+  paragraph = Paragraph.parse(welsh, english, is_headline)
   for part in paragraph.welsh {
     if part is :slot(slot) and not fields.has(slot.field) {
       fail Mistake { message: "there's no field named {slot.field} above" }

@@ -111,3 +111,47 @@ test "a choice has two forms, or three for a noun in Welsh, and its field's numb
     expect found == if count == 2 { "" } else { "3: the choice on x has to have two forms" }
   }
 }
+
+// Says which of the template's paragraphs are headlines.
+fn headlines(text: Str) -> List<Bool> {
+  parse(text).values()[0].paragraphs.map(source => match source {
+    :plain(paragraph) => paragraph.is_headline
+    :varying(varying) => varying.is_headline
+  })
+}
+
+test "a headline line marks just the paragraph after it" {
+  marked: List<Bool> = [each(false, true), each(false, true), each(false, true)]
+  mark = each("headline\n", "headline \r\n", "headline\n# note\n\n")
+  wording = each(`{x}`, `{x? {x}}`)
+  paragraphs =
+    marked.map(is_marked => "{if is_marked { mark } else { "" }}cy: {wording}\nen: {wording}\n")
+  expect headlines("[a]\nx = place\n{paragraphs.join("")}") == marked
+}
+
+test "a headline line with no paragraph after it stops the run at that line" {
+  rest = each(
+    "",
+    "\n# note\n",
+    "\n[b]\ncy: a\nen: a",
+    "\nx = date\ncy: \{x}\nen: \{x}",
+    "\nheadline\ncy: a\nen: a",
+    "\nen: a",
+  )
+  before = each("\n\n", "cy: a\nen: a\n", "cy: a\n\n")
+  expect fault("[a]\n{before}headline{rest}") == "4: this headline has no cy: line after it"
+}
+
+test "an indented headline continues the line before" {
+  expect parse("[a]\ncy: un\nen: a\n{each(" ", "\t")}headline\ncy: b\nen: b")
+    == parse("[a]\ncy: un\nen: a headline\ncy: b\nen: b")
+}
+
+test "no other line is taken for a headline line" {
+  expect headlines("[a]\nheadline = name\ncy: \{headline}\nen: \{headline}") == [false]
+  expect fault("[a]\n{each("Headline", "headline:", "headline\n  news")}\ncy: a\nen: a")
+    == "2: expected cy:, or a field such as \"town = place\""
+  expect fault("headline\n[a]\ncy: a\nen: a") == "1: expected a name, such as [road-closure]"
+  expect fault("[a]\ncy: a\nen: a\n\u{a0}headline\ncy: b\nen: b")
+    == "4: a headline line can't be indented"
+}

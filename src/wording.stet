@@ -16,6 +16,7 @@ pub type Paragraph {
   pub readonly welsh: List<Part>,
   pub readonly english: List<Part>,
   pub readonly uneven_fields: List<Text>,  // those whose units differ, if they hold a figure
+  pub readonly is_headline: Bool,
 }
   // Neither language has a field that the other lacks.
   claim every part in @welsh {
@@ -31,7 +32,7 @@ pub fn has_field(parts: [Part], field: Str) -> Bool {
   parts.any(part => part is :slot(slot) and slot.field == field)
 }
 
-pub fn Paragraph.parse(welsh_text: Str, english_text: Str) -> Paragraph {
+pub fn Paragraph.parse(welsh_text: Str, english_text: Str, is_headline: Bool = false) -> Paragraph {
   welsh = parse_parts(welsh_text)
   english = parse_parts(english_text)
   require_fields(welsh, english, "English")
@@ -52,7 +53,7 @@ pub fn Paragraph.parse(welsh_text: Str, english_text: Str) -> Paragraph {
   uneven_fields = slots(welsh)
     .map(slot => slot.field)
     .filter(field => not are_alike(figures_in(welsh, field, "1"), figures_in(english, field, "1")))
-  Paragraph { welsh, english, uneven_fields }
+  Paragraph { welsh, english, uneven_fields, is_headline }
 }
 
 // Holds the notice back if this value would be a different figure in each language, as 50 would in
