@@ -1,4 +1,5 @@
 // Compares generated templates with their chosen wording, written out as the translator would.
+import unicode
 import ./batch { Sheet }
 import ./example
 import ./grammar { Grammar }
@@ -157,6 +158,50 @@ test "a row gets just what its wording would give by hand, or is held if that's 
       } else {
         expect outcome is :held(_)
       }
+    }
+  }
+}
+
+// A comment stands in for each headline line that's left out, so that no line's number changes.
+fn with_headlines(paragraphs: [List<Node>], is_headline: [Bool]) -> Text {
+  var lines = List<Text>()
+  for at, nodes in paragraphs {
+    lines.push(if is_headline[at] { "headline\n" } else { "#\n" })
+    lines.push("cy: {as_template(nodes, true)}\nen: {as_template(nodes, false)}\n")
+  }
+
+  template(Field.all, lines)
+}
+
+// Tesco is the one protected name in these rows.
+fn retyped(text: Str) -> Text { unicode.upper(text).replace("TESCO", "Tesco") }
+
+test "a headline changes its own letters' case, and no other paragraph or held row" (
+  nodes: Nodes,
+  is_headline: [Bool; 3],
+) {
+  set_time_limit(120s)
+
+  paragraphs: List<List<Node>> = [
+    [:passage(:town, [], none)] + nodes,
+    [:words(:inside), :slot(:town)],
+    [:passage(:bin, [:words(:article), :slot(:bin), :words(:adjective)], none)],
+  ]
+  grammar = example.tables()
+  for town in ["", "Nefyn", "Caernarfon", "Bala; Tesco; Bangor"] {
+    for bin in Bin.all {
+      row = Row { town, bin }
+      var expected = merged(with_headlines(paragraphs, [false; 3]), row, grammar)
+      if edit expected is :written(all) {
+        kept = [0, 1, 2].filter(at => by_hand(paragraphs[at], row, true) != "")
+        for at, edit both in all {
+          if not is_headline[kept[at]] { continue }
+          both.welsh = retyped(both.welsh)
+          both.english = retyped(both.english)
+        }
+      }
+
+      expect merged(with_headlines(paragraphs, is_headline), row, grammar) == expected
     }
   }
 }
