@@ -26,8 +26,8 @@ known = [(f"Fort {ending}", "Bala") for ending in endings[:10_000]]
 unknown = [(f"Nowhere {ending}", "Bala") for ending in endings[:10_000]]
 result = run(known + unknown)
 assert result.returncode == 1, result.stderr[:500]
-assert result.stdout.count("Cau ffordd yng Nghaer ") == 10_000
-assert "Nowhere" not in result.stdout
+assert result.stdout.count("CAU FFORDD YNG NGHAER ") == 10_000
+assert "nowhere" not in result.stdout.lower()
 assert result.stderr.count("give its Welsh in places.csv") == 10_000
 
 result = run([("Bangor", ";".join(f"Fort {ending}" for ending in endings))])

@@ -1,5 +1,5 @@
 # Each template begins with its name, and then says what each of its fields holds.
-# Each Welsh paragraph is followed by its English.
+# Each Welsh paragraph is followed by its English. A headline is printed in capitals.
 
 [road-closure]
 road = place
@@ -11,6 +11,7 @@ from = time
 until = time
 diversion = place
 
+headline
 cy: Cau ffordd yn[in] {town}
 en: Road closure in {town}
 
@@ -33,6 +34,7 @@ start = date
 allowance = quantity
 weeks = number of weeks
 
+headline
 cy: Newid i gasgliadau yn[in] {town}
 en: Change to collections in {town}
 

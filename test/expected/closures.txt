@@ -1,5 +1,5 @@
 ===================================================================================================
-Cau ffordd ym Mangor                             | Road closure in Bangor
+CAU FFORDD YM MANGOR                             | ROAD CLOSURE IN BANGOR
                                                  |
 Bydd Ffordd Caergybi ar gau ddydd Llun 1 Mawrth  | Holyhead Road will be closed on Monday 1 March
 2027 rhwng 07:00 a 18:00 oherwydd gwaith         | 2027 between 07:00 and 18:00 because of water
@@ -11,7 +11,7 @@ wybodaeth.                                       | information.
 ===================================================================================================
 
 ===================================================================================================
-Cau ffordd ym Mhorthmadog                        | Road closure in Porthmadog
+CAU FFORDD YM MHORTHMADOG                        | ROAD CLOSURE IN PORTHMADOG
                                                  |
 Bydd yr A487 ar gau ddydd Mawrth 9 Mawrth 2027   | The A487 will be closed on Tuesday 9 March 2027
 rhwng 06:30 ac 11:00 oherwydd gwaith ailwynebu   | between 06:30 and 11:00 because of resurfacing
@@ -22,7 +22,7 @@ Ffoniwch 01632 960123 am ragor o wybodaeth.      | Call 01632 960123 for more in
 ===================================================================================================
 
 ===================================================================================================
-Cau ffordd yng Nghaernarfon                      | Road closure in Caernarfon
+CAU FFORDD YNG NGHAERNARFON                      | ROAD CLOSURE IN CAERNARFON
                                                  |
 Bydd Stryd y Castell ar gau ddydd Sul 14 Mawrth  | Castle Street will be closed on Sunday 14 March
 2027 drwy'r dydd oherwydd gwaith atgyweirio      | 2027 all day because of bridge repairs.

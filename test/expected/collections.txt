@@ -1,5 +1,5 @@
 ===================================================================================================
-Newid i gasgliadau yng Nghaernarfon              | Change to collections in Caernarfon
+NEWID I GASGLIADAU YNG NGHAERNARFON              | CHANGE TO COLLECTIONS IN CAERNARFON
                                                  |
 O ddydd Llun 5 Ebrill 2027 ymlaen, byddwn yn     | From Monday 5 April 2027, we will collect the
 casglu'r gert werdd ar ddydd Mercher yn hytrach  | green cart on Wednesday instead of Monday.
@@ -13,7 +13,7 @@ yn fwy nag arfer allan.                          | bags more than usual.
 ===================================================================================================
 
 ===================================================================================================
-Newid i gasgliadau yn y Bala                     | Change to collections in Bala
+NEWID I GASGLIADAU YN Y BALA                     | CHANGE TO COLLECTIONS IN BALA
                                                  |
 O ddydd Llun 12 Ebrill 2027 ymlaen, byddwn yn    | From Monday 12 April 2027, we will collect the
 casglu'r blychau glas ar ddydd Iau yn hytrach    | blue boxes on Thursday instead of Friday.
