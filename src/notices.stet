@@ -131,6 +131,11 @@ fn fill_paragraph(
 
 // Protected names and figures keep their own case.
 fn as_headline(take line: List<Token>) -> List<Token> {
+  claim tokens.keeps_protected(old line, result)
+  claim every at, token in old line {
+    result[at].text == if token.is_protected { token.text } else { letters.in_capitals(token.text) }
+  }
+
   for edit token in line { token.respell(letters.in_capitals(token.text)) }
   line
 }
