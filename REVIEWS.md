@@ -76,3 +76,88 @@ Headlines:
   "Tesco'S CAR PARK CLOSED", and "Pontio YM MANGOR" where pontio is just the word for bridging.
 - **Should an indented `headline` after a blank line stop the run?** As the ticket asks, it continues
   the paragraph before, so one stray space prints "Road closure in Bangor. headline".
+
+## 2027-01-08, second review, at 5c0fedf
+
+The code hasn't changed since the review above, so its bugs stand. Read all of the program again, and
+tried senses, amounts of money, articles in names, adjectives of several words, and tables in which
+two entries resemble each other. Also tried CR line ends, UTF-16, Windows-1252, repeated columns,
+terminal escapes, 8,000 random templates (no panic), a list of 5,000 streets, and 100,000 held rows.
+No run took over 2 s, and reading the files went right each time.
+
+### Bugs, worst first
+Each uses the example's tables, with any rows that are named added. In each the notice is written,
+with no warning and exit code 0.
+
+1. **A sense that triggers.csv doesn't give is guessed at.** Add `ei,,soft,` to triggers.csv. Use
+   `cy: Rhowch ei[her] {x} allan` and `en: Put her {x} out`, with the item `cart`.
+   - Right: held, since no row says what "ei" does in that sense (NOTES.md rule 4, and README.md's "A
+     blank cell is a fact that wasn't supplied"). It is held if the row is `ei,his,soft,`.
+   - Got: "Rhowch ei gert allan", which is *his* cart, beside "Put her cart out". Hers is "ei chert".
+
+2. **The word before an amount of money doesn't suit it.** `cy: tua {fee}` and `en: about {fee}`,
+   with the name `£11`.
+   - Right: "tuag £11", as `11` gives "tuag 11". And `£80` is held, as `80` is, since numbers.csv
+     doesn't say how it's read aloud. NOTES.md makes the £ part of the figure, and not punctuation.
+   - Got: "tua £11" and "tua £80". Likewise "rhwng £5 a £8", for "ac £8". `tua £{fee}` does the same,
+     and `tuag £{fee}` gives "tuag £5", so neither spelling is right for every row.
+
+3. **Two different listed places pass as the same.** Add `Borth,Y Borth` and `Porth,Y Porth` to
+   places.csv. Use `cy: Ar gau yn y Borth` and `en: Closed in Porth`.
+   - Right: held. README.md says that fixed wording has to name the same listed places in both
+     languages, and "y Borth" is Borth, just as it's listed. Porth would be "yn y Porth".
+   - Got: "Ar gau yn y Borth" beside "Closed in Porth".
+
+4. **An adjective that's joined to the data's own adjective neither agrees nor holds the notice.**
+   `cy: y {x} neu gwyn` and `en: the white or {x}`, with the item `green cart`.
+   - Right: held, as README.md says of one that's joined on by a comma, "a", "ac" or "neu".
+     `y {x} gwyrdd neu gwyn` is held for `cart`. The Welsh would be "y gert werdd neu wen".
+   - Got: "y gert werdd neu gwyn". `y {x}, gwyn neu du` gives "y gert werdd, gwyn neu du".
+
+5. **A protected name's article is doubled.** Add `Y Lolfa` to protected.csv. Use `cy: Ewch i'r {x}`
+   and `en: Go to {x}`, with that as the place.
+   - Right: held, as it is if Y Lolfa is in places.csv instead: "begins a name that templates.txt has
+     already put the article before".
+   - Got: "Ewch i'r Y Lolfa". With the name `Yr Urdd`, `gan y {x}` gives "gan yr Yr Urdd".
+
+6. **A listed adjective with a hyphen or a space doesn't agree in a template.** Add
+   `off-white,llwyd-wyn,llwyd-wen,llwyd-wynion` to adjectives.csv. Use `cy: y {x} llwyd-wyn` and
+   `en: the off-white {x}`, with the items `cart` and `boxes`.
+   - Right: "y gert lwyd-wen" and "y blychau llwyd-wynion", as the items `off-white cart` and
+     `off-white boxes` give. NOTES.md says that a listed adjective after an inserted noun agrees.
+   - Got: "y gert lwyd-wyn" and "y blychau llwyd-wyn". "melyn golau" misses its listed plural too.
+
+7. **An initial Y is taken for the article.** Add `Y.M.C.A.,Y.M.C.A.` to places.csv. Use
+   `cy: Ewch i {x}` and `en: Go to {x}`, with that as the place.
+   - Right: the name is printed whole, or asked about as an abbreviation.
+   - Got: "Ewch i'r.M.C.A." beside "Go to Y.M.C.A.". After "ger" it's "ger y.M.C.A.".
+
+8. **One protected name is printed as another.** Add `Spar` and then `SPAR` to protected.csv. Use
+   `cy: Ar gau ger {x}` and `en: Closed near {x}`, with the place `SPAR`.
+   - Right: "SPAR", or held as a value that could be two entries (NOTES.md rules 3 and 6).
+   - Got: "Spar" in both languages. So adding TESCO after Tesco, to get it into a headline, still
+     gives "AR GAU GER Tesco".
+
+### Gaps for the owner to decide
+Each of these was seen in a written notice, and isn't in the list above.
+
+The languages can disagree, or mislead:
+- **Should a name that's only in the Welsh be asked about?** "ger Tesco" passes beside "near Lidl".
+  So does "yn Nefyn" beside "in Harlech", if they're unlisted or their Welsh is blank.
+- **Should labels and short days be compared?** "Dilynwch Lwybr A" passes beside "Follow Route B", and
+  "Llun–Gwener" beside "Mon–Sat".
+- **Should a phrase of just "Mawrth" be held?** It's also short for Tuesday. As the example's
+  `old day` it gives "on Wednesday instead of March", while "Llun" is held.
+- **Should "extra large" be held?** In the example, `2 extra large bags` gives "dwy sach fawr
+  ychwanegol", which is two more large bags, and not two very large ones.
+- **Should an adjective after a list be held?** For `bin; cart`, `y {x} gwyn` gives "y bin a chert
+  wen", where only the cart is white, beside "the white bin and cart".
+
+The wording can be wrong, and isn't held:
+- **Should a blank `forms` cell be a missing fact?** With yn's left blank, it's "yn Mangor". One test
+  takes that blank for "only one form", but README.md says that any blank wasn't supplied.
+- **Should an exception be able to name a whole place?** `Pen,Pen`, which is the way to stop Pen-bre
+  mutating, also gives "yn Pen-y-groes".
+- **Should a doubled English "the" be held?** `The {road}` gives "The the A487" in the example.
+- **Should a protected name count inside a listed place?** If a pub called Y Castell is protected,
+  a headline has "CAU STRYD y Castell".
