@@ -661,3 +661,17 @@ test "a headline line before a template's name or a field stops the run" with sc
     }
   })
 }
+
+test "an indented line after a comment or a blank line stops the run" with scenarios {
+  start = "[t]\nx = place\n\ncy: Cau ffordd\n  yn[in] \{x}.\nen: Road closure in \{x}.\n"
+  rest = each(
+    "# cy: Bydd y bysiau yn rhedeg\n  fel arfer.\n# en: Buses will run\n  as usual.\n",
+    "\n  headline\ncy: Diolch\nen: Thank you\n",
+  )
+  run_with(start + rest, "t,Bangor", ran => {
+    expect ran == CommandResult {
+      exit_code: 2,
+      stderr: "notices: templates.txt, line 8: an indented line can't follow a comment or a blank line\n",
+    }
+  })
+}
