@@ -53,6 +53,45 @@ test "indenting a comment or a paragraph stops the run at that line, wherever it
     == "{at + 1}: a line that begins with #, cy: or en: can't be indented"
 }
 
+type Filler = comment | blank | spaces | indented
+
+test "a paragraph is its own line and the indented ones straight below, or the run stops" (
+  welsh: List<Filler>,
+  english: List<Filler>,
+) {
+  indent = each(" ", "\t")
+  var lines: List<Text> = ["[a]"], typed = "[a]", stray: Int? = none
+  for (start, fillers) in [("cy: un", welsh), ("en: one", english)] {
+    lines.push(start)
+    typed.add("\n{start}")
+    for at, filler in fillers {
+      lines.push(match filler {
+        :comment => "# note"
+        :blank => ""
+        :spaces => indent
+        :indented => "{indent}more"
+      })
+
+      if filler is not :indented { continue }
+      typed.add(" more")
+      if stray is none and fillers[..at].any(above => above != :indented) { stray = lines.size }
+    }
+  }
+
+  if stray is some(line) {
+    expect parse(lines.join("\n")) fails Fault { line: found, .. } and found == line
+  } else {
+    expect parse(lines.join("\n")) == parse(typed)
+  }
+}
+
+test "that's so for any kind of line, however it's indented" {
+  (before, gap) = (each("", "[a]\n", "[a]\ncy: un\n"), each("# note\n", "\n"))
+  line = each(" ", "\u{a0}", "\u{200b} ") + each("[b]", "x = date", "more")
+  expect fault("{before}{gap}{line}\nen: one")
+    == "{before.count("\n") + 2}: an indented line can't follow a comment or a blank line"
+}
+
 test "a continued line may have those marks further on" {
   rest = each("rhif #1", "open: 9", "cyn: 9", "a cy: b")
   expect parse("[a]\ncy: un\n  {rest}\nen: {rest}") == parse("[a]\ncy: un {rest}\nen: {rest}")
