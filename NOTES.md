@@ -21,6 +21,7 @@
 9. A headline differs from the same paragraph without its `headline` line only in the case of its
    letters.
 10. Making a paragraph a headline never changes another paragraph, or which rows are held.
+11. An indented line is never joined to anything but the line straight above it.
 
 ## Other rules
 - Dates and times are written as "dydd Llun 1 Mawrth 2027" and "08:30".

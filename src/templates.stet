@@ -1,4 +1,5 @@
 // Reads templates.txt.
+import unicode
 import ./passages { Piece }
 import ./tables { Fault }
 import ./wording { Mistake, Paragraph }
@@ -66,17 +67,25 @@ fn Line.fault(self, message: Str) -> Fault {
   Fault { file: "templates.txt", line: @number, message }
 }
 
-// Drops comments and blank lines, and joins an indented line to the one before.
+// Drops comments and blank lines, and joins an indented line to the one straight above it.
 fn read_lines(text: Str) -> List<Line> {
-  var lines = List<Line>()
+  var lines = List<Line>(), last_dropped: Int? = none
   for index, written in tables.visible(text).lines() {
     line = Line { number: index + 1, text: tables.tidy(written) }
-    if line.text.is_empty() or written.starts_with("#") { continue }
+    if line.text.is_empty() or written.starts_with("#") {
+      last_dropped = line.number
+      continue
+    }
+
     if line.text.has_controls() { fail line.fault("the line has a control character in it") }
     if ["#", "cy:", "en:"].any(
       mark => line.text.starts_with(mark) and not written.starts_with(mark)
     ) {
       fail line.fault("a line that begins with #, cy: or en: can't be indented")
+    }
+
+    if last_dropped == line.number - 1 and not written.starts_with(unicode.trim(written)) {
+      fail line.fault("an indented line can't follow a comment or a blank line")
     }
 
     if written[0].is_space() and not lines.is_empty() {

@@ -7,7 +7,7 @@ test "the example is read" {
 }
 
 test "an indented line continues the one before" {
-  expect parse("[a]\r\ncy: un\r\n# note\r\n  dau\r\nen: x") == parse("[A]\ncy: un dau\nen: x")
+  expect parse("[a]\r\ncy: un\r\n  dau\r\n# note\r\nen: x") == parse("[A]\ncy: un dau\nen: x")
 }
 
 expect parse("\u{feff}# note\n[a]\ncy: un\nen: x") == parse("[a]\ncy: un\nen: x")
