@@ -675,3 +675,18 @@ test "an indented line after a comment or a blank line stops the run" with scena
     }
   })
 }
+
+test "\"the march\" isn't March, and The Valley isn't Valley" with scenarios {
+  templates = template("why", "phrase", `Ar gau oherwydd {x}.`, `Closed because of {x}.`)
+    + template("near", "place", `Ar gau ger {x}.`, `Closed near {x}.`)
+  rows = "why,the march\nnear,The Valley\nnear,Valley\nnear,A487\nnear,the Bridge\nnear,Bridge"
+  run_with(templates, rows, places: "Valley,Y Fali\nBridge,Pont\nthe Bridge,y Bont", check: ran => {
+    expect printed(ran) == [
+      "Ar gau ger y Fali. | Closed near Valley.",
+      "Ar gau ger yr A487. | Closed near the A487.",
+      "Ar gau ger y Bont. | Closed near the Bridge.",
+    ]
+    expect ran.exit_code == 1 and ran.stderr.contains("(lines 2, 3, 7)")
+    expect ran.stderr.contains("the march: give its Welsh in phrases.csv")
+  })
+}
