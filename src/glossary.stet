@@ -8,6 +8,14 @@ pub data Entry { english: Text, welsh: Text }
 // How the advice shows an entry that shares its name, and how the data may then give it.
 fn Entry.as_choice(self) -> Text { "{@welsh} ({@english})" }
 
+// A reader would take the name for this entry. It may leave out a "the", but can't add one.
+spec fn Entry.is_called(self, name: Str) -> Bool {
+  tables.key(@english) == tables.key(name)
+    or tables.key(@english) == "the " + tables.key(name)
+    or tables.key(@welsh) == tables.key(name)
+    or tables.key(@as_choice()) == tables.key(name)
+}
+
 pub type Glossary {
   file: Text,
   by_english: Map<Text, List<Entry>>,
@@ -46,6 +54,8 @@ pub fn Glossary.find(self, name: Str) -> Entry {
       or filed(@by_welsh, tables.key(name)).has(result)
       or filed(@by_choice, tables.key(name)).has(result)
   }
+
+  claim if succeeds { result.is_called(name) }
 
   // No other entry has that name, in either language, or is shown just so as a choice.
   claim if succeeds {

@@ -135,6 +135,28 @@ test "a value gives the one entry that it could mean, or lists them all" (
   }
 }
 
+test "a value may leave out its entry's \"the\", but can't add one" {
+  (kind, file) = each((Kind.place, "places.csv"), (Kind.phrase, "phrases.csv"))
+
+  // Each row is missing, has no Welsh, or is whole.
+  (bare, with_the) = (each("", "Hill,", "Hill,Bryn"), each("", "The Hill,", "The Hill,Yr Allt"))
+  grammar = example.edited(file, "english,welsh\n", "english,welsh\n{bare}\n{with_the}\n")
+  for value in ["Hill", "hill", "the Hill", "THE HILL", "the the Hill", "the Bryn"] {
+    meant: List<Text> = match value.lower_ascii() {
+      "hill" => [bare, with_the]
+      "the hill" => [with_the]
+      else => []
+    }
+
+    if meant.filter(row => row != "") is [only] and not only.ends_with(",") {
+      phrase = of_value(kind, value, grammar)
+      expect "{tokens.join(phrase.english)},{tokens.join(phrase.welsh)}" == only
+    } else {
+      expect of_value(kind, value, grammar) fails :query(_, _)
+    }
+  }
+}
+
 test "protecting a name doesn't choose between the places that have it" {
   (row, other) = each(("Galeri,Galeri", "Gallery,Galeri"), ("Galeri,", "Gallery,Galeri"))
   both = example.edited("places.csv", "Mold,", "{row}\n{other}\nMold,")
