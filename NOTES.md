@@ -11,8 +11,8 @@
 1. The Welsh and the English state the same dates, places and quantities, whichever wording is chosen.
 2. A letter pair, such as ll or ch, is one letter: Chwilog never becomes Ghwilog.
 3. A protected name is never altered, even in a headline.
-4. A notice that needs a fact which the translator didn't supply is held back, in both languages.
-   The program never guesses.
+4. A notice that needs a fact which the translator didn't supply, such as an entry, a sense or a
+   reading, is held back, in both languages. The program never guesses.
 5. No notice goes missing: each row of the data is either written or listed as held back.
 6. A value that could mean two of the translator's entries is never guessed at.
 7. Every value that a row gives for its template's fields is in both languages of its notice, or the

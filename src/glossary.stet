@@ -23,18 +23,28 @@ pub type Glossary {
   by_choice: Map<Text, List<Entry>>,
   untranslated: Set<Text> = Set(),  // so that one isn't taken for another of the same name
 }
+  // Each entry is filed under its own words.
+  claim every key, entries in @by_english {
+    every entry in entries { tables.key(entry.english) == key }
+  }
+  claim every key, entries in @by_welsh {
+    every entry in entries { tables.key(entry.welsh) == key }
+  }
+  claim every key, entries in @by_choice {
+    every entry in entries { tables.key(entry.as_choice()) == key }
+  }
 
 pub fn Glossary.parse(file: Str, text: Str) -> Glossary {
   var glossary = Glossary { file, by_english: Map(), by_welsh: Map(), by_choice: Map() }
   for row in tables.read(file, text, ["english", "welsh"]) {
     english = row.required("english")
     welsh = row.optional("welsh") else {
-      glossary.untranslated.add(english_key(english))
+      glossary.untranslated.add(tables.key(english))
       continue
     }
 
     entry = Entry { english, welsh }
-    glossary.by_english.get_or_insert(english_key(english), []).push_unique(entry)
+    glossary.by_english.get_or_insert(tables.key(english), []).push_unique(entry)
     glossary.by_welsh.get_or_insert(tables.key(entry.welsh), []).push_unique(entry)
     glossary.by_choice.get_or_insert(tables.key(entry.as_choice()), []).push_unique(entry)
   }
@@ -42,15 +52,24 @@ pub fn Glossary.parse(file: Str, text: Str) -> Glossary {
   glossary
 }
 
-fn english_key(english: Str) -> Text { tables.key(english).trim_prefix("the ") }
+// The data may leave out an entry's "the", so A487 finds "the A487".
+fn Glossary.in_english(self, name: Str) -> List<Entry> {
+  key = tables.key(name)
+  filed(@by_english, key) + filed(@by_english, "the " + key)
+}
+
+fn Glossary.lacks_welsh(self, name: Str) -> Bool {
+  key = tables.key(name)
+  @untranslated.has(key) or @untranslated.has("the " + key)
+}
 
 // Two entries may share a name, as the two Newports do, or one's English may be the other's Welsh.
 // The data then has to say which is meant.
 pub fn Glossary.find(self, name: Str) -> Entry {
   // It's the table's one entry for that name. A blank, a gap or a choice is never guessed at.
-  claim if @untranslated.has(english_key(name)) { fails }
+  claim if @lacks_welsh(name) { fails }
   claim if succeeds {
-    filed(@by_english, english_key(name)).has(result)
+    @in_english(name).has(result)
       or filed(@by_welsh, tables.key(name)).has(result)
       or filed(@by_choice, tables.key(name)).has(result)
   }
@@ -59,7 +78,7 @@ pub fn Glossary.find(self, name: Str) -> Entry {
 
   // No other entry has that name, in either language, or is shown just so as a choice.
   claim if succeeds {
-    every entry in filed(@by_english, english_key(name)) { entry == result }
+    every entry in @in_english(name) { entry == result }
   }
 
   claim if succeeds {
@@ -75,16 +94,14 @@ pub fn Glossary.find(self, name: Str) -> Entry {
   claim if succeeds { figures.are_same(result.welsh, result.english) }
 
   entries = @named(name)
-  if entries.is_empty() or @untranslated.has(english_key(name)) {
-    fail Problem.query(name, :translation(@file))
-  }
+  if entries.is_empty() or @lacks_welsh(name) { fail Problem.query(name, :translation(@file)) }
 
   only_entry(name, entries)
 }
 
 // Returns true if several rows have this name, even if one has no Welsh yet.
 pub fn Glossary.is_shared(self, name: Str) -> Bool {
-  @named(name).size > if @untranslated.has(english_key(name)) { 0 } else { 1 }
+  @named(name).size > if @lacks_welsh(name) { 0 } else { 1 }
 }
 
 // Two choices may differ only in case, so one that's given exactly comes before the others.
@@ -95,7 +112,7 @@ fn Glossary.named(self, name: Str) -> List<Entry> {
     chosen.retain(entry => entry.as_choice() == name)
   }
 
-  Set.of(filed(@by_english, english_key(name)) + filed(@by_welsh, key) + chosen).keys()
+  Set.of(@in_english(name) + filed(@by_welsh, key) + chosen).keys()
 }
 
 fn filed(index: Map<Text, List<Entry>>, key: Str) -> [Entry] { index.get(key) else [] }
@@ -115,10 +132,10 @@ pub fn Glossary.find_spelled(self, english: Str) -> Entry {
 
 // Returns the entries that have just this English. If there are none, its case doesn't matter.
 pub fn Glossary.spelled(self, english: Str) -> List<Entry> {
-  entries = @by_english.get(english_key(english)) else return []
+  entries = @by_english.get(tables.key(english)) else return []
   exact = entries.filter(entry => entry.english == english)
-  if not exact.is_empty() or @untranslated.has(english_key(english)) { return exact }
-  entries.filter(entry => tables.key(entry.english) == tables.key(english))
+  if not exact.is_empty() or @lacks_welsh(english) { return exact }
+  entries
 }
 
 fn only_entry(name: Str, entries: [Entry]) -> Entry {
