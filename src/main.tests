@@ -690,3 +690,23 @@ test "\"the march\" isn't March, and The Valley isn't Valley" with scenarios {
     expect ran.stderr.contains("the march: give its Welsh in phrases.csv")
   })
 }
+
+test "the word before money suits its amount" with scenarios {
+  templates = template("cell", "name", `Y gost: tua {x}.`, `The cost: about {x}.`)
+    + template("sign", "name", `Y gost: tuag £{x}.`, `The cost: about £{x}.`)
+    + template("range", "name", `Rhwng £5 a {x}.`, `Between £5 and {x}.`)
+  rows = "cell,£11\ncell,£5\ncell,£80\ncell,€11m\nsign,5\nsign,11.50\nsign,80\nrange,£20\nrange,£8"
+  run_with(templates, rows, ran => {
+    expect printed(ran) == [
+      "Y gost: tuag £11. | The cost: about £11.",
+      "Y gost: tua £5. | The cost: about £5.",
+      "Y gost: tuag €11m. | The cost: about €11m.",
+      "Y gost: tua £5. | The cost: about £5.",
+      "Y gost: tuag £11.50. | The cost: about £11.50.",
+      "Rhwng £5 ac £20. | Between £5 and £20.",
+      "Rhwng £5 ac £8. | Between £5 and £8.",
+    ]
+    expect ran.exit_code == 1 and ran.stderr.contains("(lines 4, 8)")
+    expect ran.stderr.contains("80: say in numbers.csv how it's read aloud")
+  })
+}
