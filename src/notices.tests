@@ -1,5 +1,6 @@
 import ./example
 import ./templates
+import ./tables
 
 // Fills in a paragraph whose one field is x.
 fn outcome(kind: Str, welsh: Str, cell: Str, grammar: Grammar = example.tables()) -> Outcome {
@@ -342,6 +343,55 @@ test "so is one that the wording joins to others with hyphens" {
   is_written = example.fill(by_name.values()[0], cells, example.tables()) is :written(_)
   typed = [welsh, english].map(way => way.replace(`{x}`, "27").replace(`{y}`, "8"))
   expect is_written == figures.are_same(typed[0], typed[1])
+}
+
+test "the word before money is treated just as it is before the bare figure" {
+  grammar = Grammar.load(
+    name => example.file(name) + match name {
+      "protected.csv" => "Bloc A\n"
+      "exceptions.csv" => "a 90,ac 90,\n"
+      else => ""
+    }
+  )
+
+  (sign, ending) = each(("£", ""), ("€", "m"), ("$", "bn"))
+  slot = each(`{x}`, `{x:soft}`)
+  for before in [
+    "tua", "Tuag", "A", "am a", "y", "i'r", "yn[in]", "yn", "i", "trwy", "Llwybr A", "Bloc A",
+    "tua:",
+  ] {
+    for figure in ["2", "8", "11.50", "15", "80", "90", "1,200"] {
+      var expected = outcome("name", "{before} {slot}", figure, grammar)
+      money = sign + figure + ending
+      if edit expected is :written([only]) {
+        only = Bilingual { welsh: only.welsh.replace(figure, money), english: money }
+      }
+
+      expect outcome("name", "{before} {slot}", money, grammar) == expected
+
+      signed = templates.parse("[t]\nx = name\ncy: {before} {sign}{slot}\nen: {sign}\{x}")
+      expect example.fill(signed.values()[0], Map.of_pairs([("x", figure + ending)]), grammar)
+        == expected
+    }
+  }
+}
+
+test "so is a list's \"a\", and the last word of another field" {
+  grammar = example.edited("places.csv", "Mold,", "£11 zone,£11 y dydd\nAbout,Tua\nMold,")
+  expect outcome("place", `{x}`, "Bangor; £11 zone", grammar)
+    == :written([Bilingual { welsh: "Bangor ac £11 y dydd", english: "Bangor and £11 zone" }])
+
+  text = "[t]\nx = name\ntown = place\ncy: \{town} £\{x}\nen: \{town} £\{x}"
+  cells: Map<Text, Text> = Map.of_pairs([("x", "11"), ("town", "About")])
+  expect templates.parse(text) fails tables.Fault { line: 4, .. }
+  chosen = templates.parse(text.replace_first(`£{x}`, `£{x:none}`))
+  expect example.fill(chosen.values()[0], cells, grammar)
+    == :written([Bilingual { welsh: "Tua £11", english: "About £11" }])
+}
+
+test "money needs both a sign and a figure" {
+  expect filled("name", `tuag {x}`, "£TBC") == "tuag £TBC / £TBC"
+  expect outcome("name", `tua {x}`, "2m") == :held([:query("2m", :reading("tua"))])
 }
 
 // Some of the listed adjectives' forms, and what each mutation makes of them.
