@@ -69,12 +69,13 @@
 - A table can't put a figure into words: "digwyddiad tridiau" for "3 day event" holds its notices.
 - A word with a digit in it, such as A487, is protected. A word in capitals is taken for an
   abbreviation, and is asked about if it would mutate or decide the form of the word before.
-- Punctuation, even a quotation mark, ends a word's effect on the next.
+- Punctuation, even a quotation mark, ends a word's effect on the next. A £, € or $ that's joined to
+  the start of a figure from the data doesn't. Letters after any other figure count, so "tua 2m" is held.
 - An exception's own words can't have a hyphen or other mark, so one for Pen-bre is given for Pen.
   It never joins a protected name to its neighbour.
 - A word before a list mutates only its first entry.
 - A Welsh field straight after another, or after a protected name of several words, has to choose
-  its mutation.
+  its mutation. A currency sign between them makes no difference, so write `{item} £{fee:none}`.
 - A lone capital with no [sense], straight after a word that has small letters, is a label, as in
   "Llwybr A". A pair such as Ch is one too, and `[plain]` isn't a sense. It's left as written, and a
   field after it has to choose its mutation, or the notice is held. `TAITH I {town}` mutates. After

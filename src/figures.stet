@@ -120,4 +120,9 @@ fn hyphenated(line: [Token]) -> List<Text> {
   in_line(line).filter(figure => figure.has('-'))
 }
 
+// Returns true for what stands between a word and an amount of money, as in "tua £5".
+pub fn is_space_and_currency(gap: Str) -> Bool {
+  gap.strip_prefix(" ") is some(sign) and currency_signs.has(sign)
+}
+
 pub fn has_digit(text: Str) -> Bool { text.bytes.any(byte => byte.is_digit()) }

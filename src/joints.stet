@@ -1,6 +1,7 @@
 // What happens where two Welsh words meet. The second may mutate, and the first may change its form
 // to suit it, as when yn and Caerdydd become yng Nghaerdydd.
 import unicode
+import ./figures
 import ./grammar { Grammar }
 import ./letters
 import ./mutations { Effect, Gender, unmutated }
@@ -27,6 +28,33 @@ pub type Role =
 // as in "am ddeng munud".
 pub fn fit(edit line: List<Token>, joint: Joint, grammar: Grammar) {
   require 0 <= joint.at < line.size
+  claim tokens.keeps_protected(old line, line)
+
+  at = joint.at
+  amount = amount_of_money(line, at) else return fit_words(edit line, joint, grammar)
+
+  // The word before takes the form that it would have before the bare figure. Telling whether it's
+  // a label, or ends a name, takes the word before that too.
+  var bare = line[max(at - 4, 0)..at - 1] + tokens.split(" {amount}")
+  fit_words(edit bare, Joint { ..joint, at: bare.size - 1 }, grammar)
+  line[at - 2].respell(bare[bare.size - 3].text)
+}
+
+// Returns the 2 of "tua £2m". The joint is at the sign if that came from the data, and otherwise at
+// the figure.
+fn amount_of_money(line: [Token], at: Int) -> Text? {
+  [.., word, gap] = line[..at] else return none
+  (sign, figure) = match line[at..] {
+    [first, next, ..] if not first.is_word => (first.text[..], next.text[..])
+    else => ("", line[at].text[..])
+  }
+
+  if not word.is_word or not (figure.get(0) is some(byte) and byte.is_digit()) { return none }
+  if not figures.is_space_and_currency(gap.text + sign) { return none }
+  unicode.split_suffix_where(figure, c => unicode.is_letter(c)).0
+}
+
+fn fit_words(edit line: List<Token>, joint: Joint, grammar: Grammar) {
   claim tokens.keeps_protected(old line, line)
 
   at = joint.at

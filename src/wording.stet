@@ -96,9 +96,12 @@ pub fn fixed_words(parts: [Part]) -> List<Token> {
   parts.flat_map(part => if part is :fixed(words) { words } else { [] })
 }
 
-// Returns true if there's only a space between this part and an earlier slot.
+// Returns true if there's only a space, and any currency sign, between this part and an earlier
+// slot.
 pub fn follows_slot(parts: [Part], at: Int) -> Bool {
-  parts.get(at - 2) is some(:slot(_)) and parts[at - 1] is :fixed([gap]) and gap.text == " "
+  parts.get(at - 2) is some(:slot(_))
+    and parts[at - 1] is :fixed([gap])
+    and (gap.text == " " or figures.is_space_and_currency(gap.text))
 }
 
 fn require_fields(parts: [Part], other: [Part], other_language: Str) {
