@@ -710,3 +710,35 @@ test "the word before money suits its amount" with scenarios {
     expect ran.stderr.contains("80: say in numbers.csv how it's read aloud")
   })
 }
+
+test "figures that differ in a fraction, a sign or a unit stop the run" with scenarios {
+  (welsh, english) =
+    each(("1½", "1¼"), ("½", "¾"), ("5°C", "5°F"), ("-5C", "5C"), ("10m²", "10m³"), ("50€", "50$"))
+  templates = template("t", "place", "Am {welsh} ger \{x}.", "For {english} near \{x}.")
+  run_with(templates, "t,Bangor", ran => {
+    expect (ran.exit_code, ran.stdout) == (2, "") and ran.stderr.contains("the figures differ")
+  })
+}
+
+test "in a table, or around a field, they hold the notice" with scenarios {
+  templates = template("near", "place", `Ar gau ger {x}.`, `Closed near {x}.`)
+    + template("same", "name", `Tymheredd: {x}°C`, `Temperature: {x}°C`)
+    + template("slip", "name", `Tymheredd: {x}°C`, `Temperature: {x}°F`)
+  places = """
+    the 2½ mile trail,llwybr 2½ milltir
+    the ½ mile loop,cylch ¾ milltir
+    the 10m² plot,llain 10m³
+    the -5°C store,storfa 5°C
+    the 50€ stall,stondin 50$
+    the 7-9 club,clwb 7 i 9
+    """
+  rows = places.lines().map(row => "near,{row.cut(',').0}\n").join("") + "same,-5\nslip,5"
+  run_with(templates, rows, places: places, check: ran => {
+    expect printed(ran) == [
+      "Ar gau ger llwybr 2½ milltir. | Closed near the 2½ mile trail.",
+      "Ar gau ger clwb 7 i 9. | Closed near the 7-9 club.",
+      "Tymheredd: -5°C | Temperature: -5°C",
+    ]
+    expect ran.exit_code == 1 and ran.stderr.contains("(lines 3, 4, 5, 6, 9)")
+  })
+}
