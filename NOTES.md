@@ -9,6 +9,7 @@
 
 ## Rules that must always hold
 1. The Welsh and the English state the same dates, places and quantities, whichever wording is chosen.
+   That includes each figure's fraction, sign and unit.
 2. A letter pair, such as ll or ch, is one letter: Chwilog never becomes Ghwilog.
 3. A protected name is never altered, even in a headline.
 4. A notice that needs a fact which the translator didn't supply, such as an entry, a sense or a
@@ -56,10 +57,16 @@
 - The Welsh may have a protected name that the English lacks, as "Dŵr Cymru" beside "Welsh Water".
 - A protected name that has a capital isn't found in lower-case text: Boots, but not boots. It's
   found whatever punctuation stands between its words, even a list's comma.
-- Figures are compared in any order. Letters or % joined to a figure's end, and £, € or $ joined to
-  its start, are part of it, whatever their case. The only different ones that match are yb and am;
-  yh, yp and pm; and c and p. A figure that's marked `[plain]` is compared without them.
+- Figures are compared in any order. Letters, %, ², ³, £, €, $, or ° and its letters, joined to a
+  figure's end, and £, € or $ joined to its start, are part of it, whatever their case. The only
+  different ones that match are yb and am; yh, yp and pm; and c and p. A figure that's marked `[plain]`
+  is compared without them, but with its fraction and its minus sign.
+- Fractions are compared as they're written, so 1½ is neither 1.5 nor 1 ½.
+- A minus sign may be typed as a hyphen, − or an en dash, on either side of a currency sign. It isn't
+  one if it follows a word, a figure or a field, even with a full stop or a closing bracket between.
+  So "7 a.m.-9 p.m." has none, but "7 -9" and "Ffôn:-999" do.
 - That goes for a figure from the data too: `£{fee}` beside `{fee}p` holds a notice whose fee is 50.
+  So does `{n}½` beside `{n}¼`, and so do two fields that make up a figure in only one language.
 - Three or more figures that are joined by hyphens are one, so 1-3-2027 isn't 3-1-2027 or 1 3 2027.
   That's so even if some of them come from the data. 7-9 is two figures. A dash doesn't join them,
   so 1–3–2027 is three.

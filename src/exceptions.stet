@@ -19,7 +19,9 @@ pub fn Exceptions.parse(text: Str) -> Exceptions {
         and Pair.parse(written) is some(pair) {
       key = (given.first, given.second)
       if exceptions.pairs.has(key) { fail row.fault("this pair is listed twice") }
-      if not (keeps_figure(given.first, pair.first) and keeps_figure(given.second, pair.second)) {
+      if figures.has_figure(pair.gap)
+          or not (keeps_figure(given.first, pair.first)
+            and keeps_figure(given.second, pair.second)) {
         fail row.fault("an exception can't add, drop or change a figure")
       }
 

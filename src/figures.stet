@@ -1,10 +1,12 @@
 // Compares the figures, such as 08:30 or A487, in the translator's Welsh and English.
+import unicode
 import ./letters
 import ./problems { Problem }
 import ./tables
 import ./tokens { Token }
 
 const currency_signs: List<Text> = ["£", "€", "$"]
+const hyphens: List<Text> = ["-", "\u{2010}", "\u{2011}"]
 
 // These differ between the languages, as in 1af and 1st, and add nothing to the figure.
 const ordinal_endings: List<Text> = [
@@ -19,73 +21,211 @@ table english_unit(unit: Str) -> Str {
   else         => unit
 }
 
-// Returns each figure with its sign and its unit. Three or more that are joined by hyphens are one.
+// Stands in a line for a field whose value isn't known.
+pub const unknown_value = "\u{fffc}"
+
+// A word, or one of the characters between words. `token` is its place in the line.
+data Piece { text: Str, is_word: Bool, is_plain: Bool, token: Int }
+
+// Where a figure's pieces are. In -£1½m², the signs are -£, the word is 1½m, and ² is its tail.
+data Span { start: Int, word: Int, tail: Int, end: Int }
+
+// Returns each figure with its signs and its unit. Three or more that are joined by hyphens are
+// one.
 pub fn in_line(line: [Token]) -> List<Text> {
-  var found = List<Text>(), at = 0
-  while at < line.size {
-    end = hyphenated_end(line, at) else (at + 1)
-    if has_digit(line[at].text) { found.push(figure_in(line, at, end)) }
-    at = end
+  pieces = pieces_of(line)
+  read_all(pieces, spans_in(pieces))
+}
+
+// Compares the fixed wording of a paragraph, in which each slot has `unknown_value`. A fraction
+// that's joined to one may be part of the row's figure, so it's left for `touching` to compare.
+pub fn may_be_same(welsh: [Token], english: [Token]) -> Bool {
+  in_english(in_line(welsh)) == in_english(in_line(english))
+    or in_english(apart_from_values(welsh)) == in_english(apart_from_values(english))
+}
+
+fn apart_from_values(line: [Token]) -> List<Text> {
+  pieces = pieces_of(line)
+  apart = spans_in(pieces).filter(span => {
+    pieces[span.word].is_word or pieces.get(span.word - 1)?.text != unknown_value
+  })
+
+  read_all(pieces, apart)
+}
+
+// Returns the figures that a field's value is part of, or is joined to. `is_value` says which of
+// the tokens are that value's. A [plain] here sets aside only the ending that the wording adds.
+pub fn touching(line: [Token], is_value: [Bool]) -> List<Text> {
+  pieces = pieces_of(line)
+  var found = List<Text>()
+  for span in spans_in(pieces) {
+    reach = pieces[max(span.start - 1, 0)..min(span.end + 1, pieces.size)]
+    if not reach.any(piece => is_value[piece.token]) { continue }
+    var end = span.end
+    if is_marked(pieces, span) {
+      while not is_value[pieces[end - 1].token] and not has_figure(pieces[end - 1].text) {
+        end -= 1
+      }
+    }
+
+    found.push(read(pieces, Span { ..span, tail: min(span.tail, end), end }, is_plain: false))
+  }
+
+  found
+}
+
+// Returns true if the text's last character is part of a figure, as in 10m² or ½.
+pub fn is_at_end(text: Str) -> Bool {
+  line = tokens.split(text)
+  pieces = pieces_of(line)
+  spans_in(pieces).last()?.end == pieces.size
+}
+
+fn pieces_of(line: [Token]) -> List<Piece> {
+  var pieces = List<Piece>()
+  for at, token in line {
+    var rest = token.text[..]
+    while not rest.is_empty() {
+      text = if token.is_word { rest } else { rest.first_chars(1) }
+      rest = rest[text.size..]
+      is_plain = token.label == "plain" and rest.is_empty()
+      pieces.push(Piece { text, is_word: token.is_word, is_plain, token: at })
+    }
+  }
+
+  pieces
+}
+
+fn spans_in(pieces: [Piece]) -> List<Span> {
+  var spans = List<Span>(), word = 0
+  while word < pieces.size {
+    tail = word_end(pieces, word)
+    if pieces[word..tail].any(piece => has_figure(piece.text)) {
+      spans.push(Span { start: signs_start(pieces, word), word, tail, end: tail_end(pieces, tail) })
+    }
+
+    word = tail
+  }
+
+  spans
+}
+
+// A word runs on through fractions, and across the edge of a field, but not past an apostrophe.
+fn word_end(pieces: [Piece], start: Int) -> Int {
+  var end = start + 1
+  if not pieces[start].is_in_word() { return end }
+  while pieces.get(end) is some(next)
+      and next.is_in_word()
+      and not is_quote(next.text.first_chars(1)) {
+    end += 1
+  }
+
+  end
+}
+
+fn Piece.is_in_word(self) -> Bool { @is_word or has_figure(@text) }
+
+fn tail_end(pieces: [Piece], start: Int) -> Int {
+  var end = start
+  while pieces.get(end) is some(sign) and is_unit_sign(sign.text) {
+    end += 1
+    if sign.text == "°"
+        and pieces.get(end) is some(next)
+        and next.is_word
+        and not has_digit(next.text) {
+      end += 1
+    }
+  }
+
+  end
+}
+
+fn signs_start(pieces: [Piece], word: Int) -> Int {
+  if is_minus(pieces, word - 2) and pieces[word - 1].text == "." { return word - 2 }  // as in -.5
+  var start = word
+  if is_minus(pieces, start - 1) { start -= 1 }
+  if pieces.get(start - 1) is some(sign) and currency_signs.has(sign.text) { start -= 1 }
+  if is_minus(pieces, start - 1) { start -= 1 }
+  start
+}
+
+// One that follows a word or a figure only joins it to the next, as in 7-9, 5°-9° or 7 a.m.-9 p.m.
+fn is_minus(pieces: [Piece], at: Int) -> Bool {
+  mark = pieces.get(at) else return false
+  if not hyphens.has(mark.text) and mark.text is not "\u{2212}" | "\u{2013}" { return false }
+  before = pieces[..at].last_where(piece => not may_end_word(piece.text)) else return true
+  not before.is_in_word() and before.text != unknown_value
+}
+
+fn may_end_word(mark: Str) -> Bool {
+  is_unit_sign(mark) or is_quote(mark) or mark is "." | "!" | "?" | ")" | "+"
+}
+
+fn is_unit_sign(mark: Str) -> Bool { mark is "%" | "²" | "³" | "°" or currency_signs.has(mark) }
+fn is_quote(mark: Str) -> Bool { mark is "'" | "’" | "\"" | "”" }
+
+fn is_marked(pieces: [Piece], span: Span) -> Bool {
+  pieces[span.word..span.end].any(piece => piece.is_plain)
+}
+
+// A [plain] after a hyphenated figure covers all of its parts.
+fn read_all(pieces: [Piece], spans: [Span]) -> List<Text> {
+  var found = List<Text>(), rest = spans
+  while not rest.is_empty() {
+    parts = rest[..hyphenated_count(pieces, rest) else 1]
+    is_all_plain = is_marked(pieces, parts[parts.size - 1])
+    found.push(
+      parts.map(part => read(pieces, part, is_all_plain or is_marked(pieces, part))).join("-")
+    )
+    rest = rest[parts.size..]
   }
 
   found.sorted()
 }
 
-// Returns where a figure such as 1-3-2027 ends, if one starts here.
-fn hyphenated_end(line: [Token], start: Int) -> Int? {
-  if not has_digit(line[start].text) { return none }
-  var end = start + 1
-  while line[end..] is [gap, next, ..] and is_hyphen(gap.text) and has_digit(next.text) { end += 2 }
-  if line[start..end].count(token => token.is_word) >= 3 { end } else { none }
-}
-
-// The signs beside it belong to the figures, as in 5%-10% or £5-£10.
-fn is_hyphen(gap: Str) -> Bool {
-  var bare = gap.trim_prefix("%")
-  for sign in currency_signs { bare = bare.trim_suffix(sign) }
-  bare is "-" | "\u{2010}" | "\u{2011}"
-}
-
-// A [plain] after the figure covers all of its parts.
-fn figure_in(line: [Token], start: Int, end: Int) -> Text {
-  var parts = List<Text>()
-  for at in start..end by 2 {
-    parts.push(part_at(line, at, line[at].label == "plain" or line[end - 1].label == "plain"))
+// Returns how many parts a figure such as 1-3-2027 has, if these begin with one.
+fn hyphenated_count(pieces: [Piece], spans: [Span]) -> Int? {
+  var count = 1
+  while spans[count - 1..] is [last, next, ..]
+      and next.start == last.end + 1
+      and hyphens.has(pieces[last.end].text) {
+    count += 1
   }
 
-  parts.join("-")
+  if count >= 3 { count } else { none }
 }
 
 // A unit is put in lower case, unlike the capitals that end 12B or a code such as LL55 1SH.
-fn part_at(line: [Token], at: Size, is_plain: Bool) -> Text {
-  word = line[at].text
+fn read(pieces: [Piece], span: Span, is_plain: Bool) -> Text {
+  word = text_of(pieces[span.word..span.tail])
   (number, ending) = cut_ending(word)
-  follows_code = at >= 2 and line[at - 1].text == " " and is_code(line[at - 2].text)
+  follows_code = pieces[..span.word] is [.., code, gap] and gap.text == " " and is_code(code.text)
   ends_code =
     letters.is_all_capitals(ending) and (ending.size == 1 or is_code(word) or follows_code)
-  var figure: Text = if ends_code { word } else { number }
+  var figure: Text = if any at in span.start..span.word { is_minus(pieces, at) } { "-" } else { "" }
+  if not is_plain {
+    figure.add(text_of(pieces[span.start..span.word].filter(sign => currency_signs.has(sign.text))))
+  }
+
+  figure.add(if ends_code { word[..] } else { number })
   if is_plain { return figure }
 
   unit = tables.key(ending)
   if not ends_code and not ordinal_endings.has(unit) { figure.add(unit) }
-  if line.get(at + 1) is some(after) and after.text.starts_with("%") { figure.add("%") }
-  for sign in currency_signs {
-    if line.get(at - 1) is some(before) and before.text.ends_with(sign) { figure.insert(0, sign) }
-  }
-
-  figure
+  figure + tables.key(text_of(pieces[span.tail..span.end]))
 }
 
-// Cuts a figure after its last digit.
+fn text_of(pieces: [Piece]) -> Text { pieces.map(piece => piece.text).join("") }
+
+// Cuts a figure after its last digit or fraction.
 fn cut_ending(word: Str) -> (Str, Str) {
-  last = word.bytes.find_last_where(byte => byte.is_digit()) else panic("a figure has a digit")
-  (word[..last + 1], word[last + 1..])
+  unicode.split_suffix_where(word, c => not c.is_digit() and not is_fraction(c))
 }
 
 fn is_code(word: Str) -> Bool { has_digit(word) and letters.has_capital(word) }
 
 pub fn are_same(welsh: Str, english: Str) -> Bool {
-  if not has_digit(welsh) and not has_digit(english) { return true }
+  if not has_figure(welsh) and not has_figure(english) { return true }
   in_english(in_line(tokens.split(welsh))) == in_english(in_line(tokens.split(english)))
 }
 
@@ -116,8 +256,11 @@ pub fn require_same_hyphenated(welsh: [Token], english: [Token]) {
 }
 
 fn hyphenated(line: [Token]) -> List<Text> {
-  if not line.any(token => not token.is_word and is_hyphen(token.text)) { return [] }
-  in_line(line).filter(figure => figure.has('-'))
+  if not line.any(token => not token.is_word and hyphens.any(mark => token.text.contains(mark))) {
+    return []
+  }
+
+  in_line(line).filter(figure => figure.trim_prefix("-").has('-'))
 }
 
 // Returns true for what stands between a word and an amount of money, as in "tua £5".
@@ -126,3 +269,9 @@ pub fn is_space_and_currency(gap: Str) -> Bool {
 }
 
 pub fn has_digit(text: Str) -> Bool { text.bytes.any(byte => byte.is_digit()) }
+
+pub fn has_figure(text: Str) -> Bool {
+  has_digit(text) or (not text.is_ascii() and text.chars.any(c => is_fraction(c)))
+}
+
+fn is_fraction(c: Char) -> Bool { c is '¼'..='¾' | '⅐'..='⅟' | '↉' }

@@ -69,5 +69,6 @@ test "each part of a hyphenated figure keeps its sign and its unit" {
 }
 
 test "a word or a space ends a hyphenated figure" {
-  expect are_same(each("1-3-Mai-2027", "1-3 -2027", "1-3, 2027-"), "2027 3 1")
+  expect are_same(each("1-3-Mai-2027", "1-3- 2027", "1-3, 2027-"), "2027 3 1")
+  expect are_same("1-3 -2027", "-2027 3 1")
 }

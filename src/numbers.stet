@@ -94,7 +94,7 @@ fn read_counting(row: tables.Row, scope: Scope) -> Counting {
 fn read_form(row: tables.Row, column: Str, scope: Scope) -> Text? {
   form = try row.optional(column)
   needs_figure = scope is not :exactly(_) or form.has('#')
-  if figures.has_digit(form)
+  if figures.has_figure(form)
       or (needs_figure and not (form.count("#") == 1 and form.words().has("#"))) {
     fail row.fault("in \"{form}\", write # by itself for the figure")
   }

@@ -41,7 +41,7 @@ fn read_forms(row: tables.Row) -> Map<Text, Text?> {
     if rule.is_blank() { continue }
     (form, some(initials)) = rule.trim().cut_text(" before ")
       else fail row.fault("expected a form such as \"ym before m\", but found \"{rule.trim()}\"")
-    if figures.has_digit(form) { fail row.fault("the form \"{form}\" has a figure in it") }
+    if figures.has_figure(form) { fail row.fault("the form \"{form}\" has a figure in it") }
     for letter in initials.words() {
       if letters.initial(letter) != letter { fail row.fault("\"{letter}\" isn't one plain letter") }
       if forms.has(letter) { fail row.fault("there are two forms before \"{letter}\"") }

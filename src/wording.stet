@@ -15,7 +15,7 @@ pub data Mistake { message: Text }
 pub type Paragraph {
   pub readonly welsh: List<Part>,
   pub readonly english: List<Part>,
-  pub readonly uneven_fields: List<Text>,  // those whose units differ, if they hold a figure
+  pub readonly joined_fields: List<Text>,  // those to which the wording may add a sign or a unit
   pub readonly is_headline: Bool,
 }
   // Neither language has a field that the other lacks.
@@ -50,37 +50,50 @@ pub fn Paragraph.parse(welsh_text: Str, english_text: Str, is_headline: Bool = f
     }
   }
 
-  uneven_fields = slots(welsh)
-    .map(slot => slot.field)
-    .filter(field => not are_alike(figures_in(welsh, field, "1"), figures_in(english, field, "1")))
-  Paragraph { welsh, english, uneven_fields, is_headline }
+  joined_fields = Set.of(joined_in(welsh) + joined_in(english)).keys()
+  Paragraph { welsh, english, joined_fields, is_headline }
 }
 
-// Holds the notice back if this value would be a different figure in each language, as 50 would in
+// Returns the fields that something touches, other than a space, or a full stop or comma after
+// them.
+fn joined_in(parts: [Part]) -> List<Text> {
+  var fields = List<Text>()
+  for at, part in parts {
+    :slot(slot) = part else continue
+    is_clear_before = at == 0 or (parts[at - 1] is :fixed([.., gap]) and gap.text.ends_with(" "))
+    is_clear_after = at == parts.size - 1
+      or (parts[at + 1] is :fixed([gap, ..]) and gap.text[0] is ' ' | '.' | ',')
+    if not (is_clear_before and is_clear_after) { fields.push(slot.field) }
+  }
+
+  fields
+}
+
+// Holds the notice back if this field would be a different figure in each language, as 50 would in
 // £{fee} and {fee}p.
-pub fn Paragraph.require_same_units(self, field: Str, value: Str) {
-  (ours, theirs) = (figures_in(@welsh, field, value), figures_in(@english, field, value))
+pub fn Paragraph.require_same_units(self, field: Str, value_of: fn(Str) -> List<Token>?) {
+  (ours, theirs) = (figures_in(@welsh, field, value_of), figures_in(@english, field, value_of))
   if not are_alike(ours, theirs) {
     fail Problem.query(ours.join(" "), :figures(theirs.join(" ")))
   }
 }
 
-// Returns the figures that a value makes in a field's slots, with the wording that touches it.
-fn figures_in(parts: [Part], field: Str, value: Str) -> List<Text> {
-  var found = List<Text>()
-  for at, part in parts {
-    if part is :slot(slot) and slot.field == field {
-      var text: Text = value
-      if parts.get(at - 1) is some(:fixed([.., before])) { text.insert(0, before.text) }
-      if parts.get(at + 1) is some(:fixed([after, ..])) and after.label != "plain" {
-        text.add(after.text)
-      }
-
-      found.append(figures.in_line(tokens.split(text)))
-    }
+// Returns the figures that a field makes in its slots, with whatever touches it.
+fn figures_in(parts: [Part], field: Str, value_of: fn(Str) -> List<Token>?) -> List<Text> {
+  var line = List<Token>(), is_value = List<Bool>()
+  for part in parts {
+    line.append(words_in(part, value_of))
+    is_value.grow_to(line.size, part is :slot(slot) and slot.field == field)
   }
 
-  found
+  figures.touching(line, is_value)
+}
+
+fn words_in(part: Part, value_of: fn(Str) -> List<Token>?) -> List<Token> {
+  match part {
+    :fixed(words) => words
+    :slot(slot) => value_of(slot.field) else tokens.split(figures.unknown_value)
+  }
 }
 
 // One language may have more slots for a field than the other.
@@ -117,8 +130,10 @@ fn require_fields(parts: [Part], other: [Part], other_language: Str) {
 }
 
 fn require_same_figures(welsh: [Part], english: [Part]) {
-  (ours, theirs) = (figures.in_line(fixed_words(welsh)), figures.in_line(fixed_words(english)))
-  if figures.in_english(ours) == figures.in_english(theirs) { return }
+  welsh_line = welsh.flat_map(part => words_in(part, _ => none))
+  english_line = english.flat_map(part => words_in(part, _ => none))
+  if figures.may_be_same(welsh_line, english_line) { return }
+  (ours, theirs) = (figures.in_line(welsh_line), figures.in_line(english_line))
   fail Mistake {
     message: "the figures differ: \"{ours.join(" ")}\" in Welsh, and \"{theirs.join(" ")}\" in English",
   }
@@ -128,7 +143,10 @@ fn parse_parts(text: Str) -> List<Part> {
   var parts = List<Part>(), rest = text
   loop {
     (fixed, opened) = rest.cut('{')
-    if not fixed.is_empty() { parts.push(:fixed(parse_fixed(fixed))) }
+    if not fixed.is_empty() {
+      parts.push(:fixed(parse_fixed(fixed, follows_field: not parts.is_empty())))
+    }
+
     inside = opened else return parts
     (slot, some(after)) = inside.cut('}') else fail Mistake { message: "a \{ isn't closed" }
     (field, mutation) = slot.cut(':')
@@ -142,8 +160,9 @@ fn parse_parts(text: Str) -> List<Part> {
   }
 }
 
-// A label in square brackets belongs to the word that it follows, or to the figure of 9%.
-fn parse_fixed(text: Str) -> List<Token> {
+// A label in square brackets belongs to the word that it follows, or to the figure of 9%. It may
+// also end a figure such as 10m² or {x}€.
+fn parse_fixed(text: Str, follows_field: Bool) -> List<Token> {
   var line = List<Token>(), rest = text
   loop {
     (words, opened) = rest.cut('[')
@@ -154,7 +173,9 @@ fn parse_fixed(text: Str) -> List<Token> {
     is_percentage =
       line is [.., figure, sign] and figures.has_digit(figure.text) and sign.text == "%"
     at = line.size - if is_percentage { 2 } else { 1 }
-    if words.is_empty() or not line[at].is_word {
+    figure_before = if follows_field { "1" } else { "" }
+    if words.is_empty()
+        or not (line[at].is_word or figures.is_at_end(figure_before + tokens.join(line))) {
       fail Mistake { message: "[{label}] has to come straight after a word" }
     }
 
