@@ -742,3 +742,22 @@ test "in a table, or around a field, they hold the notice" with scenarios {
     expect ran.exit_code == 1 and ran.stderr.contains("(lines 3, 4, 5, 6, 9)")
   })
 }
+
+test "a sense that triggers.csv doesn't give is asked for" with scenarios {
+  templates = template("his", "item", `Rhowch ei {x} allan.`, `Put his {x} out.`)
+    + template("her", "item", `Rhowch ei[her] {x} allan.`, `Put her {x} out.`)
+    + template("chosen", "item", `Rhowch ei[her] {x:aspirate} allan.`, `Put her {x} out.`)
+    + template("plain", "place", `Ewch i[plain] {x}.`, `Go to {x}.`)
+  with_data("notice,x\nhis,cart\nher,cart\nchosen,cart\nplain,Bangor", () => {
+    write_file("g/templates.txt", templates)
+    write_file("g/triggers.csv", example.file("triggers.csv") + "ei,,soft,\n")
+    ran = run_command("g d.csv")
+    expect printed(ran) == [
+      "Rhowch ei gert allan. | Put his cart out.",
+      "Rhowch ei chert allan. | Put her cart out.",
+      "Ewch i Fangor. | Go to Bangor.",
+    ]
+    expect ran.exit_code == 1
+    expect ran.stderr.contains("ei: give it a row with the sense \"her\" in triggers.csv (line 3)")
+  })
+}
