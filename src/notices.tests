@@ -186,6 +186,38 @@ test "a word that's listed in one sense isn't taken in another" {
   expect outcome("place", `a[who] {x}`, "Tywyn") == :held([:query("a", :sense(["and"]))])
 }
 
+test "a word that's marked with a sense mutates by that sense's row, or holds the notice" {
+  rows: List<Text> = [
+    each("", "ei,,nasal,"),
+    each("", "ei,his,soft,"),
+    each("", "ei,her,aspirate,"),
+  ]
+  grammar = example.edited("triggers.csv", "eich,", "{rows.join("\n")}\neich,")
+  for (sense, row, cart) in [("his", rows[1], "gert"), ("her", rows[2], "chert"), ("and", "", "")] {
+    found = outcome("item", "ei[{sense}] \{x}", "cart", grammar)
+    if row.is_empty() {
+      expect found is :held([:query("ei", need)])
+        and (rows[0].is_empty() or need.advice().contains("triggers.csv"))
+    } else {
+      expect found == :written([Bilingual { welsh: "ei {cart}", english: "Cart" }])
+    }
+  }
+}
+
+test "a row with no sense still serves [plain], a list, and a field that chooses its mutation" {
+  grammar = example.edited("triggers.csv", "a,and,", "a,,")
+  for (welsh, cell, expected) in [
+    (`a[plain] {x}`, "Tywyn", "a Thywyn"),
+    (`{x}`, "Bangor; Tywyn", "Bangor a Thywyn"),
+    (`{x}`, "Bangor; Abersoch", "Bangor ac Abersoch"),
+    (`a[and] {x:none}`, "Abersoch", "ac Abersoch"),
+  ] {
+    expect outcome("place", welsh, cell, grammar) is :written([only]) and only.welsh == expected
+  }
+
+  expect outcome("place", `a[and] {x}`, "Tywyn", grammar) is :held([:query("a", _)])
+}
+
 test "a figure that's read with a w waits for its exception" {
   grammar = example.edited("exceptions.csv", "a wyth,ac wyth", "o wyth,o wyth")
   expect outcome("time", `a {x}`, "8:00", grammar) == :held([:query("08:00", :pair("a"))])
