@@ -80,6 +80,8 @@
   the start of a figure from the data doesn't. Letters after any other figure count, so "tua 2m" is held.
 - An exception's own words can't have a hyphen or other mark, so one for Pen-bre is given for Pen.
   It never joins a protected name to its neighbour.
+- A word that's marked with a sense which triggers.csv lacks holds its notice, even if the field after
+  it wouldn't mutate. A word's only row, if its sense is blank, still serves `[plain]` and a list's "a".
 - A word before a list mutates only its first entry.
 - A Welsh field straight after another, or after a protected name of several words, has to choose
   its mutation. A currency sign between them makes no difference, so write `{item} £{fee:none}`.

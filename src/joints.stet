@@ -15,6 +15,7 @@ pub data Joint { at: Int, cause: Cause, role: Role }
 
 pub type Cause =
   | trigger(chosen: Text?)  // The word before decides, unless the template chose a mutation.
+  | conjunction             // The word before is the "and" that the program puts in a list.
   | known(Effect)           // Another rule has decided, such as that of a noun and its adjective.
 
 // What's known of the gender that a mutation may depend on. An adjective has its noun's role.
@@ -73,6 +74,7 @@ fn fit_words(edit line: List<Token>, joint: Joint, grammar: Grammar) {
       fit_by_effect(edit line, joint, Effect { mutation }, grammar)
     }
     :trigger(chosen) => fit_to_trigger(edit line, joint, chosen, grammar)
+    :conjunction => fit_to_trigger(edit line, joint, none, grammar)
     :known(effect) => fit_by_effect(edit line, joint, effect, grammar)
   }
 }
@@ -116,6 +118,7 @@ fn fit_alone(edit line: List<Token>, joint: Joint, grammar: Grammar) {
   if is_after_comma and is_article(line[at]) { line[at].respell(line[at].key()) }
   mutation = match joint.cause {
     :trigger(chosen) => chosen else unmutated
+    :conjunction => unmutated
     :known(effect) => mutation_at(line, joint, effect, grammar)
   }
 
@@ -124,7 +127,7 @@ fn fit_alone(edit line: List<Token>, joint: Joint, grammar: Grammar) {
 
 fn fit_to_trigger(edit line: List<Token>, joint: Joint, chosen: Text?, grammar: Grammar) {
   at = joint.at
-  trigger = find_trigger(line[at - 2], chosen, grammar)
+  trigger = find_trigger(line[at - 2], joint.cause, grammar)
   rewrite(edit line[at - 2], trigger.word)
   if is_article(line[at]) {
     if table_name(line[at - 2]) == "y" { fail Problem.query(line[at].given, :second_article) }
@@ -154,12 +157,23 @@ fn form_before(trigger: Trigger, next: Token, mutation: Str, grammar: Grammar) -
 }
 
 // A word needn't be listed if the template has chosen the mutation.
-fn find_trigger(token: Token, chosen: Text?, grammar: Grammar) -> Trigger {
-  claim if chosen is none and not grammar.triggers.has(table_name(token)) { fails }
+fn find_trigger(token: Token, cause: Cause, grammar: Grammar) -> Trigger {
+  claim if cause is not :trigger(some(_)) and not grammar.triggers.has(table_name(token)) { fails }
+
+  // If the sense that a template gives decides the mutation, the row is for just that sense.
+  claim if succeeds and cause is :trigger(none) and token.label is not "" | "plain" {
+    result.sense == token.label
+  }
 
   word = table_name(token)
-  if grammar.triggers.find(word, token.label) is some(trigger) { return trigger }
-  if chosen is none { fail Problem.query(word, :trigger) }
+  listed = if cause is :trigger(none) and token.label is not "" | "plain" {
+    grammar.triggers.find_in_sense(word, token.label)
+  } else {
+    grammar.triggers.find(word, token.label)
+  }
+
+  if listed is some(trigger) { return trigger }
+  if cause is not :trigger(some(_)) { fail Problem.query(word, :trigger) }
   Trigger { word, sense: "", effect: none, forms: Map() }
 }
 

@@ -532,11 +532,18 @@ test "any other lone letter is still a word" {
     ("TAITH I", "TAITH I Gaernarfon"),
     ("Taith i", "Taith i Gaernarfon"),
     ("Ar gau. I", "Ar gau. I Gaernarfon"),
-    ("Taith I[to]", "Taith I Gaernarfon"),
     ("Bangor A[and]", "Bangor A Chaernarfon"),
     ("Llwybr A,", "Llwybr A, Caernarfon"),
   )
   expect filled("place", "{before} \{x}", "Caernarfon") == "{welsh} / Caernarfon"
+}
+
+test "so is one that's given a sense, if triggers.csv has it" {
+  grammar = example.edited("triggers.csv", "i,,soft", "i,to,soft")
+  expect outcome("place", `Taith I[to] {x}`, "Caernarfon", grammar)
+    == :written([Bilingual { welsh: "Taith I Gaernarfon", english: "Caernarfon" }])
+  expect outcome("place", `Taith I[to] {x}`, "Caernarfon")
+    == :held([:query("i", :unlisted_sense("to"))])
 }
 
 // Fills in a headline whose one field is x.

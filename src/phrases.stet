@@ -3,7 +3,7 @@
 import time
 import ./glossary { Entry }
 import ./grammar { Grammar }
-import ./joints { Joint, Role }
+import ./joints { Cause, Joint, Role }
 import ./nouns { Thing }
 import ./numbers { Amount }
 import ./problems { Problem }
@@ -174,7 +174,8 @@ fn list(parts: [Phrase], grammar: Grammar) -> Phrase {
 
     at = whole.append(part)
     if index > 0 {
-      whole.joints.push(Joint { at, cause: :trigger(none), role: part.role })
+      cause: Cause = if index == parts.size - 1 { :conjunction } else { :trigger(none) }
+      whole.joints.push(Joint { at, cause, role: part.role })
     }
   }
 

@@ -12,6 +12,7 @@ pub type Need =
   | after_name
   | after_label
   | sense(listed: List<Text>)
+  | unlisted_sense(sense: Text)
   | pair(before: Text)
   | reading(before: Text)
   | second_article
@@ -34,6 +35,7 @@ pub fn Need.advice(self) -> Text {
     :letter(mutation, letter) => "give the {mutation} mutation of \"{letter}\" in mutations.csv"
     :abbreviation => "looks like an abbreviation: list it in protected.csv or exceptions.csv"
     :trigger => "say in triggers.csv which mutation it causes"
+    :unlisted_sense(sense) => "give it a row with the sense \"{sense}\" in triggers.csv"
     :after_name =>
       "ends a protected name: in templates.txt, give the field after it a mutation or :none"
     :after_label =>

@@ -64,6 +64,15 @@ pub fn Triggers.find(self, word: Str, sense: Str) -> Trigger? {
   chosen
 }
 
+// For a sense that decides the mutation, which a row with no sense doesn't give.
+pub fn Triggers.find_in_sense(self, word: Str, sense: Str) -> Trigger? {
+  require not sense.is_empty()
+
+  senses = (try @by_spelling.get(word)).map(trigger => trigger.sense)
+  if senses.has("") and not senses.has(sense) { fail Problem.query(word, :unlisted_sense(sense)) }
+  @find(word, sense)
+}
+
 // Returns none if the table says that this letter doesn't settle it.
 pub fn Trigger.form_before(self, next: Str) -> Text? {
   if @forms.get(letters.initial(next)) is some(form) { form } else { @word }
