@@ -761,3 +761,27 @@ test "a sense that triggers.csv doesn't give is asked for" with scenarios {
     expect ran.stderr.contains("ei: give it a row with the sense \"her\" in triggers.csv (line 3)")
   })
 }
+
+test "what an apostrophe joins to a name keeps its case in a headline" with scenarios {
+  templates = """
+    [t]
+    x = name
+    headline
+    cy: Mae Tesco'n cau
+    en: Tesco's shop is closing
+    headline
+    cy: Gwaith gan \{x}
+    en: \{x}'s works
+    headline
+    cy: Cau'r A55
+    en: The A55's closure
+    """
+  run_with(templates, "t,Griffiths", ran => {
+    expect ran.exit_code == 0
+      and printed(ran) == [
+        "MAE Tesco'n CAU | Tesco's SHOP IS CLOSING",
+        "GWAITH GAN Griffiths | Griffiths's WORKS",
+        "CAU'R A55 | THE A55'S CLOSURE",
+      ]
+  })
+}
