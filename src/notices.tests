@@ -572,3 +572,32 @@ test "so does a word with a digit in it" {
   expect headline("place", `{x}: rhif 12a, 50c tan 7yh`, `{x}: number 12a, 50p until 7pm`, "A487")
     == "YR A487: RHIF 12a, 50c TAN 7yh / THE A487: NUMBER 12a, 50p UNTIL 7pm"
 }
+
+test "letters keep their case just where an apostrophe joins them to the end of a name" {
+  (kind, wording, cell, shown, is_name) = each(
+    ("name", `{x}`, "Griffiths", "Griffiths", true),
+    ("name", `{x}`, "Jones & Co.", "Jones & Co.", true),
+    ("name", `{x}`, "A55", "A55", true),
+    ("place", `{x}`, "Tesco", "Tesco", true),
+    ("name", `{x}: Tŷ Pawb`, "x", "x: Tŷ Pawb", true),
+    ("name", `{x}: Tesco!`, "x", "x: Tesco!", true),
+    ("name", `{x}: A55`, "x", "x: A55", false),
+    ("name", `{x}: siop`, "x", "x: SIOP", false),
+    ("place", `{x}`, "Bangor", "BANGOR", false),
+  )
+  mark = each("'", "’")
+  for (ending, after_name) in [
+    ("'s shop", "'s SHOP"),
+    ("'S shop", "'S SHOP"),
+    ("'n'i cau'r", "'n'i CAU'R"),
+    ("'s-own", "'s-OWN"),
+    ("' shop", "' SHOP"),
+    (" 'shop'", " 'SHOP'"),
+    ("/'shop'", "/'SHOP'"),
+    ("-own's", "-OWN'S"),
+  ] {
+    typed = wording + ending.replace("'", mark)
+    expected = shown + (if is_name { after_name } else { ending.upper_ascii() }).replace("'", mark)
+    expect headline(kind, typed, typed, cell) == "{expected} / {expected}"
+  }
+}
