@@ -1,11 +1,9 @@
 # Notes
 
 ## Open questions
-- Should a headline put a protected name in capitals? The ticket asks for all of it in capitals, but
-  rule 3 says that such a name is never altered, so it doesn't: "CAU FFORDD GER Tesco". That covers a
-  `name` field too. For "TESCO", protected.csv or the `name` cell has to spell it that way.
-- Should it put a word with a digit in capitals? That's protected too, and its case can matter, as in
-  12a or 5m. So it's left alone: "AR GAU TAN 7yh", "Y 3ydd LLAWR".
+- Should the word before a fraction or a minus sign from the data suit it, as it does before money?
+  numbers.csv can't say how ½ or -5 is read aloud, so the word is left as written: `tuag {x}` gives
+  "tuag ½". 1½ goes by 1.
 
 ## Rules that must always hold
 1. The Welsh and the English state the same dates, places and quantities, whichever wording is chosen.
@@ -33,7 +31,9 @@
 - The `headline` line is in small letters. One that's between a cy: and its en: is reported at its
   own line.
 - In a headline, a letter whose capital is wider stays as it is, as ß does, since a longer word could
-  widen the columns. What's joined to a protected name isn't part of it, which gives "Tesco'S".
+  widen the columns.
+- An apostrophe still joins letters to a name after a full stop, !, ?, ) or +, so a headline has
+  "Jones & Co.'s". What a hyphen joins to a name takes capitals.
 - A column that's missing from the data holds the row, even if the chosen wording doesn't use it.
 - "Just before a full stop or comma" is judged in the chosen wording, so the mark may come from the
   next passage or choice. A space that's written after the passage, as in `{x? a} .`, is kept.

@@ -129,14 +129,19 @@ fn fill_paragraph(
   Bilingual { welsh: tokens.join(welsh), english: tokens.join(english) }
 }
 
-// Protected names and figures keep their own case.
+// Protected names, their endings and figures keep their own case.
 fn as_headline(take line: List<Token>) -> List<Token> {
   claim tokens.keeps_protected(old line, result)
   claim every at, token in old line {
-    result[at].text == if token.is_protected { token.text } else { letters.in_capitals(token.text) }
+    keeps_case = token.is_protected or tokens.name_endings(old line).has(at)
+    result[at].text == if keeps_case { token.text } else { letters.in_capitals(token.text) }
   }
 
-  for edit token in line { token.respell(letters.in_capitals(token.text)) }
+  endings = tokens.name_endings(line)
+  for at, edit token in line {
+    if not endings.has(at) { token.respell(letters.in_capitals(token.text)) }
+  }
+
   line
 }
 

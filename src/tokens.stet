@@ -3,22 +3,27 @@
 import unicode
 import ./tables
 
+const closing_marks = ascii_set(".!?)+")
+
 pub type Token {
   pub readonly given: Text,  // as it was supplied
   pub readonly text: Text,   // as it will be printed
   pub readonly is_word: Bool,
   pub readonly is_protected: Bool,
-  pub label: Text = "",  // what a template says of the word, as "in" in yn[in]
+  pub readonly is_name: Bool = false,  // protected as part of a name, and not just for its digits
+  pub label: Text = "",                // what a template says of the word, as "in" in yn[in]
 }
   claim if @is_protected { @text == @given }
   // A figure is never respelled.
   claim if @given.bytes.any(byte => byte.is_digit()) { @is_protected }
 
+// Marks it as part of a name.
 pub fn Token.protect(edit self) {
   claim @is_protected and @given == old @given
 
   @text = @given
   @is_protected = true
+  @is_name = true
 }
 
 pub fn Token.respell(edit self, text: Str) {
@@ -84,6 +89,32 @@ fn is_word_char(c: Char) -> Bool {
 }
 
 fn is_apostrophe(c: Char) -> Bool { c is '\'' | '’' }
+
+// Returns the places of the letters that an apostrophe joins to the end of a name, as in Tesco's.
+// The name may end in a mark of its own, as "Jones & Co." does.
+pub fn name_endings(line: [Token]) -> Set<Int> {
+  var endings = Set<Int>(), since_name: Text? = none
+  for at, token in line {
+    if token.is_name {
+      since_name = ""
+    } else if since_name is some(marks) and not token.is_word {
+      since_name = marks + token.text
+    } else if since_name is some(marks) and is_ending(marks + token.text) {
+      endings.add(at)
+      since_name = ""
+    } else {
+      since_name = none
+    }
+  }
+
+  endings
+}
+
+fn is_ending(text: Str) -> Bool {
+  text.trim_chars(closing_marks).char_list() is [mark, next, ..]
+    and is_apostrophe(mark)
+    and unicode.is_letter(next)
+}
 
 // Every token is still in its place, and each protected one reads as it did.
 pub spec fn keeps_protected(before: [Token], after: [Token]) -> Bool {
