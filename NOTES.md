@@ -34,6 +34,7 @@
   widen the columns.
 - An apostrophe still joins letters to a name after a full stop, !, ?, ) or +, so a headline has
   "Jones & Co.'s". What a hyphen joins to a name takes capitals.
+- A unit that's joined to a fraction keeps its case in a headline, as in 1½m.
 - A column that's missing from the data holds the row, even if the chosen wording doesn't use it.
 - "Just before a full stop or comma" is judged in the chosen wording, so the mark may come from the
   next passage or choice. A space that's written after the passage, as in `{x? a} .`, is kept.

@@ -129,20 +129,30 @@ fn fill_paragraph(
   Bilingual { welsh: tokens.join(welsh), english: tokens.join(english) }
 }
 
-// Protected names, their endings and figures keep their own case.
+// Protected names and figures keep their own case, and so do their endings.
 fn as_headline(take line: List<Token>) -> List<Token> {
   claim tokens.keeps_protected(old line, result)
   claim every at, token in old line {
-    keeps_case = token.is_protected or tokens.name_endings(old line).has(at)
+    keeps_case = token.is_protected or endings_in(old line).has(at)
     result[at].text == if keeps_case { token.text } else { letters.in_capitals(token.text) }
   }
 
-  endings = tokens.name_endings(line)
+  endings = endings_in(line)
   for at, edit token in line {
     if not endings.has(at) { token.respell(letters.in_capitals(token.text)) }
   }
 
   line
+}
+
+// Returns the places of words such as the 's of Tesco's and the m of 1½m.
+fn endings_in(line: [Token]) -> Set<Int> {
+  var endings = tokens.name_endings(line)
+  for at in 1..line.size {
+    if figures.ends_in_fraction(line[at - 1].text) { endings.add(at) }
+  }
+
+  endings
 }
 
 fn welsh_line(

@@ -573,6 +573,11 @@ test "so does a word with a digit in it" {
     == "YR A487: RHIF 12a, 50c TAN 7yh / THE A487: NUMBER 12a, 50p UNTIL 7pm"
 }
 
+test "a fraction is part of that word" {
+  expect headline("place", `{x}: 1½m neu ½km o led`, `{x}: 1½m or ½km wide`, "Bangor")
+    == "BANGOR: 1½m NEU ½km O LED / BANGOR: 1½m OR ½km WIDE"
+}
+
 test "letters keep their case just where an apostrophe joins them to the end of a name" {
   (kind, wording, cell, shown, is_name) = each(
     ("name", `{x}`, "Griffiths", "Griffiths", true),
