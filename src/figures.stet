@@ -256,11 +256,15 @@ pub fn require_same_hyphenated(welsh: [Token], english: [Token]) {
 }
 
 fn hyphenated(line: [Token]) -> List<Text> {
-  if not line.any(token => not token.is_word and hyphens.any(mark => token.text.contains(mark))) {
-    return []
-  }
-
+  if not (any at in 0..line.size { may_join_figures(line[at..]) }) { return [] }
   in_line(line).filter(figure => figure.trim_prefix("-").has('-'))
+}
+
+// A quick test for a gap that has a hyphen, and a figure in or after it.
+fn may_join_figures(line: [Token]) -> Bool {
+  not line[0].is_word
+    and line.first_items(2).any(token => has_figure(token.text))
+    and hyphens.any(mark => line[0].text.contains(mark))
 }
 
 // Returns true for what stands between a word and an amount of money, as in "tua £5".

@@ -107,9 +107,9 @@ fn fill_paragraph(
   claim result.is_filled_from(paragraph, values, grammar)
   claim problems.size >= (old problems).size
 
-  for field in paragraph.joined_fields {
+  for field in paragraph.uneven_fields {
     if not values.has(field) { continue }
-    paragraph.require_same_units(field, each => values.get(each)?.english) catch problem {
+    paragraph.require_same_units(field, name => values.get(name)?.english) catch problem {
       problems.push(problem)
     }
   }

@@ -12,10 +12,12 @@ pub type Part = fixed(List<Token>) | slot(Slot)
 
 pub data Mistake { message: Text }
 
+const punctuation = ascii_set("().,:;")
+
 pub type Paragraph {
   pub readonly welsh: List<Part>,
   pub readonly english: List<Part>,
-  pub readonly joined_fields: List<Text>,  // those to which the wording may add a sign or a unit
+  pub readonly uneven_fields: List<Text>,  // those to which the languages join different things
   pub readonly is_headline: Bool,
 }
   // Neither language has a field that the other lacks.
@@ -50,24 +52,33 @@ pub fn Paragraph.parse(welsh_text: Str, english_text: Str, is_headline: Bool = f
     }
   }
 
-  joined_fields = Set.of(joined_in(welsh) + joined_in(english)).keys()
-  Paragraph { welsh, english, joined_fields, is_headline }
+  (ours, theirs) = (words_with_slots(welsh), words_with_slots(english))
+  uneven_fields = Set.of(slots(welsh).map(slot => slot.field)).keys().filter(field => {
+    mark = slot_mark(field)
+    Set.of(ours.filter(word => word.contains(mark)))
+      != Set.of(theirs.filter(word => word.contains(mark)))
+  })
+
+  Paragraph { welsh, english, uneven_fields, is_headline }
 }
 
-// Returns the fields that something touches, other than a space, or a full stop or comma after
-// them.
-fn joined_in(parts: [Part]) -> List<Text> {
-  var fields = List<Text>()
-  for at, part in parts {
-    :slot(slot) = part else continue
-    is_clear_before = at == 0 or (parts[at - 1] is :fixed([.., gap]) and gap.text.ends_with(" "))
-    is_clear_after = at == parts.size - 1
-      or (parts[at + 1] is :fixed([gap, ..]) and gap.text[0] is ' ' | '.' | ',')
-    if not (is_clear_before and is_clear_after) { fields.push(slot.field) }
+// Returns each slot with all that's joined to it, such as -£{fee}m, apart from outer punctuation.
+fn words_with_slots(parts: [Part]) -> List<Text> {
+  var text = ""
+  for part in parts {
+    match part {
+      :fixed(words) => for token in words {
+        text.add(token.text)
+        if token.label == "plain" { text.add("[plain]") }
+      }
+      :slot(slot) => text.add(slot_mark(slot.field))
+    }
   }
 
-  fields
+  text.words().list().filter(word => word.has('{')).map(word => "{word.trim_chars(punctuation)}")
 }
+
+fn slot_mark(field: Str) -> Text { "\{{field.percent_encode()}}" }
 
 // Holds the notice back if this field would be a different figure in each language, as 50 would in
 // £{fee} and {fee}p.

@@ -49,3 +49,13 @@ with open("grammar/templates.txt", "w", encoding="utf-8") as templates:
 result = run([("Bangor", "Bethesda")])
 assert result.returncode == 0, result.stderr[:500]
 assert "Dilynwch y gwyriad drwy Fethesda." in result.stdout
+
+# One cell of many figures, to which each language joins a different unit.
+with open("grammar/templates.txt", "w", encoding="utf-8") as templates:
+    templates.write("[road-closure]\ncontractor = name\ncy: tua £{contractor}°C\nen: £{contractor}°F\n")
+with open("data.csv", "w", encoding="utf-8") as data:
+    data.write("notice,contractor\nroad-closure," + "5 -1½m² 7-9-£3 " * 30_000 + "5\n")
+result = subprocess.run(
+    [os.environ["PROGRAM"], "grammar", "data.csv"], capture_output=True, encoding="utf-8", timeout=120
+)
+assert result.returncode == 1 and "has to have the same figures" in result.stderr
