@@ -78,7 +78,8 @@
 - A word with a digit in it, such as A487, is protected. A word in capitals is taken for an
   abbreviation, and is asked about if it would mutate or decide the form of the word before.
 - Punctuation, even a quotation mark, ends a word's effect on the next. A £, € or $ that's joined to
-  the start of a figure from the data doesn't. Letters after any other figure count, so "tua 2m" is held.
+  the start of a figure from the data doesn't. Letters after any other figure count, so `tua {x}`
+  is held for 2m.
 - An exception's own words can't have a hyphen or other mark, so one for Pen-bre is given for Pen.
   It never joins a protected name to its neighbour.
 - A word that's marked with a sense which triggers.csv lacks holds its notice, even if the field after
