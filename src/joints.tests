@@ -80,9 +80,7 @@ test "what the tables don't settle is asked about" {
 
 // Returns what becomes of "cyn maer" with this row in exceptions.csv, or none if that's refused.
 fn with_exception(words: Str, written: Str) -> Text? {
-  grammar = example.edited("exceptions.csv", "nos da,nos da", "{words},{written}") catch _ {
-    return none
-  }
+  grammar = example.with_rows("exceptions.csv", "{words},{written},") catch _ { return none }
 
   var line = tokens.split("cyn maer")
   fit(edit line, Joint { at: 2, cause: :trigger(none), role: :other }, grammar)

@@ -122,7 +122,7 @@ fn compound_outcomes(nouns: [Text]) -> List<Outcome> {
     data.add("item,{name}\nitem,{name}es\nquantity,2 {name}es\nquantity,12 {name}\n")
   }
 
-  tables = example.edited("nouns.csv", "\nbox,", "\n{nouns.join("\n")}\nbox,")
+  tables = example.with_rows("nouns.csv", nouns.join("\n"))
   batch.merge(Sheet.parse("d.csv", data), templates.parse(wordings), tables)
     .map(notice => notice.outcome)
 }
@@ -148,8 +148,8 @@ test "nor does leaving out the adjectives that stand before a listed one" {
   last = each("gwyn", "gwen", "ychwanegol llawn")
   by_name = templates.parse("[t]\nx = quantity\ncy: \{x} {before} {last}\nen: \{x}")
   sheet = Sheet.parse("d.csv", "notice,x\nt,2 carts\nt,2 bins\nt,12 boxes\nt,5 caddies")
-  added = "new,newydd,newydd,newydd\nbrand-new,sbon,sbon,sbon\nsmall,"
-  expected = batch.merge(sheet, by_name, example.edited("adjectives.csv", "small,", added))
+  added = "new,newydd,newydd,newydd\nbrand-new,sbon,sbon,sbon"
+  expected = batch.merge(sheet, by_name, example.with_rows("adjectives.csv", added))
   expect expected[..3].all(notice => notice.outcome is :written(_))
 
   for at, notice in batch.merge(sheet, by_name, example.tables()) {

@@ -32,18 +32,18 @@ test "a name is neither mutated nor given a capital" {
 }
 
 test "a protected name in the fixed wording is left alone too" {
-  grammar = example.edited("protected.csv", "Pontio", "Bloc A")
+  grammar = example.with_rows("protected.csv", "Bloc A")
   expect outcome("place", `Bloc A {x:none}`, "Abersoch", grammar)
     == :written([Bilingual { welsh: "Bloc A Abersoch", english: "Abersoch" }])
 }
 
 test "the last word of a protected name isn't taken for a trigger" {
-  grammar = example.edited("protected.csv", "Pontio", "Bloc A")
+  grammar = example.with_rows("protected.csv", "Bloc A")
   expect outcome("place", `Bloc A {x}`, "Caernarfon", grammar) == :held([:query("A", :after_name)])
 }
 
 test "but a list's own \"a\" is one, even where it spells such a name" {
-  grammar = example.edited("protected.csv", "Pontio", "Bangor A")
+  grammar = example.with_rows("protected.csv", "Bangor A")
   expect outcome("place", `{x}`, "Bangor; Cardiff", grammar)
     == :written([Bilingual { welsh: "Bangor a Chaerdydd", english: "Bangor and Cardiff" }])
 }
@@ -51,7 +51,7 @@ test "but a list's own \"a\" is one, even where it spells such a name" {
 test "a protected name acts alike on the next field, whichever word it ends in" {
   last = each(example.file("triggers.csv").lines()[1..].map(line => "{line.cut(',').0}") + ["Pawb"])
   name = "Caffi {letters.capitalize(last)}"
-  grammar = example.edited("protected.csv", "Pontio", name)
+  grammar = example.with_rows("protected.csv", name)
   expect outcome("place", "{name} \{x}", "Caernarfon", grammar) is :held([_])
   for (slot, cell, welsh) in [
     (`{x:none}`, "Caernarfon", "Caernarfon"),
@@ -89,7 +89,7 @@ test "a name's article loses its capital after another field" {
 }
 
 test "an article suits the word before, wherever that came from" {
-  grammar = example.edited("places.csv", "Mold,", "Swyddfa,Swyddfa\nUned A,Uned A\nMold,")
+  grammar = example.with_rows("places.csv", "Swyddfa,Swyddfa\nUned A,Uned A")
   (before, with_bala, with_mold) = each(
     ("Bangor", "Bangor y Bala", "Bangor yr Wyddgrug"),
     ("Swyddfa", "Swyddfa'r Bala", "Swyddfa'r Wyddgrug"),
@@ -103,14 +103,12 @@ test "an article suits the word before, wherever that came from" {
 }
 
 test "a protected name that begins a phrase takes no capital, in either language" {
-  grammar = Grammar.load(
-    name => example.file(name) + match name {
-      "protected.csv" => "giffgaff\n"
-      "places.csv" | "phrases.csv" => "giffgaff Arena,giffgaff Arena\n"
-      "nouns.csv" => "giffgaff Arena,,giffgaff Arena,,feminine\n"
-      else => ""
-    }
-  )
+  grammar = example.with_all_rows([
+    ("protected.csv", "giffgaff"),
+    ("places.csv", "giffgaff Arena,giffgaff Arena"),
+    ("phrases.csv", "giffgaff Arena,giffgaff Arena"),
+    ("nouns.csv", "giffgaff Arena,,giffgaff Arena,,feminine"),
+  ])
 
   both = "giffgaff Arena: giffgaff Arena"
   expect alike(each("place", "phrase", "item"), `{x}: {X}`, "giffgaff Arena", grammar)
@@ -119,26 +117,22 @@ test "a protected name that begins a phrase takes no capital, in either language
 
 test "a protected name's own Y isn't taken for the article" {
   expect filled("name", `i {x}`, "Y Lolfa") == "i Y Lolfa / Y Lolfa"
-  grammar = example.edited("protected.csv", "Pontio", "Y Lolfa")
+  grammar = example.with_rows("protected.csv", "Y Lolfa")
   expect outcome("place", `i {x}`, "Y Lolfa", grammar)
     == :written([Bilingual { welsh: "i Y Lolfa", english: "Y Lolfa" }])
 }
 
 test "an exception can't alter a protected name" {
-  grammar =
-    example.edited("exceptions.csv", "nos da,nos da", each("i Tesco,o Desco", "i Tesco,i-Tesco"))
+  grammar = example.with_rows("exceptions.csv", each("i Tesco,o Desco,", "i Tesco,i-Tesco,"))
   expect outcome("place", `i {x}`, "Tesco", grammar)
     == :written([Bilingual { welsh: "i Tesco", english: "Tesco" }])
 }
 
 test "an exception may join its two words" {
-  grammar = Grammar.load(
-    name => example.file(name) + match name {
-      "phrases.csv" => "your home,eich cartref\n"
-      "exceptions.csv" => "i eich,i'ch,\n"
-      else => ""
-    }
-  )
+  grammar = example.with_all_rows([
+    ("phrases.csv", "your home,eich cartref"),
+    ("exceptions.csv", "i eich,i'ch,"),
+  ])
 
   expect outcome("phrase", `i {x}`, "your home", grammar)
     == :written([Bilingual { welsh: "i'ch cartref", english: "Your home" }])
@@ -192,7 +186,7 @@ test "a word that's marked with a sense mutates by that sense's row, or holds th
     each("", "ei,his,soft,"),
     each("", "ei,her,aspirate,"),
   ]
-  grammar = example.edited("triggers.csv", "eich,", "{rows.join("\n")}\neich,")
+  grammar = example.with_rows("triggers.csv", rows.join("\n"))
   for (sense, row, cart) in [("his", rows[1], "gert"), ("her", rows[2], "chert"), ("and", "", "")] {
     found = outcome("item", "ei[{sense}] \{x}", "cart", grammar)
     if row.is_empty() {
@@ -378,13 +372,7 @@ test "so is one that the wording joins to others with hyphens" {
 }
 
 test "the word before money is treated just as it is before the bare figure" {
-  grammar = Grammar.load(
-    name => example.file(name) + match name {
-      "protected.csv" => "Bloc A\n"
-      "exceptions.csv" => "a 90,ac 90,\n"
-      else => ""
-    }
-  )
+  grammar = example.with_all_rows([("protected.csv", "Bloc A"), ("exceptions.csv", "a 90,ac 90,")])
 
   (sign, ending) = each(("£", ""), ("€", "m"), ("$", "bn"))
   slot = each(`{x}`, `{x:soft}`)
@@ -409,7 +397,7 @@ test "the word before money is treated just as it is before the bare figure" {
 }
 
 test "so is a list's \"a\", and the last word of another field" {
-  grammar = example.edited("places.csv", "Mold,", "£11 zone,£11 y dydd\nAbout,Tua\nMold,")
+  grammar = example.with_rows("places.csv", "£11 zone,£11 y dydd\nAbout,Tua")
   expect outcome("place", `{x}`, "Bangor; £11 zone", grammar)
     == :written([Bilingual { welsh: "Bangor ac £11 y dydd", english: "Bangor and £11 zone" }])
 
@@ -434,11 +422,7 @@ const mutated_adjectives = [
 ]
 
 fn with_plastic_free() -> Grammar {
-  example.edited(
-    "adjectives.csv",
-    "small,",
-    "plastic-free,di-blastig,di-blastig,di-blastig\nsmall,",
-  )
+  example.with_rows("adjectives.csv", "plastic-free,di-blastig,di-blastig,di-blastig")
 }
 
 // The word is named, whatever the noun. Once it's marked, it's printed as it's written.
@@ -483,10 +467,10 @@ test "an adjective that isn't the inserted noun's is left as it's written" {
 }
 
 test "nor is another field, or a trigger, taken for one" {
-  grammar = example.edited("places.csv", "Mold,", "Glas,Glas\nMold,")
+  grammar = example.with_rows("places.csv", "Glas,Glas")
   expect with_town("item", `{x} gwyrdd a {town}`, "cart", "Glas", grammar) == "Cert werdd a Glas"
 
-  with_can = example.edited("adjectives.csv", "small,", "bleached,can,can,can\nsmall,")
+  with_can = example.with_rows("adjectives.csv", "bleached,can,can,can")
   expect outcome("item", each(`{x} gan`, `{x} du, gan`), "bin", with_can) is :written(_)
 }
 
@@ -514,7 +498,7 @@ test "a label is left as it's written, and does nothing to the field after it" {
 }
 
 test "that's so if the label, or the word before it, is another field's" {
-  grammar = example.edited("places.csv", "Mold,", "Uned A,Uned A\nMold,")
+  grammar = example.with_rows("places.csv", "Uned A,Uned A")
   expect with_town("quantity", `{town} {x:none}`, "8 bins", "Uned A", grammar) == "Uned A wyth bin"
   expect with_town("place", `{town} A {x:none}`, "Abersoch", "Bangor") == "Bangor A Abersoch"
   expect with_town("place", `{town} A {x}`, "Abersoch", "Bangor") == "held"

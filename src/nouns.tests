@@ -11,18 +11,15 @@ test "a description is adjectives and then a noun" {
 }
 
 test "a noun that's waiting for its Welsh isn't pieced together from other words" {
-  nouns = example.edited("nouns.csv", "\nbox,", "\nblack box,black boxes,,,\nbox,").nouns
+  nouns = example.with_rows("nouns.csv", "black box,black boxes,,,").nouns
   noun = each("black box", "Black Boxes")
   expect nouns.thing(each("", "large ") + noun) fails :query(_, :translation("nouns.csv"))
   expect nouns.thing("blue box").welsh_noun() == "blwch"
 }
 
 test "nor is one that's waiting for its English plural" {
-  nouns = example.edited(
-    "nouns.csv",
-    "\nbox,",
-    "\nblack box,,blwch ailgylchu,blychau ailgylchu,masculine\nbox,",
-  ).nouns
+  nouns =
+    example.with_rows("nouns.csv", "black box,,blwch ailgylchu,blychau ailgylchu,masculine").nouns
   expect nouns.thing(each("", "large ") + "black boxes") fails :query(
     "black box",
     :form("English plural", "nouns.csv"),

@@ -34,14 +34,14 @@ test "each place that's unknown or ambiguous is asked about" {
 }
 
 test "a place isn't looked up by its English first" {
-  grammar = example.edited("places.csv", "Mold,", "Abermaw,Aber Mawr\nMold,")
+  grammar = example.with_rows("places.csv", "Abermaw,Aber Mawr")
   expect problems_of(:place, "Abermaw", grammar)
     == [:query("Abermaw", :choice(["Aber Mawr (Abermaw)", "Abermaw (Barmouth)"]))]
   expect tokens.join(place("Aber Mawr (Abermaw)", grammar).welsh) == "Aber Mawr"
 }
 
 test "a march isn't taken for March" {
-  grammar = example.edited("phrases.csv", "and,a", "and,a\nthe march,yr orymdaith")
+  grammar = example.with_rows("phrases.csv", "the march,yr orymdaith")
   expect tokens.join(date("2027-03-01", grammar).welsh) == "dydd Llun 1 Mawrth 2027"
 }
 
@@ -77,7 +77,7 @@ test "a translation can't state other figures than its English" {
   expect problems_of(:place, each("A55", "yr A5", "Bangor; A55"), roads)
     == [:query("yr A5", :figures("the A55"))]
 
-  events = example.edited("phrases.csv", "and,a", "3 day event,digwyddiad 4 diwrnod")
+  events = example.with_rows("phrases.csv", "3 day event,digwyddiad 4 diwrnod")
   expect problems_of(:phrase, "3 day event", events)
     == [:query("digwyddiad 4 diwrnod", :figures("3 day event"))]
 
@@ -119,7 +119,7 @@ test "a value gives the one entry that it could mean, or lists them all" (
 ) {
   (kind, file) = if is_place { (Kind.place, "places.csv") } else { (Kind.phrase, "phrases.csv") }
   table = rows.map(row => "{row.english.text},{row.welsh.text}\n").join("")
-  grammar = example.edited(file, "english,welsh\n", "english,welsh\n{table}")
+  grammar = example.with_rows(file, table)
   choices = rows.flat_map(row => copy [row.as_choice(), row.as_choice().lower_ascii()][..])
   for value in Name.all.map(name => "{name.text}") + choices {
     match meanings(rows, value).keys() {
@@ -140,7 +140,7 @@ test "a value may leave out its entry's \"the\", but can't add one" {
 
   // Each row is missing, has no Welsh, or is whole.
   (bare, with_the) = (each("", "Hill,", "Hill,Bryn"), each("", "The Hill,", "The Hill,Yr Allt"))
-  grammar = example.edited(file, "english,welsh\n", "english,welsh\n{bare}\n{with_the}\n")
+  grammar = example.with_rows(file, "{bare}\n{with_the}")
   for value in ["Hill", "hill", "the Hill", "THE HILL", "the the Hill", "the Bryn"] {
     meant: List<Text> = match value.lower_ascii() {
       "hill" => [bare, with_the]
@@ -159,17 +159,17 @@ test "a value may leave out its entry's \"the\", but can't add one" {
 
 test "protecting a name doesn't choose between the places that have it" {
   (row, other) = each(("Galeri,Galeri", "Gallery,Galeri"), ("Galeri,", "Gallery,Galeri"))
-  both = example.edited("places.csv", "Mold,", "{row}\n{other}\nMold,")
+  both = example.with_rows("places.csv", "{row}\n{other}")
   expect problems_of(:place, "Galeri", both) is [:query("Galeri", _)]
   expect tokens.join(place("Galeri (Gallery)", both).english) == "Gallery"
 
-  one = example.edited("places.csv", "Mold,", "{each(row, other)}\nMold,")
+  one = example.with_rows("places.csv", each(row, other))
   expect tokens.join(place("Galeri", one).english) == "Galeri"
 }
 
 test "an item that's one noun's singular and another's plural is held" {
-  nouns = "glass,glasses,gwydr,gwydrau,masculine\nglasses,,sbectol,,feminine\nbag,"
-  expect problems_of(:item, "glasses", example.edited("nouns.csv", "bag,", nouns))
+  nouns = "glass,glasses,gwydr,gwydrau,masculine\nglasses,,sbectol,,feminine"
+  expect problems_of(:item, "glasses", example.with_rows("nouns.csv", nouns))
     is [:query("glasses", _)]
 }
 
@@ -181,9 +181,8 @@ test "an item gives the one noun that it could mean, or is held" {
   rows = """
     {names[first]},{names[first_plural]},cyntaf,cyntaf,masculine
     {names[second]},{names[second_plural]},ail,ail,masculine
-    bag,
     """
-  grammar = example.edited("nouns.csv", "bag,", rows)
+  grammar = example.with_rows("nouns.csv", rows)
   for at, name in names {
     (is_first, is_second) = (at == first or at == first_plural, at == second or at == second_plural)
     for (kind, value) in [

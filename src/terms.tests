@@ -71,9 +71,7 @@ fn expect_judged_rightly(welsh: [Term], english: [Term], known: Terms, grammar: 
   expect (welsh, english, is_passed) == (welsh, english, state_the_same(welsh, english))
 }
 
-fn with_holyhead() -> Grammar {
-  example.edited("places.csv", "Mold,", "Holyhead,Caergybi\nMold,")
-}
+fn with_holyhead() -> Grammar { example.with_rows("places.csv", "Holyhead,Caergybi") }
 
 test "wording passes just when both languages state the same terms" {
   set_time_limit(120s)
@@ -108,7 +106,7 @@ test "a word that's listed twice counts once" {
 }
 
 test "a place that's spelled like a month isn't counted" {
-  grammar = example.edited("places.csv", "Mold,", "March,March\nMold,")
+  grammar = example.with_rows("places.csv", "March,March")
   expect passes("i March, ac yno", "to March, and in March", grammar)
   expect passes("i March ym mis Mawrth", "to March in March", grammar)
   expect not passes("ym mis Mawrth", "in March, and in March", grammar)
