@@ -1,8 +1,5 @@
 // The example's tables, for the tests of other modules.
-import ./chosen { Chosen }
 import ./grammar { Grammar }
-import ./notices { Outcome }
-import ./templates { Template }
 
 pub const files = embed "../example/grammar/"
 
@@ -37,9 +34,4 @@ pub fn edited(edited_file: Str, part: Str, replacement: Str) -> Grammar {
   Grammar.load(name => {
     if name == edited_file { file(name).replace_first(part, replacement) } else { file(name) }
   })
-}
-
-// Fills in a template from one row, without comparing the terms in its fixed wording.
-pub fn fill(template: Template, cells: Map<Text, Text>, grammar: Grammar) -> Outcome {
-  notices.fill(Chosen.of(template, cells, grammar), cells, grammar)
 }

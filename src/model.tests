@@ -3,6 +3,7 @@
 import time
 import ./batch { Sheet }
 import ./example
+import ./filling { written }
 import ./grammar
 import ./notices { Bilingual, Outcome }
 import ./templates
@@ -126,28 +127,21 @@ test "both languages state the data's dates, places and quantities" (deliveries:
 
 expect outcomes(tour(), example.tables()) == all_expected(tour())
 
-// Fills in a paragraph that has one field, after the Welsh word for "to".
-fn after_to(kind: Str, cell: Str, tables: grammar.Grammar) -> Outcome {
-  by_name = templates.parse("[t]\nx = {kind}\ncy: i \{x}\nen: to \{x}")
-  example.fill(by_name.values()[0], Map.of_pairs([("x", "{cell}")]), tables)
-}
-
-fn written(welsh: Str, english: Str) -> Outcome { :written([Bilingual { welsh, english }]) }
-
 test "both languages state each time of the day" {
   tables = example.tables()
   for hour in 0..24 {
     for minute in 0..60 {
       clock = "{hour.zero_pad(2)}:{minute.zero_pad(2)}"
       cell = if minute % 2 == 0 { clock } else { "{hour}:{minute.zero_pad(2)}" }
-      expect after_to("time", cell, tables) == written("i {clock}", "to {clock}")
+      expect filling.outcome("time", `i {x}`, cell, tables, english: `to {x}`)
+        == written("i {clock}", "to {clock}")
     }
   }
 }
 
 test "both languages state a fraction's digits" (whole: u64, zeros: Few, digits: u32) {
   figure = "{whole}.{"0".repeat(zeros)}{digits}"
-  expect after_to("number of miles", figure, example.tables())
+  expect filling.outcome("number of miles", `i {x}`, figure, english: `to {x}`)
     == written("i {figure} milltir", "to {figure} miles")
 }
 
@@ -161,7 +155,7 @@ fn expect_list(first: Town, middle: [Town], last: Town) {
     cell.add("; {town.english}")
   }
 
-  expect after_to("place", "{cell}; {last.english}", example.tables())
+  expect filling.outcome("place", `i {x}`, "{cell}; {last.english}", english: `to {x}`)
     == written("{welsh} {last.after_and}", "{english} and {last.english}")
 }
 
@@ -179,11 +173,10 @@ table Load | english: Str  | after_the: Str    | after_and: Str     | after_comm
 }
 
 test "each noun of a list follows its own gender" (first: Load, middle: List<Load>, last: Load) {
-  by_name = templates.parse("[t]\nx = item\ncy: y \{x}\nen: the \{x}")
   names = [first.english] + middle.map(load => load.english)
   welsh = [first.after_the] + middle.map(load => load.after_comma)
   cell = "{names.join("; ")}; {last.english}"
-  expect example.fill(by_name.values()[0], Map.of_pairs([("x", cell)]), example.tables())
+  expect filling.outcome("item", `y {x}`, cell, english: `the {x}`)
     == written("{welsh.join(", ")} {last.after_and}", "the {names.join(", ")} and {last.english}")
 }
 
@@ -246,14 +239,14 @@ test "whatever the wording around it, a protected name comes through whole" (
   name: Firm,
 ) {
   wording = (pieces.map(piece => piece.text) + [`; {x}; {name}`]).join(" ")
-  text = "[t]\nx = {value.kind}\nname = name\ncy: {wording}\nen: {wording.replace(":soft", "").replace(":nasal", "")}"
-  by_name = templates.parse(text) catch fault {
+  paragraph = filling.paragraph(wording, wording.replace(":soft", "").replace(":nasal", ""))
+  fields: [(Str, Str, Str)] = [("x", value.kind, value.cell), ("name", "name", name.text)]
+  outcome = filling.fill(fields, paragraph) catch fault {
     expect fault.message.contains("follows another field")
     return
   }
 
-  cells: Map<Text, Text> = Map.of_pairs([("x", "{value.cell}"), ("name", "{name.text}")])
-  :written([notice]) = example.fill(by_name.values()[0], cells, example.tables()) else return
+  :written([notice]) = outcome else return
   for line in [notice.welsh, notice.english] {
     expect line.count(name.text) == 1 + pieces.count(piece => piece is :name)
     expect line.count("Tŷ Pawb") == value.cell.count("Tŷ Pawb") * wording.lower_ascii().count(`{x`)

@@ -1,17 +1,6 @@
 import ./example
-import ./templates
+import ./filling { filled, outcome, paragraph, with_town, written }
 import ./tables
-
-// Fills in a paragraph whose one field is x.
-fn outcome(kind: Str, welsh: Str, cell: Str, grammar: Grammar = example.tables()) -> Outcome {
-  parsed = templates.parse("[t]\nx = {kind}\ncy: {welsh}\nen: \{x}")
-  example.fill(parsed.values()[0], Map.of_pairs([("x", "{cell}")]), grammar)
-}
-
-fn filled(kind: Str, welsh: Str, cell: Str) -> Text {
-  :written([only]) = outcome(kind, welsh, cell) else panic("{outcome(kind, welsh, cell)}")
-  "{only.welsh} / {only.english}"
-}
 
 test "grammar is applied all along a list" {
   expect filled("place", `yn[in] {x}`, "Bangor; Bala; Criccieth")
@@ -34,7 +23,7 @@ test "a name is neither mutated nor given a capital" {
 test "a protected name in the fixed wording is left alone too" {
   grammar = example.with_rows("protected.csv", "Bloc A")
   expect outcome("place", `Bloc A {x:none}`, "Abersoch", grammar)
-    == :written([Bilingual { welsh: "Bloc A Abersoch", english: "Abersoch" }])
+    == written("Bloc A Abersoch", "Abersoch")
 }
 
 test "the last word of a protected name isn't taken for a trigger" {
@@ -45,7 +34,7 @@ test "the last word of a protected name isn't taken for a trigger" {
 test "but a list's own \"a\" is one, even where it spells such a name" {
   grammar = example.with_rows("protected.csv", "Bangor A")
   expect outcome("place", `{x}`, "Bangor; Cardiff", grammar)
-    == :written([Bilingual { welsh: "Bangor a Chaerdydd", english: "Bangor and Cardiff" }])
+    == written("Bangor a Chaerdydd", "Bangor and Cardiff")
 }
 
 test "a protected name acts alike on the next field, whichever word it ends in" {
@@ -59,29 +48,8 @@ test "a protected name acts alike on the next field, whichever word it ends in" 
     (`{x:none}`, "Waunfawr", "Waunfawr"),
     (`{x:none}`, "Bala", "y Bala"),
   ] {
-    expect outcome("place", "{name} {slot}", cell, grammar)
-      == :written([Bilingual { welsh: "{name} {welsh}", english: cell }])
+    expect outcome("place", "{name} {slot}", cell, grammar) == written("{name} {welsh}", cell)
   }
-}
-
-// Fills in the same wording for both languages.
-fn alike(kind: Str, wording: Str, cell: Str, grammar: Grammar) -> Outcome {
-  parsed = templates.parse("[t]\nx = {kind}\ncy: {wording}\nen: {wording}")
-  example.fill(parsed.values()[0], Map.of_pairs([("x", "{cell}")]), grammar)
-}
-
-// Returns the Welsh of a paragraph that has the fields x and town.
-fn with_town(
-  kind: Str,
-  welsh: Str,
-  cell: Str,
-  town: Str,
-  grammar: Grammar = example.tables(),
-) -> Text {
-  parsed = templates.parse("[t]\nx = {kind}\ntown = place\ncy: {welsh}\nen: \{x} \{town}")
-  cells: Map<Text, Text> = Map.of_pairs([("x", "{cell}"), ("town", "{town}")])
-  :written([only]) = example.fill(parsed.values()[0], cells, grammar) else return "held"
-  only.welsh
 }
 
 test "a name's article loses its capital after another field" {
@@ -110,22 +78,21 @@ test "a protected name that begins a phrase takes no capital, in either language
     ("nouns.csv", "giffgaff Arena,,giffgaff Arena,,feminine"),
   ])
 
+  kind = each("place", "phrase", "item")
   both = "giffgaff Arena: giffgaff Arena"
-  expect alike(each("place", "phrase", "item"), `{x}: {X}`, "giffgaff Arena", grammar)
-    == :written([Bilingual { welsh: both, english: both }])
+  expect outcome(kind, `{x}: {X}`, "giffgaff Arena", grammar, english: `{x}: {X}`)
+    == written(both, both)
 }
 
 test "a protected name's own Y isn't taken for the article" {
   expect filled("name", `i {x}`, "Y Lolfa") == "i Y Lolfa / Y Lolfa"
   grammar = example.with_rows("protected.csv", "Y Lolfa")
-  expect outcome("place", `i {x}`, "Y Lolfa", grammar)
-    == :written([Bilingual { welsh: "i Y Lolfa", english: "Y Lolfa" }])
+  expect outcome("place", `i {x}`, "Y Lolfa", grammar) == written("i Y Lolfa", "Y Lolfa")
 }
 
 test "an exception can't alter a protected name" {
   grammar = example.with_rows("exceptions.csv", each("i Tesco,o Desco,", "i Tesco,i-Tesco,"))
-  expect outcome("place", `i {x}`, "Tesco", grammar)
-    == :written([Bilingual { welsh: "i Tesco", english: "Tesco" }])
+  expect outcome("place", `i {x}`, "Tesco", grammar) == written("i Tesco", "Tesco")
 }
 
 test "an exception may join its two words" {
@@ -134,15 +101,14 @@ test "an exception may join its two words" {
     ("exceptions.csv", "i eich,i'ch,"),
   ])
 
-  expect outcome("phrase", `i {x}`, "your home", grammar)
-    == :written([Bilingual { welsh: "i'ch cartref", english: "Your home" }])
+  expect outcome("phrase", `i {x}`, "your home", grammar) == written("i'ch cartref", "Your home")
 }
 
 test "an invisible character doesn't stop a mutation" {
-  written = Outcome.written([Bilingual { welsh: "ym Mangor", english: "Bangor" }])
+  expected = written("ym Mangor", "Bangor")
   pasted = example.edited("places.csv", "Bangor,Bangor", "Bangor,\u{200b}Bangor")
-  expect outcome("place", `yn[in] {x}`, "Bangor", pasted) == written
-  expect outcome("place", "yn[in] \u{200e}\{x}", "Bangor") == written
+  expect outcome("place", `yn[in] {x}`, "Bangor", pasted) == expected
+  expect outcome("place", "yn[in] \u{200e}\{x}", "Bangor") == expected
 }
 
 test "a notice is held with all of its problems" {
@@ -193,7 +159,7 @@ test "a word that's marked with a sense mutates by that sense's row, or holds th
       expect found is :held([:query("ei", need)])
         and (rows[0].is_empty() or need.advice().contains("triggers.csv"))
     } else {
-      expect found == :written([Bilingual { welsh: "ei {cart}", english: "Cart" }])
+      expect found == written("ei {cart}", "Cart")
     }
   }
 }
@@ -296,8 +262,7 @@ test "nor can its adjective, in the form that's used" {
     example.edited("adjectives.csv", "small,bach,bach,bach", "70-litre,70-litr,7-litr,70-litr")
   expect outcome("item", `{x}`, "70-litre bag", grammar)
     == :held([:query("7-litr", :figures("70-litre"))])
-  expect outcome("item", `{x}`, "70-litre bin", grammar)
-    == :written([Bilingual { welsh: "Bin 70-litr", english: "70-litre bin" }])
+  expect outcome("item", `{x}`, "70-litre bin", grammar) == written("Bin 70-litr", "70-litre bin")
 }
 
 test "the template's own adjectives agree with an inserted noun" {
@@ -336,7 +301,6 @@ test "a figure from the data is held just when it couldn't have been typed into 
   ways: [Str] = [
     "#", "(#)", "#yb", "#am", "#pm", "#pm[plain]", "#af", "#'s", "#%", "£#", "€#", "A#",
   ]
-  cells: Map<Text, Text> = Map.of_pairs([("x", "{cell}")])
   grammar = example.tables()
   for welsh in ways {
     for english in ways {
@@ -345,8 +309,8 @@ test "a figure from the data is held just when it couldn't have been typed into 
         could_be_typed = false
       }
 
-      by_name = templates.parse("[t]\nx = {kind}\ncy: {welsh}\nen: {english}".replace("#", `{x}`))
-      is_written = example.fill(by_name.values()[0], cells, grammar) is :written(_)
+      with_field = paragraph(welsh, english).replace("#", `{x}`)
+      is_written = filling.fill([("x", kind, cell)], with_field, grammar) is :written(_)
       expect (welsh, english, is_written) == (welsh, english, could_be_typed)
     }
   }
@@ -363,12 +327,10 @@ test "so is one that the wording joins to others with hyphens" {
     `{x}-{y} 1-3`,
     `{y}, {x}, 3, 1`,
   ]
-  cells: Map<Text, Text> = Map.of_pairs([("x", "27"), ("y", "8")])
   (welsh, english) = (each(ways), each(ways))
-  by_name = templates.parse("[t]\nx = name\ny = name\ncy: {welsh}\nen: {english}")
-  is_written = example.fill(by_name.values()[0], cells, example.tables()) is :written(_)
+  notice = filling.fill([("x", "name", "27"), ("y", "name", "8")], paragraph(welsh, english))
   typed = [welsh, english].map(way => way.replace(`{x}`, "27").replace(`{y}`, "8"))
-  expect is_written == figures.are_same(typed[0], typed[1])
+  expect (notice is :written(_)) == figures.are_same(typed[0], typed[1])
 }
 
 test "the word before money is treated just as it is before the bare figure" {
@@ -389,9 +351,8 @@ test "the word before money is treated just as it is before the bare figure" {
 
       expect outcome("name", "{before} {slot}", money, grammar) == expected
 
-      signed = templates.parse("[t]\nx = name\ncy: {before} {sign}{slot}\nen: {sign}\{x}")
-      expect example.fill(signed.values()[0], Map.of_pairs([("x", figure + ending)]), grammar)
-        == expected
+      signed = "{before} {sign}{slot}"
+      expect outcome("name", signed, figure + ending, grammar, english: "{sign}\{x}") == expected
     }
   }
 }
@@ -399,14 +360,13 @@ test "the word before money is treated just as it is before the bare figure" {
 test "so is a list's \"a\", and the last word of another field" {
   grammar = example.with_rows("places.csv", "£11 zone,£11 y dydd\nAbout,Tua")
   expect outcome("place", `{x}`, "Bangor; £11 zone", grammar)
-    == :written([Bilingual { welsh: "Bangor ac £11 y dydd", english: "Bangor and £11 zone" }])
+    == written("Bangor ac £11 y dydd", "Bangor and £11 zone")
 
-  text = "[t]\nx = name\ntown = place\ncy: \{town} £\{x}\nen: \{town} £\{x}"
-  cells: Map<Text, Text> = Map.of_pairs([("x", "11"), ("town", "About")])
-  expect templates.parse(text) fails tables.Fault { line: 4, .. }
-  chosen = templates.parse(text.replace_first(`£{x}`, `£{x:none}`))
-  expect example.fill(chosen.values()[0], cells, grammar)
-    == :written([Bilingual { welsh: "Tua £11", english: "About £11" }])
+  fields: [(Str, Str, Str)] = [("x", "name", "11"), ("town", "place", "About")]
+  english = `{town} £{x}`
+  expect filling.fill(fields, paragraph(english, english)) fails tables.Fault { line: 4, .. }
+  expect filling.fill(fields, paragraph(`{town} £{x:none}`, english), grammar)
+    == written("Tua £11", "About £11")
 }
 
 test "money needs both a sign and a figure" {
@@ -525,17 +485,14 @@ test "any other lone letter is still a word" {
 test "so is one that's given a sense, if triggers.csv has it" {
   grammar = example.edited("triggers.csv", "i,,soft", "i,to,soft")
   expect outcome("place", `Taith I[to] {x}`, "Caernarfon", grammar)
-    == :written([Bilingual { welsh: "Taith I Gaernarfon", english: "Caernarfon" }])
+    == written("Taith I Gaernarfon", "Caernarfon")
   expect outcome("place", `Taith I[to] {x}`, "Caernarfon")
     == :held([:query("i", :unlisted_sense("to"))])
 }
 
 // Fills in a headline whose one field is x.
 fn headline(kind: Str, welsh: Str, english: Str, cell: Str) -> Text {
-  parsed = templates.parse("[t]\nx = {kind}\nheadline\ncy: {welsh}\nen: {english}")
-  result = example.fill(parsed.values()[0], Map.of_pairs([("x", "{cell}")]), example.tables())
-  :written([only]) = result else panic("{result}")
-  "{only.welsh} / {only.english}"
+  filling.side_by_side(filling.fill([("x", kind, cell)], "headline\n" + paragraph(welsh, english)))
 }
 
 test "a headline is mutated, and then put in capitals" {

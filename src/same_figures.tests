@@ -2,9 +2,9 @@
 // is the same.
 import ./example
 import ./figures
+import ./filling { paragraph }
 import ./grammar { Grammar }
 import ./tables
-import ./templates
 import ./tokens
 
 const signs: List<Text> = ["", "-", "£", "-£"]
@@ -53,11 +53,19 @@ test "the letters after a degree sign are a unit of their own, in either case" {
 type Verdict = written | held | stopped
 
 // The fields x and y are names, and are printed again at the end.
-fn verdict(welsh: Str, english: Str, x: Str, y: Str, grammar: Grammar) -> Verdict {
-  text = "[t]\nx = name\ny = name\ncy: : {welsh}\nen: : {english}\ncy: \{x}, \{y}\nen: \{x}, \{y}"
-  by_name = templates.parse(text) catch _ { return :stopped }
-  cells: Map<Text, Text> = Map.of_pairs([("x", "{x}"), ("y", "{y}")])
-  if example.fill(by_name.values()[0], cells, grammar) is :written(_) { :written } else { :held }
+fn verdict(
+  welsh: Str,
+  english: Str,
+  x: Str,
+  y: Str,
+  grammar: Grammar = example.tables(),
+) -> Verdict {
+  paragraphs = paragraph(": {welsh}", ": {english}") + paragraph(`{x}, {y}`, `{x}, {y}`)
+  notice = filling.fill([("x", "name", x), ("y", "name", y)], paragraphs, grammar) catch _ {
+    return :stopped
+  }
+
+  if notice is :written(_) { :written } else { :held }
 }
 
 test "a slip in one part stops the run, or holds the notice if it's around a field" {
@@ -81,11 +89,7 @@ test "a slip in one part stops the run, or holds the notice if it's around a fie
   }
 }
 
-fn beside(welsh: Str, english: Str, x: Str, y: Str) -> Verdict {
-  verdict(welsh, english, x, y, example.tables())
-}
-
-test beside {
+test verdict {
   // A hyphen after a field isn't a minus sign.
   `{x}-{y}`, `{x} to {y}`, "7", "9"       => :written
   `{x}-9`, `{x} to 9`, "7", "y"           => :written
