@@ -51,26 +51,34 @@ const rows = """
   date,2027-03-09
   """
 
-fn outcomes(tables: Grammar) -> List<Outcome> {
-  batch.merge(Sheet.parse("d.csv", rows), templates.parse(wordings), tables)
+fn outcomes(data: Str, tables: Grammar) -> List<Outcome> {
+  batch.merge(Sheet.parse("d.csv", data), templates.parse(wordings), tables)
     .map(notice => notice.outcome)
 }
 
 // A row that's missing from exceptions.csv or protected.csv can't be noticed.
-const tables_of_facts: List<Text> = [
+pub const tables_of_facts: List<Text> = [
   "mutations.csv", "places.csv", "phrases.csv", "nouns.csv", "adjectives.csv", "numbers.csv",
   "triggers.csv",
 ]
 
-// Each version is the table with something taken out.
-fn expect_held_or_unchanged(name: Str, versions: [List<List<Text>>]) {
-  expected = outcomes(example.tables())
+// A table's rows, with its heading first.
+pub type Cells = List<List<Text>>
+
+// Each version is the named table with something taken out. `notices_from` gives the `expected`
+// notices if the tables are whole.
+pub fn expect_held_or_unchanged<E>(
+  name: Str,
+  versions: [Cells],
+  expected: [Outcome],
+  notices_from: fn(Grammar) -> List<Outcome> fails E,
+) {
   expect expected.all(outcome => outcome is :written(_))
 
   var held_count = 0
   for version in versions {
     table = version.map(cells => cells.join(",")).join("\n")
-    for at, outcome in outcomes(example.edited(name, example.file(name), table)) {
+    for at, outcome in notices_from(example.edited(name, example.file(name), table)) {
       if outcome is :held(_) { held_count += 1 } else { expect outcome == expected[at] }
     }
   }
@@ -78,25 +86,18 @@ fn expect_held_or_unchanged(name: Str, versions: [List<List<Text>>]) {
   expect held_count > 0
 }
 
-fn cells_of(name: Str) -> List<List<Text>> {
+fn cells_of(name: Str) -> Cells {
   example.file(name).lines().map(line => line.split(',').map(cell => "{cell}"))
 }
 
-test "a row that's left out changes no notice" {
-  set_time_limit(120s)
-  name = each(tables_of_facts)
+fn without_each_row(name: Str) -> List<Cells> {
   table = cells_of(name)
-  expect_held_or_unchanged(
-    name,
-    List.filled_by(table.size - 1, at => table[..at + 1] + table[at + 2..]),
-  )
+  List.filled_by(table.size - 1, at => table[..at + 1] + table[at + 2..])
 }
 
-test "nor does a cell that's left blank" {
-  set_time_limit(120s)
-  name = each(tables_of_facts)
+pub fn with_each_cell_blank(name: Str) -> List<Cells> {
   table = cells_of(name)
-  var versions = List<List<List<Text>>>()
+  var versions = List<Cells>()
   for row in 1..table.size {
     for column in 1..table[row].size {
       // A blank there is a fact too: that the word has only one form.
@@ -107,7 +108,26 @@ test "nor does a cell that's left blank" {
     }
   }
 
-  expect_held_or_unchanged(name, versions)
+  versions
+}
+
+test "a row that's left out of a table changes no notice" {
+  set_time_limit(120s)
+  name = each(tables_of_facts)
+  expected = outcomes(rows, example.tables())
+  expect_held_or_unchanged(name, without_each_row(name), expected, tables => outcomes(rows, tables))
+}
+
+test "a cell that's left blank changes no notice" {
+  set_time_limit(120s)
+  name = each(tables_of_facts)
+  expected = outcomes(rows, example.tables())
+  expect_held_or_unchanged(
+    name,
+    with_each_cell_blank(name),
+    expected,
+    tables => outcomes(rows, tables),
+  )
 }
 
 // Each of these could also be read as an adjective and a shorter noun.
@@ -122,9 +142,7 @@ fn compound_outcomes(nouns: [Text]) -> List<Outcome> {
     data.add("item,{name}\nitem,{name}es\nquantity,2 {name}es\nquantity,12 {name}\n")
   }
 
-  tables = example.with_rows("nouns.csv", nouns.join("\n"))
-  batch.merge(Sheet.parse("d.csv", data), templates.parse(wordings), tables)
-    .map(notice => notice.outcome)
+  outcomes(data, example.with_rows("nouns.csv", nouns.join("\n")))
 }
 
 test "nor do any blanks in a noun whose words are listed too" {

@@ -5,6 +5,7 @@ import ./batch { Sheet }
 import ./example
 import ./filling { written }
 import ./grammar
+import ./missing_facts
 import ./notices { Bilingual, Outcome }
 import ./templates
 
@@ -180,34 +181,15 @@ test "each noun of a list follows its own gender" (first: Load, middle: List<Loa
     == written("{welsh.join(", ")} {last.after_and}", "the {names.join(", ")} and {last.english}")
 }
 
-test "blanking any one fact holds notices back, and never changes one" {
+test "blanking any one fact holds deliveries back, and never changes one" {
   set_time_limit(120s)
-  name = each(
-    "mutations.csv",
-    "places.csv",
-    "phrases.csv",
-    "nouns.csv",
-    "adjectives.csv",
-    "numbers.csv",
-    "triggers.csv",
+  name = each(missing_facts.tables_of_facts)
+  missing_facts.expect_held_or_unchanged(
+    name,
+    missing_facts.with_each_cell_blank(name),
+    all_expected(tour()),
+    tables => outcomes(tour(), tables),
   )
-  rows = example.file(name).lines().map(line => line.split(',').list())
-  expected = all_expected(tour())
-  var held_count = 0
-  for row in 1..rows.size {
-    for column in 1..rows[row].size {
-      // A blank there is a fact too: that the word has only one form.
-      if rows[row][column].is_empty() or rows[0][column] == "forms" { continue }
-      var blanked = copy rows
-      blanked[row][column] = ""
-      table = blanked.map(cells => cells.join(",")).join("\n")
-      for at, outcome in outcomes(tour(), example.edited(name, example.file(name), table)) {
-        if outcome is :held(_) { held_count += 1 } else { expect outcome == expected[at] }
-      }
-    }
-  }
-
-  expect held_count > 0
 }
 
 table Piece      | text: Str {
