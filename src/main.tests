@@ -1,19 +1,8 @@
 // These tests run the real main on a simulated machine.
 import server/scenarios { CommandResult, run_command, start_command, write_file }
-import ./example
+import ./command { printed, run_on, template, with_files }
 
 const trip = "[trip]\ntown = place\ncy: Taith i \{town}\nen: A trip to \{town}\n"
-
-// The folder g has the example's tables, and the template above.
-fn with_data(rows: Str, scene: fn()) {
-  scenarios.run(main, autostart: false, files: [("g/templates.txt", trip), ("d.csv", rows)], () => {
-    for (name, bytes) in example.files {
-      if name != "templates.txt" { write_file("g/{name}", bytes) }
-    }
-
-    scene()
-  })
-}
 
 const bangor = """
   ===================================
@@ -24,14 +13,14 @@ const bangor = """
   """
 
 test "finished notices are printed" with scenarios {
-  with_data("notice,town\ntrip,Bangor\n", () => {
+  with_files(trip, "notice,town\ntrip,Bangor\n", () => {
     expect run_command("g d.csv --width 35")
       == CommandResult { stdout: bangor, stderr: "1 notice written.\n" }
   })
 }
 
 test "a held notice is printed in neither language" with scenarios {
-  with_data("notice,town\ntrip,Nefyn\ntrip,Bangor\n", () => {
+  with_files(trip, "notice,town\ntrip,Nefyn\ntrip,Bangor\n", () => {
     expect run_command("g d.csv -w 35") == CommandResult {
       exit_code: 1,
       stdout: bangor,
@@ -73,7 +62,7 @@ fn expect_all_accounted_for(rows: [Row]) {
     line += row.line_count
   }
 
-  with_data("notes,notice,town\n{rows.map(row => row.text).join("\n")}", () => {
+  with_files(trip, "notes,notice,town\n{rows.map(row => row.text).join("\n")}", () => {
     ran = run_command("g d.csv -w 35")
     expect ran.stdout == bangor.repeat(written_count)
     expect ran.exit_code == if held.is_empty() { 0 } else { 1 }
@@ -95,7 +84,7 @@ test "each row is printed, or listed as held back" (rows: List<Row>) with scenar
 test "so is one of every kind" with scenarios { expect_all_accounted_for(Row.all) }
 
 test "a file that's missing or can't be understood stops the run" with scenarios {
-  with_data("notice,town\ntrip,Bangor\n", () => {
+  with_files(trip, "notice,town\ntrip,Bangor\n", () => {
     expect run_command("g x.csv")
       == CommandResult { exit_code: 2, stderr: "notices: \"x.csv\": no such file or folder\n" }
     expect run_command("g d.csv --width 4").exit_code == 2
@@ -109,38 +98,17 @@ test "a file that's missing or can't be understood stops the run" with scenarios
 }
 
 test "a reader that goes away ends the tool with 141" with scenarios {
-  with_data("notice,town\ntrip,Bangor\n", () => {
+  with_files(trip, "notice,town\ntrip,Bangor\n", () => {
     process = start_command("g d.csv")
     process.close_output()
     expect process.wait_for_exit(1m) == 141
   })
 }
 
-// Runs the command with these templates, and with these places added to the example's.
-fn run_with(templates: Str, rows: Str, check: fn(CommandResult), places: Str = "") {
-  with_data("notice,x\n{rows}", () => {
-    write_file("g/templates.txt", templates)
-    write_file("g/places.csv", example.file("places.csv") + places)
-    check(run_command("g d.csv"))
-  })
-}
-
-// A template whose one field is x.
-fn template(name: Str, kind: Str, welsh: Str, english: Str) -> Text {
-  "[{name}]\nx = {kind}\ncy: {welsh}\nen: {english}\n"
-}
-
-// The lines that have words in them, without their padding.
-fn printed(ran: CommandResult) -> List<Text> {
-  ran.stdout.lines()
-    .filter(line => line.has('|'))
-    .map(line => line.words().list().join(" "))
-    .filter(line => line != "|")
-}
-
 test "a figure with another unit stops the run" with scenarios {
   (welsh, english) = each(("7yh", "7am"), ("£50", "50p"), ("10km", "10m"), ("3b", "3a"))
-  run_with(template("t", "place", "\{x}: {welsh}.", "\{x}: {english}."), "t,Bangor", ran => {
+  templates = template("t", "place", "\{x}: {welsh}.", "\{x}: {english}.")
+  run_on(templates, "notice,x\nt,Bangor", ran => {
     expect (ran.exit_code, ran.stdout) == (2, "")
     expect ran.stderr
       == "notices: templates.txt, line 3: the figures differ: \"{welsh}\" in Welsh, and \"{english}\" in English\n"
@@ -168,9 +136,8 @@ test "in a table, it holds back the notices that use it" with scenarios {
     the 10m track,y trac 10km
     the 50p car park,y maes parcio £50
     """
-  rows =
-    "hours,Bangor\nnear,Junction 3a\nnear,Junction 4a\nnear,the 10m track\nnear,the 50p car park"
-  run_with(templates, rows, places: places, check: ran => {
+  data = "notice,x\nhours,Bangor\nnear,Junction 3a\nnear,Junction 4a\nnear,the 10m track\nnear,the 50p car park"
+  run_on(templates, data, added: [("places.csv", places)], check: ran => {
     expect printed(ran) == [
       "Ar gau ym Mangor o 7yb tan 6yh. | Closed in Bangor from 7am until 6PM.",
       "Parcio: 50c, neu £2 tan 9 y nos. | Parking: 50p, or £2 until 9pm.",
@@ -182,7 +149,7 @@ test "in a table, it holds back the notices that use it" with scenarios {
 }
 
 test "so does a unit that the template joins to a value" with scenarios {
-  run_with(template("t", "name", `Parcio: £{x}.`, `Parking: {x}p.`), "t,50\nt,5", ran => {
+  run_on(template("t", "name", `Parcio: £{x}.`, `Parking: {x}p.`), "notice,x\nt,50\nt,5", ran => {
     expect (ran.exit_code, ran.stdout) == (1, "")
     expect ran.stderr.contains("£50: has to have the same figures as \"50p\" (line 2)")
   })
@@ -207,8 +174,8 @@ test "wording that names something more often in one language is held" with scen
       `{x}: go to Bangor, and park in Bangor.`,
     ),
   ]
-  rows = "slip,Bangor\nright,Bangor\ndays,Bangor\nshop,Bangor\nthere,Abersoch"
-  run_with(templates.join(""), rows, ran => {
+  data = "notice,x\nslip,Bangor\nright,Bangor\ndays,Bangor\nshop,Bangor\nthere,Abersoch"
+  run_on(templates.join(""), data, ran => {
     expect printed(ran) == [
       "Dwy sach, dau fin a thri blwch ym Mangor. | Two bags, two bins and three boxes in Bangor.",
       "Abersoch: ewch i Fangor, a pharciwch yno. | Abersoch: go to Bangor, and park in Bangor.",
@@ -240,7 +207,8 @@ test "an adjective that can't be made to agree is held" with scenarios {
       `Put the green {x} and black bags out.`,
     ),
   ]
-  run_with(templates.join(""), "or,cart\nmutated,bin\ncomma,cart\nmarked,cart\nother,cart", ran => {
+  data = "notice,x\nor,cart\nmutated,bin\ncomma,cart\nmarked,cart\nother,cart"
+  run_on(templates.join(""), data, ran => {
     expect printed(ran) == [
       "Rhowch y gert fach neu fawr allan. | Put the small or large cart out.",
       "Rhowch y gert werdd a bagiau du allan. | Put the green cart and black bags out.",
@@ -252,7 +220,8 @@ test "an adjective that can't be made to agree is held" with scenarios {
 
 test "a name that's one place's English and another's Welsh is held" with scenarios {
   closed = template("t", "place", `Ar gau yn[in] {x}.`, `Closed in {x}.`)
-  rows = """
+  data = """
+    notice,x
     t,Trefdraeth
     t,Trefdraeth (Newport)
     t,Trefdraeth (Trefdraeth)
@@ -260,7 +229,7 @@ test "a name that's one place's English and another's Welsh is held" with scenar
     t,Casnewydd
     t,Bangor
     """
-  run_with(closed, rows, places: "Trefdraeth,Trefdraeth", check: ran => {
+  run_on(closed, data, added: [("places.csv", "Trefdraeth,Trefdraeth")], check: ran => {
     expect printed(ran) == [
       "Ar gau yn Nhrefdraeth. | Closed in Newport.",
       "Ar gau yn Nhrefdraeth. | Closed in Trefdraeth.",
@@ -275,7 +244,7 @@ test "a name that's one place's English and another's Welsh is held" with scenar
 
 test "an indented comment stops the run" with scenarios {
   templates = template("t", "place", "Ar gau yn[in] \{x}.\n  # check with legal", `Closed in {x}.`)
-  run_with(templates, "t,Bangor", ran => {
+  run_on(templates, "notice,x\nt,Bangor", ran => {
     expect (ran.exit_code, ran.stdout) == (2, "")
     expect ran.stderr.starts_with("notices: templates.txt, line 4: ")
   })
@@ -287,7 +256,7 @@ test "the A of Llwybr A isn't taken for \"and\"" with scenarios {
     template("chosen", "place", `Llwybr A {x:none} ar gau.`, `{x} path A closed.`),
     template("trip", "place", `TAITH I {x}`, `TRIP TO {x}`),
   ]
-  run_with(templates.join(""), "path,Caernarfon\nchosen,Abersoch\ntrip,Caernarfon", ran => {
+  run_on(templates.join(""), "notice,x\npath,Caernarfon\nchosen,Abersoch\ntrip,Caernarfon", ran => {
     expect printed(ran) == [
       "Llwybr A Abersoch ar gau. | Abersoch path A closed.",
       "TAITH I Gaernarfon | TRIP TO Caernarfon",
@@ -300,27 +269,18 @@ test "a date whose day and month are swapped stops the run" with scenarios {
   (welsh, english) = each(("1/3/2027", "3/1/2027"), ("1-3-2027", "3-1-2027"))
   templates =
     template("t", "place", "Ar gau yn[in] \{x} tan {welsh}.", "Closed in \{x} until {english}.")
-  run_with(templates, "t,Bangor", ran => {
+  run_on(templates, "notice,x\nt,Bangor", ran => {
     expect (ran.exit_code, ran.stdout) == (2, "") and ran.stderr.contains("the figures differ")
   })
 }
 
 test "a list's first noun is mutated by its own gender" with scenarios {
   templates = template("list", "item", `Rhowch y {x} allan.`, `Put the {x} out.`)
-  run_with(templates, "list,cart; bin\nlist,bin; cart", ran => {
+  run_on(templates, "notice,x\nlist,cart; bin\nlist,bin; cart", ran => {
     expect printed(ran) == [
       "Rhowch y gert a bin allan. | Put the cart and bin out.",
       "Rhowch y bin a chert allan. | Put the bin and cart out.",
     ]
-  })
-}
-
-// Runs the command with these templates and data, and with a noun of no known gender.
-fn run_on(templates: Str, data: Str, check: fn(CommandResult)) {
-  with_data(data, () => {
-    write_file("g/templates.txt", templates)
-    write_file("g/nouns.csv", example.file("nouns.csv") + "sofa,sofas,soffa,soffas,\n")
-    check(run_command("g d.csv"))
   })
 }
 
@@ -427,7 +387,7 @@ test "a choice agrees with an item" with scenarios {
     `The {x} {x|is|are} due for collection.`,
   )
   data = "notice,x\nt,bin\nt,green cart\nt,white carts\nt,cart; bin\nt,sofa\nt,sofas"
-  run_on(templates, data, ran => {
+  run_on(templates, data, added: [("nouns.csv", "sofa,sofas,soffa,soffas,")], check: ran => {
     expect printed(ran) == [
       "Caiff y bin ei gasglu. | The bin is due for collection.",
       "Caiff y gert werdd ei chasglu. | The green cart is due for collection.",
@@ -527,7 +487,7 @@ const closure_headline = """
   """
 
 test "a headline is printed in capitals" with scenarios {
-  run_with(closure_headline, "t,Caernarfon\nt,Bangor", ran => {
+  run_on(closure_headline, "notice,x\nt,Caernarfon\nt,Bangor", ran => {
     expect ran.exit_code == 0
       and printed(ran) == [
         "CAU FFORDD YNG NGHAERNARFON | ROAD CLOSURE IN CAERNARFON",
@@ -539,7 +499,7 @@ test "a headline is printed in capitals" with scenarios {
 }
 
 test "its words for the translator aren't" with scenarios {
-  run_with(closure_headline, "t,Nefyn\nt,Abersoch", ran => {
+  run_on(closure_headline, "notice,x\nt,Nefyn\nt,Abersoch", ran => {
     expect printed(ran) == [
       "CAU FFORDD YN ABERSOCH | ROAD CLOSURE IN ABERSOCH",
       "Dim mynediad i Abersoch. | No access to Abersoch.",
@@ -550,8 +510,8 @@ test "its words for the translator aren't" with scenarios {
 
 test "a headline keeps its accents and apostrophes" with scenarios {
   templates = "[t]\nx = place\nheadline\ncy: Dim dŵr i \{x}\nen: No water to \{x}"
-  rows = "t,Anglesey\nt,Bala\nt,Llanberis; Chwilog; Caernarfon"
-  run_with(templates, rows, places: "Anglesey,Ynys Môn", check: ran => {
+  data = "notice,x\nt,Anglesey\nt,Bala\nt,Llanberis; Chwilog; Caernarfon"
+  run_on(templates, data, added: [("places.csv", "Anglesey,Ynys Môn")], check: ran => {
     expect ran.exit_code == 0
       and printed(ran) == [
         "DIM DŴR I YNYS MÔN | NO WATER TO ANGLESEY",
@@ -562,8 +522,7 @@ test "a headline keeps its accents and apostrophes" with scenarios {
 }
 
 test "a headline wraps like any other paragraph" with scenarios {
-  with_data("notice,x\nt,Caernarfon", () => {
-    write_file("g/templates.txt", closure_headline)
+  with_files(closure_headline, "notice,x\nt,Caernarfon", () => {
     expect printed(run_command("g d.csv -w 35")) == [
       "CAU FFORDD YNG | ROAD CLOSURE IN",
       "NGHAERNARFON | CAERNARFON",
@@ -654,7 +613,7 @@ test "a headline line before a template's name or a field stops the run" with sc
     ),
     ("[t]\nheadline\nx = place\ncy: Ger \{x}\nen: Near \{x}", 2),
   )
-  run_with(templates, "t,Bangor", ran => {
+  run_on(templates, "notice,x\nt,Bangor", ran => {
     expect ran == CommandResult {
       exit_code: 2,
       stderr: "notices: templates.txt, line {line}: this headline has no cy: line after it\n",
@@ -668,7 +627,7 @@ test "an indented line after a comment or a blank line stops the run" with scena
     "# cy: Bydd y bysiau yn rhedeg\n  fel arfer.\n# en: Buses will run\n  as usual.\n",
     "\n  headline\ncy: Diolch\nen: Thank you\n",
   )
-  run_with(start + rest, "t,Bangor", ran => {
+  run_on(start + rest, "notice,x\nt,Bangor", ran => {
     expect ran == CommandResult {
       exit_code: 2,
       stderr: "notices: templates.txt, line 8: an indented line can't follow a comment or a blank line\n",
@@ -679,8 +638,10 @@ test "an indented line after a comment or a blank line stops the run" with scena
 test "\"the march\" isn't March, and The Valley isn't Valley" with scenarios {
   templates = template("why", "phrase", `Ar gau oherwydd {x}.`, `Closed because of {x}.`)
     + template("near", "place", `Ar gau ger {x}.`, `Closed near {x}.`)
-  rows = "why,the march\nnear,The Valley\nnear,Valley\nnear,A487\nnear,the Bridge\nnear,Bridge"
-  run_with(templates, rows, places: "Valley,Y Fali\nBridge,Pont\nthe Bridge,y Bont", check: ran => {
+  data =
+    "notice,x\nwhy,the march\nnear,The Valley\nnear,Valley\nnear,A487\nnear,the Bridge\nnear,Bridge"
+  places = "Valley,Y Fali\nBridge,Pont\nthe Bridge,y Bont"
+  run_on(templates, data, added: [("places.csv", places)], check: ran => {
     expect printed(ran) == [
       "Ar gau ger y Fali. | Closed near Valley.",
       "Ar gau ger yr A487. | Closed near the A487.",
@@ -695,8 +656,8 @@ test "the word before money suits its amount" with scenarios {
   templates = template("cell", "name", `Y gost: tua {x}.`, `The cost: about {x}.`)
     + template("sign", "name", `Y gost: tuag £{x}.`, `The cost: about £{x}.`)
     + template("range", "name", `Rhwng £5 a {x}.`, `Between £5 and {x}.`)
-  rows = "cell,£11\ncell,£5\ncell,£80\ncell,€11m\nsign,5\nsign,11.50\nsign,80\nrange,£20\nrange,£8"
-  run_with(templates, rows, ran => {
+  data = "notice,x\ncell,£11\ncell,£5\ncell,£80\ncell,€11m\nsign,5\nsign,11.50\nsign,80\nrange,£20\nrange,£8"
+  run_on(templates, data, ran => {
     expect printed(ran) == [
       "Y gost: tuag £11. | The cost: about £11.",
       "Y gost: tua £5. | The cost: about £5.",
@@ -715,7 +676,7 @@ test "figures that differ in a fraction, a sign or a unit stop the run" with sce
   (welsh, english) =
     each(("1½", "1¼"), ("½", "¾"), ("5°C", "5°F"), ("-5C", "5C"), ("10m²", "10m³"), ("50€", "50$"))
   templates = template("t", "place", "Am {welsh} ger \{x}.", "For {english} near \{x}.")
-  run_with(templates, "t,Bangor", ran => {
+  run_on(templates, "notice,x\nt,Bangor", ran => {
     expect (ran.exit_code, ran.stdout) == (2, "") and ran.stderr.contains("the figures differ")
   })
 }
@@ -732,8 +693,9 @@ test "in a table, or around a field, they hold the notice" with scenarios {
     the 50€ stall,stondin 50$
     the 7-9 club,clwb 7 i 9
     """
-  rows = places.lines().map(row => "near,{row.cut(',').0}\n").join("") + "same,-5\nslip,5"
-  run_with(templates, rows, places: places, check: ran => {
+  near = places.lines().map(row => "near,{row.cut(',').0}\n").join("")
+  data = "notice,x\n{near}same,-5\nslip,5"
+  run_on(templates, data, added: [("places.csv", places)], check: ran => {
     expect printed(ran) == [
       "Ar gau ger llwybr 2½ milltir. | Closed near the 2½ mile trail.",
       "Ar gau ger clwb 7 i 9. | Closed near the 7-9 club.",
@@ -748,10 +710,8 @@ test "a sense that triggers.csv doesn't give is asked for" with scenarios {
     + template("her", "item", `Rhowch ei[her] {x} allan.`, `Put her {x} out.`)
     + template("chosen", "item", `Rhowch ei[her] {x:aspirate} allan.`, `Put her {x} out.`)
     + template("plain", "place", `Ewch i[plain] {x}.`, `Go to {x}.`)
-  with_data("notice,x\nhis,cart\nher,cart\nchosen,cart\nplain,Bangor", () => {
-    write_file("g/templates.txt", templates)
-    write_file("g/triggers.csv", example.file("triggers.csv") + "ei,,soft,\n")
-    ran = run_command("g d.csv")
+  data = "notice,x\nhis,cart\nher,cart\nchosen,cart\nplain,Bangor"
+  run_on(templates, data, added: [("triggers.csv", "ei,,soft,")], check: ran => {
     expect printed(ran) == [
       "Rhowch ei gert allan. | Put his cart out.",
       "Rhowch ei chert allan. | Put her cart out.",
@@ -776,7 +736,7 @@ test "what an apostrophe joins to a name keeps its case in a headline" with scen
     cy: Cau'r A55
     en: The A55's closure
     """
-  run_with(templates, "t,Griffiths", ran => {
+  run_on(templates, "notice,x\nt,Griffiths", ran => {
     expect ran.exit_code == 0
       and printed(ran) == [
         "MAE Tesco'n CAU | Tesco's SHOP IS CLOSING",
