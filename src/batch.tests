@@ -34,7 +34,7 @@ test "a template whose languages disagree holds back its own notices" {
   expect merged[1].outcome is :written(_)
 }
 
-test "that's so of any paragraph, and the row's own problems are listed too" {
+test "a later paragraph that disagrees holds the row, whose own problems are listed too" {
   by_name = templates.parse("[a]\nx = place\ncy: \{x}\nen: \{x}\ncy: dydd Iau\nen: today")
   merged = merge(Sheet.parse("d.csv", "notice,x\na,Nefyn\n"), by_name, example.tables())
   expect merged[0].outcome

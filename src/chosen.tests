@@ -54,7 +54,7 @@ test "faulty wording holds just the rows that choose it" {
   expect outcome("x = place", [paragraph], "x", "") is :written(_)
 }
 
-test "the row's other problems are listed too" {
+test "a row that chooses faulty wording has its other problems listed too" {
   paragraph: (Str, Str) = (`{x? {x} 1, {y}|{z}}`, `{x? {x} 2, {y}|{z}}`)
   merged = outcome("x = place\ny = date\nz = name", [paragraph], "x,y,z", "Nefyn,,Capita")
   expect merged is :held([:bad_wording(5, _), unprinted, untranslated, blank])
@@ -118,7 +118,7 @@ test "a choice doesn't count as printing a value" {
     == :held([:bad_data("the x is given, but the chosen wording doesn't print it")])
 }
 
-test "a form is checked as fixed wording is" {
+test "a choice's form is checked as fixed wording is" {
   expect outcome("x = item", [(`{x}`, `{x} {x|today|on Monday}`)], "x", "bins")
     == :held([:query("Monday", :counterpart)])
   expect outcome("x = item", [(`{x}: {x|1|2}`, `{x}: {x|1|3}`)], "x", "bins")

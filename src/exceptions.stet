@@ -63,7 +63,7 @@ pub fn Exceptions.pair(self, first: Str, second: Str) -> Pair? {
 
 pub fn Exceptions.never_mutates(self, word: Str) -> Bool { @invariable.has(tables.key(word)) }
 
-test "a table that can't be understood is a fault" {
+test "a row of exceptions.csv that can't be understood is a fault" {
   row = each("gêm,êm", "y dau,y ddau", "y dwy,ddwy", "a b c,a b c", "y dwy,")
   expect Exceptions.parse("words,written\ny dau,y ddau\n{row}") fails tables.Fault { line: 3, .. }
 }

@@ -48,7 +48,10 @@ test "figures that are joined by a mark are compared in order" (first: Part, sec
   }
 }
 
-test "so are three or more that are joined by hyphens, but not two" (first: Part, second: Part) {
+test "three or more figures that are joined by hyphens are compared in order, but not two" (
+  first: Part,
+  second: Part,
+) {
   for mark in ["-", "\u{2010}", "\u{2011}"] {
     for rest in ["{mark}2027", "{mark}20{mark}27"] {
       date = "{first}{mark}{second}{rest}"

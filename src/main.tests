@@ -81,7 +81,9 @@ test "each row is printed, or listed as held back" (rows: List<Row>) with scenar
   expect_all_accounted_for(rows)
 }
 
-test "so is one of every kind" with scenarios { expect_all_accounted_for(Row.all) }
+test "one row of every kind is printed, or listed as held back" with scenarios {
+  expect_all_accounted_for(Row.all)
+}
 
 test "a file that's missing or can't be understood stops the run" with scenarios {
   with_files(trip, "notice,town\ntrip,Bangor\n", () => {
@@ -115,7 +117,7 @@ test "a figure with another unit stops the run" with scenarios {
   })
 }
 
-test "in a table, it holds back the notices that use it" with scenarios {
+test "a figure with another unit in a table holds back the notices that use it" with scenarios {
   templates = """
     [hours]
     x = place
@@ -148,7 +150,7 @@ test "in a table, it holds back the notices that use it" with scenarios {
   })
 }
 
-test "so does a unit that the template joins to a value" with scenarios {
+test "different units that a template joins to a value hold the notice" with scenarios {
   run_on(template("t", "name", `Parcio: £{x}.`, `Parking: {x}p.`), "notice,x\nt,50\nt,5", ran => {
     expect (ran.exit_code, ran.stdout) == (1, "")
     expect ran.stderr.contains("£50: has to have the same figures as \"50p\" (line 2)")
@@ -400,7 +402,7 @@ test "a choice agrees with an item" with scenarios {
   })
 }
 
-test "and with a list of places, or a quantity" with scenarios {
+test "a choice agrees with a list of places, or a quantity" with scenarios {
   templates = """
     [bulky]
     town = place
@@ -498,7 +500,7 @@ test "a headline is printed in capitals" with scenarios {
   })
 }
 
-test "its words for the translator aren't" with scenarios {
+test "a headline's words for the translator aren't put in capitals" with scenarios {
   run_on(closure_headline, "notice,x\nt,Nefyn\nt,Abersoch", ran => {
     expect printed(ran) == [
       "CAU FFORDD YN ABERSOCH | ROAD CLOSURE IN ABERSOCH",
@@ -681,7 +683,8 @@ test "figures that differ in a fraction, a sign or a unit stop the run" with sce
   })
 }
 
-test "in a table, or around a field, they hold the notice" with scenarios {
+test "a slip in a fraction, a sign or a unit holds the notice if it's in a table or around a field"
+    with scenarios {
   templates = template("near", "place", `Ar gau ger {x}.`, `Closed near {x}.`)
     + template("same", "name", `Tymheredd: {x}°C`, `Temperature: {x}°C`)
     + template("slip", "name", `Tymheredd: {x}°C`, `Temperature: {x}°F`)

@@ -145,7 +145,7 @@ fn compound_outcomes(nouns: [Text]) -> List<Outcome> {
   outcomes(data, example.with_rows("nouns.csv", nouns.join("\n")))
 }
 
-test "nor do any blanks in a noun whose words are listed too" {
+test "blanks in a noun whose words are listed too change no notice" {
   expected = compound_outcomes(compound_nouns)
   expect expected.all(outcome => outcome is :written(_))
 
@@ -161,7 +161,7 @@ test "nor do any blanks in a noun whose words are listed too" {
   }
 }
 
-test "nor does leaving out the adjectives that stand before a listed one" {
+test "leaving out the adjectives that stand before a listed one changes no notice" {
   before = each("newydd", "ychwanegol newydd", "newydd sbon", "sbon ychwanegol newydd")
   last = each("gwyn", "gwen", "ychwanegol llawn")
   by_name = templates.parse("[t]\nx = quantity\ncy: \{x} {before} {last}\nen: \{x}")

@@ -164,7 +164,9 @@ test "both languages have all of a list" (first: Town, middle: List<Town>, last:
   expect_list(first, middle, last)
 }
 
-test "and of one that has every town" { expect_list(:bangor, Town.all, :bangor) }
+test "both languages have all of a list that has every town" {
+  expect_list(:bangor, Town.all, :bangor)
+}
 
 table Load | english: Str  | after_the: Str    | after_and: Str     | after_comma: Str {
   cart     | "white cart"  | "y gert wen"      | "a chert wen"      | "cert wen"

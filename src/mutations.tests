@@ -41,7 +41,7 @@ test "an abbreviation is asked about" {
   expect mutate("soft", each("DVLA", "G", "g")) fails :query(_, :abbreviation)
 }
 
-test "a table that can't be understood is a fault" {
+test "a row of mutations.csv that can't be understood is a fault" {
   row = each("cc,g", "p,b", "t,d?", ",g", "â,=")
   expect Mutations.parse("letters,soft\np,b\n{row}\n") fails tables.Fault { line: 3, .. }
 }

@@ -20,7 +20,7 @@ test "a name is neither mutated nor given a capital" {
   expect filled("name", `{x} {x:none}`, "Abc a") == "Abc a Abc a / Abc a"
 }
 
-test "a protected name in the fixed wording is left alone too" {
+test "a protected name in the fixed wording is left alone" {
   grammar = example.with_rows("protected.csv", "Bloc A")
   expect outcome("place", `Bloc A {x:none}`, "Abersoch", grammar)
     == written("Bloc A Abersoch", "Abersoch")
@@ -31,7 +31,7 @@ test "the last word of a protected name isn't taken for a trigger" {
   expect outcome("place", `Bloc A {x}`, "Caernarfon", grammar) == :held([:query("A", :after_name)])
 }
 
-test "but a list's own \"a\" is one, even where it spells such a name" {
+test "a list's own \"a\" is a trigger, even where it spells the end of a protected name" {
   grammar = example.with_rows("protected.csv", "Bangor A")
   expect outcome("place", `{x}`, "Bangor; Cardiff", grammar)
     == written("Bangor a Chaerdydd", "Bangor and Cardiff")
@@ -257,7 +257,7 @@ test "an item can't state other figures than its English" {
   ) == held
 }
 
-test "nor can its adjective, in the form that's used" {
+test "an adjective can't state other figures than its English, in the form that's used" {
   grammar =
     example.edited("adjectives.csv", "small,bach,bach,bach", "70-litre,70-litr,7-litr,70-litr")
   expect outcome("item", `{x}`, "70-litre bag", grammar)
@@ -288,7 +288,7 @@ test "a word that may be an adjective is asked about, if it would change" {
   expect filled("item", `{x} tra[plain] bo`, "bag") == "Sach tra bo / Bag"
 }
 
-test "so is one that stands between the noun and a listed adjective" {
+test "an unlisted word between the noun and a listed adjective is asked about" {
   expect outcome("item", `y {x} newydd gwyrdd`, "cart")
     == :held([:query("newydd", :part_of_speech)])
   expect filled("item", `y {x} newydd gwyrdd`, "bin") == "y bin newydd gwyrdd / Bin"
@@ -316,7 +316,7 @@ test "a figure from the data is held just when it couldn't have been typed into 
   }
 }
 
-test "so is one that the wording joins to others with hyphens" {
+test "a value that's hyphenated to other figures is held just when it couldn't have been typed" {
   ways: [Str] = [
     `1-3-{x} ({y})`,
     `{y}: 1-3-{x}`,
@@ -357,7 +357,7 @@ test "the word before money is treated just as it is before the bare figure" {
   }
 }
 
-test "so is a list's \"a\", and the last word of another field" {
+test "a list's \"a\" suits money, and another field's last word isn't taken for a trigger before it" {
   grammar = example.with_rows("places.csv", "£11 zone,£11 y dydd\nAbout,Tua")
   expect outcome("place", `{x}`, "Bangor; £11 zone", grammar)
     == written("Bangor ac £11 y dydd", "Bangor and £11 zone")
@@ -406,7 +406,7 @@ test "a listed adjective is never printed mutated, unless the noun or the transl
   for adjective in mutated_adjectives { expect_held_until_marked(before, adjective, grammar) }
 }
 
-test "nor is one that's joined to the others, whether or not it's mutated" {
+test "a listed adjective that's joined to the others holds the notice, mutated or not" {
   set_time_limit(120s)
   grammar = with_plastic_free()
   others = each(" gwyrdd", " bach gwyrdd", " newydd", " gwyrdd, coch", " gwyrdd, glas[plain]")
@@ -426,7 +426,7 @@ test "an adjective that isn't the inserted noun's is left as it's written" {
   expect filled("item", "\{x} gwyrdd{rest}", "cart") == "Cert werdd{rest} / Cart"
 }
 
-test "nor is another field, or a trigger, taken for one" {
+test "another field, or a trigger, isn't taken for an adjective" {
   grammar = example.with_rows("places.csv", "Glas,Glas")
   expect with_town("item", `{x} gwyrdd a {town}`, "cart", "Glas", grammar) == "Cert werdd a Glas"
 
@@ -457,7 +457,7 @@ test "a label is left as it's written, and does nothing to the field after it" {
   }
 }
 
-test "that's so if the label, or the word before it, is another field's" {
+test "a label is still one if it, or the word before it, is another field's" {
   grammar = example.with_rows("places.csv", "Uned A,Uned A")
   expect with_town("quantity", `{town} {x:none}`, "8 bins", "Uned A", grammar) == "Uned A wyth bin"
   expect with_town("place", `{town} A {x:none}`, "Abersoch", "Bangor") == "Bangor A Abersoch"
@@ -470,7 +470,7 @@ test "a label doesn't end a noun's adjectives, and isn't one" {
   expect outcome("item", "y \{x} {label} gwyn", "cart") == :held([:query(label, :part_of_speech)])
 }
 
-test "any other lone letter is still a word" {
+test "a lone letter that isn't a label is a word" {
   (before, welsh) = each(
     ("I", "I Gaernarfon"),
     ("TAITH I", "TAITH I Gaernarfon"),
@@ -482,7 +482,7 @@ test "any other lone letter is still a word" {
   expect filled("place", "{before} \{x}", "Caernarfon") == "{welsh} / Caernarfon"
 }
 
-test "so is one that's given a sense, if triggers.csv has it" {
+test "a lone capital that's given a sense is a word, if triggers.csv has that sense" {
   grammar = example.edited("triggers.csv", "i,,soft", "i,to,soft")
   expect outcome("place", `Taith I[to] {x}`, "Caernarfon", grammar)
     == written("Taith I Gaernarfon", "Caernarfon")
@@ -509,17 +509,17 @@ test "a protected name keeps its own case in a headline, wherever it comes from"
     == "GWAITH GAN McAlpine a'i fab / WORKS BY McAlpine a'i fab"
 }
 
-test "so does a word with a digit in it" {
+test "a word with a digit in it keeps its own case in a headline" {
   expect headline("place", `{x}: rhif 12a, 50c tan 7yh`, `{x}: number 12a, 50p until 7pm`, "A487")
     == "YR A487: RHIF 12a, 50c TAN 7yh / THE A487: NUMBER 12a, 50p UNTIL 7pm"
 }
 
-test "a fraction is part of that word" {
+test "a fraction's unit keeps its own case in a headline" {
   expect headline("place", `{x}: 1½m neu ½km o led`, `{x}: 1½m or ½km wide`, "Bangor")
     == "BANGOR: 1½m NEU ½km O LED / BANGOR: 1½m OR ½km WIDE"
 }
 
-test "letters keep their case just where an apostrophe joins them to the end of a name" {
+test "a headline's letters keep their case just where an apostrophe joins them to a name" {
   (kind, wording, cell, shown, is_name) = each(
     ("name", `{x}`, "Griffiths", "Griffiths", true),
     ("name", `{x}`, "Jones & Co.", "Jones & Co.", true),

@@ -17,7 +17,7 @@ test "a noun that's waiting for its Welsh isn't pieced together from other words
   expect nouns.thing("blue box").welsh_noun() == "blwch"
 }
 
-test "nor is one that's waiting for its English plural" {
+test "a noun that's waiting for its English plural isn't pieced together from other words" {
   nouns =
     example.with_rows("nouns.csv", "black box,,blwch ailgylchu,blychau ailgylchu,masculine").nouns
   expect nouns.thing(each("", "large ") + "black boxes") fails :query(
@@ -52,7 +52,7 @@ test "a missing gender or form is asked for" {
   expect bag.agreeing(bag.adjectives[0]) fails :query("gwyrdd", :form("feminine", _))
 }
 
-test "a table that can't be understood is a fault" {
+test "a noun or an adjective that can't be understood is a fault" {
   expect example.edited("nouns.csv", "bin,bins", each("bag,bins", "bin,bags")) fails tables.Fault {
     line: 3,
     ..,

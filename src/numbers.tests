@@ -10,14 +10,14 @@ test aloud {
   "7am"   => none
 }
 
-test "a table that can't be understood is a fault" {
+test "a row of numbers.csv that can't be understood is a fault" {
   table = example.file("numbers.csv")
   expect Numbers.parse(
     table.replace_first("\n2,", each("\n1,", "\ntwo,", "\n-2,"))
   ) fails tables.Fault { line: 4, .. }
 }
 
-test "a row can't state a figure of its own, or leave out the data's" {
+test "a number's row can't state a figure of its own, or leave out the data's" {
   form = each("12", "many", "#0", "# #", "#-ish")
   expect example.edited("numbers.csv", "11+,,#", "11+,,{form}") fails tables.Fault { line: 13, .. }
 }

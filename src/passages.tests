@@ -27,7 +27,7 @@ test "a space is dropped where a passage ends just before a full stop or comma" 
   expect written("{before}\{b?{mark} s}") == "p{mark} s"
 }
 
-test "but nowhere else" {
+test "no space is dropped unless a passage ends just before a full stop or comma" {
   mark = each(":", "?", ")")
   expect written("p \{x? q}{mark}") == "p {mark}"
   expect written(each(`p . {x? q}`, `p {x? q} .`, `p {a?.}`, `p {x? q|.}`, `{a? p .}`)) == "p ."

@@ -61,7 +61,7 @@ test "a translation can't alter a protected name" {
     == [:query("maes parcio Tesgo", :protected_name("Tesco"))]
 }
 
-test "nor can a noun's" {
+test "a noun's Welsh can't alter a protected name" {
   grammar = example.edited(
     "nouns.csv",
     "bag,bags,sach,sachau",

@@ -85,14 +85,14 @@ test "a paragraph is its own line and the indented ones straight below, or the r
   }
 }
 
-test "that's so for any kind of line, however it's indented" {
+test "any indented line after a comment or a blank line stops the run, however it's indented" {
   (before, gap) = (each("", "[a]\n", "[a]\ncy: un\n"), each("# note\n", "\n"))
   line = each(" ", "\u{a0}", "\u{200b} ") + each("[b]", "x = date", "more")
   expect fault("{before}{gap}{line}\nen: one")
     == "{before.count("\n") + 2}: an indented line can't follow a comment or a blank line"
 }
 
-test "a continued line may have those marks further on" {
+test "a continued line may have #, cy: or en: further on" {
   rest = each("rhif #1", "open: 9", "cyn: 9", "a cy: b")
   expect parse("[a]\ncy: un\n  {rest}\nen: {rest}") == parse("[a]\ncy: un {rest}\nen: {rest}")
 }
@@ -124,7 +124,7 @@ test "a faulty passage or choice stops the run, in either language and however d
   expect second_fault(theirs, ours) == "6: {message}"
 }
 
-test "a mistake that depends on the chosen wording doesn't" {
+test "a mistake that depends on the chosen wording doesn't stop the run" {
   wording = each(`{x? 7yh}`, `{x? {y}}`, `{x?}`, `{x? yn[in}`, `{x? {x:soft} {y}}`)
   expect second_fault(wording, `{x? a}`) == "" and second_fault(`{x? a}`, wording) == ""
 }
@@ -186,7 +186,7 @@ test "an indented headline continues the line before" {
     == parse("[a]\ncy: un\nen: a headline\ncy: b\nen: b")
 }
 
-test "no other line is taken for a headline line" {
+test "only a line that says just headline is taken for a headline line" {
   expect headlines("[a]\nheadline = name\ncy: \{headline}\nen: \{headline}") == [false]
   expect fault("[a]\n{each("Headline", "headline:", "headline\n  news")}\ncy: a\nen: a")
     == "2: expected cy:, or a field such as \"town = place\""

@@ -83,7 +83,11 @@ test "wording passes just when both languages state the same terms" {
   }
 }
 
-test "so does longer wording, with a slip or two" (both: List<Term>, welsh: Term?, english: Term?) {
+test "longer wording with a slip or two passes just when it states the same terms" (
+  both: List<Term>,
+  welsh: Term?,
+  english: Term?,
+) {
   grammar = with_holyhead()
   (ours, theirs) = ([welsh].filter_map(term => term), [english].filter_map(term => term))
   expect_judged_rightly(both + ours, theirs + both.reversed(), Terms.of(grammar), grammar)

@@ -27,7 +27,7 @@ test "the article mutates only a feminine noun" {
   expect effect.mutation_for(each(some(mutations.Gender.masculine), none)) == "none"
 }
 
-test "a table that can't be understood is a fault" {
+test "a row of triggers.csv that can't be understood is a fault" {
   row = each(
     "I,,nasal,",
     "y,,soft if plural,",

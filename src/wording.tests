@@ -62,11 +62,11 @@ test "a figure that's marked plain is just its number" {
   expect mistake(each("8 y nos", "y nos", "9yh", "£9"), marked).starts_with("the figures differ")
 }
 
-test "the mark covers all of a hyphenated figure, whose order still counts" {
+test "[plain] covers all of a hyphenated figure, whose order still counts" {
   expect mistake("1-2-3", "£1-2pm-3pm[plain]") == ""
   expect mistake("2-1-3", "1-2-3[plain]").starts_with("the figures differ")
 }
 
-test "but a code that's marked plain is still compared" {
+test "a code that's marked plain is still compared" {
   expect mistake("Uned 12", "Unit 12A[plain]").starts_with("the figures differ")
 }
