@@ -1,3 +1,5 @@
+// What counts as the same figure. same_figures.tests tries each place where figures are compared.
+
 test are_same {
   "Bangor", "Bangor"                        => true
   "yr A55", "the A55"                       => true
@@ -74,4 +76,47 @@ test "each part of a hyphenated figure keeps its sign and its unit" {
 test "a word or a space ends a hyphenated figure" {
   expect are_same(each("1-3-Mai-2027", "1-3- 2027", "1-3, 2027-"), "2027 3 1")
   expect are_same("1-3 -2027", "-2027 3 1")
+}
+
+pub const signs: List<Text> = ["", "-", "£", "-£"]
+const numbers: List<Text> = ["1", "2", "1½", "1¼", "2½", "½", "¾", "⅓", "1.5"]
+
+pub const units: List<Text> = [
+  "", "m", "m²", "m³", "²", "³", "km²", "C", "°", "°C", "°F", "£", "€", "$", "%",
+]
+
+// Each of these is a different figure.
+fn all_figures() -> List<Text> {
+  signs.flat_map(sign => numbers.flat_map(number => units.map(unit => sign + number + unit)))
+}
+
+test "no two figures are taken for each other, wherever they stand in a sentence" {
+  (before, after) = each(("", ""), ("tua ", " heddiw"), ("x (", "), y"), ("\"", "\"."), ("x:", ";"))
+  var seen = Set<List<Text>>()
+  for figure in all_figures() {
+    expect are_same(before + figure + after, figure)
+    expect not are_same(before + figure + after, "")
+    expect seen.add(in_english(in_line(tokens.split(before + figure + after))))
+  }
+}
+
+test "a hyphen after a word or a figure isn't a minus sign" {
+  for figure in all_figures() {
+    expect are_same("{figure}-9", "{figure} to 9")
+    expect are_same("{figure}–£9", "{figure} to £9")
+    expect not are_same("{figure} -9", "{figure} to 9")
+    expect not are_same("{figure}-8-9", "{figure}-9-8")
+  }
+
+  expect are_same(each("Covid-9", "a.m.-9", "(a)-9", "a - 9", "- 9", "9-"), "9")
+}
+
+test "a minus sign is the same however it's typed" {
+  minus = each("-", "−", "–", "\u{2010}", "\u{2011}")
+  expect are_same("{minus}5", "-5") and not are_same("{minus}5", "5")
+  expect are_same("£{minus}5", "-£5") and not are_same("{minus}.5", ".5")
+}
+
+test "the letters after a degree sign are a unit of their own, in either case" {
+  expect are_same("5°c", "5°C") and not are_same("5°c", "5°p")
 }

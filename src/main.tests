@@ -107,56 +107,6 @@ test "a reader that goes away ends the tool with 141" with scenarios {
   })
 }
 
-test "a figure with another unit stops the run" with scenarios {
-  (welsh, english) = each(("7yh", "7am"), ("£50", "50p"), ("10km", "10m"), ("3b", "3a"))
-  templates = template("t", "place", "\{x}: {welsh}.", "\{x}: {english}.")
-  run_on(templates, "notice,x\nt,Bangor", ran => {
-    expect (ran.exit_code, ran.stdout) == (2, "")
-    expect ran.stderr
-      == "notices: templates.txt, line 3: the figures differ: \"{welsh}\" in Welsh, and \"{english}\" in English\n"
-  })
-}
-
-test "a figure with another unit in a table holds back the notices that use it" with scenarios {
-  templates = """
-    [hours]
-    x = place
-    cy: Ar gau yn[in] \{x} o 7yb tan 6yh.
-    en: Closed in \{x} from 7am until 6PM.
-    cy: Parcio: 50c, neu £2 tan 9 y nos.
-    en: Parking: 50p, or £2 until 9pm[plain].
-    cy: Ewch i'r 3ydd llawr.
-    en: Go to the 3rd floor.
-    [near]
-    x = place
-    cy: Ar gau ger \{x}.
-    en: Closed near \{x}.
-    """
-  places = """
-    Junction 3a,Cyffordd 3b
-    Junction 4a,Cyffordd 4a
-    the 10m track,y trac 10km
-    the 50p car park,y maes parcio £50
-    """
-  data = "notice,x\nhours,Bangor\nnear,Junction 3a\nnear,Junction 4a\nnear,the 10m track\nnear,the 50p car park"
-  run_on(templates, data, added: [("places.csv", places)], check: ran => {
-    expect printed(ran) == [
-      "Ar gau ym Mangor o 7yb tan 6yh. | Closed in Bangor from 7am until 6PM.",
-      "Parcio: 50c, neu £2 tan 9 y nos. | Parking: 50p, or £2 until 9pm.",
-      "Ewch i'r 3ydd llawr. | Go to the 3rd floor.",
-      "Ar gau ger Cyffordd 4a. | Closed near Junction 4a.",
-    ]
-    expect ran.exit_code == 1 and ran.stderr.contains("3 held back (lines 3, 5, 6)")
-  })
-}
-
-test "different units that a template joins to a value hold the notice" with scenarios {
-  run_on(template("t", "name", `Parcio: £{x}.`, `Parking: {x}p.`), "notice,x\nt,50\nt,5", ran => {
-    expect (ran.exit_code, ran.stdout) == (1, "")
-    expect ran.stderr.contains("£50: has to have the same figures as \"50p\" (line 2)")
-  })
-}
-
 test "wording that names something more often in one language is held" with scenarios {
   bags = `Dwy sach, dau fin a thri blwch yn[in] {x}.`
   templates = [
@@ -264,15 +214,6 @@ test "the A of Llwybr A isn't taken for \"and\"" with scenarios {
       "TAITH I Gaernarfon | TRIP TO Caernarfon",
     ]
     expect ran.exit_code == 1 and ran.stderr.contains("1 held back (line 2)")
-  })
-}
-
-test "a date whose day and month are swapped stops the run" with scenarios {
-  (welsh, english) = each(("1/3/2027", "3/1/2027"), ("1-3-2027", "3-1-2027"))
-  templates =
-    template("t", "place", "Ar gau yn[in] \{x} tan {welsh}.", "Closed in \{x} until {english}.")
-  run_on(templates, "notice,x\nt,Bangor", ran => {
-    expect (ran.exit_code, ran.stdout) == (2, "") and ran.stderr.contains("the figures differ")
   })
 }
 
@@ -671,40 +612,6 @@ test "the word before money suits its amount" with scenarios {
     ]
     expect ran.exit_code == 1 and ran.stderr.contains("(lines 4, 8)")
     expect ran.stderr.contains("80: say in numbers.csv how it's read aloud")
-  })
-}
-
-test "figures that differ in a fraction, a sign or a unit stop the run" with scenarios {
-  (welsh, english) =
-    each(("1½", "1¼"), ("½", "¾"), ("5°C", "5°F"), ("-5C", "5C"), ("10m²", "10m³"), ("50€", "50$"))
-  templates = template("t", "place", "Am {welsh} ger \{x}.", "For {english} near \{x}.")
-  run_on(templates, "notice,x\nt,Bangor", ran => {
-    expect (ran.exit_code, ran.stdout) == (2, "") and ran.stderr.contains("the figures differ")
-  })
-}
-
-test "a slip in a fraction, a sign or a unit holds the notice if it's in a table or around a field"
-    with scenarios {
-  templates = template("near", "place", `Ar gau ger {x}.`, `Closed near {x}.`)
-    + template("same", "name", `Tymheredd: {x}°C`, `Temperature: {x}°C`)
-    + template("slip", "name", `Tymheredd: {x}°C`, `Temperature: {x}°F`)
-  places = """
-    the 2½ mile trail,llwybr 2½ milltir
-    the ½ mile loop,cylch ¾ milltir
-    the 10m² plot,llain 10m³
-    the -5°C store,storfa 5°C
-    the 50€ stall,stondin 50$
-    the 7-9 club,clwb 7 i 9
-    """
-  near = places.lines().map(row => "near,{row.cut(',').0}\n").join("")
-  data = "notice,x\n{near}same,-5\nslip,5"
-  run_on(templates, data, added: [("places.csv", places)], check: ran => {
-    expect printed(ran) == [
-      "Ar gau ger llwybr 2½ milltir. | Closed near the 2½ mile trail.",
-      "Ar gau ger clwb 7 i 9. | Closed near the 7-9 club.",
-      "Tymheredd: -5°C | Temperature: -5°C",
-    ]
-    expect ran.exit_code == 1 and ran.stderr.contains("(lines 3, 4, 5, 6, 9)")
   })
 }
 

@@ -225,46 +225,6 @@ test "a quantity waits for its gender and its number words" {
   expect outcome("quantity", `{x}`, "2 bags", grammar) is :held([:query("2", :form(_, _))])
 }
 
-test "an item can't state other figures than its English" {
-  (row, cell, slip, english) = each(
-    (
-      "240 litre bin,240 litre bins,bin 140 litr,biniau 240 litr",
-      "240 litre bin",
-      "bin 140 litr",
-      "240 litre bin",
-    ),
-    (
-      "240 litre bin,240 litre bins,bin 240 litr,biniau 24 litr",
-      "240 litre bins",
-      "biniau 24 litr",
-      "240 litre bin",
-    ),
-    (
-      "240 litre bin,140 litre bins,bin 240 litr,biniau 240 litr",
-      "140 litre bins",
-      "140 litre bins",
-      "240 litre bin",
-    ),
-  )
-  grammar = example.edited("nouns.csv", "bin,bins,bin,biniau", row)
-  held = Outcome.held([:query(slip, :figures(english))])
-  expect outcome("item", `{x}`, cell, grammar) == held
-  expect outcome(
-    "quantity",
-    `{x}`,
-    if cell.ends_with("s") { "12 {cell}" } else { "1 {cell}" },
-    grammar,
-  ) == held
-}
-
-test "an adjective can't state other figures than its English, in the form that's used" {
-  grammar =
-    example.edited("adjectives.csv", "small,bach,bach,bach", "70-litre,70-litr,7-litr,70-litr")
-  expect outcome("item", `{x}`, "70-litre bag", grammar)
-    == :held([:query("7-litr", :figures("70-litre"))])
-  expect outcome("item", `{x}`, "70-litre bin", grammar) == written("Bin 70-litr", "70-litre bin")
-}
-
 test "the template's own adjectives agree with an inserted noun" {
   expect filled("item", `y {x} gwyn llawn`, "bag") == "y sach wen lawn / Bag"
   expect filled("item", `y {x} gwen llawn.`, "boxes") == "y blychau gwynion llawn. / Boxes"
@@ -294,43 +254,6 @@ test "an unlisted word between the noun and a listed adjective is asked about" {
   expect filled("item", `y {x} newydd gwyrdd`, "bin") == "y bin newydd gwyrdd / Bin"
   expect filled("item", `y {x} ger drws gwyn`, "cart") == "y gert ger drws gwyn / Cart"
   expect filled("item", `y {x} fel[plain] bin gwyn`, "cart") == "y gert fel bin gwyn / Cart"
-}
-
-test "a figure from the data is held just when it couldn't have been typed into the template" {
-  (kind, cell) = each(("name", "50"), ("time", "07:00"), ("name", "Jones"))
-  ways: [Str] = [
-    "#", "(#)", "#yb", "#am", "#pm", "#pm[plain]", "#af", "#'s", "#%", "£#", "€#", "A#",
-  ]
-  grammar = example.tables()
-  for welsh in ways {
-    for english in ways {
-      var could_be_typed = true
-      _ = Paragraph.parse(welsh.replace("#", cell), english.replace("#", cell)) catch _ {
-        could_be_typed = false
-      }
-
-      with_field = paragraph(welsh, english).replace("#", `{x}`)
-      is_written = filling.fill([("x", kind, cell)], with_field, grammar) is :written(_)
-      expect (welsh, english, is_written) == (welsh, english, could_be_typed)
-    }
-  }
-}
-
-test "a value that's hyphenated to other figures is held just when it couldn't have been typed" {
-  ways: [Str] = [
-    `1-3-{x} ({y})`,
-    `{y}: 1-3-{x}`,
-    `3-1-{x} ({y})`,
-    `1-{x}-3 ({y})`,
-    `{x}-{y}-1 3`,
-    `{y}-{x}-1 3`,
-    `{x}-{y} 1-3`,
-    `{y}, {x}, 3, 1`,
-  ]
-  (welsh, english) = (each(ways), each(ways))
-  notice = filling.fill([("x", "name", "27"), ("y", "name", "8")], paragraph(welsh, english))
-  typed = [welsh, english].map(way => way.replace(`{x}`, "27").replace(`{y}`, "8"))
-  expect (notice is :written(_)) == figures.are_same(typed[0], typed[1])
 }
 
 test "the word before money is treated just as it is before the bare figure" {

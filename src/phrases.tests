@@ -72,19 +72,6 @@ test "a noun's Welsh can't alter a protected name" {
   expect of_value(:item, "Tesco bags", grammar) succeeds
 }
 
-test "a translation can't state other figures than its English" {
-  roads = example.edited("places.csv", "the A487,yr A487", "the A55,yr A5")
-  expect problems_of(:place, each("A55", "yr A5", "Bangor; A55"), roads)
-    == [:query("yr A5", :figures("the A55"))]
-
-  events = example.with_rows("phrases.csv", "3 day event,digwyddiad 4 diwrnod")
-  expect problems_of(:phrase, "3 day event", events)
-    == [:query("digwyddiad 4 diwrnod", :figures("3 day event"))]
-
-  months = example.edited("phrases.csv", "March,Mawrth", "March,Mawrth 2")
-  expect problems_of(:date, "2027-03-01", months) == [:query("Mawrth 2", :figures("March"))]
-}
-
 test "a value that can't be read is a mistake in the data" {
   expect problems_of(:date, each("03/04/2027", "2027-02-29", "2027-03-01;")) is [:bad_data(_)]
   expect problems_of(:time, each("25:00", "8", ":30", "08:30:15", "7pm")) is [:bad_data(_)]

@@ -1,54 +1,192 @@
-// Builds figures from their parts. Wherever two stand side by side, they pass just when every part
-// is the same.
+// Wherever the two languages' figures stand side by side, they pass just when they're the same.
+import server/scenarios
+import ./command { printed, run_on, template }
 import ./example
-import ./figures
-import ./filling { paragraph }
+import ./figures { signs, units }
+import ./filling { outcome, paragraph, written }
 import ./grammar { Grammar }
+import ./notices { Outcome }
 import ./tables
-import ./tokens
+import ./wording { Paragraph, mistake }
 
-const signs: List<Text> = ["", "-", "£", "-£"]
-const numbers: List<Text> = ["1", "2", "1½", "1¼", "2½", "½", "¾", "⅓", "1.5"]
+// In the tables
 
-const units: List<Text> = [
-  "", "m", "m²", "m³", "²", "³", "km²", "C", "°", "°C", "°F", "£", "€", "$", "%",
-]
+test "a translation can't state other figures than its English" {
+  roads = example.edited("places.csv", "the A487,yr A487", "the A55,yr A5")
+  expect outcome("place", `{x}`, each("A55", "yr A5", "Bangor; A55"), roads)
+    == :held([:query("yr A5", :figures("the A55"))])
 
-// Each of these is a different figure.
-fn all_figures() -> List<Text> {
-  signs.flat_map(sign => numbers.flat_map(number => units.map(unit => sign + number + unit)))
+  events = example.with_rows("phrases.csv", "3 day event,digwyddiad 4 diwrnod")
+  expect outcome("phrase", `{x}`, "3 day event", events)
+    == :held([:query("digwyddiad 4 diwrnod", :figures("3 day event"))])
+
+  months = example.edited("phrases.csv", "March,Mawrth", "March,Mawrth 2")
+  expect outcome("date", `{x}`, "2027-03-01", months)
+    == :held([:query("Mawrth 2", :figures("March"))])
 }
 
-test "no two figures are taken for each other, wherever they stand in a sentence" {
-  (before, after) = each(("", ""), ("tua ", " heddiw"), ("x (", "), y"), ("\"", "\"."), ("x:", ";"))
-  var seen = Set<List<Text>>()
-  for figure in all_figures() {
-    expect figures.are_same(before + figure + after, figure)
-    expect not figures.are_same(before + figure + after, "")
-    expect seen.add(figures.in_english(figures.in_line(tokens.split(before + figure + after))))
+test "an item can't state other figures than its English" {
+  (row, cell, slip, english) = each(
+    (
+      "240 litre bin,240 litre bins,bin 140 litr,biniau 240 litr",
+      "240 litre bin",
+      "bin 140 litr",
+      "240 litre bin",
+    ),
+    (
+      "240 litre bin,240 litre bins,bin 240 litr,biniau 24 litr",
+      "240 litre bins",
+      "biniau 24 litr",
+      "240 litre bin",
+    ),
+    (
+      "240 litre bin,140 litre bins,bin 240 litr,biniau 240 litr",
+      "140 litre bins",
+      "140 litre bins",
+      "240 litre bin",
+    ),
+  )
+  grammar = example.edited("nouns.csv", "bin,bins,bin,biniau", row)
+  held = Outcome.held([:query(slip, :figures(english))])
+  expect outcome("item", `{x}`, cell, grammar) == held
+  expect outcome(
+    "quantity",
+    `{x}`,
+    if cell.ends_with("s") { "12 {cell}" } else { "1 {cell}" },
+    grammar,
+  ) == held
+}
+
+test "an adjective can't state other figures than its English, in the form that's used" {
+  grammar =
+    example.edited("adjectives.csv", "small,bach,bach,bach", "70-litre,70-litr,7-litr,70-litr")
+  expect outcome("item", `{x}`, "70-litre bag", grammar)
+    == :held([:query("7-litr", :figures("70-litre"))])
+  expect outcome("item", `{x}`, "70-litre bin", grammar) == written("Bin 70-litr", "70-litre bin")
+}
+
+test "a number word, an exception or a trigger's form can't bring in a fraction" {
+  (file, part, slip) = each(
+    ("numbers.csv", "two,dau,dwy", "two,dau ½,dwy"),
+    ("exceptions.csv", "nos da,nos da", "nos da,nos ½ da"),
+    ("triggers.csv", "tuag before", "tuag ½ before"),
+  )
+  expect example.edited(file, part, slip) fails tables.Fault { .. }
+}
+
+test "a figure with another unit in a table holds back the notices that use it" with scenarios {
+  templates = """
+    [hours]
+    x = place
+    cy: Ar gau yn[in] \{x} o 7yb tan 6yh.
+    en: Closed in \{x} from 7am until 6PM.
+    cy: Parcio: 50c, neu £2 tan 9 y nos.
+    en: Parking: 50p, or £2 until 9pm[plain].
+    cy: Ewch i'r 3ydd llawr.
+    en: Go to the 3rd floor.
+    [near]
+    x = place
+    cy: Ar gau ger \{x}.
+    en: Closed near \{x}.
+    """
+  places = """
+    Junction 3a,Cyffordd 3b
+    Junction 4a,Cyffordd 4a
+    the 10m track,y trac 10km
+    the 50p car park,y maes parcio £50
+    """
+  data = "notice,x\nhours,Bangor\nnear,Junction 3a\nnear,Junction 4a\nnear,the 10m track\nnear,the 50p car park"
+  run_on(templates, data, added: [("places.csv", places)], check: ran => {
+    expect printed(ran) == [
+      "Ar gau ym Mangor o 7yb tan 6yh. | Closed in Bangor from 7am until 6PM.",
+      "Parcio: 50c, neu £2 tan 9 y nos. | Parking: 50p, or £2 until 9pm.",
+      "Ewch i'r 3ydd llawr. | Go to the 3rd floor.",
+      "Ar gau ger Cyffordd 4a. | Closed near Junction 4a.",
+    ]
+    expect ran.exit_code == 1 and ran.stderr.contains("3 held back (lines 3, 5, 6)")
+  })
+}
+
+// In the fixed wording
+
+test "the figures in the fixed wording have to match" {
+  expect mistake("y 1af, am 7yb, ar yr A5", "the A5 at 7am on the 1st") == ""
+  expect mistake("1.5", "5.1") == `the figures differ: "1.5" in Welsh, and "5.1" in English`
+  expect mistake(`1 {a} 2`, each(`1 {a} 3`, `3 {a} 2`, `1 {a}`)).starts_with("the figures differ")
+  expect mistake("A5, 2", each("B5, 2", "A5", "A5, 2, 2", "A5, 20")) != ""
+}
+
+// Each way of writing a figure, in which # is its number, and what a reader takes it to mean.
+const ways_to_write: List<(Text, Text)> = [
+  "#", "#st", "#nd", "#rd", "#th", "#af", "#il", "#ydd", "#edd", "#ed", "#fed", "#eg", "#ain",
+  "#AF",
+].map(way => ("{way}", "a number"))
+  + ["#yb", "#am", "#YB", "#Am"].map(way => ("{way}", "morning"))
+  + ["#yh", "#yp", "#pm", "#Yh", "#PM"].map(way => ("{way}", "after noon"))
+  + ["#c", "#p"].map(way => ("{way}", "pence"))
+  + ["#km", "#KM"].map(way => ("{way}", "kilometres"))
+  + ["#m", "#a", "#b", "#â", "#cm", "#%", "£#", "€#", "$#", "£#m", "#A", "#C", "#P"].map(
+    way => ("{way}", "{way}")
+  )
+
+test "two ways of writing a figure match just when they mean the same" {
+  number = each("7", "1,200.50")
+  (before, after) = each(("", ""), ("x (", "), y"))
+  for (ours, our_meaning) in ways_to_write {
+    for (theirs, their_meaning) in ways_to_write {
+      welsh = before + ours.replace("#", number) + after
+      english = theirs.replace("#", number)
+      is_same = our_meaning == their_meaning
+      expect (welsh, english, figures.are_same(welsh, english)) == (welsh, english, is_same)
+      expect (welsh, english, mistake(welsh, english) == "") == (welsh, english, is_same)
+    }
   }
 }
 
-test "a hyphen after a word or a figure isn't a minus sign" {
-  for figure in all_figures() {
-    expect figures.are_same("{figure}-9", "{figure} to 9")
-    expect figures.are_same("{figure}–£9", "{figure} to £9")
-    expect not figures.are_same("{figure} -9", "{figure} to 9")
-    expect not figures.are_same("{figure}-8-9", "{figure}-9-8")
-  }
-
-  expect figures.are_same(each("Covid-9", "a.m.-9", "(a)-9", "a - 9", "- 9", "9-"), "9")
+test "a figure that's marked plain is just its number" {
+  marked = "{each("9pm", "9YH", "9a", "9th", "£9", "9%")}[plain]"
+  expect mistake("9 y nos", marked) == "" and mistake(marked, "9") == ""
+  expect mistake(each("8 y nos", "y nos", "9yh", "£9"), marked).starts_with("the figures differ")
 }
 
-test "a minus sign is the same however it's typed" {
-  minus = each("-", "−", "–", "\u{2010}", "\u{2011}")
-  expect figures.are_same("{minus}5", "-5") and not figures.are_same("{minus}5", "5")
-  expect figures.are_same("£{minus}5", "-£5") and not figures.are_same("{minus}.5", ".5")
+test "[plain] covers all of a hyphenated figure, whose order still counts" {
+  expect mistake("1-2-3", "£1-2pm-3pm[plain]") == ""
+  expect mistake("2-1-3", "1-2-3[plain]").starts_with("the figures differ")
 }
 
-test "the letters after a degree sign are a unit of their own, in either case" {
-  expect figures.are_same("5°c", "5°C") and not figures.are_same("5°c", "5°p")
+test "a code that's marked plain is still compared" {
+  expect mistake("Uned 12", "Unit 12A[plain]").starts_with("the figures differ")
 }
+
+test "a figure with another unit stops the run" with scenarios {
+  (welsh, english) = each(("7yh", "7am"), ("£50", "50p"), ("10km", "10m"), ("3b", "3a"))
+  templates = template("t", "place", "\{x}: {welsh}.", "\{x}: {english}.")
+  run_on(templates, "notice,x\nt,Bangor", ran => {
+    expect (ran.exit_code, ran.stdout) == (2, "")
+    expect ran.stderr
+      == "notices: templates.txt, line 3: the figures differ: \"{welsh}\" in Welsh, and \"{english}\" in English\n"
+  })
+}
+
+test "figures that differ in a fraction, a sign or a unit stop the run" with scenarios {
+  (welsh, english) =
+    each(("1½", "1¼"), ("½", "¾"), ("5°C", "5°F"), ("-5C", "5C"), ("10m²", "10m³"), ("50€", "50$"))
+  templates = template("t", "place", "Am {welsh} ger \{x}.", "For {english} near \{x}.")
+  run_on(templates, "notice,x\nt,Bangor", ran => {
+    expect (ran.exit_code, ran.stdout) == (2, "") and ran.stderr.contains("the figures differ")
+  })
+}
+
+test "a date whose day and month are swapped stops the run" with scenarios {
+  (welsh, english) = each(("1/3/2027", "3/1/2027"), ("1-3-2027", "3-1-2027"))
+  templates =
+    template("t", "place", "Ar gau yn[in] \{x} tan {welsh}.", "Closed in \{x} until {english}.")
+  run_on(templates, "notice,x\nt,Bangor", ran => {
+    expect (ran.exit_code, ran.stdout) == (2, "") and ran.stderr.contains("the figures differ")
+  })
+}
+
+// Around a field
 
 type Verdict = written | held | stopped
 
@@ -66,27 +204,6 @@ fn verdict(
   }
 
   if notice is :written(_) { :written } else { :held }
-}
-
-test "a slip in one part stops the run, or holds the notice if it's around a field" {
-  set_time_limit(120s)
-  grammar = example.tables()
-  parts: List<List<Text>> = [signs, ["", "½", "¼"], units]
-  slipped = each(0..parts.size)
-  var ours: List<Text> = each([["", "", ""], ["-", "½", "m²"], ["£", "", "°C"]])
-  for ours_part in parts[slipped] {
-    ours[slipped] = ours_part
-    for their_part in parts[slipped] {
-      var theirs = copy ours
-      theirs[slipped] = their_part
-      for (number, if_different) in [("5", Verdict.stopped), (`{x}`, Verdict.held)] {
-        welsh = ours[0] + number + ours[1] + ours[2]
-        english = theirs[0] + number + theirs[1] + theirs[2]
-        expect (welsh, english, verdict(welsh, english, "5", "y", grammar))
-          == (welsh, english, if ours == theirs { :written } else { if_different })
-      }
-    }
-  }
 }
 
 test verdict {
@@ -125,11 +242,92 @@ test verdict {
   `{x} metr`, `{x}½m[plain]`, "1", "y"    => :held
 }
 
-test "a number word, an exception or a trigger's form can't bring in a fraction" {
-  (file, part, slip) = each(
-    ("numbers.csv", "two,dau,dwy", "two,dau ½,dwy"),
-    ("exceptions.csv", "nos da,nos da", "nos da,nos ½ da"),
-    ("triggers.csv", "tuag before", "tuag ½ before"),
-  )
-  expect example.edited(file, part, slip) fails tables.Fault { .. }
+test "a slip in one part stops the run, or holds the notice if it's around a field" {
+  set_time_limit(120s)
+  grammar = example.tables()
+  parts: List<List<Text>> = [signs, ["", "½", "¼"], units]
+  slipped = each(0..parts.size)
+  var ours: List<Text> = each([["", "", ""], ["-", "½", "m²"], ["£", "", "°C"]])
+  for ours_part in parts[slipped] {
+    ours[slipped] = ours_part
+    for their_part in parts[slipped] {
+      var theirs = copy ours
+      theirs[slipped] = their_part
+      for (number, if_different) in [("5", Verdict.stopped), (`{x}`, Verdict.held)] {
+        welsh = ours[0] + number + ours[1] + ours[2]
+        english = theirs[0] + number + theirs[1] + theirs[2]
+        expect (welsh, english, verdict(welsh, english, "5", "y", grammar))
+          == (welsh, english, if ours == theirs { :written } else { if_different })
+      }
+    }
+  }
+}
+
+test "a figure from the data is held just when it couldn't have been typed into the template" {
+  (kind, cell) = each(("name", "50"), ("time", "07:00"), ("name", "Jones"))
+  ways: [Str] = [
+    "#", "(#)", "#yb", "#am", "#pm", "#pm[plain]", "#af", "#'s", "#%", "£#", "€#", "A#",
+  ]
+  grammar = example.tables()
+  for welsh in ways {
+    for english in ways {
+      var could_be_typed = true
+      _ = Paragraph.parse(welsh.replace("#", cell), english.replace("#", cell)) catch _ {
+        could_be_typed = false
+      }
+
+      with_field = paragraph(welsh, english).replace("#", `{x}`)
+      is_written = filling.fill([("x", kind, cell)], with_field, grammar) is :written(_)
+      expect (welsh, english, is_written) == (welsh, english, could_be_typed)
+    }
+  }
+}
+
+test "a value that's hyphenated to other figures is held just when it couldn't have been typed" {
+  ways: [Str] = [
+    `1-3-{x} ({y})`,
+    `{y}: 1-3-{x}`,
+    `3-1-{x} ({y})`,
+    `1-{x}-3 ({y})`,
+    `{x}-{y}-1 3`,
+    `{y}-{x}-1 3`,
+    `{x}-{y} 1-3`,
+    `{y}, {x}, 3, 1`,
+  ]
+  (welsh, english) = (each(ways), each(ways))
+  notice = filling.fill([("x", "name", "27"), ("y", "name", "8")], paragraph(welsh, english))
+  typed = [welsh, english].map(way => way.replace(`{x}`, "27").replace(`{y}`, "8"))
+  expect (notice is :written(_)) == figures.are_same(typed[0], typed[1])
+}
+
+test "different units that a template joins to a value hold the notice" with scenarios {
+  run_on(template("t", "name", `Parcio: £{x}.`, `Parking: {x}p.`), "notice,x\nt,50\nt,5", ran => {
+    expect (ran.exit_code, ran.stdout) == (1, "")
+    expect ran.stderr.contains("£50: has to have the same figures as \"50p\" (line 2)")
+  })
+}
+
+test "a slip in a fraction, a sign or a unit holds the notice if it's in a table or around a field"
+    with scenarios {
+  templates = template("near", "place", `Ar gau ger {x}.`, `Closed near {x}.`)
+    + template("same", "name", `Tymheredd: {x}°C`, `Temperature: {x}°C`)
+    + template("slip", "name", `Tymheredd: {x}°C`, `Temperature: {x}°F`)
+  places = """
+    the 2½ mile trail,llwybr 2½ milltir
+    the ½ mile loop,cylch ¾ milltir
+    the 10m² plot,llain 10m³
+    the -5°C store,storfa 5°C
+    the 50€ stall,stondin 50$
+    the 7-9 club,clwb 7 i 9
+    """
+  near = places.lines().map(row => "near,{row.cut(',').0}\n").join("")
+  data = "notice,x\n{near}same,-5\nslip,5"
+  run_on(templates, data, added: [("places.csv", places)], check: ran => {
+    expect printed(ran) == [
+      "Ar gau ger llwybr 2½ milltir. | Closed near the 2½ mile trail.",
+      "Ar gau ger clwb 7 i 9. | Closed near the 7-9 club.",
+      "Tymheredd: -5°C | Temperature: -5°C",
+    ]
+    expect ran.exit_code == 1 and ran.stderr.contains("(lines 3, 4, 5, 6, 9)")
+  })
 }
