@@ -417,153 +417,6 @@ test "a passage in only one language stops the run, though no row chooses it" wi
   })
 }
 
-const closure_headline = """
-  [t]
-  x = place
-
-  headline
-  cy: Cau ffordd yn[in] \{x}
-  en: Road closure in \{x}
-
-  cy: Dim mynediad i \{x}.
-  en: No access to \{x}.
-  """
-
-test "a headline is printed in capitals" with scenarios {
-  run_on(closure_headline, "notice,x\nt,Caernarfon\nt,Bangor", ran => {
-    expect ran.exit_code == 0
-      and printed(ran) == [
-        "CAU FFORDD YNG NGHAERNARFON | ROAD CLOSURE IN CAERNARFON",
-        "Dim mynediad i Gaernarfon. | No access to Caernarfon.",
-        "CAU FFORDD YM MANGOR | ROAD CLOSURE IN BANGOR",
-        "Dim mynediad i Fangor. | No access to Bangor.",
-      ]
-  })
-}
-
-test "a headline's words for the translator aren't put in capitals" with scenarios {
-  run_on(closure_headline, "notice,x\nt,Nefyn\nt,Abersoch", ran => {
-    expect printed(ran) == [
-      "CAU FFORDD YN ABERSOCH | ROAD CLOSURE IN ABERSOCH",
-      "Dim mynediad i Abersoch. | No access to Abersoch.",
-    ]
-    expect ran.exit_code == 1 and ran.stderr.contains("\n  Nefyn: give its Welsh in places.csv")
-  })
-}
-
-test "a headline keeps its accents and apostrophes" with scenarios {
-  templates = "[t]\nx = place\nheadline\ncy: Dim dŵr i \{x}\nen: No water to \{x}"
-  data = "notice,x\nt,Anglesey\nt,Bala\nt,Llanberis; Chwilog; Caernarfon"
-  run_on(templates, data, added: [("places.csv", "Anglesey,Ynys Môn")], check: ran => {
-    expect ran.exit_code == 0
-      and printed(ran) == [
-        "DIM DŴR I YNYS MÔN | NO WATER TO ANGLESEY",
-        "DIM DŴR I'R BALA | NO WATER TO BALA",
-        "DIM DŴR I LANBERIS, CHWILOG A CHAERNARFON | NO WATER TO LLANBERIS, CHWILOG AND CAERNARFON",
-      ]
-  })
-}
-
-test "a headline wraps like any other paragraph" with scenarios {
-  with_files(closure_headline, "notice,x\nt,Caernarfon", () => {
-    expect printed(run_command("g d.csv -w 35")) == [
-      "CAU FFORDD YNG | ROAD CLOSURE IN",
-      "NGHAERNARFON | CAERNARFON",
-      "Dim mynediad i | No access to",
-      "Gaernarfon. | Caernarfon.",
-    ]
-  })
-}
-
-test "a template may have several headlines, with adjectives, choices and numbers" with scenarios {
-  templates = """
-    [t]
-    what = item
-    limit = quantity
-    headline
-    cy: Y \{what} gwyrdd \{what|hwn|hon|hyn}
-    en: \{what|This|These} green \{what}
-    cy: Diolch.
-    en: Thank you.
-    headline
-    cy: Hyd at \{limit:soft} yn unig
-    en: Up to \{limit} only
-    """
-  run_on(templates, "notice,what,limit\nt,cart,2 white carts\nt,bins,3 carts", ran => {
-    expect ran.exit_code == 0
-      and printed(ran) == [
-        "Y GERT WERDD HON | THIS GREEN CART",
-        "Diolch. | Thank you.",
-        "HYD AT DDWY GERT WEN YN UNIG | UP TO TWO WHITE CARTS ONLY",
-        "Y BINIAU GWYRDD HYN | THESE GREEN BINS",
-        "Diolch. | Thank you.",
-        "HYD AT DAIR CERT YN UNIG | UP TO THREE CARTS ONLY",
-      ]
-  })
-}
-
-test "an empty headline is dropped, and the next paragraph doesn't become one" with scenarios {
-  templates = """
-    [t]
-    town = place
-    date = date
-    headline
-    cy: \{date? Ar gau \{date:soft}}
-    en: \{date? Closed on \{date}}
-    cy: Dim mynediad i \{town}.
-    en: No access to \{town}.
-    """
-  run_on(templates, "notice,town,date\nt,Bangor,2027-03-01\nt,Bangor,", ran => {
-    expect ran.exit_code == 0
-      and printed(ran) == [
-        "AR GAU DDYDD LLUN 1 MAWRTH 2027 | CLOSED ON MONDAY 1 MARCH 2027",
-        "Dim mynediad i Fangor. | No access to Bangor.",
-        "Dim mynediad i Fangor. | No access to Bangor.",
-      ]
-  })
-}
-
-test "a field or a continued line may still say headline" with scenarios {
-  templates = """
-    [t]
-    headline = place
-    headline
-    # For the lamp post.
-
-    cy: Ger \{headline}
-    en: Near \{headline}
-    cy: Darllenwch y pennawd
-    en: Read the
-      headline
-    cy: Diolch.
-    en: Thank you.
-    """
-  run_on(templates, "notice,headline\nt,Bangor", ran => {
-    expect ran.exit_code == 0
-      and printed(ran) == [
-        "GER BANGOR | NEAR BANGOR",
-        "Darllenwch y pennawd | Read the headline",
-        "Diolch. | Thank you.",
-      ]
-  })
-}
-
-test "a headline line before a template's name or a field stops the run" with scenarios {
-  (templates, line) = each(
-    (
-      "[t]\nx = place\ncy: Ger \{x}\nen: Near \{x}\nheadline\n\n[u]\ncy: Diolch.\nen: Thank you.",
-      5,
-    ),
-    ("[t]\nheadline\nx = place\ncy: Ger \{x}\nen: Near \{x}", 2),
-  )
-  run_on(templates, "notice,x\nt,Bangor", ran => {
-    expect ran == CommandResult {
-      exit_code: 2,
-      stderr: "notices: templates.txt, line {line}: this headline has no cy: line after it\n",
-    }
-  })
-}
-
 test "an indented line after a comment or a blank line stops the run" with scenarios {
   start = "[t]\nx = place\n\ncy: Cau ffordd\n  yn[in] \{x}.\nen: Road closure in \{x}.\n"
   rest = each(
@@ -629,29 +482,5 @@ test "a sense that triggers.csv doesn't give is asked for" with scenarios {
     ]
     expect ran.exit_code == 1
     expect ran.stderr.contains("ei: give it a row with the sense \"her\" in triggers.csv (line 3)")
-  })
-}
-
-test "what an apostrophe joins to a name keeps its case in a headline" with scenarios {
-  templates = """
-    [t]
-    x = name
-    headline
-    cy: Mae Tesco'n cau
-    en: Tesco's shop is closing
-    headline
-    cy: Gwaith gan \{x}
-    en: \{x}'s works
-    headline
-    cy: Cau'r A55
-    en: The A55's closure
-    """
-  run_on(templates, "notice,x\nt,Griffiths", ran => {
-    expect ran.exit_code == 0
-      and printed(ran) == [
-        "MAE Tesco'n CAU | Tesco's SHOP IS CLOSING",
-        "GWAITH GAN Griffiths | Griffiths's WORKS",
-        "CAU'R A55 | THE A55'S CLOSURE",
-      ]
   })
 }

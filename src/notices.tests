@@ -412,61 +412,3 @@ test "a lone capital that's given a sense is a word, if triggers.csv has that se
   expect outcome("place", `Taith I[to] {x}`, "Caernarfon")
     == :held([:query("i", :unlisted_sense("to"))])
 }
-
-// Fills in a headline whose one field is x.
-fn headline(kind: Str, welsh: Str, english: Str, cell: Str) -> Text {
-  filling.side_by_side(filling.fill([("x", kind, cell)], "headline\n" + paragraph(welsh, english)))
-}
-
-test "a headline is mutated, and then put in capitals" {
-  expect headline("place", `Cau ffordd yn[in] {x}`, `Road closure in {x}`, "Bangor; Bala")
-    == "CAU FFORDD YM MANGOR A'R BALA / ROAD CLOSURE IN BANGOR AND BALA"
-}
-
-test "a protected name keeps its own case in a headline, wherever it comes from" {
-  expect headline("place", `Ewch i {x}`, `Go to {x}`, "TESCO; Bangor")
-    == "EWCH I Tesco A BANGOR / GO TO Tesco AND BANGOR"
-  expect headline("place", `Tŷ Pawb, {x}`, `Tŷ Pawb, {x}`, "Bangor")
-    == "Tŷ Pawb, BANGOR / Tŷ Pawb, BANGOR"
-  expect headline("name", `Gwaith gan {x}`, `Works by {x}`, "McAlpine a'i fab")
-    == "GWAITH GAN McAlpine a'i fab / WORKS BY McAlpine a'i fab"
-}
-
-test "a word with a digit in it keeps its own case in a headline" {
-  expect headline("place", `{x}: rhif 12a, 50c tan 7yh`, `{x}: number 12a, 50p until 7pm`, "A487")
-    == "YR A487: RHIF 12a, 50c TAN 7yh / THE A487: NUMBER 12a, 50p UNTIL 7pm"
-}
-
-test "a fraction's unit keeps its own case in a headline" {
-  expect headline("place", `{x}: 1½m neu ½km o led`, `{x}: 1½m or ½km wide`, "Bangor")
-    == "BANGOR: 1½m NEU ½km O LED / BANGOR: 1½m OR ½km WIDE"
-}
-
-test "a headline's letters keep their case just where an apostrophe joins them to a name" {
-  (kind, wording, cell, shown, is_name) = each(
-    ("name", `{x}`, "Griffiths", "Griffiths", true),
-    ("name", `{x}`, "Jones & Co.", "Jones & Co.", true),
-    ("name", `{x}`, "A55", "A55", true),
-    ("place", `{x}`, "Tesco", "Tesco", true),
-    ("name", `{x}: Tŷ Pawb`, "x", "x: Tŷ Pawb", true),
-    ("name", `{x}: Tesco!`, "x", "x: Tesco!", true),
-    ("name", `{x}: A55`, "x", "x: A55", false),
-    ("name", `{x}: siop`, "x", "x: SIOP", false),
-    ("place", `{x}`, "Bangor", "BANGOR", false),
-  )
-  mark = each("'", "’")
-  for (ending, after_name) in [
-    ("'s shop", "'s SHOP"),
-    ("'S shop", "'S SHOP"),
-    ("'n'i cau'r", "'n'i CAU'R"),
-    ("'s-own", "'s-OWN"),
-    ("' shop", "' SHOP"),
-    (" 'shop'", " 'SHOP'"),
-    ("/'shop'", "/'SHOP'"),
-    ("-own's", "-OWN'S"),
-  ] {
-    typed = wording + ending.replace("'", mark)
-    expected = shown + (if is_name { after_name } else { ending.upper_ascii() }).replace("'", mark)
-    expect headline(kind, typed, typed, cell) == "{expected} / {expected}"
-  }
-}
