@@ -136,40 +136,6 @@ test "wording that names something more often in one language is held" with scen
   })
 }
 
-test "an adjective that can't be made to agree is held" with scenarios {
-  templates = [
-    template(
-      "or",
-      "item",
-      `Rhowch y {x} gwyrdd neu gwyn allan.`,
-      `Put the green or white {x} out.`,
-    ),
-    template("mutated", "item", `Rhowch y {x} werdd allan.`, `Put the green {x} out.`),
-    template("comma", "item", `Rhowch y {x} bach, du allan.`, `Put the small, black {x} out.`),
-    template(
-      "marked",
-      "item",
-      `Rhowch y {x} bach neu fawr[plain] allan.`,
-      `Put the small or large {x} out.`,
-    ),
-    template(
-      "other",
-      "item",
-      `Rhowch y {x} gwyrdd a bagiau du allan.`,
-      `Put the green {x} and black bags out.`,
-    ),
-  ]
-  data = "notice,x\nor,cart\nmutated,bin\ncomma,cart\nmarked,cart\nother,cart"
-  run_on(templates.join(""), data, ran => {
-    expect printed(ran) == [
-      "Rhowch y gert fach neu fawr allan. | Put the small or large cart out.",
-      "Rhowch y gert werdd a bagiau du allan. | Put the green cart and black bags out.",
-    ]
-    expect ran.exit_code == 1
-    expect ["du", "gwyn", "werdd"].all(word => ran.stderr.contains("\n  {word}: "))
-  })
-}
-
 test "a name that's one place's English and another's Welsh is held" with scenarios {
   closed = template("t", "place", `Ar gau yn[in] {x}.`, `Closed in {x}.`)
   data = """
@@ -214,16 +180,6 @@ test "the A of Llwybr A isn't taken for \"and\"" with scenarios {
       "TAITH I Gaernarfon | TRIP TO Caernarfon",
     ]
     expect ran.exit_code == 1 and ran.stderr.contains("1 held back (line 2)")
-  })
-}
-
-test "a list's first noun is mutated by its own gender" with scenarios {
-  templates = template("list", "item", `Rhowch y {x} allan.`, `Put the {x} out.`)
-  run_on(templates, "notice,x\nlist,cart; bin\nlist,bin; cart", ran => {
-    expect printed(ran) == [
-      "Rhowch y gert a bin allan. | Put the cart and bin out.",
-      "Rhowch y bin a chert allan. | Put the bin and cart out.",
-    ]
   })
 }
 

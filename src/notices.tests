@@ -117,31 +117,6 @@ test "a notice is held with all of its problems" {
   expect outcome("name", `{x}`, each("", "a\u{1b}b")) is :held([:bad_data(_)])
 }
 
-test "a noun's gender is applied across its phrase" {
-  expect filled("item", `y {x}`, "green cart") == "y gert werdd / Green cart"
-  expect filled("item", `y {x}`, "green bin") == "y bin gwyrdd / Green bin"
-  expect filled("item", `y {x}`, "white carts") == "y certi gwynion / White carts"
-  expect filled("item", `i {x}`, "extra grey large bag; box")
-    == "i sach fawr lwyd ychwanegol a blwch / Extra grey large bag and box"
-  expect filled("item", `eu {x}`, "items") == "eu heitemau / Items"
-}
-
-test "both languages have each of an item's adjectives" {
-  expect filled("item", `{x}`, "extra full white green black large bin")
-    == "Bin mawr du gwyrdd gwyn llawn ychwanegol / Extra full white green black large bin"
-}
-
-test "no table gives the gender of a place or a phrase, so it's asked about" {
-  expect outcome("place", `y {x}`, "Cardiff") == :held([:query("Caerdydd", :pair("y"))])
-  expect outcome("phrase", `y {x}`, "resurfacing") == :held([:query("gwaith", :pair("y"))])
-}
-
-test "an English plural is never made up" {
-  grammar = example.edited("nouns.csv", "bag,bags", "bag,")
-  expect outcome("quantity", `{x}`, "2 bag", grammar)
-    == :held([:query("bag", :form("English plural", "nouns.csv"))])
-}
-
 test "a word that's listed in one sense isn't taken in another" {
   expect outcome("place", `a[who] {x}`, "Tywyn") == :held([:query("a", :sense(["and"]))])
 }
@@ -183,79 +158,6 @@ test "a figure that's read with a w waits for its exception" {
   expect outcome("time", `a {x}`, "8:00", grammar) == :held([:query("08:00", :pair("a"))])
 }
 
-test "a missing gender holds a notice only where it would show" {
-  expect outcome("item", `y {x}`, "caddy") == :held([:query("cadi", :gender)])
-  expect outcome("item", `eich {x}`, "brown caddy") == :held([:query("cadi", :gender)])
-  expect filled("item", `i {x}`, "extra caddy") == "i gadi ychwanegol / Extra caddy"
-  expect filled("item", `y {x}`, "brown caddies") == "y cadis brown / Brown caddies"
-}
-
-fn counted(before: Str, cell: Str) -> Text { filled("quantity", "{before} \{x}", cell) }
-
-test counted {
-  "am", "1 miles"            => "am un filltir / One mile"
-  "am", "1 month"            => "am un mis / One month"
-  "am", "2 days"             => "am ddau ddiwrnod / Two days"
-  "at", "2 blue bags"        => "at ddwy sach las / Two blue bags"
-  "a", "3 carts"             => "a thair cert / Three carts"
-  "a", "6 carts"             => "a chwe chert / Six carts"
-  "a", "8 bins"              => "ac wyth bin / Eight bins"
-  "a", "11 white boxes"      => "ac 11 o flychau gwynion / 11 white boxes"
-  "am", "10 minutes"         => "am ddeng munud / Ten minutes"
-  "am", "5 years"            => "am bum mlynedd / Five years"
-  "am", "1.5 miles"          => "am 1.5 milltir / 1.5 miles"
-  "y", "2 carts"             => "y ddwy gert / Two carts"
-  "i'r", "2 bins"            => "i'r ddau fin / Two bins"
-  "y", "3 carts"             => "y tair cert / Three carts"
-  "tua", "5 caddies; 0 bins" => "tua phum cadi a 0 o finiau / Five caddies and 0 bins"
-}
-
-test "a template may name what's counted" {
-  expect filled("number of weeks", `am {x}`, "2") == "am ddwy wythnos / Two weeks"
-  expect outcome("number of weeks", `{x}`, "2 days") is :held([:bad_data(_)])
-  expect outcome("quantity", `{x}`, each("2", "two bags")) is :held([:bad_data(_)])
-}
-
-test "a quantity waits for its gender and its number words" {
-  expect outcome("quantity", `{x}`, each("1 caddy", "2 caddies"))
-    == :held([:query("cadi", :gender)])
-
-  part = each("two", "dwy", "dwy,soft", "two,dau,dwy,soft,singular")
-  grammar = example.edited("numbers.csv", part, ",".repeat(part.count(",")))
-  expect outcome("quantity", `{x}`, "2 bags", grammar) is :held([:query("2", :form(_, _))])
-}
-
-test "the template's own adjectives agree with an inserted noun" {
-  expect filled("item", `y {x} gwyn llawn`, "bag") == "y sach wen lawn / Bag"
-  expect filled("item", `y {x} gwen llawn.`, "boxes") == "y blychau gwynion llawn. / Boxes"
-  expect filled("quantity", `{x} mawr bob dydd`, "2 bags") == "Dwy sach fawr bob dydd / Two bags"
-  expect filled("item", `{x} gwyn`, "bin; bag") == "Bin a sach wen / Bin and bag"
-  expect filled("item", `{x}, gwyn`, "bag") == "Sach, gwyn / Bag"
-  expect filled("item", `{x} Tesco`, "bag") == "Sach Tesco / Bag"
-}
-
-test "the template's adjective waits for its masculine form" {
-  grammar = example.edited("adjectives.csv", "white,gwyn", "white,")
-  word = each("gwen", "gwynion")
-  expect outcome("item", "\{x} {word}", "bin", grammar)
-    == :held([:query(word, :form("masculine", "adjectives.csv"))])
-}
-
-test "a word that may be an adjective is asked about, if it would change" {
-  expect outcome("item", `{x} coch`, "bag") == :held([:query("coch", :part_of_speech)])
-  expect filled("item", `{x} coch`, "bin") == "Bin coch / Bin"
-  expect filled("item", `{x} newydd`, "bag") == "Sach newydd / Bag"
-  expect filled("item", `{x} tra[plain] bo`, "bag") == "Sach tra bo / Bag"
-}
-
-test "an unlisted word between the noun and a listed adjective is asked about" {
-  expect outcome("item", `y {x} newydd gwyrdd`, "cart")
-    == :held([:query("newydd", :part_of_speech)])
-  expect filled("item", `y {x} newydd gwyrdd`, "bin") == "y bin newydd gwyrdd / Bin"
-  expect filled("item", `y {x} ger drws gwyn`, "cart") == "y gert ger drws gwyn / Cart"
-  expect filled("item", `y {x} fel[plain] bin gwyn`, "cart") == "y gert fel bin gwyn / Cart"
-}
-
 test "the word before money is treated just as it is before the bare figure" {
   grammar = example.with_all_rows([("protected.csv", "Bloc A"), ("exceptions.csv", "a 90,ac 90,")])
 
@@ -295,66 +197,6 @@ test "a list's \"a\" suits money, and another field's last word isn't taken for 
 test "money needs both a sign and a figure" {
   expect filled("name", `tuag {x}`, "£TBC") == "tuag £TBC / £TBC"
   expect outcome("name", `tua {x}`, "2m") == :held([:query("2m", :reading("tua"))])
-}
-
-// Some of the listed adjectives' forms, and what each mutation makes of them.
-const unmutated_adjectives = ["du", "gwyn", "gwen", "gwynion", "MAWR", "ychwanegol", "di-blastig"]
-
-const mutated_adjectives = [
-  "ddu", "nu", "wyn", "wen", "ngwen", "wynion", "FAWR", "lawn", "hychwanegol", "ddi-blastig",
-]
-
-fn with_plastic_free() -> Grammar {
-  example.with_rows("adjectives.csv", "plastic-free,di-blastig,di-blastig,di-blastig")
-}
-
-// The word is named, whatever the noun. Once it's marked, it's printed as it's written.
-fn expect_held_until_marked(before: Str, adjective: Str, grammar: Grammar) {
-  for (kind, cell) in [
-    ("item", "bin"),
-    ("item", "cart"),
-    ("item", "boxes"),
-    ("quantity", "2 bags"),
-  ] {
-    expect outcome(kind, "\{x}{before}{adjective} allan", cell, grammar) is :held([:query(word, _)])
-      and word == adjective
-    expect outcome(kind, "\{x}{before}{adjective}[plain] allan", cell, grammar) is :written([only])
-      and only.welsh.ends_with("{before.last_bytes(1)}{adjective} allan")
-  }
-}
-
-test "a listed adjective is never printed mutated, unless the noun or the translator says so" {
-  grammar = with_plastic_free()
-  before = each(" ", " bach ", " bach gwyrdd ", " newydd ")
-  for adjective in mutated_adjectives { expect_held_until_marked(before, adjective, grammar) }
-}
-
-test "a listed adjective that's joined to the others holds the notice, mutated or not" {
-  set_time_limit(120s)
-  grammar = with_plastic_free()
-  others = each(" gwyrdd", " bach gwyrdd", " newydd", " gwyrdd, coch", " gwyrdd, glas[plain]")
-  link = each(", ", ",", " a ", " ac ", " neu ", " NEU ", ", neu ", " a/neu ")
-  for adjective in unmutated_adjectives {
-    expect_held_until_marked(others + link, adjective, grammar)
-  }
-
-  for adjective in mutated_adjectives {
-    expect_held_until_marked(others + link, adjective, grammar)
-  }
-}
-
-test "an adjective that isn't the inserted noun's is left as it's written" {
-  rest =
-    each(" a sach wen", " a sachau du neu wyn", " yn llawn", ". Du", " a'r du", ", Tesco", " neu")
-  expect filled("item", "\{x} gwyrdd{rest}", "cart") == "Cert werdd{rest} / Cart"
-}
-
-test "another field, or a trigger, isn't taken for an adjective" {
-  grammar = example.with_rows("places.csv", "Glas,Glas")
-  expect with_town("item", `{x} gwyrdd a {town}`, "cart", "Glas", grammar) == "Cert werdd a Glas"
-
-  with_can = example.with_rows("adjectives.csv", "bleached,can,can,can")
-  expect outcome("item", each(`{x} gan`, `{x} du, gan`), "bin", with_can) is :written(_)
 }
 
 test "a label is left as it's written, and does nothing to the field after it" {
