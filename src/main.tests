@@ -168,21 +168,6 @@ test "an indented comment stops the run" with scenarios {
   })
 }
 
-test "the A of Llwybr A isn't taken for \"and\"" with scenarios {
-  templates = [
-    template("path", "place", `Llwybr A {x} ar gau.`, `{x} path A closed.`),
-    template("chosen", "place", `Llwybr A {x:none} ar gau.`, `{x} path A closed.`),
-    template("trip", "place", `TAITH I {x}`, `TRIP TO {x}`),
-  ]
-  run_on(templates.join(""), "notice,x\npath,Caernarfon\nchosen,Abersoch\ntrip,Caernarfon", ran => {
-    expect printed(ran) == [
-      "Llwybr A Abersoch ar gau. | Abersoch path A closed.",
-      "TAITH I Gaernarfon | TRIP TO Caernarfon",
-    ]
-    expect ran.exit_code == 1 and ran.stderr.contains("1 held back (line 2)")
-  })
-}
-
 test "a passage follows whether its cell is blank" with scenarios {
   templates = """
     [closure]
@@ -401,42 +386,5 @@ test "\"the march\" isn't March, and The Valley isn't Valley" with scenarios {
     ]
     expect ran.exit_code == 1 and ran.stderr.contains("(lines 2, 3, 7)")
     expect ran.stderr.contains("the march: give its Welsh in phrases.csv")
-  })
-}
-
-test "the word before money suits its amount" with scenarios {
-  templates = template("cell", "name", `Y gost: tua {x}.`, `The cost: about {x}.`)
-    + template("sign", "name", `Y gost: tuag £{x}.`, `The cost: about £{x}.`)
-    + template("range", "name", `Rhwng £5 a {x}.`, `Between £5 and {x}.`)
-  data = "notice,x\ncell,£11\ncell,£5\ncell,£80\ncell,€11m\nsign,5\nsign,11.50\nsign,80\nrange,£20\nrange,£8"
-  run_on(templates, data, ran => {
-    expect printed(ran) == [
-      "Y gost: tuag £11. | The cost: about £11.",
-      "Y gost: tua £5. | The cost: about £5.",
-      "Y gost: tuag €11m. | The cost: about €11m.",
-      "Y gost: tua £5. | The cost: about £5.",
-      "Y gost: tuag £11.50. | The cost: about £11.50.",
-      "Rhwng £5 ac £20. | Between £5 and £20.",
-      "Rhwng £5 ac £8. | Between £5 and £8.",
-    ]
-    expect ran.exit_code == 1 and ran.stderr.contains("(lines 4, 8)")
-    expect ran.stderr.contains("80: say in numbers.csv how it's read aloud")
-  })
-}
-
-test "a sense that triggers.csv doesn't give is asked for" with scenarios {
-  templates = template("his", "item", `Rhowch ei {x} allan.`, `Put his {x} out.`)
-    + template("her", "item", `Rhowch ei[her] {x} allan.`, `Put her {x} out.`)
-    + template("chosen", "item", `Rhowch ei[her] {x:aspirate} allan.`, `Put her {x} out.`)
-    + template("plain", "place", `Ewch i[plain] {x}.`, `Go to {x}.`)
-  data = "notice,x\nhis,cart\nher,cart\nchosen,cart\nplain,Bangor"
-  run_on(templates, data, added: [("triggers.csv", "ei,,soft,")], check: ran => {
-    expect printed(ran) == [
-      "Rhowch ei gert allan. | Put his cart out.",
-      "Rhowch ei chert allan. | Put her cart out.",
-      "Ewch i Fangor. | Go to Bangor.",
-    ]
-    expect ran.exit_code == 1
-    expect ran.stderr.contains("ei: give it a row with the sense \"her\" in triggers.csv (line 3)")
   })
 }

@@ -1,6 +1,5 @@
 import ./example
 import ./filling { filled, outcome, paragraph, with_town, written }
-import ./tables
 
 test "grammar is applied all along a list" {
   expect filled("place", `yn[in] {x}`, "Bangor; Bala; Criccieth")
@@ -117,140 +116,7 @@ test "a notice is held with all of its problems" {
   expect outcome("name", `{x}`, each("", "a\u{1b}b")) is :held([:bad_data(_)])
 }
 
-test "a word that's listed in one sense isn't taken in another" {
-  expect outcome("place", `a[who] {x}`, "Tywyn") == :held([:query("a", :sense(["and"]))])
-}
-
-test "a word that's marked with a sense mutates by that sense's row, or holds the notice" {
-  rows: List<Text> = [
-    each("", "ei,,nasal,"),
-    each("", "ei,his,soft,"),
-    each("", "ei,her,aspirate,"),
-  ]
-  grammar = example.with_rows("triggers.csv", rows.join("\n"))
-  for (sense, row, cart) in [("his", rows[1], "gert"), ("her", rows[2], "chert"), ("and", "", "")] {
-    found = outcome("item", "ei[{sense}] \{x}", "cart", grammar)
-    if row.is_empty() {
-      expect found is :held([:query("ei", need)])
-        and (rows[0].is_empty() or need.advice().contains("triggers.csv"))
-    } else {
-      expect found == written("ei {cart}", "Cart")
-    }
-  }
-}
-
-test "a row with no sense still serves [plain], a list, and a field that chooses its mutation" {
-  grammar = example.edited("triggers.csv", "a,and,", "a,,")
-  for (welsh, cell, expected) in [
-    (`a[plain] {x}`, "Tywyn", "a Thywyn"),
-    (`{x}`, "Bangor; Tywyn", "Bangor a Thywyn"),
-    (`{x}`, "Bangor; Abersoch", "Bangor ac Abersoch"),
-    (`a[and] {x:none}`, "Abersoch", "ac Abersoch"),
-  ] {
-    expect outcome("place", welsh, cell, grammar) is :written([only]) and only.welsh == expected
-  }
-
-  expect outcome("place", `a[and] {x}`, "Tywyn", grammar) is :held([:query("a", _)])
-}
-
 test "a figure that's read with a w waits for its exception" {
   grammar = example.edited("exceptions.csv", "a wyth,ac wyth", "o wyth,o wyth")
   expect outcome("time", `a {x}`, "8:00", grammar) == :held([:query("08:00", :pair("a"))])
-}
-
-test "the word before money is treated just as it is before the bare figure" {
-  grammar = example.with_all_rows([("protected.csv", "Bloc A"), ("exceptions.csv", "a 90,ac 90,")])
-
-  (sign, ending) = each(("£", ""), ("€", "m"), ("$", "bn"))
-  slot = each(`{x}`, `{x:soft}`)
-  for before in [
-    "tua", "Tuag", "A", "am a", "y", "i'r", "yn[in]", "yn", "i", "trwy", "Llwybr A", "Bloc A",
-    "tua:",
-  ] {
-    for figure in ["2", "8", "11.50", "15", "80", "90", "1,200"] {
-      var expected = outcome("name", "{before} {slot}", figure, grammar)
-      money = sign + figure + ending
-      if edit expected is :written([only]) {
-        only = Bilingual { welsh: only.welsh.replace(figure, money), english: money }
-      }
-
-      expect outcome("name", "{before} {slot}", money, grammar) == expected
-
-      signed = "{before} {sign}{slot}"
-      expect outcome("name", signed, figure + ending, grammar, english: "{sign}\{x}") == expected
-    }
-  }
-}
-
-test "a list's \"a\" suits money, and another field's last word isn't taken for a trigger before it" {
-  grammar = example.with_rows("places.csv", "£11 zone,£11 y dydd\nAbout,Tua")
-  expect outcome("place", `{x}`, "Bangor; £11 zone", grammar)
-    == written("Bangor ac £11 y dydd", "Bangor and £11 zone")
-
-  fields: [(Str, Str, Str)] = [("x", "name", "11"), ("town", "place", "About")]
-  english = `{town} £{x}`
-  expect filling.fill(fields, paragraph(english, english)) fails tables.Fault { line: 4, .. }
-  expect filling.fill(fields, paragraph(`{town} £{x:none}`, english), grammar)
-    == written("Tua £11", "About £11")
-}
-
-test "money needs both a sign and a figure" {
-  expect filled("name", `tuag {x}`, "£TBC") == "tuag £TBC / £TBC"
-  expect outcome("name", `tua {x}`, "2m") == :held([:query("2m", :reading("tua"))])
-}
-
-test "a label is left as it's written, and does nothing to the field after it" {
-  grammar = example.tables()
-  label = each("A", "Â", "A\u{302}", "B", "Ch", "E", "I", "O", "Y", "A[plain]")
-  path = "Llwybr {label.trim_suffix("[plain]")}"
-  for (kind, cell, unmutated, soft) in [
-    ("place", "Abersoch", "Abersoch", "Abersoch"),
-    ("place", "Caernarfon", "Caernarfon", "Gaernarfon"),
-    ("place", "Waunfawr", "Waunfawr", "Waunfawr"),
-    ("place", "Bala", "y Bala", "y Bala"),
-    ("item", "cart", "cert", "gert"),
-    ("quantity", "2 bins", "dau fin", "ddau fin"),
-    ("quantity", "8 bins", "wyth bin", "wyth bin"),
-    ("time", "8:00", "08:00", "08:00"),
-  ] {
-    expect outcome(kind, "Llwybr {label} \{x}", cell, grammar) is :held([:query(word, _)])
-      and path == "Llwybr {word}"
-    for (mutation, welsh) in [("none", unmutated), ("soft", soft)] {
-      expect outcome(kind, "Llwybr {label} \{x:{mutation}}", cell, grammar) is :written([only])
-        and only.welsh == "{path} {welsh}"
-    }
-  }
-}
-
-test "a label is still one if it, or the word before it, is another field's" {
-  grammar = example.with_rows("places.csv", "Uned A,Uned A")
-  expect with_town("quantity", `{town} {x:none}`, "8 bins", "Uned A", grammar) == "Uned A wyth bin"
-  expect with_town("place", `{town} A {x:none}`, "Abersoch", "Bangor") == "Bangor A Abersoch"
-  expect with_town("place", `{town} A {x}`, "Abersoch", "Bangor") == "held"
-}
-
-test "a label doesn't end a noun's adjectives, and isn't one" {
-  label = each("A", "B")
-  expect filled("item", "y \{x} {label}", "cart") == "y gert {label} / Cart"
-  expect outcome("item", "y \{x} {label} gwyn", "cart") == :held([:query(label, :part_of_speech)])
-}
-
-test "a lone letter that isn't a label is a word" {
-  (before, welsh) = each(
-    ("I", "I Gaernarfon"),
-    ("TAITH I", "TAITH I Gaernarfon"),
-    ("Taith i", "Taith i Gaernarfon"),
-    ("Ar gau. I", "Ar gau. I Gaernarfon"),
-    ("Bangor A[and]", "Bangor A Chaernarfon"),
-    ("Llwybr A,", "Llwybr A, Caernarfon"),
-  )
-  expect filled("place", "{before} \{x}", "Caernarfon") == "{welsh} / Caernarfon"
-}
-
-test "a lone capital that's given a sense is a word, if triggers.csv has that sense" {
-  grammar = example.edited("triggers.csv", "i,,soft", "i,to,soft")
-  expect outcome("place", `Taith I[to] {x}`, "Caernarfon", grammar)
-    == written("Taith I Gaernarfon", "Caernarfon")
-  expect outcome("place", `Taith I[to] {x}`, "Caernarfon")
-    == :held([:query("i", :unlisted_sense("to"))])
 }

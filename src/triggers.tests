@@ -1,7 +1,10 @@
-const example: Str = embed "../example/grammar/triggers.csv"
+import server/scenarios
+import ./command { printed, run_on, template }
+import ./example
+import ./filling { outcome, written }
 
 fn listed(word: Str, sense: Str = "") -> Trigger {
-  Triggers.parse(example).find(word, sense) else panic("the example lists it")
+  Triggers.parse(example.file("triggers.csv")).find(word, sense) else panic("the example lists it")
 }
 
 test "a word's form follows the next letter" {
@@ -14,11 +17,64 @@ test "a word's form follows the next letter" {
 
 test "any form of a word finds it" {
   expect listed(each("ym", "yng")) == listed("yn", "in")
-  expect Triggers.parse(example).find("ystod", "") is none
+  expect Triggers.parse(example.file("triggers.csv")).find("ystod", "") is none
 }
 
 test "a word with several senses is asked about" {
   expect listed("yn", each("", "inn")) fails :query("yn", :sense(_))
+}
+
+test "a word that's listed in one sense isn't taken in another" {
+  expect outcome("place", `a[who] {x}`, "Tywyn") == :held([:query("a", :sense(["and"]))])
+}
+
+test "a word that's marked with a sense mutates by that sense's row, or holds the notice" {
+  rows: List<Text> = [
+    each("", "ei,,nasal,"),
+    each("", "ei,his,soft,"),
+    each("", "ei,her,aspirate,"),
+  ]
+  grammar = example.with_rows("triggers.csv", rows.join("\n"))
+  for (sense, row, cart) in [("his", rows[1], "gert"), ("her", rows[2], "chert"), ("and", "", "")] {
+    found = outcome("item", "ei[{sense}] \{x}", "cart", grammar)
+    if row.is_empty() {
+      expect found is :held([:query("ei", need)])
+        and (rows[0].is_empty() or need.advice().contains("triggers.csv"))
+    } else {
+      expect found == written("ei {cart}", "Cart")
+    }
+  }
+}
+
+test "a row with no sense still serves [plain], a list, and a field that chooses its mutation" {
+  grammar = example.edited("triggers.csv", "a,and,", "a,,")
+  for (welsh, cell, expected) in [
+    (`a[plain] {x}`, "Tywyn", "a Thywyn"),
+    (`{x}`, "Bangor; Tywyn", "Bangor a Thywyn"),
+    (`{x}`, "Bangor; Abersoch", "Bangor ac Abersoch"),
+    (`a[and] {x:none}`, "Abersoch", "ac Abersoch"),
+  ] {
+    expect outcome("place", welsh, cell, grammar) is :written([only]) and only.welsh == expected
+  }
+
+  expect outcome("place", `a[and] {x}`, "Tywyn", grammar) is :held([:query("a", _)])
+}
+
+test "a sense that triggers.csv doesn't give is asked for" with scenarios {
+  templates = template("his", "item", `Rhowch ei {x} allan.`, `Put his {x} out.`)
+    + template("her", "item", `Rhowch ei[her] {x} allan.`, `Put her {x} out.`)
+    + template("chosen", "item", `Rhowch ei[her] {x:aspirate} allan.`, `Put her {x} out.`)
+    + template("plain", "place", `Ewch i[plain] {x}.`, `Go to {x}.`)
+  data = "notice,x\nhis,cart\nher,cart\nchosen,cart\nplain,Bangor"
+  run_on(templates, data, added: [("triggers.csv", "ei,,soft,")], check: ran => {
+    expect printed(ran) == [
+      "Rhowch ei gert allan. | Put his cart out.",
+      "Rhowch ei chert allan. | Put her cart out.",
+      "Ewch i Fangor. | Go to Bangor.",
+    ]
+    expect ran.exit_code == 1
+    expect ran.stderr.contains("ei: give it a row with the sense \"her\" in triggers.csv (line 3)")
+  })
 }
 
 test "the article mutates only a feminine noun" {
