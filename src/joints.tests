@@ -1,4 +1,5 @@
 import ./example
+import ./filling { outcome, with_town }
 
 // Fits a phrase to the words before it. The last of those may have a label, as in "yn[in] ".
 fn fitted(before: Str, phrase: Str, role: Role = :name, chosen: Text? = none) -> Text {
@@ -78,6 +79,24 @@ test "what the tables don't settle is asked about" {
   expect fitted("y ", "Pont Menai") fails :query("Pont", :pair("y"))
 }
 
+test "a name's article loses its capital after another field" {
+  expect with_town("place", `{x} {town:none}`, "Castle Street", "Bala") == "Stryd y Castell y Bala"
+}
+
+test "an article suits the word before, wherever that came from" {
+  grammar = example.with_rows("places.csv", "Swyddfa,Swyddfa\nUned A,Uned A")
+  (before, with_bala, with_mold) = each(
+    ("Bangor", "Bangor y Bala", "Bangor yr Wyddgrug"),
+    ("Swyddfa", "Swyddfa'r Bala", "Swyddfa'r Wyddgrug"),
+    ("Tesco", "Tesco y Bala", "Tesco yr Wyddgrug"),
+  )
+  (town, expected) = each(("Bala", with_bala), ("Mold", with_mold))
+  slot = "\{town:{each("none", "soft")}}"
+  expect with_town("place", "\{x} {slot}", before, town, grammar) == expected
+  expect with_town("name", "{before} {slot} (\{x})", "a", town, grammar) == "{expected} (a)"
+  expect with_town("place", "\{x} {slot}", "Uned A", "Bala", grammar) == "Uned A y Bala"
+}
+
 // Returns what becomes of "cyn maer" with this row in exceptions.csv, or none if that's refused.
 fn with_exception(words: Str, written: Str) -> Text? {
   grammar = example.with_rows("exceptions.csv", "{words},{written},") catch _ { return none }
@@ -95,4 +114,19 @@ test "an exception is printed just as it's written, or its table is refused" {
 
 test "marks in an exception's own words aren't passed over" {
   expect with_exception(each("cyn-maer", "'cyn maer", "cyn 'maer", "cyn maer."), "cyn faer") is none
+}
+
+test "an exception may join its two words" {
+  grammar = example.with_all_rows([
+    ("phrases.csv", "your home,eich cartref"),
+    ("exceptions.csv", "i eich,i'ch,"),
+  ])
+
+  expect outcome("phrase", `i {x}`, "your home", grammar)
+    == filling.written("i'ch cartref", "Your home")
+}
+
+test "a figure that's read with a w waits for its exception" {
+  grammar = example.edited("exceptions.csv", "a wyth,ac wyth", "o wyth,o wyth")
+  expect outcome("time", `a {x}`, "8:00", grammar) == :held([:query("08:00", :pair("a"))])
 }
