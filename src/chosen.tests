@@ -1,4 +1,6 @@
+import server/scenarios { CommandResult }
 import ./batch { Sheet }
+import ./command { printed, run_on, template }
 import ./example
 import ./notices { Outcome }
 
@@ -128,4 +130,194 @@ test "a choice's form is checked as fixed wording is" {
 test "an empty form leaves a passage's end just before the full stop, but drops no space itself" {
   expect outcome("x = item", [(`{x? {x} }{x||!}.`, `{x?{x}} {x||!}.`)], "x", "bin")
     == :written([notices.Bilingual { welsh: "Bin.", english: "Bin ." }])
+}
+
+test "a passage follows whether its cell is blank" with scenarios {
+  templates = """
+    [closure]
+    town = place
+    until = phrase
+    contractor = name
+    cy: Ar gau yn[in] \{town} \{until? tan \{until}|am y tro}.
+    en: Closed in \{town} \{until? until \{until}|for now}.
+    cy: Gwaith ffordd \{contractor? gan \{contractor}}.
+    en: Roadworks \{contractor? by \{contractor}}.
+    """
+  data = """
+    notice,town,until,contractor
+    closure,Bangor,Monday,Capita
+    closure,Caernarfon,,
+    closure,Abersoch,Tuesday,{" "}
+    """
+  run_on(templates, data, ran => {
+    expect ran.exit_code == 0
+      and printed(ran) == [
+        "Ar gau ym Mangor tan ddydd Llun. | Closed in Bangor until Monday.",
+        "Gwaith ffordd gan Capita. | Roadworks by Capita.",
+        "Ar gau yng Nghaernarfon am y tro. | Closed in Caernarfon for now.",
+        "Gwaith ffordd. | Roadworks.",
+        "Ar gau yn Abersoch tan ddydd Mawrth. | Closed in Abersoch until Tuesday.",
+        "Gwaith ffordd. | Roadworks.",
+      ]
+  })
+}
+
+test "mutations and capitals work across a passage's edges" with scenarios {
+  templates = """
+    [closure]
+    start = place
+    town = place
+    day = phrase
+    contractor = name
+    cy: Ffordd ar gau \{start? rhwng \{start} a|yn[in]} \{town}.
+    en: Road closed \{start? between \{start} and|in} \{town}.
+    cy: \{day? \{day} yn unig\{contractor?, gan \{contractor}}.}
+    en: \{day? \{day} only\{contractor?, by \{contractor}}.}
+    """
+  data = """
+    notice,start,town,day,contractor
+    closure,Bangor,Caernarfon,Monday,Capita
+    closure,Bangor,Abersoch,Tuesday,
+    closure,,Caernarfon,,
+    closure,,Bangor,,Capita
+    """
+  run_on(templates, data, ran => {
+    expect printed(ran) == [
+      "Ffordd ar gau rhwng Bangor a Chaernarfon. | Road closed between Bangor and Caernarfon.",
+      "Dydd Llun yn unig, gan Capita. | Monday only, by Capita.",
+      "Ffordd ar gau rhwng Bangor ac Abersoch. | Road closed between Bangor and Abersoch.",
+      "Dydd Mawrth yn unig. | Tuesday only.",
+      "Ffordd ar gau yng Nghaernarfon. | Road closed in Caernarfon.",
+    ]
+    expect ran.exit_code == 1 and ran.stderr.contains("line 5: the contractor is given")
+  })
+}
+
+test "half a pair of times, a missing column and an empty notice are held" with scenarios {
+  templates = """
+    [hours]
+    from = time
+    until = time
+    cy: Ar gau \{from? rhwng \{from} a \{until}|drwy'r dydd}.
+    en: Closed \{from? between \{from} and \{until}|all day}.
+    [detour]
+    via = place
+    cy: Ar gau.\{via? Ewch drwy \{via}.}
+    en: Closed.\{via? Go through \{via}.}
+    [opening]
+    from = time
+    cy: \{from? Ar agor: \{from}}
+    en: \{from? Open: \{from}}
+    """
+  data = """
+    notice,from,until
+    hours,07:00,11:00
+    hours,,
+    hours,,11:00
+    hours,07:00,
+    detour,,
+    opening,,
+    """
+  run_on(templates, data, ran => {
+    expect printed(ran) == [
+      "Ar gau rhwng 07:00 ac 11:00. | Closed between 07:00 and 11:00.",
+      "Ar gau drwy'r dydd. | Closed all day.",
+    ]
+    expect ran.exit_code == 1 and ran.stderr.contains("(lines 4, 5, 6, 7)")
+  })
+}
+
+test "a choice agrees with an item" with scenarios {
+  templates = template(
+    "t",
+    "item",
+    `Caiff y {x} {x|ei gasglu|ei chasglu|eu casglu}.`,
+    `The {x} {x|is|are} due for collection.`,
+  )
+  data = "notice,x\nt,bin\nt,green cart\nt,white carts\nt,cart; bin\nt,sofa\nt,sofas"
+  run_on(templates, data, added: [("nouns.csv", "sofa,sofas,soffa,soffas,")], check: ran => {
+    expect printed(ran) == [
+      "Caiff y bin ei gasglu. | The bin is due for collection.",
+      "Caiff y gert werdd ei chasglu. | The green cart is due for collection.",
+      "Caiff y certi gwynion eu casglu. | The white carts are due for collection.",
+      "Caiff y gert a bin eu casglu. | The cart and bin are due for collection.",
+      "Caiff y soffas eu casglu. | The sofas are due for collection.",
+    ]
+    expect ran.exit_code == 1
+      and ran.stderr.contains("soffa: give its gender in nouns.csv (line 6)")
+  })
+}
+
+test "a choice agrees with a list of places, or a quantity" with scenarios {
+  templates = """
+    [bulky]
+    town = place
+    load = quantity
+    cy: \{town|Casgliad|Casgliadau} yn[in] \{town}
+    en: Collection\{town||s} in \{town}
+    cy: \{load? \{load}: byddwn yn \{load|ei gasglu|ei chasglu|eu casglu}.}
+    en: \{load? \{load}: we will collect \{load|it|them}.}
+    """
+  data = """
+    notice,town,load
+    bulky,Bangor,1 cart
+    bulky,Bangor; Caernarfon,2 carts
+    bulky,Abersoch,1 bin
+    bulky,Caernarfon,
+    """
+  run_on(templates, data, ran => {
+    expect ran.exit_code == 0
+      and printed(ran) == [
+        "Casgliad ym Mangor | Collection in Bangor",
+        "Un gert: byddwn yn ei chasglu. | One cart: we will collect it.",
+        "Casgliadau ym Mangor a Chaernarfon | Collections in Bangor and Caernarfon",
+        "Dwy gert: byddwn yn eu casglu. | Two carts: we will collect them.",
+        "Casgliad yn Abersoch | Collection in Abersoch",
+        "Un bin: byddwn yn ei gasglu. | One bin: we will collect it.",
+        "Casgliad yng Nghaernarfon | Collection in Caernarfon",
+      ]
+  })
+}
+
+test "wording whose languages disagree holds just the rows that choose it" with scenarios {
+  templates = """
+    [closure]
+    town = place
+    via = place
+    contractor = name
+    cy: Ar gau yn[in] \{town}.\{via? Ewch drwy \{via} tan 7yh.}
+    en: Closed in \{town}.\{via? Go through \{via} until 7am.}
+    cy: \{contractor? Gan \{contractor} tan ddydd Llun.|Gan y cyngor.}
+    en: \{contractor? By \{contractor} until Tuesday.|By the council.}
+    """
+  data = """
+    notice,town,via,contractor
+    closure,Bangor,Caernarfon,
+    closure,Caernarfon,,
+    closure,Abersoch,,Capita
+    """
+  run_on(templates, data, ran => {
+    expect printed(ran)
+      == ["Ar gau yng Nghaernarfon. | Closed in Caernarfon.", "Gan y cyngor. | By the council."]
+    expect ran.exit_code == 1 and ran.stderr.contains("(lines 2, 4)")
+    expect ran.stderr.contains("templates.txt, line 5: the figures differ")
+  })
+}
+
+test "a passage in only one language stops the run, though no row chooses it" with scenarios {
+  templates = """
+    [closure]
+    town = place
+    via = place
+    cy: Ar gau yn[in] \{town}.\{via? Mae gwyriad.}
+    en: Closed in \{town}.
+    cy: \{via? Ewch drwy \{via}.}
+    en: \{via? Go through \{via}.}
+    """
+  run_on(templates, "notice,town,via\nclosure,Bangor,", ran => {
+    expect ran == CommandResult {
+      exit_code: 2,
+      stderr: "notices: templates.txt, line 4: via has a passage in only one language\n",
+    }
+  })
 }

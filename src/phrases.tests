@@ -1,3 +1,5 @@
+import server/scenarios
+import ./command { printed, run_on, template }
 import ./example
 
 // Returns both languages, with the Welsh not yet mutated.
@@ -40,9 +42,50 @@ test "a place isn't looked up by its English first" {
   expect tokens.join(place("Aber Mawr (Abermaw)", grammar).welsh) == "Aber Mawr"
 }
 
+test "a name that's one place's English and another's Welsh is held" with scenarios {
+  closed = template("t", "place", `Ar gau yn[in] {x}.`, `Closed in {x}.`)
+  data = """
+    notice,x
+    t,Trefdraeth
+    t,Trefdraeth (Newport)
+    t,Trefdraeth (Trefdraeth)
+    t,Casnewydd (Newport)
+    t,Casnewydd
+    t,Bangor
+    """
+  run_on(closed, data, added: [("places.csv", "Trefdraeth,Trefdraeth")], check: ran => {
+    expect printed(ran) == [
+      "Ar gau yn Nhrefdraeth. | Closed in Newport.",
+      "Ar gau yn Nhrefdraeth. | Closed in Trefdraeth.",
+      "Ar gau yng Nghasnewydd. | Closed in Newport.",
+      "Ar gau yng Nghasnewydd. | Closed in Newport.",
+      "Ar gau ym Mangor. | Closed in Bangor.",
+    ]
+    expect ran.exit_code == 1
+    expect ran.stderr.contains("could be Trefdraeth (Trefdraeth) or Trefdraeth (Newport)")
+  })
+}
+
 test "a march isn't taken for March" {
   grammar = example.with_rows("phrases.csv", "the march,yr orymdaith")
   expect tokens.join(date("2027-03-01", grammar).welsh) == "dydd Llun 1 Mawrth 2027"
+}
+
+test "\"the march\" isn't March, and The Valley isn't Valley" with scenarios {
+  templates = template("why", "phrase", `Ar gau oherwydd {x}.`, `Closed because of {x}.`)
+    + template("near", "place", `Ar gau ger {x}.`, `Closed near {x}.`)
+  data =
+    "notice,x\nwhy,the march\nnear,The Valley\nnear,Valley\nnear,A487\nnear,the Bridge\nnear,Bridge"
+  places = "Valley,Y Fali\nBridge,Pont\nthe Bridge,y Bont"
+  run_on(templates, data, added: [("places.csv", places)], check: ran => {
+    expect printed(ran) == [
+      "Ar gau ger y Fali. | Closed near Valley.",
+      "Ar gau ger yr A487. | Closed near the A487.",
+      "Ar gau ger y Bont. | Closed near the Bridge.",
+    ]
+    expect ran.exit_code == 1 and ran.stderr.contains("(lines 2, 3, 7)")
+    expect ran.stderr.contains("the march: give its Welsh in phrases.csv")
+  })
 }
 
 test "a blank translation is one that wasn't supplied" {

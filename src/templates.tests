@@ -1,3 +1,5 @@
+import server/scenarios { CommandResult }
+import ./command { run_on, template }
 import ./example
 
 test "the example is read" {
@@ -53,6 +55,14 @@ test "indenting a comment or a paragraph stops the run at that line, wherever it
     == "{at + 1}: a line that begins with #, cy: or en: can't be indented"
 }
 
+test "an indented comment stops the run" with scenarios {
+  templates = template("t", "place", "Ar gau yn[in] \{x}.\n  # check with legal", `Closed in {x}.`)
+  run_on(templates, "notice,x\nt,Bangor", ran => {
+    expect (ran.exit_code, ran.stdout) == (2, "")
+    expect ran.stderr.starts_with("notices: templates.txt, line 4: ")
+  })
+}
+
 type Filler = comment | blank | spaces | indented
 
 test "a paragraph is its own line and the indented ones straight below, or the run stops" (
@@ -90,6 +100,20 @@ test "any indented line after a comment or a blank line stops the run, however i
   line = each(" ", "\u{a0}", "\u{200b} ") + each("[b]", "x = date", "more")
   expect fault("{before}{gap}{line}\nen: one")
     == "{before.count("\n") + 2}: an indented line can't follow a comment or a blank line"
+}
+
+test "an indented line after a comment or a blank line stops the run" with scenarios {
+  start = "[t]\nx = place\n\ncy: Cau ffordd\n  yn[in] \{x}.\nen: Road closure in \{x}.\n"
+  rest = each(
+    "# cy: Bydd y bysiau yn rhedeg\n  fel arfer.\n# en: Buses will run\n  as usual.\n",
+    "\n  headline\ncy: Diolch\nen: Thank you\n",
+  )
+  run_on(start + rest, "notice,x\nt,Bangor", ran => {
+    expect ran == CommandResult {
+      exit_code: 2,
+      stderr: "notices: templates.txt, line 8: an indented line can't follow a comment or a blank line\n",
+    }
+  })
 }
 
 test "a continued line may have #, cy: or en: further on" {

@@ -1,3 +1,5 @@
+import server/scenarios
+import ./command { printed, run_on, template }
 import ./example
 
 fn unmatched_words(welsh: Str, english: Str, grammar: Grammar = example.tables()) -> List<Text> {
@@ -121,4 +123,33 @@ test "the words that are named too often are listed" {
   paragraph = Paragraph.parse("dwy, dau a thri: Tesco", "two, three and three: Tesco, Tesco")
   expect Terms.of(grammar).unmatched(paragraph, grammar.protected)
     == ["dwy", "dau", "three", "Tesco"].map(word => Problem.query(word, :count))
+}
+
+test "wording that names something more often in one language is held" with scenarios {
+  bags = `Dwy sach, dau fin a thri blwch yn[in] {x}.`
+  templates = [
+    template("slip", "place", bags, `Two bags, three bins and three boxes in {x}.`),
+    template("right", "place", bags, `Two bags, two bins and three boxes in {x}.`),
+    template(
+      "days",
+      "place",
+      `{x}: ar gau ddydd Llun a dydd Mawrth. Agor ddydd Llun.`,
+      `{x}: closed Monday and Tuesday. Opens Tuesday.`,
+    ),
+    template("shop", "place", `Tesco yn[in] {x}: ewch i Desco.`, `Tesco in {x}: go to Tesco.`),
+    template(
+      "there",
+      "place",
+      `{x}: ewch i Fangor, a pharciwch yno.`,
+      `{x}: go to Bangor, and park in Bangor.`,
+    ),
+  ]
+  data = "notice,x\nslip,Bangor\nright,Bangor\ndays,Bangor\nshop,Bangor\nthere,Abersoch"
+  run_on(templates.join(""), data, ran => {
+    expect printed(ran) == [
+      "Dwy sach, dau fin a thri blwch ym Mangor. | Two bags, two bins and three boxes in Bangor.",
+      "Abersoch: ewch i Fangor, a pharciwch yno. | Abersoch: go to Bangor, and park in Bangor.",
+    ]
+    expect ran.exit_code == 1 and ran.stderr.contains("3 held back (lines 2, 4, 5)")
+  })
 }
