@@ -230,3 +230,24 @@ test "a headline line before a template's name or a field stops the run" with sc
     }
   })
 }
+
+test "a name's ending and a fraction's unit keep their case, but not what a hyphen joins"
+    with scenarios {
+  templates = """
+    [t]
+    x = name
+    headline
+    cy: Siop \{x:none}: 1½m o led
+    en: \{x}'s shop: 1½m wide
+    headline
+    cy: Eiddo Tesco
+    en: Tesco-owned
+    """
+  run_on(templates, "notice,x\nt,Jones & Co.", ran => {
+    expect ran.exit_code == 0
+      and printed(ran) == [
+        "SIOP Jones & Co.: 1½m O LED | Jones & Co.'s SHOP: 1½m WIDE",
+        "EIDDO Tesco | Tesco-OWNED",
+      ]
+  })
+}

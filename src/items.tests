@@ -1,6 +1,6 @@
 // Items and quantities in a notice, whose words follow their noun's gender.
-import server/scenarios
-import ./command { printed, run_on, template }
+import server/scenarios { run_command, write_file }
+import ./command { printed, run_on, template, with_files }
 import ./example
 import ./filling { filled, outcome }
 
@@ -79,4 +79,20 @@ test "an English plural is never made up" {
   grammar = example.edited("nouns.csv", "bag,bags", "bag,")
   expect outcome("quantity", `{x}`, "2 bag", grammar)
     == :held([:query("bag", :form("English plural", "nouns.csv"))])
+}
+
+test "a counted noun follows its number's row, and waits if there's none" with scenarios {
+  templates = template("t", "number of years", `Ar gau am {x}.`, `Closed for {x}.`)
+  with_files(templates, "notice,x\nt,5\nt,02\nt,12\nt,1.50\nt,4", () => {
+    four = "4,pedwar,four,pedwar,pedair,none,singular\n"
+    write_file("g/numbers.csv", example.file("numbers.csv").replace(four, ""))
+    ran = run_command("g d.csv")
+    expect printed(ran) == [
+      "Ar gau am bum mlynedd. | Closed for five years.",
+      "Ar gau am ddwy flynedd. | Closed for two years.",
+      "Ar gau am 12 o flynyddoedd. | Closed for 12 years.",
+      "Ar gau am 1.50 blwyddyn. | Closed for 1.50 years.",
+    ]
+    expect ran.exit_code == 1 and ran.stderr.contains("4: give its words in numbers.csv (line 6)")
+  })
 }

@@ -1,3 +1,5 @@
+import server/scenarios
+import ./command { printed, run_on, template }
 import ./example
 import ./filling { outcome, with_town }
 
@@ -129,4 +131,26 @@ test "an exception may join its two words" {
 test "a figure that's read with a w waits for its exception" {
   grammar = example.edited("exceptions.csv", "a wyth,ac wyth", "o wyth,o wyth")
   expect outcome("time", `a {x}`, "8:00", grammar) == :held([:query("08:00", :pair("a"))])
+}
+
+test "a word joins an article or an exception, but an abbreviation is held" with scenarios {
+  templates = template("to", "place", `Ewch i {x}.`, `Go to {x}.`)
+    + template("the", "place", `Ewch i'r {x}.`, `Go to {x}.`)
+    + template("home", "phrase", `Ewch i {x}.`, `Go to {x}.`)
+  data = "notice,x\nto,Mold\nto,Rhuthun\nto,Ddôl\nto,DVLA\nthe,Mold\nhome,your home"
+  added: [(Str, Str)] = [
+    ("places.csv", "Ddôl,Ddôl\nDVLA,DVLA"),
+    ("phrases.csv", "your home,eich cartref"),
+    ("exceptions.csv", "i eich,i'ch,"),
+  ]
+  run_on(templates, data, added: added, check: ran => {
+    expect printed(ran) == [
+      "Ewch i'r Wyddgrug. | Go to Mold.",
+      "Ewch i Ruthun. | Go to Rhuthun.",
+      "Ewch i Ddôl. | Go to Ddôl.",
+      "Ewch i'ch cartref. | Go to your home.",
+    ]
+    expect ran.exit_code == 1 and ran.stderr.contains("(lines 5, 6)")
+    expect ran.stderr.contains("DVLA: looks like an abbreviation")
+  })
 }

@@ -1,6 +1,6 @@
 // The command's output and exit codes. Each rule of grammar is tested beside its own module.
 import server/scenarios { CommandResult, run_command, start_command, write_file }
-import ./command { with_files }
+import ./command { printed, run_on, template, with_files }
 
 const trip = "[trip]\ntown = place\ncy: Taith i \{town}\nen: A trip to \{town}\n"
 
@@ -104,5 +104,48 @@ test "a reader that goes away ends the tool with 141" with scenarios {
     process = start_command("g d.csv")
     process.close_output()
     expect process.wait_for_exit(1m) == 141
+  })
+}
+
+test "a spreadsheet's export is read, and each bad row is held by itself" with scenarios {
+  rows = [
+    "\u{feff}Notes,Notice,X",
+    "\"two\r\nlines\",t,2027-03-01",
+    ",,",
+    ",t",
+    ",other,2027-03-01",
+    ",t,2027-02-29",
+    ", T ,2027-03-02",
+  ]
+  templates = template("t", "date", `Ar gau {x:soft}.`, `Closed on {x}.`)
+  run_on(templates, rows.join("\r\n") + "\r\n", ran => {
+    expect printed(ran) == [
+      "Ar gau ddydd Llun 1 Mawrth 2027. | Closed on Monday 1 March 2027.",
+      "Ar gau ddydd Mawrth 2 Mawrth 2027. | Closed on Tuesday 2 March 2027.",
+    ]
+    expect ran.exit_code == 1 and ran.stderr.contains("(lines 5, 6, 7)")
+    expect ran.stderr.contains("line 7: \"2027-02-29\" isn't a date")
+  })
+}
+
+test "a long word widens just its own notice" with scenarios {
+  templates = template("t", "place", `Ar gau yn[in] {x}.`, `Closed in {x}.`)
+  with_files(templates, "notice,x\nt,Caernarfon\nt,Bangor", () => {
+    expect run_command("g d.csv --width 21") == CommandResult {
+      stdout: """
+        =============================
+        Ar gau yng    | Closed in
+        Nghaernarfon. | Caernarfon.
+        =============================
+
+        =====================
+        Ar gau ym | Closed in
+        Mangor.   | Bangor.
+        =====================
+
+
+        """,
+      stderr: "2 notices written.\n",
+    }
   })
 }

@@ -66,3 +66,21 @@ test "money needs both a sign and a figure" {
   expect filled("name", `tuag {x}`, "£TBC") == "tuag £TBC / £TBC"
   expect outcome("name", `tua {x}`, "2m") == :held([:query("2m", :reading("tua"))])
 }
+
+test "money is read through its sign and its letters, unlike any other figure" with scenarios {
+  templates = template("about", "name", `Maint: tuag {x}.`, `Size: about {x}.`)
+    + template("label", "name", `Parth A £{x}.`, `Zone A £{x}.`)
+    + template("chosen", "name", `Parth A £{x:none}.`, `Zone A £{x}.`)
+  data = "notice,x\nabout,½\nabout,-2\nabout,2½\nabout,£2m\nabout,2m\nlabel,11\nchosen,11"
+  run_on(templates, data, ran => {
+    expect printed(ran) == [
+      "Maint: tuag ½. | Size: about ½.",
+      "Maint: tuag -2. | Size: about -2.",
+      "Maint: tua 2½. | Size: about 2½.",
+      "Maint: tua £2m. | Size: about £2m.",
+      "Parth A £11. | Zone A £11.",
+    ]
+    expect ran.exit_code == 1 and ran.stderr.contains("(lines 6, 7)")
+    expect ran.stderr.contains("A: looks like a label")
+  })
+}

@@ -331,3 +331,23 @@ test "a slip in a fraction, a sign or a unit holds the notice if it's in a table
     expect ran.exit_code == 1 and ran.stderr.contains("(lines 3, 4, 5, 6, 9)")
   })
 }
+
+test "a row is held just when its values make up different figures" with scenarios {
+  templates = [
+    ("range", `Oed: {a}-{b}`, `Age: {a} to {b}`),
+    ("date", `Tan: {a}-{b}-2027`, `Until: {b}-{a}-2027`),
+    ("half", `Hyd: {a}½, {b}`, `Length: {a}¼, {b}`),
+    ("fee", `Pris: £{a}, {b}`, `Price: {a}p, {b}`),
+    ("heat", `Gwres: {a} gradd, {b}`, `Heat: {a}°C[plain], {b}`),
+  ].map(((name, welsh, english)) => "[{name}]\na = name\nb = name\n{paragraph(welsh, english)}")
+  data = "notice,a,b\nrange,7,9\ndate,1,3\ndate,3,3\nhalf,1,9\nfee,50,9\nheat,5,9"
+  run_on(templates.join(""), data, ran => {
+    expect printed(ran) == [
+      "Oed: 7-9 | Age: 7 to 9",
+      "Tan: 3-3-2027 | Until: 3-3-2027",
+      "Gwres: 5 gradd, 9 | Heat: 5°C, 9",
+    ]
+    expect ran.exit_code == 1 and ran.stderr.contains("(lines 3, 5, 6)")
+    expect ran.stderr.contains("1-3-2027: has to have the same figures as \"3-1-2027\" (line 3)")
+  })
+}

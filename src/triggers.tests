@@ -1,5 +1,5 @@
-import server/scenarios
-import ./command { printed, run_on, template }
+import server/scenarios { run_command, write_file }
+import ./command { printed, run_on, template, with_files }
 import ./example
 import ./filling { outcome, written }
 
@@ -74,6 +74,25 @@ test "a sense that triggers.csv doesn't give is asked for" with scenarios {
     ]
     expect ran.exit_code == 1
     expect ran.stderr.contains("ei: give it a row with the sense \"her\" in triggers.csv (line 3)")
+  })
+}
+
+test "a list takes an \"a\" with no sense, but a[and] waits for its own row" with scenarios {
+  templates = template("list", "place", `Ger {x}.`, `Near {x}.`)
+    + template("marked", "place", `Yma a[and] {x}.`, `Here and {x}.`)
+    + template("chosen", "place", `Yma a[and] {x:none}.`, `Here and {x}.`)
+  data =
+    "notice,x\nlist,Bangor; Caernarfon\nlist,Bangor; Abersoch\nmarked,Caernarfon\nchosen,Abersoch"
+  with_files(templates, data, () => {
+    write_file("g/triggers.csv", example.file("triggers.csv").replace("a,and,", "a,,"))
+    ran = run_command("g d.csv")
+    expect printed(ran) == [
+      "Ger Bangor a Chaernarfon. | Near Bangor and Caernarfon.",
+      "Ger Bangor ac Abersoch. | Near Bangor and Abersoch.",
+      "Yma ac Abersoch. | Here and Abersoch.",
+    ]
+    expect ran.exit_code == 1
+    expect ran.stderr.contains("a: give it a row with the sense \"and\" in triggers.csv (line 4)")
   })
 }
 
