@@ -92,7 +92,7 @@ fn require_plain(line: [Token], mention: Mention, need: Need) {
 fn begins_field(at: Int, to_fit: [Joint]) -> Bool { to_fit.any(joint => joint.at == at) }
 
 fn may_be_adjective(token: Token) -> Bool {
-  token.is_word and not token.is_protected and token.label.is_empty()
+  token.is_word and not token.is_protected and token.tag is :untagged
 }
 
 // These two say whether a word might be written differently if it described the thing.

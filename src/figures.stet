@@ -88,7 +88,7 @@ fn pieces_of(line: [Token]) -> List<Piece> {
     while not rest.is_empty() {
       text = if token.is_word { rest } else { rest.first_chars(1) }
       rest = rest[text.size..]
-      is_plain = token.label == "plain" and rest.is_empty()
+      is_plain = token.tag is :plain and rest.is_empty()
       pieces.push(Piece { text, is_word: token.is_word, is_plain, token: at })
     }
   }

@@ -85,7 +85,7 @@ fn follows_name(line: [Token], at: Int) -> Bool {
   line[..at] is [.., inside, last, gap]
     and inside.is_protected
     and last.is_protected
-    and last.label.is_empty()
+    and last.tag is :untagged
     and not gap.is_protected
 }
 
@@ -94,7 +94,7 @@ fn follows_name(line: [Token], at: Int) -> Bool {
 pub fn is_label(line: [Token], at: Int) -> Bool {
   line[..at + 1] is [.., before, gap, letter]
     and letters.is_lone_capital(letter.given)
-    and letter.label is "" | "plain"
+    and letter.tag is :untagged | :plain
     and gap.given == " "
     and letters.has_small_letter(before.given)
 }
@@ -161,15 +161,15 @@ fn find_trigger(token: Token, cause: Cause, grammar: Grammar) -> Trigger {
   claim if cause is not :trigger(some(_)) and not grammar.triggers.has(table_name(token)) { fails }
 
   // If the sense that a template gives decides the mutation, the row is for just that sense.
-  claim if succeeds and cause is :trigger(none) and token.label is not "" | "plain" {
-    result.sense == token.label
+  claim if succeeds and cause is :trigger(none) and token.tag is :sense(sense) {
+    result.sense == sense
   }
 
   word = table_name(token)
-  listed = if cause is :trigger(none) and token.label is not "" | "plain" {
-    grammar.triggers.find_in_sense(word, token.label)
+  listed = if cause is :trigger(none) and token.tag is :sense(sense) {
+    grammar.triggers.find_in_sense(word, sense)
   } else {
-    grammar.triggers.find(word, token.label)
+    grammar.triggers.find(word, token.tag.as_sense())
   }
 
   if listed is some(trigger) { return trigger }

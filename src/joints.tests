@@ -3,12 +3,15 @@ import ./command { printed, run_on, template }
 import ./example
 import ./filling { outcome, with_town }
 
-// Fits a phrase to the words before it. The last of those may have a label, as in "yn[in] ".
+// Fits a phrase to the words before it. The last of those may have a tag, as in "yn[in] ".
 fn fitted(before: Str, phrase: Str, role: Role = :name, chosen: Text? = none) -> Text {
   grammar = example.tables()
-  (words, label) = before.cut('[')
-  var line = tokens.split(if label is none { words } else { "{words} " })
-  if label is some(text) { line[line.size - 2].label = text.trim_suffix("] ") }
+  (words, tag) = before.cut('[')
+  var line = tokens.split(if tag is none { words } else { "{words} " })
+  if tag is some(text) {
+    line[line.size - 2].tag = tokens.Tag.parse(text.trim_suffix("] "))
+  }
+
   joint = Joint { at: line.size, cause: :trigger(chosen), role }
   line.append(tokens.split(phrase))
   grammar.protected.protect_in(edit line)

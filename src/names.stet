@@ -7,7 +7,7 @@ import ./tokens { Token }
 pub data Mention { name: Text, start: Int, end: Int }
 
 pub fn Mention.is_plain(self, line: [Token]) -> Bool {
-  line[@start..@end].any(token => token.label == "plain")
+  line[@start..@end].any(token => token.tag is :plain)
 }
 
 // Names are filed under all of their words, since thousands may begin with one such as Ffordd.

@@ -166,7 +166,7 @@ fn list(parts: [Phrase], grammar: Grammar) -> Phrase {
 
     if index == parts.size - 1 {
       var conjunction = plain(" {welsh_and} ", " and ")
-      for edit token in conjunction.welsh { token.label = "and" }
+      for edit token in conjunction.welsh { token.tag = :sense("and") }
       _ = whole.append(conjunction)
     } else if index > 0 {
       _ = whole.append(plain(", ", ", "))

@@ -58,8 +58,8 @@ pub fn Need.advice(self) -> Text {
     :protected_name(name) => "has to keep the protected name {name}, which its English has"
     :figures(english) => "has to have the same figures as \"{english}\""
     :sense(listed) => {
-      labels = listed.map(sense => "[{sense}]").join(" or ")
-      "say which sense is meant in templates.txt, by adding {labels}"
+      tags = listed.map(sense => "[{sense}]").join(" or ")
+      "say which sense is meant in templates.txt, by adding {tags}"
     }
   }
 }

@@ -5,13 +5,39 @@ import ./tables
 
 const closing_marks = ascii_set(".!?)+")
 
+// What a template says of a word, in square brackets after it.
+pub type Tag =
+  | untagged
+  | plain         // [plain]: it isn't the month, place, number or adjective that it looks like.
+  | sense(Sense)  // Anything else, such as the "in" of yn[in], picks a row of triggers.csv.
+
+pub type Sense = Text where not it.is_empty()
+
+// Reads what stands between the brackets.
+pub fn Tag.parse(text: Str) -> Tag {
+  match tables.key(text) {
+    "" => :untagged
+    "plain" => :plain
+    sense => :sense(sense)
+  }
+}
+
+// The sense that triggers.csv would have for a word with this tag.
+pub fn Tag.as_sense(self) -> Str {
+  match self {
+    :untagged => ""
+    :plain => "plain"
+    :sense(sense) => sense
+  }
+}
+
 pub type Token {
   pub readonly given: Text,  // as it was supplied
   pub readonly text: Text,   // as it will be printed
   pub readonly is_word: Bool,
   pub readonly is_protected: Bool,
   pub readonly is_name: Bool = false,  // protected as part of a name, and not just for its digits
-  pub label: Text = "",                // what a template says of the word, as "in" in yn[in]
+  pub tag: Tag = :untagged,
 }
   claim if @is_protected { @text == @given }
   // A figure is never respelled.

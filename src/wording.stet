@@ -3,7 +3,7 @@ import ./figures
 import ./letters
 import ./problems { Problem }
 import ./tables
-import ./tokens { Token }
+import ./tokens { Tag, Token }
 
 // `{town}` is a slot. `{Town}` asks for a capital, and `{town:soft}` for that mutation.
 pub data Slot { field: Text, has_capital: Bool, mutation: Text? }
@@ -69,7 +69,7 @@ fn words_with_slots(parts: [Part]) -> List<Text> {
     match part {
       :fixed(words) => for token in words {
         text.add(token.text)
-        if token.label == "plain" { text.add("[plain]") }
+        if token.tag is :plain { text.add("[plain]") }
       }
       :slot(slot) => text.add(slot_mark(slot.field))
     }
@@ -171,7 +171,7 @@ fn parse_parts(text: Str) -> List<Part> {
   }
 }
 
-// A label in square brackets belongs to the word that it follows, or to the figure of 9%. It may
+// A tag in square brackets belongs to the word that it follows, or to the figure of 9%. It may
 // also end a figure such as 10m² or {x}€.
 fn parse_fixed(text: Str, follows_field: Bool) -> List<Token> {
   var line = List<Token>(), rest = text
@@ -180,17 +180,17 @@ fn parse_fixed(text: Str, follows_field: Bool) -> List<Token> {
     if words.has('}') or words.has(']') { fail Mistake { message: "a } or ] was never opened" } }
     line.append(tokens.split(words))
     inside = opened else return line
-    (label, some(after)) = inside.cut(']') else fail Mistake { message: "a [ isn't closed" }
+    (tag, some(after)) = inside.cut(']') else fail Mistake { message: "a [ isn't closed" }
     is_percentage =
       line is [.., figure, sign] and figures.has_digit(figure.text) and sign.text == "%"
     at = line.size - if is_percentage { 2 } else { 1 }
     figure_before = if follows_field { "1" } else { "" }
     if words.is_empty()
         or not (line[at].is_word or figures.is_at_end(figure_before + tokens.join(line))) {
-      fail Mistake { message: "[{label}] has to come straight after a word" }
+      fail Mistake { message: "[{tag}] has to come straight after a word" }
     }
 
-    line[at].label = tables.key(label)
+    line[at].tag = Tag.parse(tag)
     rest = after
   }
 }

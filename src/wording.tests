@@ -1,8 +1,9 @@
-test "a paragraph is read as slots and labeled words" {
+test "a paragraph is read as slots and tagged words" {
   paragraph = Paragraph.parse(`{Date:Soft} yn[in] {town}`, `In {town} on {date}`)
   expect paragraph.welsh is [:slot(date), :fixed([_, word, _]), :slot(_)]
     and date == Slot { field: "date", has_capital: true, mutation: "soft" }
-    and (word.text, word.label) == ("yn", "in")
+    and word.text == "yn"
+    and word.tag == :sense("in")
 }
 
 // Returns what's wrong with a paragraph, if anything.
