@@ -15,7 +15,6 @@ pub data Joint { at: Int, cause: Cause, role: Role }
 
 pub type Cause =
   | trigger(chosen: Text?)  // The word before decides, unless the template chose a mutation.
-  | conjunction             // The word before is the "and" that the program puts in a list.
   | known(Effect)           // Another rule has decided, such as that of a noun and its adjective.
 
 // What's known of the gender that a mutation may depend on. An adjective has its noun's role.
@@ -73,8 +72,10 @@ fn fit_words(edit line: List<Token>, joint: Joint, grammar: Grammar) {
       mutation = chosen else fail Problem.query(line[at - 2].given, :after_label)
       fit_by_effect(edit line, joint, Effect { mutation }, grammar)
     }
-    :trigger(chosen) => fit_to_trigger(edit line, joint, chosen, grammar)
-    :conjunction => fit_to_trigger(edit line, joint, none, grammar)
+    :trigger(chosen) => {
+      trigger = grammar.triggers.find(table_name(line[at - 2]), line[at - 2].tag, chosen)
+      fit_to_trigger(edit line, joint, trigger, grammar)
+    }
     :known(effect) => fit_by_effect(edit line, joint, effect, grammar)
   }
 }
@@ -118,16 +119,14 @@ fn fit_alone(edit line: List<Token>, joint: Joint, grammar: Grammar) {
   if is_after_comma and is_article(line[at]) { line[at].respell(line[at].key()) }
   mutation = match joint.cause {
     :trigger(chosen) => chosen else unmutated
-    :conjunction => unmutated
     :known(effect) => mutation_at(line, joint, effect, grammar)
   }
 
   mutate(edit line[at], mutation, grammar)
 }
 
-fn fit_to_trigger(edit line: List<Token>, joint: Joint, chosen: Text?, grammar: Grammar) {
+fn fit_to_trigger(edit line: List<Token>, joint: Joint, trigger: Trigger, grammar: Grammar) {
   at = joint.at
-  trigger = find_trigger(line[at - 2], joint.cause, grammar)
   rewrite(edit line[at - 2], trigger.word)
   if is_article(line[at]) {
     if table_name(line[at - 2]) == "y" { fail Problem.query(line[at].given, :second_article) }
@@ -136,9 +135,7 @@ fn fit_to_trigger(edit line: List<Token>, joint: Joint, chosen: Text?, grammar: 
 
   if apply_exception(edit line, at, grammar) { return }
 
-  effect = chosen.map(name => Effect { mutation: name })
-    else trigger.effect
-    else fail Problem.query(trigger.word, :trigger)
+  effect = trigger.effect else fail Problem.query(trigger.word, :trigger)
   mutation = mutation_at(line, joint, effect, grammar)
   mutate(edit line[at], mutation, grammar)
   if trigger.forms.is_empty() or line[at - 2].key() == "'r" { return }
@@ -154,27 +151,6 @@ fn form_before(trigger: Trigger, next: Token, mutation: Str, grammar: Grammar) -
   aloud = grammar.numbers.first_word_aloud(next.text)
     else fail Problem.query(next.given, :reading(trigger.word))
   trigger.form_before(grammar.mutations.apply(mutation, aloud)) else fail unsettled
-}
-
-// A word needn't be listed if the template has chosen the mutation.
-fn find_trigger(token: Token, cause: Cause, grammar: Grammar) -> Trigger {
-  claim if cause is not :trigger(some(_)) and not grammar.triggers.has(table_name(token)) { fails }
-
-  // If the sense that a template gives decides the mutation, the row is for just that sense.
-  claim if succeeds and cause is :trigger(none) and token.tag is :sense(sense) {
-    result.sense == sense
-  }
-
-  word = table_name(token)
-  listed = if cause is :trigger(none) and token.tag is :sense(sense) {
-    grammar.triggers.find_in_sense(word, sense)
-  } else {
-    grammar.triggers.find(word, token.tag.as_sense())
-  }
-
-  if listed is some(trigger) { return trigger }
-  if cause is not :trigger(some(_)) { fail Problem.query(word, :trigger) }
-  Trigger { word, sense: "", effect: none, forms: Map() }
 }
 
 // Returns the mutation that an effect causes here. A gender is asked for only if it would show.

@@ -3,7 +3,7 @@
 import time
 import ./glossary { Entry }
 import ./grammar { Grammar }
-import ./joints { Cause, Joint, Role }
+import ./joints { Joint, Role }
 import ./nouns { Thing }
 import ./numbers { Amount }
 import ./problems { Problem }
@@ -166,7 +166,7 @@ fn list(parts: [Phrase], grammar: Grammar) -> Phrase {
 
     if index == parts.size - 1 {
       var conjunction = plain(" {welsh_and} ", " and ")
-      for edit token in conjunction.welsh { token.tag = :sense("and") }
+      for edit token in conjunction.welsh { token.tag = :conjunction }
       _ = whole.append(conjunction)
     } else if index > 0 {
       _ = whole.append(plain(", ", ", "))
@@ -174,8 +174,7 @@ fn list(parts: [Phrase], grammar: Grammar) -> Phrase {
 
     at = whole.append(part)
     if index > 0 {
-      cause: Cause = if index == parts.size - 1 { :conjunction } else { :trigger(none) }
-      whole.joints.push(Joint { at, cause, role: part.role })
+      whole.joints.push(Joint { at, cause: :trigger(none), role: part.role })
     }
   }
 

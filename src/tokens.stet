@@ -5,11 +5,12 @@ import ./tables
 
 const closing_marks = ascii_set(".!?)+")
 
-// What a template says of a word, in square brackets after it.
+// What's said of a word, usually by a template, in square brackets after it.
 pub type Tag =
   | untagged
   | plain         // [plain]: it isn't the month, place, number or adjective that it looks like.
   | sense(Sense)  // Anything else, such as the "in" of yn[in], picks a row of triggers.csv.
+  | conjunction   // It's the "and" that the program puts in a list.
 
 pub type Sense = Text where not it.is_empty()
 
@@ -28,6 +29,7 @@ pub fn Tag.as_sense(self) -> Str {
     :untagged => ""
     :plain => "plain"
     :sense(sense) => sense
+    :conjunction => "and"
   }
 }
 

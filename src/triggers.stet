@@ -4,6 +4,7 @@ import ./letters
 import ./mutations { Effect }
 import ./problems { Problem }
 import ./tables
+import ./tokens { Tag }
 
 // `forms` gives the word's spelling before certain letters, as yn is ym before m. It holds none
 // where the letter doesn't settle it, as with w, which may be a vowel or a consonant.
@@ -54,23 +55,37 @@ fn read_forms(row: tables.Row) -> Map<Text, Text?> {
 
 pub fn Triggers.has(self, word: Str) -> Bool { @by_spelling.has(word) }
 
-// Returns none for a word that isn't listed. `sense` is empty if the template doesn't give one.
-pub fn Triggers.find(self, word: Str, sense: Str) -> Trigger? {
-  listed = try @by_spelling.get(word)
-  if listed is [only] and (sense.is_empty() or only.sense.is_empty()) { return only }
-  [chosen] = listed.filter(trigger => trigger.sense == sense)
-    else fail Problem.query(word, :sense(listed.map(trigger => trigger.sense)))
+// Returns what this word does to the next. If the template has `chosen` the mutation, that's its
+// effect, and the word needn't be listed.
+pub fn Triggers.find(self, word: Str, tag: Tag, chosen: Text?) -> Trigger {
+  claim if chosen is none and not @has(word) { fails }
 
-  chosen
+  // If the sense that a template gives decides the mutation, the row is for just that sense.
+  claim if succeeds and chosen is none and tag is :sense(sense) { result.sense == sense }
+
+  chosen_effect = chosen.map(mutation => Effect { mutation })
+  listed = @by_spelling.get(word) else {
+    if chosen is none { fail Problem.query(word, :trigger) }
+    return Trigger { word, sense: "", effect: chosen_effect, forms: Map() }
+  }
+
+  row = row_for(word, listed, tag.as_sense(), is_exact: chosen is none and tag is :sense(_))
+  Trigger { ..row, effect: chosen_effect else row.effect }
 }
 
-// For a sense that decides the mutation, which a row with no sense doesn't give.
-pub fn Triggers.find_in_sense(self, word: Str, sense: Str) -> Trigger? {
-  require not sense.is_empty()
+// Picks one of a word's rows. Its only row will do if that or the word has no sense, unless the
+// sense has to be exact.
+fn row_for(word: Str, listed: [Trigger], sense: Str, is_exact: Bool) -> Trigger {
+  claim if succeeds and is_exact { result.sense == sense }
 
-  senses = (try @by_spelling.get(word)).map(trigger => trigger.sense)
-  if senses.has("") and not senses.has(sense) { fail Problem.query(word, :unlisted_sense(sense)) }
-  @find(word, sense)
+  if not is_exact and listed is [only] and (sense.is_empty() or only.sense.is_empty()) {
+    return only
+  }
+
+  if listed.filter(row => row.sense == sense) is [found] { return found }
+  senses = listed.map(row => row.sense)
+  is_unlisted = is_exact and senses.has("") and not senses.has(sense)
+  fail Problem.query(word, if is_unlisted { :unlisted_sense(sense) } else { :sense(senses) })
 }
 
 // Returns none if the table says that this letter doesn't settle it.

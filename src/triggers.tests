@@ -4,7 +4,7 @@ import ./example
 import ./filling { outcome, written }
 
 fn listed(word: Str, sense: Str = "") -> Trigger {
-  Triggers.parse(example.file("triggers.csv")).find(word, sense) else panic("the example lists it")
+  Triggers.parse(example.file("triggers.csv")).find(word, Tag.parse(sense), none)
 }
 
 test "a word's form follows the next letter" {
@@ -17,7 +17,7 @@ test "a word's form follows the next letter" {
 
 test "any form of a word finds it" {
   expect listed(each("ym", "yng")) == listed("yn", "in")
-  expect Triggers.parse(example.file("triggers.csv")).find("ystod", "") is none
+  expect listed("ystod") fails :query("ystod", :trigger)
 }
 
 test "a word with several senses is asked about" {
