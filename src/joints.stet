@@ -1,11 +1,12 @@
 // What happens where two Welsh words meet. The second may mutate, and the first may change its form
 // to suit it, as when yn and Caerdydd become yng Nghaerdydd.
 import unicode
+import ./exceptions { Pair }
 import ./figures
 import ./grammar { Grammar }
 import ./letters
 import ./mutations { Effect, Gender, unmutated }
-import ./problems { Problem }
+import ./problems { Need, Problem }
 import ./tables
 import ./tokens { Token }
 import ./triggers { Trigger }
@@ -24,6 +25,13 @@ pub type Role =
   | name                   // A name may begin with a feminine noun, but no table says so.
   | other
 
+fn Role.gender(self) -> Gender? {
+  if self is :singular_noun(gender) { gender } else { none }
+}
+
+// What settles a joint that has a word before it. Only a trigger has forms of its own.
+type Rule = by_trigger(Trigger) | by_effect(Effect)
+
 // Fit a line's joints from right to left, so that a word has taken its own form before it mutates,
 // as in "am ddeng munud".
 pub fn fit(edit line: List<Token>, joint: Joint, grammar: Grammar) {
@@ -31,63 +39,42 @@ pub fn fit(edit line: List<Token>, joint: Joint, grammar: Grammar) {
   claim tokens.keeps_protected(old line, line)
 
   at = joint.at
-  amount = amount_of_money(line, at) else return fit_words(edit line, joint, grammar)
-
-  // The word before takes the form that it would have before the bare figure. Telling whether it's
-  // a label, or ends a name, takes the word before that too.
-  var bare = line[max(at - 4, 0)..at - 1] + tokens.split(" {amount}")
-  fit_words(edit bare, Joint { ..joint, at: bare.size - 1 }, grammar)
-  line[at - 2].respell(bare[bare.size - 3].text)
-}
-
-// Returns the 2 of "tua £2m". The joint is at the sign if that came from the data, and otherwise at
-// the figure.
-fn amount_of_money(line: [Token], at: Int) -> Text? {
-  [.., word, gap] = line[..at] else return none
-  (sign, figure) = match line[at..] {
-    [first, next, ..] if not first.is_word => (first.text[..], next.text[..])
-    else => ("", line[at].text[..])
+  if amount_of_money(line, at) is some(amount) {
+    return line[at - 2].respell(word_before_money(line, joint, amount, grammar))
   }
 
-  if not word.is_word or not (figure.get(0) is some(byte) and byte.is_digit()) { return none }
-  if not figures.is_space_and_currency(gap.text + sign) { return none }
-  unicode.split_suffix_where(figure, c => unicode.is_letter(c)).0
-}
-
-fn fit_words(edit line: List<Token>, joint: Joint, grammar: Grammar) {
-  claim tokens.keeps_protected(old line, line)
-
-  at = joint.at
   if not line[at].is_word { return }
   if at < 2 or line[at - 1].text != " " or not line[at - 2].is_word {
     return fit_alone(edit line, joint, grammar)
   }
 
-  match joint.cause {
-    :trigger(chosen) if follows_name(line, at) => {
-      mutation = chosen else fail Problem.query(line[at - 2].given, :after_name)
-      fit_by_effect(edit line, joint, Effect { mutation }, grammar)
-    }
-    :trigger(chosen) if is_label(line, at - 2) => {
-      mutation = chosen else fail Problem.query(line[at - 2].given, :after_label)
-      fit_by_effect(edit line, joint, Effect { mutation }, grammar)
-    }
-    :trigger(chosen) => {
-      trigger = grammar.triggers.find(table_name(line[at - 2]), line[at - 2].tag, chosen)
-      fit_to_trigger(edit line, joint, trigger, grammar)
-    }
-    :known(effect) => fit_by_effect(edit line, joint, effect, grammar)
+  // If the space is protected too, the name runs on into the field.
+  follows_name = ends_name(line, at - 2) and not line[at - 1].is_protected
+  match rule_for(line, joint, follows_name, grammar) {
+    :by_trigger(trigger) => fit_to_trigger(edit line, joint, trigger, grammar)
+    :by_effect(effect) => fit_by_effect(edit line, joint, effect, grammar)
   }
 }
 
-// Returns true if the word before ends a protected name of several words, as the A of Bloc A does.
-// That's no trigger, unless it has been given a sense.
-fn follows_name(line: [Token], at: Int) -> Bool {
-  line[..at] is [.., inside, last, gap]
+// A label or the end of a name is no trigger, so the template has to choose the mutation after it.
+fn rule_for(line: [Token], joint: Joint, follows_name: Bool, grammar: Grammar) -> Rule {
+  before = line[joint.at - 2]
+  match joint.cause {
+    :known(effect) => :by_effect(effect)
+    :trigger(chosen) if follows_name or is_label(line, joint.at - 2) => {
+      need: Need = if follows_name { :after_name } else { :after_label }
+      :by_effect(Effect { mutation: chosen else fail Problem.query(before.given, need) })
+    }
+    :trigger(chosen) => :by_trigger(grammar.triggers.find(table_name(before), before.tag, chosen))
+  }
+}
+
+// Returns true for a later word of a protected name, such as the A of Bloc A, unless it's tagged.
+fn ends_name(line: [Token], at: Int) -> Bool {
+  line[..at + 1] is [.., inside, last]
     and inside.is_protected
     and last.is_protected
     and last.tag is :untagged
-    and not gap.is_protected
 }
 
 // Returns true for a lone capital such as the A of Llwybr A, unless it has been given a sense. The
@@ -135,22 +122,67 @@ fn fit_to_trigger(edit line: List<Token>, joint: Joint, trigger: Trigger, gramma
 
   if apply_exception(edit line, at, grammar) { return }
 
-  effect = trigger.effect else fail Problem.query(trigger.word, :trigger)
-  mutation = mutation_at(line, joint, effect, grammar)
+  mutation = mutation_at(line, joint, trigger.known_effect(), grammar)
   mutate(edit line[at], mutation, grammar)
-  if trigger.forms.is_empty() or line[at - 2].key() == "'r" { return }
-  rewrite(edit line[at - 2], form_before(trigger, line[at], mutation, grammar))
+  if may_change_form(line[at - 2], trigger) {
+    rewrite(edit line[at - 2], form_before(trigger, line[at], mutation, grammar))
+  }
+}
+
+fn may_change_form(word: Token, trigger: Trigger) -> Bool {
+  not trigger.forms.is_empty() and word.key() != "'r"
+}
+
+fn form_before(trigger: Trigger, next: Token, mutation: Str, grammar: Grammar) -> Text {
+  if next.text[0].is_digit() {
+    return form_before_figure(trigger, next.text, mutation, grammar)
+  }
+
+  unsettled = Problem.query(next.given, :pair(trigger.word))
+  if letters.is_all_capitals(next.text) { fail unsettled }
+  trigger.form_before(next.text) else fail unsettled
 }
 
 // A figure counts as the word that's said for it, so "a" is "ac" before 11, which is un ar ddeg.
-fn form_before(trigger: Trigger, next: Token, mutation: Str, grammar: Grammar) -> Text {
-  unsettled = Problem.query(next.given, :pair(trigger.word))
-  if letters.is_all_capitals(next.text) { fail unsettled }
-  if not next.text[0].is_digit() { return trigger.form_before(next.text) else fail unsettled }
+fn form_before_figure(trigger: Trigger, figure: Str, mutation: Str, grammar: Grammar) -> Text {
+  aloud =
+    grammar.numbers.first_word_aloud(figure) else fail Problem.query(figure, :reading(trigger.word))
+  trigger.form_before(grammar.mutations.apply(mutation, aloud))
+    else fail Problem.query(figure, :pair(trigger.word))
+}
 
-  aloud = grammar.numbers.first_word_aloud(next.text)
-    else fail Problem.query(next.given, :reading(trigger.word))
-  trigger.form_before(grammar.mutations.apply(mutation, aloud)) else fail unsettled
+// Returns the 2 of "tua £2m". The joint is at the sign if that came from the data, and otherwise at
+// the figure.
+fn amount_of_money(line: [Token], at: Int) -> Text? {
+  [.., word, gap] = line[..at] else return none
+  (sign, figure) = match line[at..] {
+    [first, next, ..] if not first.is_word => (first.text[..], next.text[..])
+    else => ("", line[at].text[..])
+  }
+
+  if not word.is_word or not (figure.get(0) is some(byte) and byte.is_digit()) { return none }
+  if not figures.is_space_and_currency(gap.text + sign) { return none }
+  unicode.split_suffix_where(figure, c => unicode.is_letter(c)).0
+}
+
+// Money is never respelled, so only the word before it changes. This returns the form that the word
+// would have before the bare amount.
+fn word_before_money(line: [Token], joint: Joint, amount: Str, grammar: Grammar) -> Text {
+  at = joint.at - 2
+  var word = line[at]
+  rule = rule_for(line, joint, ends_name(line, at), grammar)
+  if rule is :by_trigger(trigger) { rewrite(edit word, trigger.word) }
+  if not is_label(line, at)
+      and exception_for(word, amount, grammar, is_protected: true) is some(pair) {
+    rewrite(edit word, pair.first)
+  } else if rule is :by_trigger(trigger) {
+    mutation = trigger.known_effect().mutation_for(joint.role.gender())
+    if may_change_form(word, trigger) {
+      rewrite(edit word, form_before_figure(trigger, amount, mutation, grammar))
+    }
+  }
+
+  word.text
 }
 
 // Returns the mutation that an effect causes here. A gender is asked for only if it would show.
@@ -166,10 +198,9 @@ fn mutation_at(line: [Token], joint: Joint, effect: Effect, grammar: Grammar) ->
     and effect.only_if is not none
     and mutated(token, effect.mutation, grammar) != token.text
   match joint.role {
-    :singular_noun(gender) => effect.mutation_for(gender)
     :ungendered_noun(noun) if would_show => fail Problem.query(noun, :gender)
     :name if would_show => fail Problem.query(token.given, :pair(table_name(line[joint.at - 2])))
-    :ungendered_noun(_) | :name | :other => effect.mutation_for(none)
+    else => effect.mutation_for(joint.role.gender())
   }
 }
 
@@ -182,21 +213,29 @@ fn mutate(edit token: Token, mutation: Str, grammar: Grammar) {
   token.respell(mutated(token, mutation, grammar))
 }
 
-// Returns false if there's no exception for these two words, or it would alter a protected name.
+// Returns false if there's no exception for the word at this place and the one before.
 fn apply_exception(edit line: List<Token>, at: Int, grammar: Grammar) -> Bool {
-  first = table_name(line[at - 2])
-  var second = line[at].key()
-  if grammar.exceptions.pair(first, second) is none {
-    second = grammar.numbers.first_word_aloud(second) else return false
-  }
-
-  pair = grammar.exceptions.pair(first, second) else return false
-  if line[at].is_protected and tables.key(pair.second) != tables.key(second) { return false }
-  if pair.gap != " " and (line[at - 2].is_protected or line[at].is_protected) { return false }
+  pair =
+    exception_for(line[at - 2], line[at].text, grammar, line[at].is_protected) else return false
   rewrite(edit line[at - 2], pair.first)
   line[at - 1].respell(pair.gap)
   rewrite(edit line[at], pair.second)
   true
+}
+
+// Finds a figure's exception by its digits, or else by how it's read aloud. One that would alter a
+// protected name doesn't count, and `is_protected` says whether the next word is part of one.
+fn exception_for(word: Token, next: Str, grammar: Grammar, is_protected: Bool) -> Pair? {
+  first = table_name(word)
+  var second = tables.key(next)
+  if grammar.exceptions.pair(first, second) is none {
+    second = try grammar.numbers.first_word_aloud(second)
+  }
+
+  pair = try grammar.exceptions.pair(first, second)
+  if is_protected and tables.key(pair.second) != tables.key(second) { return none }
+  if pair.gap != " " and (word.is_protected or is_protected) { return none }
+  pair
 }
 
 // The tables know the article as y, however it's written.

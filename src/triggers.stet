@@ -88,6 +88,8 @@ fn row_for(word: Str, listed: [Trigger], sense: Str, is_exact: Bool) -> Trigger 
   fail Problem.query(word, if is_unlisted { :unlisted_sense(sense) } else { :sense(senses) })
 }
 
+pub fn Trigger.known_effect(self) -> Effect { @effect else fail Problem.query(@word, :trigger) }
+
 // Returns none if the table says that this letter doesn't settle it.
 pub fn Trigger.form_before(self, next: Str) -> Text? {
   if @forms.get(letters.initial(next)) is some(form) { form } else { @word }
