@@ -278,8 +278,4 @@ pub fn has_figure(text: Str) -> Bool {
   has_digit(text) or (not text.is_ascii() and text.chars.any(c => is_fraction(c)))
 }
 
-pub fn ends_in_fraction(text: Str) -> Bool {
-  not unicode.split_suffix_where(text, c => is_fraction(c)).1.is_empty()
-}
-
-fn is_fraction(c: Char) -> Bool { c is '¼'..='¾' | '⅐'..='⅟' | '↉' }
+pub fn is_fraction(c: Char) -> Bool { c is '¼'..='¾' | '⅐'..='⅟' | '↉' }

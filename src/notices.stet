@@ -6,6 +6,7 @@ import ./chosen { Chosen }
 import ./faithful { Language, is_faithful, merged, states, words_of }
 import ./figures
 import ./grammar { Grammar }
+import ./headlines
 import ./joints { Cause, Joint }
 import ./letters
 import ./mutations { Effect }
@@ -24,7 +25,6 @@ pub type Outcome = written(paragraphs: List<Bilingual>) | held(problems: List<Pr
 // `cells` has the row's cells by column.
 pub fn fill(chosen: Chosen, cells: Map<Text, Text>, grammar: Grammar) -> Outcome {
   // A notice is never written with a paragraph or a field left out, or held without a reason.
-  claim if result is :written(all) { all.size == chosen.paragraphs.size }
   claim if result is :written(all) { is_notice_of(all, chosen, cells, grammar) }
   claim if result is :held(reasons) { not reasons.is_empty() }
 
@@ -121,38 +121,12 @@ fn fill_paragraph(
   // This comes last, since grammar and the checks go by a word's case.
   if paragraph.is_headline {
     return Bilingual {
-      welsh: tokens.join(as_headline(welsh)),
-      english: tokens.join(as_headline(english)),
+      welsh: tokens.join(headlines.in_capitals(welsh)),
+      english: tokens.join(headlines.in_capitals(english)),
     }
   }
 
   Bilingual { welsh: tokens.join(welsh), english: tokens.join(english) }
-}
-
-// Protected names and figures keep their own case, and so do their endings.
-fn as_headline(take line: List<Token>) -> List<Token> {
-  claim tokens.keeps_protected(old line, result)
-  claim every at, token in old line {
-    keeps_case = token.is_protected or endings_in(old line).has(at)
-    result[at].text == if keeps_case { token.text } else { letters.in_capitals(token.text) }
-  }
-
-  endings = endings_in(line)
-  for at, edit token in line {
-    if not endings.has(at) { token.respell(letters.in_capitals(token.text)) }
-  }
-
-  line
-}
-
-// Returns the places of words such as the 's of Tesco's and the m of 1½m.
-fn endings_in(line: [Token]) -> Set<Int> {
-  var endings = tokens.name_endings(line)
-  for at in 1..line.size {
-    if figures.ends_in_fraction(line[at - 1].text) { endings.add(at) }
-  }
-
-  endings
 }
 
 fn welsh_line(

@@ -3,8 +3,6 @@
 import unicode
 import ./tables
 
-const closing_marks = ascii_set(".!?)+")
-
 // What's said of a word, usually by a template, in square brackets after it.
 pub type Tag =
   | untagged
@@ -116,33 +114,7 @@ fn is_word_char(c: Char) -> Bool {
   unicode.is_letter(c) or c.is_digit() or c is '\u{300}'..='\u{36f}'
 }
 
-fn is_apostrophe(c: Char) -> Bool { c is '\'' | '’' }
-
-// Returns the places of the letters that an apostrophe joins to the end of a name, as in Tesco's.
-// The name may end in a mark of its own, as "Jones & Co." does.
-pub fn name_endings(line: [Token]) -> Set<Int> {
-  var endings = Set<Int>(), since_name: Text? = none
-  for at, token in line {
-    if token.is_name {
-      since_name = ""
-    } else if since_name is some(marks) and not token.is_word {
-      since_name = marks + token.text
-    } else if since_name is some(marks) and is_ending(marks + token.text) {
-      endings.add(at)
-      since_name = ""
-    } else {
-      since_name = none
-    }
-  }
-
-  endings
-}
-
-fn is_ending(text: Str) -> Bool {
-  text.trim_chars(closing_marks).char_list() is [mark, next, ..]
-    and is_apostrophe(mark)
-    and unicode.is_letter(next)
-}
+pub fn is_apostrophe(c: Char) -> Bool { c is '\'' | '’' }
 
 // Every token is still in its place, and each protected one reads as it did.
 pub spec fn keeps_protected(before: [Token], after: [Token]) -> Bool {
