@@ -41,9 +41,11 @@ type Draft { fields: Map<Text, Kind> = Map(), paragraphs: List<Source> = [] }
     if source is :plain(paragraph) { is_fillable(paragraph, @fields) }
   }
 
-data Line { number: Int, text: Text }
+// A line of the file, with any that continue it. `is_headline` is for the cy: line of a headline.
+data Line { number: Int, text: Text, is_headline: Bool = false }
 
-fn Line.marks_headline(self) -> Bool { @text == "headline" }
+// A line that says just this makes the paragraph after it a headline.
+const headline = "headline"
 
 // Returns the templates by name.
 pub fn parse(text: Str) -> Map<Text, Template> {
@@ -56,7 +58,7 @@ pub fn parse(text: Str) -> Map<Text, Template> {
     if templates.has(name) { fail heading.fault("there are two templates named {name}") }
     rest = lines[start + 1..]
     body = rest[..rest.find_where(line => template_name(line) is not none) else rest.size]
-    templates[name] = parse_template(heading, body)
+    templates[name] = parse_template(heading, fold_headlines(body))
     start += 1 + body.size
   }
 
@@ -68,33 +70,58 @@ fn Line.fault(self, message: Str) -> Fault {
 }
 
 // Drops comments and blank lines, and joins an indented line to the one straight above it.
+//
+// A line is indented if it begins with any kind of space, since they all look alike. But only an
+// ordinary space or a tab continues a line, and a line with another, such as a no-break space,
+// stands alone.
 fn read_lines(text: Str) -> List<Line> {
-  var lines = List<Line>(), last_dropped: Int? = none
+  var lines = List<Line>(), follows_dropped = false
   for index, written in tables.visible(text).lines() {
     line = Line { number: index + 1, text: tables.tidy(written) }
     if line.text.is_empty() or written.starts_with("#") {
-      last_dropped = line.number
+      follows_dropped = true
       continue
     }
 
     if line.text.has_controls() { fail line.fault("the line has a control character in it") }
-    if ["#", "cy:", "en:"].any(
-      mark => line.text.starts_with(mark) and not written.starts_with(mark)
-    ) {
-      fail line.fault("a line that begins with #, cy: or en: can't be indented")
+    is_indented = unicode.trim(written.first_chars(1)).is_empty()
+    is_continuation = written[0].is_space() and not lines.is_empty()
+    if is_indented {
+      line.require_may_be_indented(follows_dropped, is_continuation)
     }
 
-    if last_dropped == line.number - 1 and not written.starts_with(unicode.trim(written)) {
-      fail line.fault("an indented line can't follow a comment or a blank line")
+    if is_continuation { lines[lines.size - 1].text.add(" {line.text}") } else { lines.push(line) }
+    follows_dropped = false
+  }
+
+  lines
+}
+
+// Refuses an indent that was probably a slip. `follows_dropped` is true after a comment or a blank
+// line. "headline" is an ordinary word where it continues a line.
+fn Line.require_may_be_indented(self, follows_dropped: Bool, is_continuation: Bool) {
+  if ["#", "cy:", "en:"].any(start => @text.starts_with(start)) {
+    fail @fault("a line that begins with #, cy: or en: can't be indented")
+  }
+
+  if follows_dropped {
+    fail @fault("an indented line can't follow a comment or a blank line")
+  }
+
+  if @text == headline and not is_continuation { fail @fault("a headline line can't be indented") }
+}
+
+// Takes out a template's headline lines, and marks the cy: line after each.
+fn fold_headlines(body: [Line]) -> List<Line> {
+  var lines = List<Line>(), is_headline = false
+  for at, line in body {
+    if line.text != headline {
+      lines.push(Line { ..line, is_headline })
+    } else if not (body.get(at + 1) is some(next) and next.text.starts_with("cy:")) {
+      fail line.fault("this headline has no cy: line after it")
     }
 
-    if written[0].is_space() and not lines.is_empty() {
-      lines[lines.size - 1].text.add(" {line.text}")
-    } else if line.marks_headline() and not written.starts_with(line.text) {
-      fail line.fault("a headline line can't be indented")
-    } else {
-      lines.push(line)
-    }
+    is_headline = line.text == headline
   }
 
   lines
@@ -105,18 +132,16 @@ fn template_name(line: Line) -> Text? {
 }
 
 fn parse_template(heading: Line, body: [Line]) -> Template {
-  require_headline_paragraphs(body)
   var draft = Draft {}, at = 0
   while at < body.size {
     line = body[at]
     if line.text.strip_prefix("cy:") is some(welsh) {
       english = body.get(at + 1)?.text.strip_prefix("en:")
         else fail line.fault("this Welsh has no en: line after it")
-      is_headline = at > 0 and body[at - 1].marks_headline()
-      draft.add_paragraph(line, welsh.trim(), english.trim(), is_headline)
+      draft.add_paragraph(line, welsh.trim(), english.trim())
       at += 2
     } else {
-      if not line.marks_headline() { draft.add_field(line) }
+      draft.add_field(line)
       at += 1
     }
   }
@@ -129,15 +154,6 @@ fn parse_template(heading: Line, body: [Line]) -> Template {
   }
 
   Template { fields: draft.fields, paragraphs: draft.paragraphs }
-}
-
-fn require_headline_paragraphs(body: [Line]) {
-  for at, line in body {
-    has_paragraph = body.get(at + 1) is some(next) and next.text.starts_with("cy:")
-    if line.marks_headline() and not has_paragraph {
-      fail line.fault("this headline has no cy: line after it")
-    }
-  }
 }
 
 fn Draft.add_field(edit self, line: Line) {
@@ -164,28 +180,25 @@ fn parse_kind(text: Str) -> Kind? {
   }
 }
 
-fn Draft.add_paragraph(edit self, line: Line, welsh: Str, english: Str, is_headline: Bool) {
-  source = read_source(line, welsh, english, @fields, is_headline) catch e {
-    fail line.fault(e.message)
-  }
+fn Draft.add_paragraph(edit self, line: Line, welsh: Str, english: Str) {
+  source = read_source(line, welsh, english, @fields) catch e { fail line.fault(e.message) }
 
   @paragraphs.push(source)
 }
 
-fn read_source(
-  line: Line,
-  welsh: Str,
-  english: Str,
-  fields: Map<Text, Kind>,
-  is_headline: Bool,
-) -> Source {
+fn read_source(line: Line, welsh: Str, english: Str, fields: Map<Text, Kind>) -> Source {
   (ours, theirs) = (passages.parse(welsh, fields), passages.parse(english, fields))
   if passages.is_plain(ours) and passages.is_plain(theirs) {
-    return :plain(Frozen.of(read_paragraph(welsh, english, fields, is_headline)))
+    return :plain(Frozen.of(read_paragraph(welsh, english, fields, line.is_headline)))
   }
 
   passages.check(ours, theirs, fields)
-  :varying(Varying { line: line.number, welsh: ours, english: theirs, is_headline })
+  :varying(Varying {
+    line: line.number,
+    welsh: ours,
+    english: theirs,
+    is_headline: line.is_headline,
+  })
 }
 
 // Reads a paragraph that has no passage or choice, as it was written or as a row worded it.
