@@ -85,7 +85,7 @@ fn mutated_adjective(line: [Token], at: Int, grammar: Grammar) -> Mention? {
 }
 
 fn require_plain(line: [Token], mention: Mention, need: Need) {
-  if mention.is_plain(line) { return }
+  if mention.is_tagged_plain(line) { return }
   fail Problem.query(tokens.join(line[mention.start..mention.end]), need)
 }
 

@@ -17,7 +17,7 @@ pub data Notice { line: Int, outcome: Outcome }
 pub data Row { line: Int, cells: List<Text> }
 pub data Sheet { columns: List<Text>, rows: List<Row> }
 
-// `unmatched` has the problems in its plain paragraphs, which hold back every notice made from it.
+// `unmatched` has the problems in its unvarying paragraphs, which hold back all of its notices.
 data CheckedTemplate { template: Template, unmatched: List<Problem> }
 
 // Keeps a row that has the wrong number of cells, so that it holds back only its own notice.
@@ -106,7 +106,7 @@ pub fn merge(sheet: Sheet, by_name: Map<Text, Template>, grammar: Grammar) -> Li
     invariant every done, entry in checked { identical(by_name.get(done), some(entry.template)) }
 
     unmatched = template.paragraphs.flat_map(source => match source {
-      :plain(paragraph) => known_terms.unmatched(paragraph, grammar.protected)
+      :unvarying(paragraph) => known_terms.unmatched(paragraph, grammar.protected)
       :varying(_) => []
     })
 

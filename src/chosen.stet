@@ -128,7 +128,7 @@ fn word(
   grammar: Grammar,
 ) -> Worded {
   // A paragraph with no passage or choice is kept as it is, whatever the row.
-  claim if source is :plain(paragraph) { result == :kept(paragraph) }
+  claim if source is :unvarying(paragraph) { result == :kept(paragraph) }
   claim if source is :varying(_) and result is :kept(paragraph) {
     templates.is_fillable(paragraph, fields)
   }
@@ -136,7 +136,7 @@ fn word(
   claim if result is :held(reasons, _) { not reasons.is_empty() }
 
   varying = match source {
-    :plain(paragraph) => return :kept(paragraph)
+    :unvarying(paragraph) => return :kept(paragraph)
     :varying(varying) => varying
   }
 

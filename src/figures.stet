@@ -25,16 +25,16 @@ table english_unit(unit: Str) -> Str {
 pub const unknown_value = "\u{fffc}"
 
 // A word, or one of the characters between words. `token` is its place in the line.
-data Piece { text: Str, is_word: Bool, is_plain: Bool, token: Int }
+data Atom { text: Str, is_word: Bool, is_tagged_plain: Bool, token: Int }
 
-// Where a figure's pieces are. In -£1½m², the signs are -£, the word is 1½m, and ² is its tail.
+// Where a figure's atoms are. In -£1½m², the signs are -£, the word is 1½m, and ² is its tail.
 data Span { start: Int, word: Int, tail: Int, end: Int }
 
 // Returns each figure with its signs and its unit. Three or more that are joined by hyphens are
 // one.
 pub fn in_line(line: [Token]) -> List<Text> {
-  pieces = pieces_of(line)
-  read_all(pieces, spans_in(pieces))
+  atoms = atoms_of(line)
+  read_all(atoms, spans_in(atoms))
 }
 
 // Compares the fixed wording of a paragraph, in which each slot has `unknown_value`. A fraction
@@ -45,30 +45,28 @@ pub fn may_be_same(welsh: [Token], english: [Token]) -> Bool {
 }
 
 fn apart_from_values(line: [Token]) -> List<Text> {
-  pieces = pieces_of(line)
-  apart = spans_in(pieces).filter(span => {
-    pieces[span.word].is_word or pieces.get(span.word - 1)?.text != unknown_value
+  atoms = atoms_of(line)
+  apart = spans_in(atoms).filter(span => {
+    atoms[span.word].is_word or atoms.get(span.word - 1)?.text != unknown_value
   })
 
-  read_all(pieces, apart)
+  read_all(atoms, apart)
 }
 
 // Returns the figures that a field's value is part of, or is joined to. `is_value` says which of
 // the tokens are that value's. A [plain] here sets aside only the ending that the wording adds.
 pub fn touching(line: [Token], is_value: [Bool]) -> List<Text> {
-  pieces = pieces_of(line)
+  atoms = atoms_of(line)
   var found = List<Text>()
-  for span in spans_in(pieces) {
-    reach = pieces[max(span.start - 1, 0)..min(span.end + 1, pieces.size)]
-    if not reach.any(piece => is_value[piece.token]) { continue }
+  for span in spans_in(atoms) {
+    reach = atoms[max(span.start - 1, 0)..min(span.end + 1, atoms.size)]
+    if not reach.any(atom => is_value[atom.token]) { continue }
     var end = span.end
-    if is_marked(pieces, span) {
-      while not is_value[pieces[end - 1].token] and not has_figure(pieces[end - 1].text) {
-        end -= 1
-      }
+    if has_plain_tag(atoms, span) {
+      while not is_value[atoms[end - 1].token] and not has_figure(atoms[end - 1].text) { end -= 1 }
     }
 
-    found.push(read(pieces, Span { ..span, tail: min(span.tail, end), end }, is_plain: false))
+    found.push(read(atoms, Span { ..span, tail: min(span.tail, end), end }, is_bare: false))
   }
 
   found
@@ -77,31 +75,31 @@ pub fn touching(line: [Token], is_value: [Bool]) -> List<Text> {
 // Returns true if the text's last character is part of a figure, as in 10m² or ½.
 pub fn is_at_end(text: Str) -> Bool {
   line = tokens.split(text)
-  pieces = pieces_of(line)
-  spans_in(pieces).last()?.end == pieces.size
+  atoms = atoms_of(line)
+  spans_in(atoms).last()?.end == atoms.size
 }
 
-fn pieces_of(line: [Token]) -> List<Piece> {
-  var pieces = List<Piece>()
+fn atoms_of(line: [Token]) -> List<Atom> {
+  var atoms = List<Atom>()
   for at, token in line {
     var rest = token.text[..]
     while not rest.is_empty() {
       text = if token.is_word { rest } else { rest.first_chars(1) }
       rest = rest[text.size..]
-      is_plain = token.tag is :plain and rest.is_empty()
-      pieces.push(Piece { text, is_word: token.is_word, is_plain, token: at })
+      is_tagged_plain = token.tag is :plain and rest.is_empty()
+      atoms.push(Atom { text, is_word: token.is_word, is_tagged_plain, token: at })
     }
   }
 
-  pieces
+  atoms
 }
 
-fn spans_in(pieces: [Piece]) -> List<Span> {
+fn spans_in(atoms: [Atom]) -> List<Span> {
   var spans = List<Span>(), word = 0
-  while word < pieces.size {
-    tail = word_end(pieces, word)
-    if pieces[word..tail].any(piece => has_figure(piece.text)) {
-      spans.push(Span { start: signs_start(pieces, word), word, tail, end: tail_end(pieces, tail) })
+  while word < atoms.size {
+    tail = word_end(atoms, word)
+    if atoms[word..tail].any(atom => has_figure(atom.text)) {
+      spans.push(Span { start: signs_start(atoms, word), word, tail, end: tail_end(atoms, tail) })
     }
 
     word = tail
@@ -111,10 +109,10 @@ fn spans_in(pieces: [Piece]) -> List<Span> {
 }
 
 // A word runs on through fractions, and across the edge of a field, but not past an apostrophe.
-fn word_end(pieces: [Piece], start: Int) -> Int {
+fn word_end(atoms: [Atom], start: Int) -> Int {
   var end = start + 1
-  if not pieces[start].is_in_word() { return end }
-  while pieces.get(end) is some(next)
+  if not atoms[start].is_in_word() { return end }
+  while atoms.get(end) is some(next)
       and next.is_in_word()
       and not is_quote(next.text.first_chars(1)) {
     end += 1
@@ -123,14 +121,14 @@ fn word_end(pieces: [Piece], start: Int) -> Int {
   end
 }
 
-fn Piece.is_in_word(self) -> Bool { @is_word or has_figure(@text) }
+fn Atom.is_in_word(self) -> Bool { @is_word or has_figure(@text) }
 
-fn tail_end(pieces: [Piece], start: Int) -> Int {
+fn tail_end(atoms: [Atom], start: Int) -> Int {
   var end = start
-  while pieces.get(end) is some(sign) and is_unit_sign(sign.text) {
+  while atoms.get(end) is some(sign) and is_unit_sign(sign.text) {
     end += 1
     if sign.text == "°"
-        and pieces.get(end) is some(next)
+        and atoms.get(end) is some(next)
         and next.is_word
         and not has_digit(next.text) {
       end += 1
@@ -140,20 +138,20 @@ fn tail_end(pieces: [Piece], start: Int) -> Int {
   end
 }
 
-fn signs_start(pieces: [Piece], word: Int) -> Int {
-  if is_minus(pieces, word - 2) and pieces[word - 1].text == "." { return word - 2 }  // as in -.5
+fn signs_start(atoms: [Atom], word: Int) -> Int {
+  if is_minus(atoms, word - 2) and atoms[word - 1].text == "." { return word - 2 }  // as in -.5
   var start = word
-  if is_minus(pieces, start - 1) { start -= 1 }
-  if pieces.get(start - 1) is some(sign) and currency_signs.has(sign.text) { start -= 1 }
-  if is_minus(pieces, start - 1) { start -= 1 }
+  if is_minus(atoms, start - 1) { start -= 1 }
+  if atoms.get(start - 1) is some(sign) and currency_signs.has(sign.text) { start -= 1 }
+  if is_minus(atoms, start - 1) { start -= 1 }
   start
 }
 
 // One that follows a word or a figure only joins it to the next, as in 7-9, 5°-9° or 7 a.m.-9 p.m.
-fn is_minus(pieces: [Piece], at: Int) -> Bool {
-  mark = pieces.get(at) else return false
+fn is_minus(atoms: [Atom], at: Int) -> Bool {
+  mark = atoms.get(at) else return false
   if not hyphens.has(mark.text) and mark.text is not "\u{2212}" | "\u{2013}" { return false }
-  before = pieces[..at].last_where(piece => not may_end_word(piece.text)) else return true
+  before = atoms[..at].last_where(atom => not may_end_word(atom.text)) else return true
   not before.is_in_word() and before.text != unknown_value
 }
 
@@ -164,18 +162,18 @@ fn may_end_word(mark: Str) -> Bool {
 fn is_unit_sign(mark: Str) -> Bool { mark is "%" | "²" | "³" | "°" or currency_signs.has(mark) }
 fn is_quote(mark: Str) -> Bool { mark is "'" | "’" | "\"" | "”" }
 
-fn is_marked(pieces: [Piece], span: Span) -> Bool {
-  pieces[span.word..span.end].any(piece => piece.is_plain)
+fn has_plain_tag(atoms: [Atom], span: Span) -> Bool {
+  atoms[span.word..span.end].any(atom => atom.is_tagged_plain)
 }
 
 // A [plain] after a hyphenated figure covers all of its parts.
-fn read_all(pieces: [Piece], spans: [Span]) -> List<Text> {
+fn read_all(atoms: [Atom], spans: [Span]) -> List<Text> {
   var found = List<Text>(), rest = spans
   while not rest.is_empty() {
-    parts = rest[..hyphenated_count(pieces, rest) else 1]
-    is_all_plain = is_marked(pieces, parts[parts.size - 1])
+    parts = rest[..hyphenated_count(atoms, rest) else 1]
+    is_all_bare = has_plain_tag(atoms, parts[parts.size - 1])
     found.push(
-      parts.map(part => read(pieces, part, is_all_plain or is_marked(pieces, part))).join("-")
+      parts.map(part => read(atoms, part, is_all_bare or has_plain_tag(atoms, part))).join("-")
     )
     rest = rest[parts.size..]
   }
@@ -184,11 +182,11 @@ fn read_all(pieces: [Piece], spans: [Span]) -> List<Text> {
 }
 
 // Returns how many parts a figure such as 1-3-2027 has, if these begin with one.
-fn hyphenated_count(pieces: [Piece], spans: [Span]) -> Int? {
+fn hyphenated_count(atoms: [Atom], spans: [Span]) -> Int? {
   var count = 1
   while spans[count - 1..] is [last, next, ..]
       and next.start == last.end + 1
-      and hyphens.has(pieces[last.end].text) {
+      and hyphens.has(atoms[last.end].text) {
     count += 1
   }
 
@@ -196,26 +194,26 @@ fn hyphenated_count(pieces: [Piece], spans: [Span]) -> Int? {
 }
 
 // A unit is put in lower case, unlike the capitals that end 12B or a code such as LL55 1SH.
-fn read(pieces: [Piece], span: Span, is_plain: Bool) -> Text {
-  word = text_of(pieces[span.word..span.tail])
+fn read(atoms: [Atom], span: Span, is_bare: Bool) -> Text {
+  word = text_of(atoms[span.word..span.tail])
   (number, ending) = cut_ending(word)
-  follows_code = pieces[..span.word] is [.., code, gap] and gap.text == " " and is_code(code.text)
+  follows_code = atoms[..span.word] is [.., code, gap] and gap.text == " " and is_code(code.text)
   ends_code =
     letters.is_all_capitals(ending) and (ending.size == 1 or is_code(word) or follows_code)
-  var figure: Text = if any at in span.start..span.word { is_minus(pieces, at) } { "-" } else { "" }
-  if not is_plain {
-    figure.add(text_of(pieces[span.start..span.word].filter(sign => currency_signs.has(sign.text))))
+  var figure: Text = if any at in span.start..span.word { is_minus(atoms, at) } { "-" } else { "" }
+  if not is_bare {
+    figure.add(text_of(atoms[span.start..span.word].filter(sign => currency_signs.has(sign.text))))
   }
 
   figure.add(if ends_code { word[..] } else { number })
-  if is_plain { return figure }
+  if is_bare { return figure }
 
   unit = tables.key(ending)
   if not ends_code and not ordinal_endings.has(unit) { figure.add(unit) }
-  figure + tables.key(text_of(pieces[span.tail..span.end]))
+  figure + tables.key(text_of(atoms[span.tail..span.end]))
 }
 
-fn text_of(pieces: [Piece]) -> Text { pieces.map(piece => piece.text).join("") }
+fn text_of(atoms: [Atom]) -> Text { atoms.map(atom => atom.text).join("") }
 
 // Cuts a figure after its last digit or fraction.
 fn cut_ending(word: Str) -> (Str, Str) {

@@ -194,7 +194,7 @@ test "blanking any one fact holds deliveries back, and never changes one" {
   )
 }
 
-table Piece      | text: Str {
+table Snippet    | text: Str {
   field          | `{x}`
   softened       | `{X:soft}`
   name           | `{name:nasal}`
@@ -218,11 +218,11 @@ table Value       | kind: Str  | cell: Str {
 }
 
 test "whatever the wording around it, a protected name comes through whole" (
-  pieces: List<Piece>,
+  snippets: List<Snippet>,
   value: Value,
   name: Firm,
 ) {
-  wording = (pieces.map(piece => piece.text) + [`; {x}; {name}`]).join(" ")
+  wording = (snippets.map(snippet => snippet.text) + [`; {x}; {name}`]).join(" ")
   paragraph = filling.paragraph(wording, wording.replace(":soft", "").replace(":nasal", ""))
   fields: [(Str, Str, Str)] = [("x", value.kind, value.cell), ("name", "name", name.text)]
   outcome = filling.fill(fields, paragraph) catch fault {
@@ -232,7 +232,7 @@ test "whatever the wording around it, a protected name comes through whole" (
 
   :written([notice]) = outcome else return
   for line in [notice.welsh, notice.english] {
-    expect line.count(name.text) == 1 + pieces.count(piece => piece is :name)
+    expect line.count(name.text) == 1 + snippets.count(snippet => snippet is :name)
     expect line.count("Tŷ Pawb") == value.cell.count("Tŷ Pawb") * wording.lower_ascii().count(`{x`)
   }
 }

@@ -6,7 +6,7 @@ import ./tokens { Token }
 // A name was found at tokens[start..end].
 pub data Mention { name: Text, start: Int, end: Int }
 
-pub fn Mention.is_plain(self, line: [Token]) -> Bool {
+pub fn Mention.is_tagged_plain(self, line: [Token]) -> Bool {
   line[@start..@end].any(token => token.tag is :plain)
 }
 

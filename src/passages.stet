@@ -63,7 +63,8 @@ fn parse_opening(edit input: scan.Scanner, fields: Map<Text, Kind>) -> Piece {
   :slot(tables.key(head.cut(':').0), "\{{head}}")
 }
 
-pub fn is_plain(pieces: [Piece]) -> Bool { pieces.all(piece => piece is :text(_) | :slot(_, _)) }
+// Returns true if there's a passage or a choice.
+pub fn varies(pieces: [Piece]) -> Bool { pieces.any(piece => piece is not :text(_) | :slot(_, _)) }
 
 pub fn printed_fields(pieces: [Piece]) -> List<Text> {
   pieces.filter_map(piece => if piece is :slot(field, _) { field } else { none })

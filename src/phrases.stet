@@ -133,7 +133,7 @@ fn Phrase.append(edit self, other: Phrase) -> Int {
   start
 }
 
-fn plain(welsh: Str, english: Str, role: Role = :other) -> Phrase {
+fn of_text(welsh: Str, english: Str, role: Role = :other) -> Phrase {
   claim result.reads(welsh, english)
 
   Phrase { welsh: tokens.split(welsh), english: tokens.split(english), role }
@@ -165,11 +165,11 @@ fn list(parts: [Phrase], grammar: Grammar) -> Phrase {
     )
 
     if index == parts.size - 1 {
-      var conjunction = plain(" {welsh_and} ", " and ")
+      var conjunction = of_text(" {welsh_and} ", " and ")
       for edit token in conjunction.welsh { token.tag = :conjunction }
       _ = whole.append(conjunction)
     } else if index > 0 {
-      _ = whole.append(plain(", ", ", "))
+      _ = whole.append(of_text(", ", ", "))
     }
 
     at = whole.append(part)
@@ -213,7 +213,7 @@ fn place(name: Str, grammar: Grammar) -> Phrase {
 }
 
 fn translated(entry: Entry, grammar: Grammar) -> Phrase {
-  phrase = plain(entry.welsh, entry.english, :name)
+  phrase = of_text(entry.welsh, entry.english, :name)
   require_protected_names(phrase, grammar)
   phrase
 }
@@ -241,7 +241,7 @@ fn date(value: Str, grammar: Grammar) -> Phrase {
   month = time.month_names[day.month - 1]
   (welsh_weekday, welsh_month) =
     (grammar.phrases.find_spelled(weekday), grammar.phrases.find_spelled(month))
-  plain(
+  of_text(
     "{welsh_weekday.welsh} {day.day} {welsh_month.welsh} {day.year}",
     "{weekday} {day.day} {month} {day.year}",
   )
@@ -257,12 +257,12 @@ fn time_of_day(value: Str) -> Phrase {
     fail Problem.bad_data("\"{value}\" isn't a time such as 08:30")
   }
 
-  plain(written, written)
+  of_text(written, written)
 }
 
 // In Welsh the adjectives follow the noun, and agree with it.
 fn item(thing: Thing, english: Str, grammar: Grammar) -> Phrase {
-  var phrase = plain(thing.welsh_noun(), english, role_of(thing))
+  var phrase = of_text(thing.welsh_noun(), english, role_of(thing))
   phrase.last_thing = thing
   phrase.is_plural = thing.is_plural
   for adjective in thing.adjectives.sorted_by(adjective => adjective.rank) {
@@ -292,7 +292,7 @@ fn quantity(number: Str, description: Str, grammar: Grammar) -> Phrase {
 
   in_english = Thing { ..thing, is_plural: figure != "1" }
   counted = item(Thing { ..thing, is_plural: form is :plural }, in_english.english(), grammar)
-  var phrase = plain("{welsh} ".replace("#", figure), "{english} ".replace("#", figure))
+  var phrase = of_text("{welsh} ".replace("#", figure), "{english} ".replace("#", figure))
   phrase.is_plural = in_english.is_plural
   at = phrase.append(counted)
   phrase.joints.push(Joint { at, cause: :known(effect), role: counted.role })

@@ -9,14 +9,14 @@ pub type Kind = place | phrase | name | date | time | item | quantity | number_o
 
 // A paragraph as the translator wrote it. One that varies is only read once a row has chosen its
 // wording.
-pub type Source = plain(Frozen<Paragraph>) | varying(Varying)
+pub type Source = unvarying(Frozen<Paragraph>) | varying(Varying)
 
 pub data Varying { line: Int, welsh: List<Piece>, english: List<Piece>, is_headline: Bool }
 
 pub type Template { pub readonly fields: Map<Text, Kind>, pub readonly paragraphs: List<Source> }
   // Each slot has a field to fill it, and each field has a slot.
   claim every source in @paragraphs {
-    if source is :plain(paragraph) { is_fillable(paragraph, @fields) }
+    if source is :unvarying(paragraph) { is_fillable(paragraph, @fields) }
   }
   claim every field, _ in @fields {
     any source in @paragraphs { source.prints(field) }
@@ -24,7 +24,7 @@ pub type Template { pub readonly fields: Map<Text, Kind>, pub readonly paragraph
 
 fn Source.prints(self, field: Str) -> Bool {
   match self {
-    :plain(paragraph) => wording.has_field(paragraph.welsh, field)
+    :unvarying(paragraph) => wording.has_field(paragraph.welsh, field)
     :varying(both) => passages.printed_fields(both.welsh + both.english).has(field)
   }
 }
@@ -38,7 +38,7 @@ pub spec fn is_fillable(paragraph: Paragraph, fields: Map<Text, Kind>) -> Bool {
 // A template that's still being read.
 type Draft { fields: Map<Text, Kind> = Map(), paragraphs: List<Source> = [] }
   claim every source in @paragraphs {
-    if source is :plain(paragraph) { is_fillable(paragraph, @fields) }
+    if source is :unvarying(paragraph) { is_fillable(paragraph, @fields) }
   }
 
 // A line of the file, with any that continue it. `is_headline` is for the cy: line of a headline.
@@ -188,8 +188,8 @@ fn Draft.add_paragraph(edit self, line: Line, welsh: Str, english: Str) {
 
 fn read_source(line: Line, welsh: Str, english: Str, fields: Map<Text, Kind>) -> Source {
   (ours, theirs) = (passages.parse(welsh, fields), passages.parse(english, fields))
-  if passages.is_plain(ours) and passages.is_plain(theirs) {
-    return :plain(Frozen.of(read_paragraph(welsh, english, fields, line.is_headline)))
+  if not passages.varies(ours) and not passages.varies(theirs) {
+    return :unvarying(Frozen.of(read_paragraph(welsh, english, fields, line.is_headline)))
   }
 
   passages.check(ours, theirs, fields)

@@ -178,7 +178,7 @@ test "a choice has two forms, or three for a noun in Welsh, and its field's numb
 // Says which of the template's paragraphs are headlines.
 fn headlines(text: Str) -> List<Bool> {
   parse(text).values()[0].paragraphs.map(source => match source {
-    :plain(paragraph) => paragraph.is_headline
+    :unvarying(paragraph) => paragraph.is_headline
     :varying(varying) => varying.is_headline
   })
 }

@@ -126,5 +126,5 @@ fn is_inside(inner: Mention, outer: Mention) -> Bool {
 
 // Finds these names in the line, except where a word is marked [plain].
 fn unmarked(names: Names, line: [Token]) -> List<Mention> {
-  names.mentions(line).filter(mention => not mention.is_plain(line))
+  names.mentions(line).filter(mention => not mention.is_tagged_plain(line))
 }
