@@ -1,7 +1,7 @@
 // Makes a template's own adjectives agree with the noun that's inserted before them.
 import ./grammar { Grammar }
 import ./joints { Joint }
-import ./names { Mention }
+import ./lexicon { Mention }
 import ./nouns { Adjective, Thing }
 import ./phrases
 import ./problems { Need, Problem }

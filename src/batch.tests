@@ -1,6 +1,6 @@
 import ./example
 import ./glossary
-import ./names
+import ./protected_names { ProtectedNames }
 
 test "a bad row holds back only its own notice" {
   by_name = templates.parse("[trip]\ntown = place\ncy: i \{town}\nen: to \{town}")
@@ -76,7 +76,7 @@ test "an invisible character changes nothing, wherever it's pasted" {
     grammar = Grammar {
       ..usual,
       places: glossary.Glossary.parse("places.csv", files[2]),
-      protected: names.Names.parse(files[3]),
+      protected: ProtectedNames.parse(files[3]),
     }
 
     [notice] = merge(Sheet.parse("d.csv", files[1]), templates.parse(files[0]), grammar)

@@ -1,6 +1,6 @@
 // What it means for a notice's text to state its template's wording and its fields' values.
-import ./names { Names }
 import ./phrases { Phrase }
+import ./protected_names { ProtectedNames }
 import ./tokens { Token }
 import ./wording { Part }
 
@@ -22,11 +22,11 @@ pub spec fn merged(parts: [Part], values: Map<Text, Phrase>, language: Language)
 }
 
 // The line has the source's words, in order. Figures and protected names are as they were given.
-pub spec fn is_faithful(line: [Token], source: [Token], protected: Names) -> Bool {
+pub spec fn is_faithful(line: [Token], source: [Token], protected: ProtectedNames) -> Bool {
   tokens.keeps_protected(source, line) and protected.are_protected(source, line)
 }
 
-pub spec fn states(text: Str, source: [Token], protected: Names) -> Bool {
+pub spec fn states(text: Str, source: [Token], protected: ProtectedNames) -> Bool {
   any line: List<Token> {
     text == tokens.printed(line) and is_faithful(line, source, protected)
   }

@@ -1,28 +1,29 @@
 // All of the translator's tables.
 import ./exceptions { Exceptions }
 import ./glossary { Glossary }
+import ./lexicon { Lexicon }
 import ./mutations { Mutations }
-import ./names { Names }
 import ./nouns { Nouns }
 import ./numbers { Numbers }
+import ./protected_names { ProtectedNames }
 import ./triggers { Triggers }
 
 pub data Grammar {
   mutations: Mutations,
   triggers: Triggers,
   exceptions: Exceptions,
-  protected: Names,
+  protected: ProtectedNames,
   places: Glossary,
   phrases: Glossary,
   numbers: Numbers,
   nouns: Nouns,
-  adjectives: Names = Names.new(),  // each Welsh form in adjectives.csv
-  mutated_adjectives: Names = Names.new(),
+  adjectives: Lexicon = Lexicon.new(),  // each Welsh form in adjectives.csv
+  mutated_adjectives: Lexicon = Lexicon.new(),
 }
 
 // `read` returns the text of the file with that name.
 pub fn Grammar.load<E>(read: fn(Str) -> Text fails E) -> Grammar {
-  protected = Names.parse(read("protected.csv"))
+  protected = ProtectedNames.parse(read("protected.csv"))
   var grammar = Grammar {
     mutations: Mutations.parse(read("mutations.csv")),
     triggers: Triggers.parse(read("triggers.csv")),

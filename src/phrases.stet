@@ -220,7 +220,7 @@ fn translated(entry: Entry, grammar: Grammar) -> Phrase {
 
 fn require_protected_names(phrase: Phrase, grammar: Grammar) {
   if grammar.protected.missing_from(phrase.welsh, phrase.english) is [lost, ..] {
-    fail Problem.query(tokens.join(phrase.welsh), :protected_name(lost.name))
+    fail Problem.query(tokens.join(phrase.welsh), :protected_name(lost.spelling))
   }
 }
 

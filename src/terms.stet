@@ -3,9 +3,10 @@
 import time
 import ./glossary { Entry }
 import ./grammar { Grammar }
-import ./names { Mention, Names }
+import ./lexicon { Lexicon, Mention }
 import ./phrases
 import ./problems { Problem }
+import ./protected_names { ProtectedNames }
 import ./tokens { Token }
 import ./wording { Paragraph, fixed_words }
 
@@ -13,7 +14,7 @@ import ./wording { Paragraph, fixed_words }
 data Meaning { english: Text, is_place: Bool }
 
 // The terms of one language. A spelling may have several meanings.
-type Index { spellings: Names = Names.new(), meanings: Map<Text, List<Meaning>> = Map() }
+type Index { spellings: Lexicon = Lexicon.new(), meanings: Map<Text, List<Meaning>> = Map() }
 
 // A term that some wording states, where it starts, and each thing that it may mean.
 data Stated { spelling: Text, start: Int, meanings: List<Meaning> }
@@ -57,20 +58,20 @@ fn Index.stated_in(self, line: [Token]) -> List<Stated> {
   mentions
     .filter(mention => not mentions.any(longer => is_inside(mention, longer)))
     .map(mention => Stated {
-      spelling: mention.name,
+      spelling: mention.spelling,
       start: mention.start,
-      meanings: @meanings.get(mention.name) else panic("each spelling has a meaning"),
+      meanings: @meanings.get(mention.spelling) else panic("each spelling has a meaning"),
     })
 }
 
-pub fn Terms.unmatched(self, paragraph: Paragraph, protected: Names) -> List<Problem> {
+pub fn Terms.unmatched(self, paragraph: Paragraph, protected: ProtectedNames) -> List<Problem> {
   (welsh, english) = (fixed_words(paragraph.welsh), fixed_words(paragraph.english))
   (ours, theirs) = (@welsh.stated_in(welsh), @english.stated_in(english))
   one_sided(ours, theirs)
     + one_sided(theirs, ours)
     + too_often(ours, theirs)
     + too_often(theirs, ours)
-    + lost_names(unmarked(protected, welsh), unmarked(protected, english))
+    + lost_names(unmarked(protected.listed, welsh), unmarked(protected.listed, english))
 }
 
 // Returns a problem for each term that the other language doesn't state.
@@ -107,8 +108,8 @@ fn times_stated(terms: [Stated]) -> Int { Set.of(terms.map(term => term.start)).
 // Returns a problem for each protected name that the Welsh has less often than the English.
 fn lost_names(welsh: [Mention], english: [Mention]) -> List<Problem> {
   var found = List<Problem>()
-  for name, mentions in english.group_by(mention => mention.name) {
-    kept = welsh.count(mention => mention.name == name)
+  for name, mentions in english.group_by(mention => mention.spelling) {
+    kept = welsh.count(mention => mention.spelling == name)
     if kept < mentions.size {
       found.push(:query(name, if kept == 0 { :counterpart } else { :count }))
     }
@@ -124,7 +125,7 @@ fn is_inside(inner: Mention, outer: Mention) -> Bool {
     and outer.end - outer.start > inner.end - inner.start
 }
 
-// Finds these names in the line, except where a word is marked [plain].
-fn unmarked(names: Names, line: [Token]) -> List<Mention> {
-  names.mentions(line).filter(mention => not mention.is_tagged_plain(line))
+// Finds these spellings in the line, except where a word is marked [plain].
+fn unmarked(lexicon: Lexicon, line: [Token]) -> List<Mention> {
+  lexicon.mentions(line).filter(mention => not mention.is_tagged_plain(line))
 }

@@ -1,10 +1,11 @@
 import ./example
 import ./filling { filled, outcome, written }
+import ./letters
 
 // Tries to respell every word, to show which are protected.
 fn survivors(text: Str) -> Text {
-  var names = Names.new(), line = tokens.split(text)
-  for name in ["Boots", "Tŷ Pawb", "Marks & Spencer", "Marks", "eBay", "&"] { names.add(name) }
+  names = ProtectedNames.parse("name\nBoots\nTŷ Pawb\nMarks & Spencer\nMarks\neBay\n&")
+  var line = tokens.split(text)
   names.protect_in(edit line)
   for edit token in line {
     if token.is_word { token.respell("x") }
