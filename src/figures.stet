@@ -24,15 +24,32 @@ table english_unit(unit: Str) -> Str {
 // Stands in a line for a field whose value isn't known.
 pub const unknown_value = "\u{fffc}"
 
+// What a reader takes a figure to be. It has one component, or three or more that are joined by
+// hyphens, as 1-3-2027 has.
+pub type Figure { components: List<Component> }
+
+// In -£1½m², the number is -£1½, with its signs, and the unit is m². The 3rd has no unit.
+data Component { number: Text, unit: Text }
+
+pub fn Figure.is_hyphenated(self) -> Bool { @components.size > 1 }
+
+// How it's shown in a message.
+pub fn Figure.text(self) -> Text { @components.map(each => each.number + each.unit).join("-") }
+
+// The form in which figures are compared, where 7yh is 7pm.
+pub fn Figure.in_english(self) -> Figure {
+  Figure {
+    components: @components.map(each => Component { ..each, unit: english_unit(each.unit) }),
+  }
+}
+
 // A word, or one of the characters between words. `token` is its place in the line.
 data Atom { text: Str, is_word: Bool, is_tagged_plain: Bool, token: Int }
 
 // Where a figure's atoms are. In -£1½m², the signs are -£, the word is 1½m, and ² is its tail.
 data Span { start: Int, word: Int, tail: Int, end: Int }
 
-// Returns each figure with its signs and its unit. Three or more that are joined by hyphens are
-// one.
-pub fn in_line(line: [Token]) -> List<Text> {
+pub fn in_line(line: [Token]) -> List<Figure> {
   atoms = atoms_of(line)
   read_all(atoms, spans_in(atoms))
 }
@@ -40,11 +57,11 @@ pub fn in_line(line: [Token]) -> List<Text> {
 // Compares the fixed wording of a paragraph, in which each slot has `unknown_value`. A fraction
 // that's joined to one may be part of the row's figure, so it's left for `touching` to compare.
 pub fn may_be_same(welsh: [Token], english: [Token]) -> Bool {
-  in_english(in_line(welsh)) == in_english(in_line(english))
-    or in_english(apart_from_values(welsh)) == in_english(apart_from_values(english))
+  tally(in_line(welsh)) == tally(in_line(english))
+    or tally(apart_from_values(welsh)) == tally(apart_from_values(english))
 }
 
-fn apart_from_values(line: [Token]) -> List<Text> {
+fn apart_from_values(line: [Token]) -> List<Figure> {
   atoms = atoms_of(line)
   apart = spans_in(atoms).filter(span => {
     atoms[span.word].is_word or atoms.get(span.word - 1)?.text != unknown_value
@@ -55,9 +72,9 @@ fn apart_from_values(line: [Token]) -> List<Text> {
 
 // Returns the figures that a field's value is part of, or is joined to. `is_value` says which of
 // the tokens are that value's. A [plain] here sets aside only the ending that the wording adds.
-pub fn touching(line: [Token], is_value: [Bool]) -> List<Text> {
+pub fn touching(line: [Token], is_value: [Bool]) -> List<Figure> {
   atoms = atoms_of(line)
-  var found = List<Text>()
+  var found = List<Figure>()
   for span in spans_in(atoms) {
     reach = atoms[max(span.start - 1, 0)..min(span.end + 1, atoms.size)]
     if not reach.any(atom => is_value[atom.token]) { continue }
@@ -66,7 +83,8 @@ pub fn touching(line: [Token], is_value: [Bool]) -> List<Text> {
       while not is_value[atoms[end - 1].token] and not has_figure(atoms[end - 1].text) { end -= 1 }
     }
 
-    found.push(read(atoms, Span { ..span, tail: min(span.tail, end), end }, is_bare: false))
+    kept = Span { ..span, tail: min(span.tail, end), end }
+    found.push(Figure { components: [read(atoms, kept, is_bare: false)] })
   }
 
   found
@@ -166,22 +184,21 @@ fn has_plain_tag(atoms: [Atom], span: Span) -> Bool {
   atoms[span.word..span.end].any(atom => atom.is_tagged_plain)
 }
 
-// A [plain] after a hyphenated figure covers all of its parts.
-fn read_all(atoms: [Atom], spans: [Span]) -> List<Text> {
-  var found = List<Text>(), rest = spans
+// A [plain] after a hyphenated figure covers all of its components.
+fn read_all(atoms: [Atom], spans: [Span]) -> List<Figure> {
+  var found = List<Figure>(), rest = spans
   while not rest.is_empty() {
-    parts = rest[..hyphenated_count(atoms, rest) else 1]
-    is_all_bare = has_plain_tag(atoms, parts[parts.size - 1])
-    found.push(
-      parts.map(part => read(atoms, part, is_all_bare or has_plain_tag(atoms, part))).join("-")
-    )
-    rest = rest[parts.size..]
+    joined = rest[..hyphenated_count(atoms, rest) else 1]
+    is_all_bare = has_plain_tag(atoms, joined[joined.size - 1])
+    components = joined.map(span => read(atoms, span, is_all_bare or has_plain_tag(atoms, span)))
+    found.push(Figure { components })
+    rest = rest[joined.size..]
   }
 
-  found.sorted()
+  found
 }
 
-// Returns how many parts a figure such as 1-3-2027 has, if these begin with one.
+// Returns how many components a figure such as 1-3-2027 has, if these begin with one.
 fn hyphenated_count(atoms: [Atom], spans: [Span]) -> Int? {
   var count = 1
   while spans[count - 1..] is [last, next, ..]
@@ -193,49 +210,55 @@ fn hyphenated_count(atoms: [Atom], spans: [Span]) -> Int? {
   if count >= 3 { count } else { none }
 }
 
-// A unit is put in lower case, unlike the capitals that end 12B or a code such as LL55 1SH.
-fn read(atoms: [Atom], span: Span, is_bare: Bool) -> Text {
+// A unit is put in lower case, unlike the capitals that end 12B or a code such as LL55 1SH. Those
+// capitals are kept even if the figure is read bare, which leaves out any other unit and a
+// currency.
+fn read(atoms: [Atom], span: Span, is_bare: Bool) -> Component {
   word = text_of(atoms[span.word..span.tail])
-  (number, ending) = cut_ending(word)
+  (digits, ending) = unicode.split_suffix_where(word, c => not c.is_digit() and not is_fraction(c))
   follows_code = atoms[..span.word] is [.., code, gap] and gap.text == " " and is_code(code.text)
   ends_code =
     letters.is_all_capitals(ending) and (ending.size == 1 or is_code(word) or follows_code)
-  var figure: Text = if any at in span.start..span.word { is_minus(atoms, at) } { "-" } else { "" }
-  if not is_bare {
-    figure.add(text_of(atoms[span.start..span.word].filter(sign => currency_signs.has(sign.text))))
+  minus = if any at in span.start..span.word { is_minus(atoms, at) } { "-" } else { "" }
+  if is_bare {
+    return Component { number: minus + digits, unit: if ends_code { ending } else { "" } }
   }
 
-  figure.add(if ends_code { word[..] } else { number })
-  if is_bare { return figure }
+  currency = text_of(atoms[span.start..span.word].filter(sign => currency_signs.has(sign.text)))
+  unit = if ends_code { "{ending}" } else { unit_of(ending) }
+  Component {
+    number: "{minus}{currency}{digits}",
+    unit: unit + tables.key(text_of(atoms[span.tail..span.end])),
+  }
+}
 
+fn unit_of(ending: Str) -> Text {
   unit = tables.key(ending)
-  if not ends_code and not ordinal_endings.has(unit) { figure.add(unit) }
-  figure + tables.key(text_of(atoms[span.tail..span.end]))
+  if ordinal_endings.has(unit) { "" } else { unit }
 }
 
 fn text_of(atoms: [Atom]) -> Text { atoms.map(atom => atom.text).join("") }
-
-// Cuts a figure after its last digit or fraction.
-fn cut_ending(word: Str) -> (Str, Str) {
-  unicode.split_suffix_where(word, c => not c.is_digit() and not is_fraction(c))
-}
 
 fn is_code(word: Str) -> Bool { has_digit(word) and letters.has_capital(word) }
 
 pub fn are_same(welsh: Str, english: Str) -> Bool {
   if not has_figure(welsh) and not has_figure(english) { return true }
-  in_english(in_line(tokens.split(welsh))) == in_english(in_line(tokens.split(english)))
+  tally(in_line(tokens.split(welsh))) == tally(in_line(tokens.split(english)))
 }
 
-// Gives figures the form in which they're compared. They're sorted, since the languages may give
-// them in different orders.
-pub fn in_english(found: [Text]) -> List<Text> {
-  found.map(figure => figure.split('-').map(part => with_english_unit(part)).join("-")).sorted()
+// Counts each figure, since the languages may give them in different orders.
+fn tally(found: [Figure]) -> Map<Figure, Int> {
+  var counts = Map<Figure, Int>()
+  for figure in found { counts.increment(figure.in_english()) }
+  counts
 }
 
-fn with_english_unit(part: Str) -> Text {
-  (number, unit) = cut_ending(part)
-  number + english_unit(unit)
+// The figures that there are, however often each one comes.
+pub fn distinct(found: [Figure]) -> Set<Figure> { Set.of(found.map(figure => figure.in_english())) }
+
+// All of a line's figures, for a message.
+pub fn listed(line: [Token]) -> Text {
+  in_line(line).map(figure => figure.text()).sorted().join(" ")
 }
 
 // Holds back the notice that would have used this translation.
@@ -248,14 +271,14 @@ pub fn require_same(welsh: Str, english: Str) {
 // Holds the notice back if its values and wording make up different hyphenated figures, as they
 // would in 1-3-{year} and 3-1-{year}. One language may print a field more often than the other.
 pub fn require_same_hyphenated(welsh: [Token], english: [Token]) {
-  (ours, theirs) = (hyphenated(welsh), hyphenated(english))
-  if Set.of(in_english(ours)) == Set.of(in_english(theirs)) { return }
-  fail Problem.query(in_line(welsh).join(" "), :figures(in_line(english).join(" ")))
+  if distinct(hyphenated(welsh)) != distinct(hyphenated(english)) {
+    fail Problem.query(listed(welsh), :figures(listed(english)))
+  }
 }
 
-fn hyphenated(line: [Token]) -> List<Text> {
+fn hyphenated(line: [Token]) -> List<Figure> {
   if not (any at in 0..line.size { may_join_figures(line[at..]) }) { return [] }
-  in_line(line).filter(figure => figure.trim_prefix("-").has('-'))
+  in_line(line).filter(figure => figure.is_hyphenated())
 }
 
 // A quick test for a gap that has a hyphen, and a figure in or after it.

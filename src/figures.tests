@@ -92,11 +92,11 @@ fn all_figures() -> List<Text> {
 
 test "no two figures are taken for each other, wherever they stand in a sentence" {
   (before, after) = each(("", ""), ("tua ", " heddiw"), ("x (", "), y"), ("\"", "\"."), ("x:", ";"))
-  var seen = Set<List<Text>>()
+  var seen = Set<List<Figure>>()
   for figure in all_figures() {
     expect are_same(before + figure + after, figure)
     expect not are_same(before + figure + after, "")
-    expect seen.add(in_english(in_line(tokens.split(before + figure + after))))
+    expect seen.add(in_line(tokens.split(before + figure + after)).map(found => found.in_english()))
   }
 }
 

@@ -1,5 +1,5 @@
 // One paragraph of a template, in both languages.
-import ./figures
+import ./figures { Figure }
 import ./letters
 import ./problems { Problem }
 import ./tables
@@ -84,13 +84,15 @@ fn slot_mark(field: Str) -> Text { "\{{field.percent_encode()}}" }
 // £{fee} and {fee}p.
 pub fn Paragraph.require_same_units(self, field: Str, value_of: fn(Str) -> List<Token>?) {
   (ours, theirs) = (figures_in(@welsh, field, value_of), figures_in(@english, field, value_of))
-  if not are_alike(ours, theirs) {
-    fail Problem.query(ours.join(" "), :figures(theirs.join(" ")))
+  if figures.distinct(ours) != figures.distinct(theirs) {
+    fail Problem.query(shown(ours), :figures(shown(theirs)))
   }
 }
 
+fn shown(found: [Figure]) -> Text { found.map(figure => figure.text()).join(" ") }
+
 // Returns the figures that a field makes in its slots, with whatever touches it.
-fn figures_in(parts: [Part], field: Str, value_of: fn(Str) -> List<Token>?) -> List<Text> {
+fn figures_in(parts: [Part], field: Str, value_of: fn(Str) -> List<Token>?) -> List<Figure> {
   var line = List<Token>(), is_value = List<Bool>()
   for part in parts {
     line.append(words_in(part, value_of))
@@ -105,11 +107,6 @@ fn words_in(part: Part, value_of: fn(Str) -> List<Token>?) -> List<Token> {
     :fixed(words) => words
     :slot(slot) => value_of(slot.field) else tokens.split(figures.unknown_value)
   }
-}
-
-// One language may have more slots for a field than the other.
-fn are_alike(ours: [Text], theirs: [Text]) -> Bool {
-  Set.of(figures.in_english(ours)) == Set.of(figures.in_english(theirs))
 }
 
 pub fn slots(parts: [Part]) -> List<Slot> {
@@ -144,10 +141,8 @@ fn require_same_figures(welsh: [Part], english: [Part]) {
   welsh_line = welsh.flat_map(part => words_in(part, _ => none))
   english_line = english.flat_map(part => words_in(part, _ => none))
   if figures.may_be_same(welsh_line, english_line) { return }
-  (ours, theirs) = (figures.in_line(welsh_line), figures.in_line(english_line))
-  fail Mistake {
-    message: "the figures differ: \"{ours.join(" ")}\" in Welsh, and \"{theirs.join(" ")}\" in English",
-  }
+  (ours, theirs) = (figures.listed(welsh_line), figures.listed(english_line))
+  fail Mistake { message: "the figures differ: \"{ours}\" in Welsh, and \"{theirs}\" in English" }
 }
 
 fn parse_parts(text: Str) -> List<Part> {
