@@ -1,5 +1,6 @@
 // The translator's exceptions, which come before the rules.
 import ./figures
+import ./same_figures
 import ./tables
 import ./tokens
 
@@ -36,7 +37,7 @@ pub fn Exceptions.parse(text: Str) -> Exceptions {
   exceptions
 }
 
-fn keeps_figure(key: Str, written: Str) -> Bool { figures.are_same(tables.key(written), key) }
+fn keeps_figure(key: Str, written: Str) -> Bool { same_figures.are_same(tables.key(written), key) }
 
 fn is_one_word(text: Str) -> Bool { tokens.split(text) is [only] and only.is_word }
 

@@ -1,7 +1,6 @@
-// Compares the figures, such as 08:30 or A487, in the translator's Welsh and English.
+// Reads the figures in a line, such as 08:30, A487 or -£1½m. same_figures.stet compares them.
 import unicode
 import ./letters
-import ./problems { Problem }
 import ./tables
 import ./tokens { Token }
 
@@ -54,14 +53,8 @@ pub fn in_line(line: [Token]) -> List<Figure> {
   read_all(atoms, spans_in(atoms))
 }
 
-// Compares the fixed wording of a paragraph, in which each slot has `unknown_value`. A fraction
-// that's joined to one may be part of the row's figure, so it's left for `touching` to compare.
-pub fn may_be_same(welsh: [Token], english: [Token]) -> Bool {
-  tally(in_line(welsh)) == tally(in_line(english))
-    or tally(apart_from_values(welsh)) == tally(apart_from_values(english))
-}
-
-fn apart_from_values(line: [Token]) -> List<Figure> {
+// Leaves out any fraction that's joined to the end of an `unknown_value`.
+pub fn apart_from_values(line: [Token]) -> List<Figure> {
   atoms = atoms_of(line)
   apart = spans_in(atoms).filter(span => {
     atoms[span.word].is_word or atoms.get(span.word - 1)?.text != unknown_value
@@ -88,6 +81,19 @@ pub fn touching(line: [Token], is_value: [Bool]) -> List<Figure> {
   }
 
   found
+}
+
+// Returns just the hyphenated figures. Most lines have none, and aren't read.
+pub fn hyphenated(line: [Token]) -> List<Figure> {
+  if not (any at in 0..line.size { may_join_figures(line[at..]) }) { return [] }
+  in_line(line).filter(figure => figure.is_hyphenated())
+}
+
+// A quick test for a gap that has a hyphen, and a figure in or after it.
+fn may_join_figures(line: [Token]) -> Bool {
+  not line[0].is_word
+    and line.first_items(2).any(token => has_figure(token.text))
+    and hyphens.any(mark => line[0].text.contains(mark))
 }
 
 // Returns true if the text's last character is part of a figure, as in 10m² or ½.
@@ -210,9 +216,8 @@ fn hyphenated_count(atoms: [Atom], spans: [Span]) -> Int? {
   if count >= 3 { count } else { none }
 }
 
-// A unit is put in lower case, unlike the capitals that end 12B or a code such as LL55 1SH. Those
-// capitals are kept even if the figure is read bare, which leaves out any other unit and a
-// currency.
+// A unit is put in lower case, unlike the capitals that end 12B or a code such as LL55 1SH. A bare
+// figure keeps those capitals, but has no currency and no other unit.
 fn read(atoms: [Atom], span: Span, is_bare: Bool) -> Component {
   word = text_of(atoms[span.word..span.tail])
   (digits, ending) = unicode.split_suffix_where(word, c => not c.is_digit() and not is_fraction(c))
@@ -240,53 +245,6 @@ fn unit_of(ending: Str) -> Text {
 fn text_of(atoms: [Atom]) -> Text { atoms.map(atom => atom.text).join("") }
 
 fn is_code(word: Str) -> Bool { has_digit(word) and letters.has_capital(word) }
-
-pub fn are_same(welsh: Str, english: Str) -> Bool {
-  if not has_figure(welsh) and not has_figure(english) { return true }
-  tally(in_line(tokens.split(welsh))) == tally(in_line(tokens.split(english)))
-}
-
-// Counts each figure, since the languages may give them in different orders.
-fn tally(found: [Figure]) -> Map<Figure, Int> {
-  var counts = Map<Figure, Int>()
-  for figure in found { counts.increment(figure.in_english()) }
-  counts
-}
-
-// The figures that there are, however often each one comes.
-pub fn distinct(found: [Figure]) -> Set<Figure> { Set.of(found.map(figure => figure.in_english())) }
-
-// All of a line's figures, for a message.
-pub fn listed(line: [Token]) -> Text {
-  in_line(line).map(figure => figure.text()).sorted().join(" ")
-}
-
-// Holds back the notice that would have used this translation.
-pub fn require_same(welsh: Str, english: Str) {
-  claim succeeds == are_same(welsh, english)
-
-  if not are_same(welsh, english) { fail Problem.query(welsh, :figures(english)) }
-}
-
-// Holds the notice back if its values and wording make up different hyphenated figures, as they
-// would in 1-3-{year} and 3-1-{year}. One language may print a field more often than the other.
-pub fn require_same_hyphenated(welsh: [Token], english: [Token]) {
-  if distinct(hyphenated(welsh)) != distinct(hyphenated(english)) {
-    fail Problem.query(listed(welsh), :figures(listed(english)))
-  }
-}
-
-fn hyphenated(line: [Token]) -> List<Figure> {
-  if not (any at in 0..line.size { may_join_figures(line[at..]) }) { return [] }
-  in_line(line).filter(figure => figure.is_hyphenated())
-}
-
-// A quick test for a gap that has a hyphen, and a figure in or after it.
-fn may_join_figures(line: [Token]) -> Bool {
-  not line[0].is_word
-    and line.first_items(2).any(token => has_figure(token.text))
-    and hyphens.any(mark => line[0].text.contains(mark))
-}
 
 // Returns true for what stands between a word and an amount of money, as in "tua £5".
 pub fn is_space_and_currency(gap: Str) -> Bool {

@@ -1,4 +1,5 @@
 // What counts as the same figure. same_figures.tests tries each place where figures are compared.
+import ./same_figures { are_same }
 
 test are_same {
   "Bangor", "Bangor"                        => true

@@ -1,6 +1,6 @@
 // A table of English names or phrases and their Welsh.
-import ./figures
 import ./problems { Problem }
+import ./same_figures
 import ./tables
 
 pub data Entry { english: Text, welsh: Text }
@@ -91,7 +91,7 @@ pub fn Glossary.find(self, name: Str) -> Entry {
     }
   }
 
-  claim if succeeds { figures.are_same(result.welsh, result.english) }
+  claim if succeeds { same_figures.are_same(result.welsh, result.english) }
 
   entries = @named(name)
   if entries.is_empty() or @lacks_welsh(name) { fail Problem.query(name, :translation(@file)) }
@@ -123,7 +123,7 @@ pub fn Glossary.find_spelled(self, english: Str) -> Entry {
     @spelled(english) == [result] and tables.key(result.english) == tables.key(english)
   }
 
-  claim if succeeds { figures.are_same(result.welsh, result.english) }
+  claim if succeeds { same_figures.are_same(result.welsh, result.english) }
 
   entries = @spelled(english)
   if entries.is_empty() { fail Problem.query(english, :translation(@file)) }
@@ -140,7 +140,7 @@ pub fn Glossary.spelled(self, english: Str) -> List<Entry> {
 
 fn only_entry(name: Str, entries: [Entry]) -> Entry {
   if entries is [only] {
-    figures.require_same(only.welsh, only.english)
+    same_figures.require_in_entry(only.welsh, only.english)
     return only
   }
 

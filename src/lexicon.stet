@@ -1,4 +1,4 @@
-// Finds listed spellings of one or more words in running text. They may be protected spellings, a
+// Finds listed spellings of one or more words in running text. They may be protected names, a
 // template's terms or adjectives.
 import ./letters
 import ./tokens { Token }

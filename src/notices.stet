@@ -4,7 +4,6 @@ part proofs/notices
 import ./agreement
 import ./chosen { Chosen }
 import ./faithful { Language, is_faithful, merged, states, words_of }
-import ./figures
 import ./grammar { Grammar }
 import ./headlines
 import ./joints { Cause, Joint }
@@ -13,6 +12,7 @@ import ./mutations { Effect }
 import ./nouns { Thing }
 import ./phrases { Phrase }
 import ./problems { Problem }
+import ./same_figures
 import ./templates { Template }
 import ./tokens { Token }
 import ./wording { Paragraph, Part }
@@ -109,14 +109,18 @@ fn fill_paragraph(
 
   for field in paragraph.uneven_fields {
     if not values.has(field) { continue }
-    paragraph.require_same_units(field, name => values.get(name)?.english) catch problem {
+    same_figures.require_around_field(
+      paragraph,
+      field,
+      name => values.get(name)?.english,
+    ) catch problem {
       problems.push(problem)
     }
   }
 
   welsh = welsh_line(paragraph.welsh, values, grammar, edit problems)
   english = english_line(paragraph.english, values, grammar)
-  figures.require_same_hyphenated(welsh, english) catch problem { problems.push(problem) }
+  same_figures.require_in_hyphenated(welsh, english) catch problem { problems.push(problem) }
 
   // This comes last, since grammar and the checks go by a word's case.
   if paragraph.is_headline {

@@ -1,7 +1,7 @@
 // The translator's nouns and adjectives.
-import ./figures
 import ./mutations { Gender }
 import ./problems { Problem }
+import ./same_figures
 import ./tables
 
 pub data Noun {
@@ -167,7 +167,7 @@ pub fn Thing.english(self) -> Text {
       else fail Problem.query(@noun.english, :form("English plural", "nouns.csv"))
   }
 
-  figures.require_same(noun, @noun.english)
+  same_figures.require_in_entry(noun, @noun.english)
   (@adjectives.map(adjective => adjective.english) + [noun]).join(" ")
 }
 
@@ -175,7 +175,7 @@ pub fn Thing.welsh_noun(self) -> Text {
   // It's the form that the translator gave, and never another in its place.
   claim if succeeds and not @is_plural { result == @noun.welsh }
   claim if succeeds and @is_plural { @noun.welsh_plural == some(result) }
-  claim if succeeds { figures.are_same(result, @noun.english) }
+  claim if succeeds { same_figures.are_same(result, @noun.english) }
 
   noun = if not @is_plural {
     @noun.welsh
@@ -183,7 +183,7 @@ pub fn Thing.welsh_noun(self) -> Text {
     @noun.welsh_plural else fail Problem.query(@noun.welsh, :form("plural", "nouns.csv"))
   }
 
-  figures.require_same(noun, @noun.english)
+  same_figures.require_in_entry(noun, @noun.english)
   noun
 }
 
@@ -195,7 +195,7 @@ pub fn Thing.agreeing(self, adjective: Adjective) -> Text {
       and (@noun.gender == :masculine or adjective.feminine == some(result))
   }
 
-  claim if succeeds { figures.are_same(result, adjective.english) }
+  claim if succeeds { same_figures.are_same(result, adjective.english) }
 
   given = if @is_plural {
     adjective.plural
@@ -205,6 +205,6 @@ pub fn Thing.agreeing(self, adjective: Adjective) -> Text {
 
   missing = if @is_plural { "plural" } else { "feminine" }
   form = given else fail Problem.query(adjective.masculine, :form(missing, "adjectives.csv"))
-  figures.require_same(form, adjective.english)
+  same_figures.require_in_entry(form, adjective.english)
   form
 }

@@ -7,7 +7,7 @@ import ./filling { outcome, paragraph, written }
 import ./grammar { Grammar }
 import ./notices { Outcome }
 import ./tables
-import ./wording { Paragraph, mistake }
+import ./wording { mistake }
 
 // In the tables
 
@@ -137,7 +137,7 @@ test "two ways of writing a figure match just when they mean the same" {
       welsh = before + ours.replace("#", number) + after
       english = theirs.replace("#", number)
       is_same = our_meaning == their_meaning
-      expect (welsh, english, figures.are_same(welsh, english)) == (welsh, english, is_same)
+      expect (welsh, english, are_same(welsh, english)) == (welsh, english, is_same)
       expect (welsh, english, mistake(welsh, english) == "") == (welsh, english, is_same)
     }
   }
@@ -297,7 +297,7 @@ test "a value that's hyphenated to other figures is held just when it couldn't h
   (welsh, english) = (each(ways), each(ways))
   notice = filling.fill([("x", "name", "27"), ("y", "name", "8")], paragraph(welsh, english))
   typed = [welsh, english].map(way => way.replace(`{x}`, "27").replace(`{y}`, "8"))
-  expect (notice is :written(_)) == figures.are_same(typed[0], typed[1])
+  expect (notice is :written(_)) == are_same(typed[0], typed[1])
 }
 
 test "different units that a template joins to a value hold the notice" with scenarios {

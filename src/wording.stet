@@ -1,7 +1,7 @@
 // One paragraph of a template, in both languages.
-import ./figures { Figure }
+import ./figures
 import ./letters
-import ./problems { Problem }
+import ./same_figures
 import ./tables
 import ./tokens { Tag, Token }
 
@@ -12,12 +12,10 @@ pub type Part = fixed(List<Token>) | slot(Slot)
 
 pub data Mistake { message: Text }
 
-const punctuation = ascii_set("().,:;")
-
 pub type Paragraph {
   pub readonly welsh: List<Part>,
   pub readonly english: List<Part>,
-  pub readonly uneven_fields: List<Text>,  // those to which the languages join different things
+  pub readonly uneven_fields: List<Text>,  // the only ones whose figures a row has to compare
   pub readonly is_headline: Bool,
 }
   // Neither language has a field that the other lacks.
@@ -39,7 +37,7 @@ pub fn Paragraph.parse(welsh_text: Str, english_text: Str, is_headline: Bool = f
   english = parse_parts(english_text)
   require_fields(welsh, english, "English")
   require_fields(english, welsh, "Welsh")
-  require_same_figures(welsh, english)
+  same_figures.require_in_wording(welsh, english)
   if slots(english).any(slot => slot.mutation is not none) {
     fail Mistake { message: "only Welsh has mutations" }
   }
@@ -52,61 +50,8 @@ pub fn Paragraph.parse(welsh_text: Str, english_text: Str, is_headline: Bool = f
     }
   }
 
-  (ours, theirs) = (words_with_slots(welsh), words_with_slots(english))
-  uneven_fields = Set.of(slots(welsh).map(slot => slot.field)).keys().filter(field => {
-    mark = slot_mark(field)
-    Set.of(ours.filter(word => word.contains(mark)))
-      != Set.of(theirs.filter(word => word.contains(mark)))
-  })
-
+  uneven_fields = same_figures.uneven_fields(welsh, english)
   Paragraph { welsh, english, uneven_fields, is_headline }
-}
-
-// Returns each slot with all that's joined to it, such as -£{fee}m, apart from outer punctuation.
-fn words_with_slots(parts: [Part]) -> List<Text> {
-  var text = ""
-  for part in parts {
-    match part {
-      :fixed(words) => for token in words {
-        text.add(token.text)
-        if token.tag is :plain { text.add("[plain]") }
-      }
-      :slot(slot) => text.add(slot_mark(slot.field))
-    }
-  }
-
-  text.words().list().filter(word => word.has('{')).map(word => "{word.trim_chars(punctuation)}")
-}
-
-fn slot_mark(field: Str) -> Text { "\{{field.percent_encode()}}" }
-
-// Holds the notice back if this field would be a different figure in each language, as 50 would in
-// £{fee} and {fee}p.
-pub fn Paragraph.require_same_units(self, field: Str, value_of: fn(Str) -> List<Token>?) {
-  (ours, theirs) = (figures_in(@welsh, field, value_of), figures_in(@english, field, value_of))
-  if figures.distinct(ours) != figures.distinct(theirs) {
-    fail Problem.query(shown(ours), :figures(shown(theirs)))
-  }
-}
-
-fn shown(found: [Figure]) -> Text { found.map(figure => figure.text()).join(" ") }
-
-// Returns the figures that a field makes in its slots, with whatever touches it.
-fn figures_in(parts: [Part], field: Str, value_of: fn(Str) -> List<Token>?) -> List<Figure> {
-  var line = List<Token>(), is_value = List<Bool>()
-  for part in parts {
-    line.append(words_in(part, value_of))
-    is_value.grow_to(line.size, part is :slot(slot) and slot.field == field)
-  }
-
-  figures.touching(line, is_value)
-}
-
-fn words_in(part: Part, value_of: fn(Str) -> List<Token>?) -> List<Token> {
-  match part {
-    :fixed(words) => words
-    :slot(slot) => value_of(slot.field) else tokens.split(figures.unknown_value)
-  }
 }
 
 pub fn slots(parts: [Part]) -> List<Slot> {
@@ -137,14 +82,6 @@ fn require_fields(parts: [Part], other: [Part], other_language: Str) {
   }
 }
 
-fn require_same_figures(welsh: [Part], english: [Part]) {
-  welsh_line = welsh.flat_map(part => words_in(part, _ => none))
-  english_line = english.flat_map(part => words_in(part, _ => none))
-  if figures.may_be_same(welsh_line, english_line) { return }
-  (ours, theirs) = (figures.listed(welsh_line), figures.listed(english_line))
-  fail Mistake { message: "the figures differ: \"{ours}\" in Welsh, and \"{theirs}\" in English" }
-}
-
 fn parse_parts(text: Str) -> List<Part> {
   var parts = List<Part>(), rest = text
   loop {
@@ -166,8 +103,8 @@ fn parse_parts(text: Str) -> List<Part> {
   }
 }
 
-// A tag in square brackets belongs to the word that it follows, or to the figure of 9%. It may
-// also end a figure such as 10m² or {x}€.
+// A tag in square brackets belongs to the word that it follows, or to the figure of 9%. It may also
+// end a figure such as 10m² or {x}€.
 fn parse_fixed(text: Str, follows_field: Bool) -> List<Token> {
   var line = List<Token>(), rest = text
   loop {
@@ -179,13 +116,18 @@ fn parse_fixed(text: Str, follows_field: Bool) -> List<Token> {
     is_percentage =
       line is [.., figure, sign] and figures.has_digit(figure.text) and sign.text == "%"
     at = line.size - if is_percentage { 2 } else { 1 }
-    figure_before = if follows_field { "1" } else { "" }
-    if words.is_empty()
-        or not (line[at].is_word or figures.is_at_end(figure_before + tokens.join(line))) {
+    if words.is_empty() or not (line[at].is_word or may_end_figure(line, follows_field)) {
       fail Mistake { message: "[{tag}] has to come straight after a word" }
     }
 
     line[at].tag = Tag.parse(tag)
     rest = after
   }
+}
+
+// A field's value isn't known yet, but it may be a figure, which the € of {x}€ would end. Any digit
+// will do to stand in for it.
+fn may_end_figure(line: [Token], follows_field: Bool) -> Bool {
+  value = if follows_field { "1" } else { "" }
+  figures.is_at_end(value + tokens.join(line))
 }
