@@ -230,11 +230,9 @@ fn read(atoms: [Atom], span: Span, is_bare: Bool) -> Component {
   }
 
   currency = text_of(atoms[span.start..span.word].filter(sign => currency_signs.has(sign.text)))
-  unit = if ends_code { "{ending}" } else { unit_of(ending) }
-  Component {
-    number: "{minus}{currency}{digits}",
-    unit: unit + tables.key(text_of(atoms[span.tail..span.end])),
-  }
+  var unit: Text = if ends_code or ending.is_empty() { ending } else { unit_of(ending) }
+  if span.tail < span.end { unit.add(tables.key(text_of(atoms[span.tail..span.end]))) }
+  Component { number: "{minus}{currency}{digits}", unit }
 }
 
 fn unit_of(ending: Str) -> Text {

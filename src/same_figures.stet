@@ -64,7 +64,11 @@ fn tally(found: [Figure]) -> Map<Figure, Int> {
   counts
 }
 
-fn distinct(found: [Figure]) -> Set<Figure> { Set.of(found.map(figure => figure.in_english())) }
+fn distinct(found: [Figure]) -> Set<Figure> {
+  var seen = Set<Figure>()
+  for figure in found { seen.add(figure.in_english()) }
+  seen
+}
 
 fn texts(found: [Figure]) -> List<Text> { found.map(figure => figure.text()) }
 
