@@ -19,6 +19,33 @@ test "finished notices are printed" with scenarios {
   })
 }
 
+test "the example in README.md prints what it shows" with scenarios {
+  templates = """
+    [closure]
+    town = place
+    date = date
+
+    cy: Ffordd ar gau yn[in] \{town} \{date:soft}.
+    en: Road closed in \{town} on \{date}.
+    """
+  data = "notice,town,date\nclosure,Caernarfon,2027-03-01\nclosure,Nefyn,2027-03-02\n"
+  with_files(templates, data, () => {
+    ran = run_command("g d.csv --width 63")
+    expect ran.stdout + ran.stderr == """
+      ===============================================================
+      Ffordd ar gau yng Nghaernarfon | Road closed in Caernarfon on
+      ddydd Llun 1 Mawrth 2027.      | Monday 1 March 2027.
+      ===============================================================
+
+      1 notice written, and 1 held back (line 3).
+
+      Words for the translator:
+        Nefyn: give its Welsh in places.csv (line 3)
+
+      """
+  })
+}
+
 test "a held notice is printed in neither language" with scenarios {
   with_files(trip, "notice,town\ntrip,Nefyn\ntrip,Bangor\n", () => {
     expect run_command("g d.csv -w 35") == CommandResult {
